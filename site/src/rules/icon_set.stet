@@ -1,0 +1,164 @@
+// A designer's icons, the screens that they share, and the verdicts on them. Other files can change
+// a set only through the functions here.
+import json { Json }
+import ./icon { Icon }
+import ./pairs { IconId, Pair, Screen, pairs_on }
+
+pub type ScreenId = Int
+pub type Verdict = distinct | confusable
+pub Verdict is Json
+
+// Exactly what a designer was shown: two drawings, at the pair's size.
+pub data Showing { pair: Pair, first_source: Text, second_source: Text }
+
+// Which versions of a pair's icons a verdict was given on.
+data Versions { first: Size, second: Size }
+Versions is Json
+
+pub type IconSet {
+  pub readonly icons: Map<IconId, Icon> = Map(),
+  pub readonly screens: Map<ScreenId, Screen> = Map(),
+  verdicts: Map<Pair, Map<Versions, Verdict>> = Map(),
+  next_id: Int = 0,
+}
+  claim every id, _ in @icons { id < @next_id }
+  claim every id, _ in @screens { id < @next_id }
+  claim every _, screen in @screens { screen.icons.all(id => @icons.has(id)) }
+  // No verdict waits for a drawing that doesn't exist yet, so a new drawing can't inherit one.
+  // allow(slow-guard): The two loops together visit each verdict once.
+  claim every pair, given in @verdicts { are_on_real_drawings(@icons, pair, given) }
+
+pub IconSet is Json
+
+fn are_on_real_drawings(
+  icons: Map<IconId, Icon>,
+  pair: Pair,
+  given: Map<Versions, Verdict>,
+) -> Bool {
+  first = icons.get(pair.first) else return false
+  second = icons.get(pair.second) else return false
+  given.all((on, _) => on.first < first.versions.size and on.second < second.versions.size)
+}
+
+pub fn IconSet.new() -> IconSet { IconSet {} }
+
+pub fn IconSet.pairs(self) -> Set<Pair> { pairs_on(@screens.values()) }
+
+// Verdicts
+
+// What a designer would be shown of this pair now. It's none if either icon has gone.
+pub fn IconSet.showing(self, pair: Pair) -> Showing? {
+  first = try @icons.get(pair.first)
+  second = try @icons.get(pair.second)
+  Showing { pair, first_source: first.source(), second_source: second.source() }
+}
+
+fn IconSet.versions_of(self, pair: Pair) -> Versions? {
+  first = try @icons.get(pair.first)
+  second = try @icons.get(pair.second)
+  Versions { first: first.current, second: second.current }
+}
+
+// The verdict on the pair as it's drawn now.
+pub fn IconSet.verdict(self, pair: Pair) -> Verdict? {
+  given = try @verdicts.get(pair)
+  given.get(try @versions_of(pair))
+}
+
+// Whether the pair has had a verdict, on these drawings or on others.
+pub fn IconSet.was_ever_judged(self, pair: Pair) -> Bool { @verdicts.has(pair) }
+
+// Returns false if a drawing has changed since it was shown.
+pub fn IconSet.judge(edit self, shown: Showing, verdict: Verdict) -> Bool {
+  claim result == (old @showing(shown.pair) == shown)
+  claim if result { @verdict(shown.pair) == verdict } else { identical(self, old self) }
+  claim identical(@icons, old @icons) and identical(@screens, old @screens)
+
+  // The verdict reaches no other icons, and no other size.
+  claim every other: Pair {
+    other == shown.pair or @verdict(other) == (old self).verdict(other)
+  }
+
+  if @showing(shown.pair) != shown { return false }
+  versions = @versions_of(shown.pair) else return false
+  @verdicts.get_or_insert(shown.pair, Map()).put(versions, verdict)
+  true
+}
+
+// Icons
+
+pub fn IconSet.add_icon(edit self, name: Str, source: Str) -> ignorable IconId {
+  claim not (old @icons).has(result) and @icons.get(result)?.source() == source
+  claim every pair: Pair { @verdict(pair) == (old self).verdict(pair) }
+
+  @icons[@next_id] = Icon { name, versions: [source] }
+  @next_id += 1
+  @next_id - 1
+}
+
+pub fn IconSet.revise(edit self, id: IconId, source: Str) {
+  claim if (old @icons).has(id) { @icons.get(id)?.source() == source }
+  claim identical(@screens, old @screens) and identical(@verdicts, old @verdicts)
+
+  // Only the pairs that the icon is in are touched.
+  claim every pair: Pair { pair.has(id) or @verdict(pair) == (old self).verdict(pair) }
+  claim every pair: Pair { pair.has(id) or @showing(pair) == (old self).showing(pair) }
+
+  // A drawing that nobody has seen has no verdicts.
+  claim if (old @icons).get(id)?.versions.has(source) == false {
+    every pair: Pair {
+      if pair.has(id) { @verdict(pair) is none }
+    }
+  }
+
+  if edit @icons.get(id) is some(revised) { revised.revise(source) }
+}
+
+pub fn IconSet.rename(edit self, id: IconId, name: Str) {
+  claim every pair: Pair { @verdict(pair) == (old self).verdict(pair) }
+
+  if edit @icons.get(id) is some(renamed) { renamed.name = name }
+}
+
+pub fn IconSet.set_locked(edit self, id: IconId, is_locked: Bool) {
+  claim every pair: Pair { @verdict(pair) == (old self).verdict(pair) }
+
+  if edit @icons.get(id) is some(changed) { changed.is_locked = is_locked }
+}
+
+pub fn IconSet.is_locked(self, id: IconId) -> Bool { @icons.get(id)?.is_locked == true }
+
+pub fn IconSet.remove_icon(edit self, id: IconId) {
+  claim not @icons.has(id)
+  claim every pair: Pair { pair.has(id) or @verdict(pair) == (old self).verdict(pair) }
+
+  for _, edit screen in @screens { screen.icons.retain(other => other != id) }
+  @verdicts.retain((pair, _) => not pair.has(id))
+  @icons.retain((other, _) => other != id)
+}
+
+// Screens
+
+pub fn IconSet.add_screen(edit self, screen: Screen) -> ignorable ScreenId {
+  claim identical(@icons, old @icons) and identical(@verdicts, old @verdicts)
+
+  @screens[@next_id] = @without_missing_icons(screen)
+  @next_id += 1
+  @next_id - 1
+}
+
+pub fn IconSet.replace_screen(edit self, id: ScreenId, screen: Screen) {
+  claim identical(@icons, old @icons) and identical(@verdicts, old @verdicts)
+
+  if @screens.has(id) { @screens[id] = @without_missing_icons(screen) }
+}
+
+pub fn IconSet.remove_screen(edit self, id: ScreenId) {
+  claim identical(@icons, old @icons) and identical(@verdicts, old @verdicts)
+
+  @screens.retain((other, _) => other != id)
+}
+
+fn IconSet.without_missing_icons(self, screen: Screen) -> Screen {
+  Screen { ..screen, icons: screen.icons.filter(id => @icons.has(id)) }
+}
