@@ -1,0 +1,104 @@
+// The list of icons to redraw.
+import ./cover
+import ./icon_set { IconSet }
+import ./pairs { IconId, Pair }
+
+// `stuck` has the confusable pairs that no redraw can help, because both icons are locked.
+pub data RedrawList { icons: List<IconId>, stuck: List<Pair> }
+
+// The pairs that share a screen, and were judged confusable as they're drawn now.
+pub fn confusable_pairs(set: IconSet) -> List<Pair> {
+  claim every pair: Pair {
+    result.has(pair) == (set.pairs().has(pair) and set.verdict(pair) == some(:confusable))
+  }
+
+  set.pairs().keys().filter(pair => set.verdict(pair) == some(:confusable))
+}
+
+pub fn redraw_list(set: IconSet) -> RedrawList {
+  spec confusable = confusable_pairs(set)
+  claim every pair in confusable {
+    result.icons.has(pair.first)
+      or result.icons.has(pair.second)
+      or (set.is_locked(pair.first) and set.is_locked(pair.second))
+  }
+
+  claim result.stuck
+    == confusable.filter(pair => set.is_locked(pair.first) and set.is_locked(pair.second))
+
+  // Nobody is told to redraw a locked icon, or one that the list could do without.
+  claim every icon in result.icons { not set.is_locked(icon) }
+  claim every icon in result.icons {
+    any pair in confusable {
+      pair.has(icon) and not result.icons.has(pair.partner_of(icon))
+    }
+  }
+
+  pairs = confusable_pairs(set)
+  chosen = without_spares(completed(propose(set, pairs), set, pairs), pairs)
+  RedrawList {
+    icons: busiest_first(chosen, pairs),
+    stuck: pairs.filter(pair => is_stuck(set, pair)),
+  }
+}
+
+fn is_stuck(set: IconSet, pair: Pair) -> Bool {
+  set.is_locked(pair.first) and set.is_locked(pair.second)
+}
+
+fn covers(chosen: Set<IconId>, pair: Pair) -> Bool {
+  chosen.has(pair.first) or chosen.has(pair.second)
+}
+
+fn is_needed(icon: IconId, chosen: Set<IconId>, pairs: [Pair]) -> Bool {
+  pairs.any(pair => pair.has(icon) and not chosen.has(pair.partner_of(icon)))
+}
+
+// A locked icon's partners have to be redrawn, so the search is only for the pairs that they leave.
+fn propose(set: IconSet, pairs: [Pair]) -> List<IconId> {
+  fixable = pairs.filter(pair => not is_stuck(set, pair))
+  var forced = List<IconId>()
+  for pair in fixable {
+    if set.is_locked(pair.first) { forced.push(pair.second) }
+    if set.is_locked(pair.second) { forced.push(pair.first) }
+  }
+
+  forced + cover.smallest_cover(cover.uncovered(fixable, forced))
+}
+
+// Turns any proposal into a cover that has no locked icon.
+fn completed(proposal: [IconId], set: IconSet, pairs: [Pair]) -> Set<IconId> {
+  claim every pair in pairs { covers(result, pair) or is_stuck(set, pair) }
+  claim every icon in result { not set.is_locked(icon) }
+
+  var chosen = Set.of(proposal.filter(icon => not set.is_locked(icon)))
+  for pair in pairs {
+    if covers(chosen, pair) or is_stuck(set, pair) { continue }
+    chosen.add(if set.is_locked(pair.first) { pair.second } else { pair.first })
+  }
+
+  chosen
+}
+
+fn without_spares(chosen: Set<IconId>, pairs: [Pair]) -> Set<IconId> {
+  claim every pair in pairs { covers(result, pair) == covers(chosen, pair) }
+  claim every icon in result { chosen.has(icon) and is_needed(icon, result, pairs) }
+
+  candidates = chosen.keys()
+  var kept = chosen
+  for at, icon in candidates {
+    invariant every done in candidates[..at] {
+      if kept.has(done) { is_needed(done, kept, pairs) }
+    }
+
+    if not is_needed(icon, kept, pairs) { kept.swap_remove(icon) }
+  }
+
+  kept
+}
+
+fn busiest_first(chosen: Set<IconId>, pairs: [Pair]) -> List<IconId> {
+  claim every icon: IconId { result.has(icon) == chosen.has(icon) }
+
+  chosen.keys().sorted_by(icon => -pairs.count(pair => pair.has(icon)))
+}
