@@ -1,0 +1,64 @@
+// A drawing is an icon's silhouette: layers of ink on a square grid, with no color.
+import ./geometry { Outline, Point, Transform }
+import ./path
+
+pub const grid_size = 24.0
+pub const grid_center = Point(12.0, 12.0)
+
+pub type FillRule = nonzero | evenodd
+pub type Cap = butt | round | square
+pub type Join = miter | round | bevel
+
+pub data Pen { width: F64 = 1.0, cap: Cap = :butt, join: Join = :miter }
+pub type Brush = fill(FillRule) | stroke(Pen)
+
+// A cutout erases the layers under it.
+pub data Layer {
+  outlines: List<Outline>,
+  brush: Brush,
+  opacity: F64 = 1.0,
+  is_cutout: Bool = false,
+}
+
+pub data Drawing { layers: List<Layer> = [] }
+
+pub fn Layer.transformed(self, by: Transform) -> Layer {
+  var brush = @brush
+  if edit brush is :stroke(pen) { pen.width *= by.scale() }
+  Layer { ..self, outlines: @outlines.map(outline => outline.transformed(by)), brush }
+}
+
+pub fn Layer.points(self) -> List<Point> { @outlines.flat_map(outline => outline.flattened()) }
+
+pub fn Drawing.transformed(self, by: Transform) -> Drawing {
+  Drawing { layers: @layers.map(layer => layer.transformed(by)) }
+}
+
+pub fn Drawing.to_svg(self) -> Text {
+  elements = @layers.map(layer => "  {layer.to_svg()}\n").join("")
+  "<svg xmlns=\"http://www.w3.org/2000/svg\" viewBox=\"0 0 24 24\">\n{elements}</svg>"
+}
+
+pub fn Layer.to_svg(self) -> Text {
+  color = if @is_cutout { "white" } else { "currentColor" }
+  var attributes = match @brush {
+    :fill(:nonzero) => attribute("fill", color)
+    :fill(:evenodd) => attribute("fill", color) + attribute("fill-rule", "evenodd")
+    :stroke(pen) => attribute("fill", "none") + attribute("stroke", color) + pen.to_svg()
+  }
+
+  if @opacity < 1.0 {
+    attributes += attribute("opacity", path.write_number(@opacity))
+  }
+
+  "<path{attribute("d", path.write(@outlines))}{attributes}/>"
+}
+
+fn Pen.to_svg(self) -> Text {
+  var attributes = attribute("stroke-width", path.write_number(@width))
+  if @cap != :butt { attributes += attribute("stroke-linecap", @cap.name) }
+  if @join != :miter { attributes += attribute("stroke-linejoin", @join.name) }
+  attributes
+}
+
+fn attribute(name: Str, value: Str) -> Text { " {name}=\"{value}\"" }

@@ -1,0 +1,90 @@
+// The geometry of SVG's elements: their outlines, and the transforms that place them.
+import html { Tag }
+import ./drawing { grid_center, grid_size }
+import ./geometry { Outline, Point, Transform, rotation, scaling, translation }
+import ./path { Unreadable }
+
+// An element that isn't a shape has no outlines.
+pub fn outlines_of(tag: Tag) -> List<Outline> {
+  path.parse(match tag.name {
+    "path" => tag.get("d") else ""
+    "polyline" => "M{tag.get("points") else "0 0"}"
+    "polygon" => "M{tag.get("points") else "0 0"}Z"
+    "line" => "M{length(tag, "x1")} {length(tag, "y1")} {length(tag, "x2")} {length(tag, "y2")}"
+    "circle" => ellipse(tag, length(tag, "r"), length(tag, "r"))
+    "ellipse" => ellipse(tag, length(tag, "rx"), length(tag, "ry"))
+    "rect" => rectangle(tag)
+    else => ""
+  })
+}
+
+fn ellipse(tag: Tag, rx: F64, ry: F64) -> Text {
+  if rx <= 0.0 or ry <= 0.0 { return "" }
+  (x, y) = (length(tag, "cx"), length(tag, "cy"))
+  half = "A{rx} {ry} 0 0 1"
+  "M{x + rx} {y}{half} {x - rx} {y}{half} {x + rx} {y}Z"
+}
+
+fn rectangle(tag: Tag) -> Text {
+  (x, y) = (length(tag, "x"), length(tag, "y"))
+  (width, height) = (length(tag, "width"), length(tag, "height"))
+  if width <= 0.0 or height <= 0.0 { return "" }
+
+  // Either radius stands in for the other.
+  rx = min(parse_length(tag.get("rx") else tag.get("ry") else "0"), width / 2.0)
+  ry = min(parse_length(tag.get("ry") else tag.get("rx") else "0"), height / 2.0)
+  if rx <= 0.0 or ry <= 0.0 { return "M{x} {y}h{width}v{height}h{-width}Z" }
+  (across, down) = (width - 2.0 * rx, height - 2.0 * ry)
+  corner = "a{rx} {ry} 0 0 1"
+  "M{x + rx} {y}h{across}{corner} {rx} {ry}v{down}{corner} {-rx} {ry}"
+    + "h{-across}{corner} {-rx} {-ry}v{-down}{corner} {rx} {-ry}Z"
+}
+
+fn length(tag: Tag, name: Str) -> F64 { parse_length(tag.get(name) else "0") }
+
+pub fn parse_length(text: Str) -> F64 {
+  trimmed = text.trim()
+  number = (trimmed.strip_suffix("px") else trimmed).to_float()
+  number else fail Unreadable { reason: "“{text.first_bytes(20)}” should be a plain number." }
+}
+
+// Centers an <svg>'s viewBox on the grid, as large as it will fit.
+pub fn fit_to_grid(svg: Tag) -> Transform {
+  box = svg.get("viewbox") else "0 0 {svg.get("width") else "24"} {svg.get("height") else "24"}"
+  match path.numbers(box.replace("px", "")) {
+    [x, y, width, height] if width > 0.0 and height > 0.0 => {
+      scale = grid_size / max(width, height)
+      translation(-x - width / 2.0, -y - height / 2.0)
+        .then(scaling(scale, scale))
+        .then(translation(grid_center.x, grid_center.y))
+    }
+    else => fail Unreadable { reason: "The viewBox needs a width and a height above zero." }
+  }
+}
+
+// Reads a list such as "translate(2 2) scale(.5)", whose last step applies first.
+pub fn parse_transform(text: Str) -> Transform {
+  var whole = Transform {}
+  for step in text.split(')') {
+    if step.is_blank() { continue }
+    (name, numbers) = step.cut('(')
+    whole = transform_step(name.replace(",", "").trim(), path.numbers(numbers else "")).then(whole)
+  }
+
+  whole
+}
+
+fn transform_step(name: Str, numbers: [F64]) -> Transform {
+  match (name, numbers) {
+    ("matrix", [a, b, c, d, e, f]) => Transform { a, b, c, d, e, f }
+    ("translate", [x]) => translation(x, 0.0)
+    ("translate", [x, y]) => translation(x, y)
+    ("scale", [both]) => scaling(both, both)
+    ("scale", [x, y]) => scaling(x, y)
+    ("rotate", [degrees]) => rotation(degrees)
+    ("rotate", [degrees, x, y]) => rotation(degrees).about(Point(x, y))
+    ("skewX", [degrees]) => Transform { c: degrees.to_radians().tan() }
+    ("skewY", [degrees]) => Transform { b: degrees.to_radians().tan() }
+    else => fail Unreadable { reason: "The transform “{name.first_bytes(20)}” can't be read." }
+  }
+}
