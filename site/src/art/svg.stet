@@ -1,0 +1,104 @@
+// Reads the simple SVG that icons are made of. The page draws only the numbers that come out of
+// here, and never the pasted markup.
+import html { Tag }
+import ./drawing { Drawing, Layer }
+import ./path { Unreadable }
+import ./svg_shapes { outlines_of }
+import ./svg_style { Style, properties }
+
+// Every version of every icon is saved, and a browser keeps only about 5 MB.
+pub const max_source_bytes = 20_000
+
+// In grid units. Beyond this, rendering would lose its precision.
+const farthest_point = 10_000.0
+
+// What each of these draws would be missing from the silhouette, so it's refused.
+const refused_elements: List<Text> = [
+  "text", "image", "img", "use", "style", "foreignobject", "svg",
+]
+
+const refused_properties: List<Text> = ["mask", "filter", "stroke-dasharray"]
+
+// The shapes inside these are definitions, which aren't drawn.
+const undrawn_elements: List<Text> = ["defs", "clippath", "mask", "symbol", "pattern", "marker"]
+
+// An element that has begun and not yet ended. It has no style if it isn't drawn.
+data OpenElement { name: Text, style: Style? }
+
+pub fn parse(source: Str) -> Drawing {
+  if source.size > max_source_bytes {
+    fail Unreadable { reason: "This is over {max_source_bytes / 1000} KB. Simplify it first." }
+  }
+
+  var open = List<OpenElement>(), layers = List<Layer>()
+  for token in html.tokens(source) {
+    match token {
+      :start(tag) => {
+        if open.is_empty() and not layers.is_empty() {
+          fail Unreadable { reason: "There's more here than one <svg>." }
+        }
+
+        style = style_of(tag, open)
+        if style is some(drawn) { layers.append(drawn.layers(outlines_of(tag))) }
+        if not tag.is_self_closing { open.push(OpenElement { name: tag.name, style }) }
+      }
+      :end(name) => open.truncate(open.find_last_where(it => it.name == name) else continue)
+      else => {}
+    }
+  }
+
+  finished(layers)
+}
+
+fn style_of(tag: Tag, open: [OpenElement]) -> Style? {
+  parent = open.last() else {
+    if tag.name != "svg" {
+      fail Unreadable { reason: "A drawing has to begin with <svg>." }
+    }
+
+    check_properties(tag)
+    return Style.of_root(tag)
+  }
+
+  // A style sheet applies to the whole drawing, even from among its definitions.
+  if refused_elements.has(tag.name) and (parent.style is not none or tag.name == "style") {
+    fail unsupported("<{tag.name}>")
+  }
+
+  if undrawn_elements.has(tag.name) { return none }
+  inherited = try parent.style
+  check_properties(tag)
+  inherited.inside(tag)
+}
+
+fn check_properties(tag: Tag) {
+  for name, value in properties(tag) {
+    if refused_properties.has(name) and value != "none" { fail unsupported("“{name}”") }
+  }
+}
+
+fn unsupported(feature: Str) -> Unreadable {
+  Unreadable { reason: "This has {feature} in it. Flatten it to plain shapes first." }
+}
+
+fn finished(take layers: List<Layer>) -> Drawing {
+  if layers.is_empty() {
+    fail Unreadable { reason: "There are no painted shapes in this." }
+  }
+
+  if not layers.all(is_in_reach) {
+    fail Unreadable { reason: "A shape is far outside the viewBox." }
+  }
+
+  // An icon that's all white was drawn for a dark background, and has no cutouts.
+  if layers.all(layer => layer.is_cutout) {
+    for edit layer in layers { layer.is_cutout = false }
+  }
+
+  Drawing { layers }
+}
+
+fn is_in_reach(layer: Layer) -> Bool {
+  if layer.brush is :stroke(pen) and pen.width > farthest_point { return false }
+  layer.points().all(point => point.length() < farthest_point)
+}

@@ -1,0 +1,52 @@
+fn layers_in(shapes: Str) -> List<Text> {
+  parse(`<svg viewBox="0 0 24 24">` + shapes + "</svg>").layers.map(layer => layer.to_svg())
+}
+
+fn problem(source: Str) -> Text {
+  _ = parse(source) catch e { return e.reason }
+  "none"
+}
+
+test "paint and transforms are inherited, and end with their group" {
+  found = layers_in(
+    `<g fill="none" stroke="red" stroke-linecap="round" transform="scale(2)">`
+      + `<path d="M1 1h2" stroke-width="9" style="stroke-width: 1.5px"/></g><path d="M1 1h2v2z"/>`
+  )
+  expect found == [
+    `<path d="M2 2L6 2" fill="none" stroke="currentColor" stroke-width="3" stroke-linecap="round"/>`,
+    `<path d="M1 1L3 1L3 3Z" fill="currentColor"/>`,
+  ]
+}
+
+test "definitions and invisible frames aren't drawn" {
+  frame = `<rect width="24" height="24"`
+  hidden = "<defs>{frame}/></defs>{frame} opacity='0'/>{frame} fill='none'/>"
+  expect layers_in(hidden + `<path d="M1 1h2v2z" fill-opacity=".5"/>`)
+    == [`<path d="M1 1L3 1L3 3Z" fill="currentColor" opacity="0.5"/>`]
+}
+
+test "white cuts a hole, unless the whole icon is white" {
+  dot = `<circle r="2" fill="#FFF"/>`
+  expect parse("<svg><circle r='9'/>{dot}</svg>").layers.map(it => it.is_cutout) == [false, true]
+  expect parse("<svg>{dot}</svg>").layers.map(it => it.is_cutout) == [false]
+}
+
+test "a drawing that's written out reads back the same" {
+  drawn = parse(
+    `<?xml version="1.0"?><svg><path d="M1 1h9v9z" fill-rule="evenodd" stroke="white"`
+      + ` stroke-linejoin="bevel" opacity=".25"/></svg>`
+  )
+  expect parse(drawn.to_svg()) == drawn
+}
+
+test "what can't be drawn faithfully is refused" {
+  expect problem("<svg><text>A</text></svg>").starts_with("This has <text> in it.")
+  expect problem("<svg><defs><style/></defs></svg>").starts_with("This has <style> in it.")
+  expect problem("<svg><g mask='url(#a)'/></svg>").starts_with("This has “mask” in it.")
+  expect problem("<svg></svg>") == "There are no painted shapes in this."
+  expect problem("<div/>") == "A drawing has to begin with <svg>."
+  expect problem("<svg><circle r='2'/></svg><svg></svg>") == "There's more here than one <svg>."
+  expect problem("<svg><circle r='1e30'/></svg>") == "A shape is far outside the viewBox."
+  expect problem("<svg><circle r='50%'/></svg>") == "“50%” should be a plain number."
+  expect problem(" ".repeat(20_001)) == "This is over 20 KB. Simplify it first."
+}
