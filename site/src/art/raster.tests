@@ -1,0 +1,51 @@
+import math { pi }
+import ./svg
+
+fn rendered(shapes: Str, size: PixelSize) -> Bitmap {
+  render(svg.parse("<svg>{shapes}</svg>"), size)
+}
+
+// Whether the ink covers this many square grid units, to within 2%.
+fn has_area(shapes: Str, expected: F64) -> Bool {
+  area = F64(rendered(shapes, 48).ink.sum(ink => Int(ink))) / 255.0 / 4.0
+  area.is_near(expected, expected * 0.02)
+}
+
+fn stroked(d: Str, attributes: Str = "") -> Text {
+  "<path d='{d}' fill='none' stroke='black' stroke-width='6' {attributes}/>"
+}
+
+test "a pixel's ink is the share of it that's covered" {
+  bitmap = rendered(`<rect x="3" y="6" width="7.5" height="3"/>`, 8)
+  expect bitmap.ink[16..24] == [0, 255, 255, 128, 0, 0, 0, 0]
+  expect bitmap.ink.count(ink => ink > 0) == 3
+}
+
+test "fills cover their area" {
+  expect has_area(`<circle cx="12" cy="12" r="10"/>`, pi * 100.0)
+  expect has_area(`<path d="M0 0h10v10H0zM2 2h6v6H2z"/>`, 100.0)
+  expect has_area(`<path d="M0 0h10v10H0zM2 2h6v6H2z" fill-rule="evenodd"/>`, 64.0)
+  expect has_area(`<path d="M0 0h10v10H0zM2 2v6h6V2z"/>`, 64.0)
+  expect has_area(`<path d="M0 0h10v10H0z"/><path d="M5 0h9v10H5z" fill="white"/>`, 50.0)
+  expect has_area(`<path d="M0 0h10v10H0z" opacity=".3"/>`, 30.0)
+  expect has_area(`<path d="M-50 -50h200v200H-50z"/>`, 576.0)
+}
+
+test "each cap adds its own area to a line" {
+  expect has_area(stroked("M7 12h10"), 60.0)
+  expect has_area(stroked("M7 12h10", attributes: "stroke-linecap='square'"), 96.0)
+  expect has_area(stroked("M7 12h10", attributes: "stroke-linecap='round'"), 60.0 + pi * 9.0)
+  expect has_area(stroked("M7 12h0", attributes: "stroke-linecap='square'"), 36.0)
+}
+
+test "each join adds its own area, whichever way the outline turns" {
+  square = each("M6 6h12v12H6z", "M6 6v12h12V6z")
+  expect has_area(stroked(square), 288.0)
+  expect has_area(stroked(square, attributes: "stroke-linejoin='bevel'"), 270.0)
+  expect has_area(stroked(square, attributes: "stroke-linejoin='round'"), 252.0 + pi * 9.0)
+}
+
+test "whatever can be read can be rendered" (x: F64, y: F64, width: F64, size: PixelSize) {
+  shape = "<path d='M{x} {y}A{y} {width} {x} 1 0 {y} {x}z' stroke='red' stroke-width='{width}'/>"
+  _ = rendered(shape, size) catch _ { return }
+}
