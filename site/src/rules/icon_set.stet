@@ -87,6 +87,10 @@ pub fn IconSet.judge(edit self, shown: Showing, verdict: Verdict) -> Bool {
 
 // Icons
 
+pub fn IconSet.icon_named(self, name: Str) -> IconId? {
+  @icons.keys().first_where(id => @icons[id].name == name)
+}
+
 pub fn IconSet.add_icon(edit self, name: Str, source: Str) -> ignorable IconId {
   claim not (old @icons).has(result) and @icons.get(result)?.source() == source
   claim every pair: Pair { @verdict(pair) == (old self).verdict(pair) }
