@@ -1,0 +1,35 @@
+// All that's worked out from the set. Rendering depends only on the drawings and the screens, so a
+// verdict doesn't repeat it.
+import ../art/drawing { Drawing }
+import ../art/likeness { Looks }
+import ../art/svg
+import ../rules/pairs { IconId, Pair, PixelSize, Screen, pairs_on }
+import ../rules/queue { Percent }
+import ./workspace
+
+live sources = Map.of_pairs(workspace.set.icons.map((id, icon) => (id, Text(icon.source()))))
+live screens = workspace.set.screens.values()
+
+live drawings = Map.of_pairs(@sources.map((id, source) => (id, drawing_or_blank(source))))
+live looks = render_screens(@screens, @drawings)
+live scores = Map.of_pairs(pairs_on(@screens).map(pair => (pair, measure(pair, @looks))))
+
+pub live closest_first = @scores.keys().sorted_by(pair => -@scores[pair])
+
+pub fn drawing_of(id: IconId) -> Drawing? { @drawings.get(id) }
+pub fn looks_of(id: IconId, size: PixelSize) -> Looks? { @looks.get((id, size)) }
+pub fn likeness_of(pair: Pair) -> Percent { @scores.get(pair) else 0 }
+
+// The page saves only drawings that it can read, but a saved set may have been edited by hand.
+pub fn drawing_or_blank(source: Str) -> Drawing {
+  svg.parse(source) catch _ { Drawing {} }
+}
+
+fn render_screens(all: [Screen], drawn: Map<IconId, Drawing>) -> Map<(IconId, PixelSize), Looks> {
+  places = Set.of(all.flat_map(screen => screen.icons.map(id => (id, screen.size))))
+  Map.of_pairs(places.map(((id, size)) => ((id, size), Looks(drawn[id], size))))
+}
+
+fn measure(pair: Pair, rendered: Map<(IconId, PixelSize), Looks>) -> Percent {
+  likeness.between(rendered[(pair.first, pair.size)], rendered[(pair.second, pair.size)])
+}

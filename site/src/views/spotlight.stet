@@ -1,0 +1,34 @@
+// The banner that shows the set's closest pair melting into one shape.
+import ../art/likeness { Condition }
+import ../rules/pairs { IconId, Pair }
+import ../state/findings
+import ../state/workspace { name_of }
+import ./pictures { IconPicture, Pixels }
+
+pub view Spotlight(pair: Pair) {
+  <section class="spotlight dark">
+    <div class="pitch">
+      <h2>"Distinct on the canvas. " <em>"Twins in the toolbar."</em></h2>
+      <p>
+        <b>{name_of(pair.first)}</b> " and " <b>{name_of(pair.second)}</b>
+        " share a screen at " <b>"{pair.size} px"</b>
+        ", where they’re {findings.likeness_of(pair)}% alike."
+      </p>
+    </div>
+    <div class="melt">
+      <Melting id={pair.first} pair={pair}/>
+      <Melting id={pair.second} pair={pair}/>
+      <small>"As drawn"</small>
+      for condition in Condition.all { <small>{condition.label}</small> }
+    </div>
+  </section>
+}
+
+view Melting(id: IconId, pair: Pair) {
+  looks = findings.looks_of(id, pair.size) else return
+
+  <div class={if id == pair.first { "first-ink" } else { "second-ink" }}>
+    <IconPicture id={id}/>
+    for condition in Condition.all { <Pixels bitmap={looks.when(condition)}/> }
+  </div>
+}
