@@ -34,3 +34,39 @@ body { background: light-dark(#f6f4f0, #0e0d11); }
 .pixels { flex: none; fill: currentColor; shape-rendering: crispEdges; }
 .first-ink { color: var(--first-ink); }
 .second-ink { color: var(--second-ink); }
+.pair-picture { display: inline-flex; flex: none; gap: 0.4rem; vertical-align: middle; }
+
+.count { min-width: 1.6em; padding-inline: 0.4em; border-radius: 1em; font-size: 0.75rem; background: var(--first-ink); color: var(--background); }
+
+.block {
+  display: grid;
+  grid-template-columns: minmax(0, 1fr);
+  align-content: start;
+  gap: 1rem;
+  padding: clamp(1rem, 2vw, 1.5rem);
+  border: 1px solid var(--border);
+  border-radius: 16px;
+  background: var(--paper);
+}
+
+.block :is(h2, h3, p) { margin: 0; overflow-wrap: anywhere; }
+
+.all-done { justify-items: center; gap: 0.75rem; padding-block: 4rem; text-align: center; }
+.all-done > svg { width: 3rem; height: 3rem; color: var(--second-ink); }
+.all-done p { color: var(--muted-foreground); }
+
+.waiting { --status-color: light-dark(#a15c00, #f5b84a); }
+.requeued { --status-color: light-dark(#6d3fd1, #b79bff); }
+.confusable { --status-color: light-dark(#c81e3c, #ff7d8f); }
+.distinct { --status-color: light-dark(#12784a, #5ad69a); }
+.unasked { --status-color: var(--muted-foreground); }
+
+.verdict {
+  padding: 0.15rem 0.6rem;
+  border-radius: 1rem;
+  background: color-mix(in srgb, var(--status-color) 11%, transparent);
+  color: var(--status-color);
+  font-size: 0.8rem;
+  font-weight: 600;
+  white-space: nowrap;
+}

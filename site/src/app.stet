@@ -1,15 +1,50 @@
 import site
+import widgets/tabs
+import ./commands
+import ./state/findings
+import ./state/navigation { Section }
 import ./views/gallery { Gallery }
+import ./views/review_tab { ReviewTab }
 
 const config = site.Config { base: "./" }
 
 view Page() {
-  <div class="app">
+  <div class="app" on.keydown={commands.press(event)}>
     <header class="masthead">
       <h1><Logo/>"Icons Too Much Alike"</h1>
     </header>
-    <main class="panel"><Gallery/></main>
+    <main>
+      <SectionTabs/>
+      <tabs.Panel id="sections" class="panel">
+        match navigation.section {
+          :icons => <Gallery/>
+          :review => <ReviewTab/>
+        }
+      </tabs.Panel>
+    </main>
   </div>
+}
+
+view SectionTabs() {
+  <tabs.Tabs
+    id="sections"
+    aria-label="Sections"
+    items={Section.all}
+    selected={navigation.section}
+    on.select={navigation.go_to(value)}
+  >
+    view label(section) {
+      <span>{section.label}</span>
+      if work_in(section) > 0 { <b class="count">"{work_in(section)}"</b> }
+    }
+  </tabs.Tabs>
+}
+
+fn work_in(section: Section) -> Int {
+  match section {
+    :review => findings.queue.size
+    else => 0
+  }
 }
 
 view Logo() {

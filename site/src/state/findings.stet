@@ -1,11 +1,18 @@
 // All that's worked out from the set. Rendering depends only on the drawings and the screens, so a
 // verdict doesn't repeat it.
+import storage
 import ../art/drawing { Drawing }
 import ../art/likeness { Looks }
 import ../art/svg
 import ../rules/pairs { IconId, Pair, PixelSize, Screen, pairs_on }
-import ../rules/queue { Percent }
+import ../rules/queue { Percent, queue_for }
+import ../rules/redraw { confusable_pairs }
 import ./workspace
+
+const usual_threshold: Percent = 90
+
+live saved_threshold = storage.slot<Percent>("threshold", usual_threshold)
+pub live threshold = @saved_threshold.value
 
 live sources = Map.of_pairs(workspace.set.icons.map((id, icon) => (id, Text(icon.source()))))
 live screens = workspace.set.screens.values()
@@ -15,7 +22,15 @@ live looks = render_screens(@screens, @drawings)
 live scores = Map.of_pairs(pairs_on(@screens).map(pair => (pair, measure(pair, @looks))))
 
 pub live closest_first = @scores.keys().sorted_by(pair => -@scores[pair])
+pub live queue = queue_by(@scores)
+pub live confusable = confusable_pairs(workspace.set)
+pub live judged_count = @scores.count((pair, _) => workspace.set.verdict(pair) is not none)
+live queued = Set.of(@queue)
 
+pub fn set_threshold(percent: Percent) { @saved_threshold.set(percent) }
+
+pub fn is_paired(pair: Pair) -> Bool { @scores.has(pair) }
+pub fn is_queued(pair: Pair) -> Bool { @queued.has(pair) }
 pub fn drawing_of(id: IconId) -> Drawing? { @drawings.get(id) }
 pub fn looks_of(id: IconId, size: PixelSize) -> Looks? { @looks.get((id, size)) }
 pub fn likeness_of(pair: Pair) -> Percent { @scores.get(pair) else 0 }
@@ -23,6 +38,10 @@ pub fn likeness_of(pair: Pair) -> Percent { @scores.get(pair) else 0 }
 // The page saves only drawings that it can read, but a saved set may have been edited by hand.
 pub fn drawing_or_blank(source: Str) -> Drawing {
   svg.parse(source) catch _ { Drawing {} }
+}
+
+fn queue_by(measured: Map<Pair, Percent>) -> List<Pair> {
+  queue_for(workspace.set, @threshold, pair => measured[pair])
 }
 
 fn render_screens(all: [Screen], drawn: Map<IconId, Drawing>) -> Map<(IconId, PixelSize), Looks> {

@@ -2,6 +2,7 @@
 import ../art/likeness { Condition }
 import ../rules/pairs { IconId, Pair }
 import ../state/findings
+import ../state/navigation
 import ../state/workspace { name_of }
 import ./pictures { IconPicture, Pixels }
 
@@ -14,6 +15,11 @@ pub view Spotlight(pair: Pair) {
         " share a screen at " <b>"{pair.size} px"</b>
         ", where they’re {findings.likeness_of(pair)}% alike."
       </p>
+      if not findings.queue.is_empty() {
+        <button class="primary" on.click={navigation.start_review(none)}>
+          "Review {findings.queue.size.with_noun("close pair", "close pairs")}"
+        </button>
+      }
     </div>
     <div class="melt">
       <Melting id={pair.first} pair={pair}/>

@@ -1,0 +1,22 @@
+// Which tab is open.
+import ../rules/pairs { Pair }
+import ./review
+
+pub table Section | label: Str {
+  icons           | "Icons"
+  review          | "Review"
+}
+
+pub var section = Section.icons
+
+pub fn go_to(next: Section) {
+  review.stop()
+  @section = next
+  Window.scroll_into_view("sections")
+}
+
+// Flashes this pair at once, or else the first in the queue.
+pub fn start_review(pair: Pair?) {
+  go_to(:review)
+  review.start(pair)
+}

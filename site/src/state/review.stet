@@ -1,0 +1,70 @@
+// The pair that's under review, and its flash.
+import ../art/likeness { Condition }
+import ../rules/icon_set { Showing, Verdict }
+import ../rules/pairs { Pair }
+import ./findings
+import ./workspace
+
+// Each condition shows for about as long as a glance, after a blank that clears the eye.
+const blank_time = 250ms
+const glance_time = 500ms
+
+// A pair that the designer chose, in place of the first in the queue.
+var picked: Pair? = none
+var starts = 0
+
+// What was last flashed from start to finish. A verdict is given on this, and on nothing else.
+var seen: Showing? = none
+
+pub var is_running = false
+pub var lit: Condition? = none
+
+pub live pair: Pair? = if @picked is some(it) and findings.is_paired(it) {
+  it
+} else {
+  findings.queue.first()
+}
+
+live showing = if @pair is some(it) { workspace.set.showing(it) } else { none }
+pub live can_answer = @is_running and @seen is not none and @seen == @showing
+
+task flash {
+  run while @is_running
+  restart on @showing, @starts
+
+  (@seen, @lit) = (none, none)
+  shown = copy (@showing else return)
+  for condition in Condition.all {
+    await sleep(blank_time)
+    @lit = condition
+
+    // A hidden tab gets no frames, so a flash can't finish where nobody sees it.
+    _ = await Window.next_frame()
+    await sleep(glance_time)
+    @lit = none
+  }
+
+  @seen = shown
+}
+
+pub fn start(chosen: Pair?) {
+  @picked = chosen
+  flash_again()
+}
+
+pub fn flash_again() {
+  @is_running = true
+  @starts += 1
+}
+
+pub fn stop() {
+  @is_running = false
+  (@picked, @seen, @lit) = (none, none, none)
+}
+
+pub fn answer(verdict: Verdict) {
+  if not @can_answer { return }
+  shown = @seen.take() else return
+  workspace.change(set => _ = set.judge(shown, verdict))
+  start(none)
+}

@@ -1,0 +1,48 @@
+// A small set whose figures can be worked out by hand, and the steps that page tests share.
+import json
+import test_tabs { BrowserTab, css, open_blank_tab, wait }
+import ./rules/icon_set { IconSet }
+import ./rules/pairs { Screen }
+
+pub const flash_time = 2400ms
+
+// A solid block, 18 units tall. A narrower one lies inside a wider one.
+pub fn block(width: F64) -> Text { "<svg><rect x='3' y='3' width='{width}' height='18'/></svg>" }
+
+// On the toolbar, "medium" is close to both "wide" and "narrow", and no other pair is close.
+// "twin" is a copy of "wide", but they never share a screen.
+pub fn blocks() -> IconSet {
+  var set = IconSet()
+  wide = set.add_icon("wide", block(18.0))
+  medium = set.add_icon("medium", block(15.0))
+  narrow = set.add_icon("narrow", block(12.0))
+  sliver = set.add_icon("sliver", block(3.0))
+  twin = set.add_icon("twin", block(18.0))
+  set.add_screen(Screen { name: "Toolbar", size: 16, icons: [wide, medium, narrow, sliver] })
+  set.add_screen(Screen { name: "Dock", size: 32, icons: [twin, sliver] })
+  set
+}
+
+pub fn open_with(set: IconSet) -> BrowserTab {
+  tab = open_blank_tab()
+  tab.store(:local, "icon-set", json.encode(set))
+  tab.visit("/")
+  tab
+}
+
+pub fn go_to(tab: BrowserTab, section: Str) { tab.click(css("[role=tab] span", text: section)) }
+
+// Gives these verdicts to the pairs at the front of the queue.
+pub fn judge(tab: BrowserTab, verdicts: [Str]) {
+  go_to(tab, "Review")
+  tab.click("Flash")
+  for verdict in verdicts {
+    wait(flash_time)
+    tab.click(css(".answers .{verdict}"))
+  }
+}
+
+pub fn queued(tab: BrowserTab) -> List<Text> {
+  go_to(tab, "Review")
+  tab.texts(css(".queue .names"))
+}

@@ -1,0 +1,99 @@
+import json
+import test_tabs { css, wait }
+import ../rules/icon_set { IconSet }
+import ../steps { block, blocks, flash_time, go_to, judge, open_with, queued }
+
+with test_tabs
+
+test "the queue has the close pairs that share a screen, closest first" {
+  tab = open_with(blocks())
+  expect queued(tab) == ["wide and medium", "medium and narrow"]
+  expect tab.is_visible("Together at 16 px on Toolbar") and tab.is_visible("0 of 2 judged")
+  tab.type(css("input[type=range]"), "75")
+  expect queued(tab) == ["wide and medium", "medium and narrow", "wide and narrow"]
+  tab.type(css("input[type=range]"), "100")
+  expect tab.is_visible("No pair is 100% alike")
+}
+
+test "a flash shows both icons at their true size, under each condition in turn" {
+  tab = open_with(blocks())
+  tab.click("Review 2 close pairs")
+  wait(500ms)
+  expect tab.texts(css(".conditions [aria-current]")) == ["Small"]
+  expect tab.attribute(css(".slot:first-child svg"), "width") == "16"
+
+  // At 16 pixels the blocks are 12 tall, and 12 and 10 wide.
+  inked = [".slot:first-child path", ".slot:last-child path"].map(
+    slot => (tab.attribute(css(slot), "d") else "").bytes.count(byte => byte == 'M')
+  )
+  expect inked == [144, 120]
+  wait(750ms)
+  expect tab.texts(css(".conditions [aria-current]")) == ["Blurred"]
+  expect tab.count(css(".slot path")) > 10
+  wait(750ms)
+  expect (tab.attribute(css(".slot:first-child path"), "opacity") else "").starts_with("0.35")
+  wait(750ms)
+  expect tab.count(css(".slot svg")) == 0
+}
+
+test "no verdict is taken until the pair has been flashed, however fast the keys are pressed" {
+  tab = open_with(blocks())
+  go_to(tab, "Review")
+  tab.press("c")
+  tab.press("f")
+  wait(1s)
+  tab.press("c")
+  expect tab.is_visible("0 of 2 judged")
+  wait(flash_time)
+  tab.press("c")
+  tab.press("c")
+  expect tab.is_visible("1 of 2 judged")
+  wait(flash_time)
+  tab.press("c")
+  expect tab.is_visible("You judged 2 pairs, and found 2 confusable.")
+}
+
+test "a flash that nobody saw doesn't count" {
+  tab = open_with(blocks())
+  tab.click("Review 2 close pairs")
+  if each(true, false) { tab.hide() } else { go_to(tab, "Icons") }
+  wait(10s)
+  tab.show()
+  tab.press("d")
+  expect queued(tab).size == 2
+}
+
+test "a drawing that another tab revises is flashed afresh before it can be judged" {
+  tab = open_with(blocks())
+  tab.click("Review 2 close pairs")
+  wait(flash_time)
+  var revised = blocks()
+  revised.revise(0, block(16.5))
+  tab.store(:local, "icon-set", json.encode(revised))
+  tab.press("d")
+  expect tab.is_visible("0 of 2 judged")
+  wait(flash_time)
+  tab.press("d")
+  expect tab.is_visible("1 of 2 judged")
+}
+
+test "a pair can be taken out of turn" {
+  tab = open_with(blocks())
+  go_to(tab, "Review")
+  tab.click(css(".queue .names", text: "medium and narrow"))
+  wait(flash_time)
+  tab.press("d")
+  expect queued(tab) == ["wide and medium"]
+}
+
+test "verdicts outlast a reload" {
+  tab = open_with(blocks())
+  judge(tab, ["distinct", "confusable"])
+  tab.reload()
+  expect queued(tab).is_empty() and tab.is_visible("You judged 2 pairs, and found 1 confusable.")
+}
+
+test "an empty set says why there's nothing to review" {
+  tab = open_with(IconSet())
+  expect queued(tab).is_empty() and tab.is_visible("No two icons share a screen")
+}

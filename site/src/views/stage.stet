@@ -1,0 +1,77 @@
+// Where a pair is flashed at its true size, and judged.
+import icons { Icon }
+import widgets/shortcuts { KeyCaps }
+import ../art/likeness { Condition }
+import ../rules/icon_set { Verdict }
+import ../rules/pairs { IconId, Pair, PixelSize }
+import ../state/findings
+import ../state/review
+import ../state/workspace
+import ./pictures { Pixels }
+import ./status { StatusBadge }
+
+pub view Stage(pair: Pair) {
+  <section id="stage" class="block stage" aria-label="Flash test">
+    <header class="heading">
+      <hgroup>
+        <h2>{workspace.names_of(pair)}</h2>
+        <p>"Together at {pair.size} px on {workspace.screens_showing(pair)}"</p>
+      </hgroup>
+      <StatusBadge pair={pair}/>
+    </header>
+    <div class="viewport">
+      <ol class="conditions">
+        for condition in Condition.all {
+          <li aria-current={if review.lit == condition { "step" }}>
+            {condition.label}
+          </li>
+        }
+      </ol>
+      <div class="toolbar" style.gap="{pair.size}px">
+        <Slot id={pair.first} size={pair.size}/>
+        <Slot id={pair.second} size={pair.size}/>
+      </div>
+      <button
+        class={if review.is_running { "ghost" } else { "primary" }}
+        aria-label="Flash"
+        on.click={review.flash_again()}
+      >
+        <Icon name={icons.zap}/>
+        if review.is_running { "Flash again" } else { "Flash this pair" }
+        <KeyCaps keys="f"/>
+      </button>
+    </div>
+    <p class="prompt" role="status">{prompt()}</p>
+    <div class="answers">
+      <Answer verdict={:distinct} label="Distinct" keys="d"/>
+      <Answer verdict={:confusable} label="Confusable" keys="c"/>
+    </div>
+  </section>
+}
+
+fn prompt() -> Text {
+  if review.can_answer { return "Could you tell them apart every time?" }
+  if review.is_running { return "Watch the bar…" }
+  "The pair will flash three times in the bar, at its true size."
+}
+
+view Slot(id: IconId, size: PixelSize) {
+  <span class="slot" style.width="{size}px" style.height="{size}px">
+    if review.lit is some(condition) and findings.looks_of(id, size) is some(looks) {
+      <Pixels bitmap={looks.when(condition)}/>
+    }
+  </span>
+}
+
+// A button that's really disabled would lose the focus at each flash.
+view Answer(verdict: Verdict, label: Str, keys: shortcuts.Keys) {
+  <button
+    class={verdict.name}
+    aria-label={label}
+    aria-disabled={not review.can_answer}
+    on.click={review.answer(verdict)}
+  >
+    {label}
+    <KeyCaps keys={keys}/>
+  </button>
+}
