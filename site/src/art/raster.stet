@@ -18,6 +18,16 @@ pub fn Bitmap.from_fractions(size: PixelSize, fractions: [F64]) -> Bitmap {
   Bitmap { size, ink: fractions.map(part => u8((part * 255.0).round().to_int_clamped(0, 255))) }
 }
 
+// The ink that this has beyond what `other` has.
+pub fn Bitmap.without(self, other: Bitmap) -> Bitmap {
+  require @size == other.size
+
+  Bitmap {
+    size: @size,
+    ink: List.filled_by(@ink.size, at => @ink[at] - min(@ink[at], other.ink[at])),
+  }
+}
+
 pub fn render(drawing: Drawing, size: PixelSize) -> Bitmap {
   side = size * samples_across
   zoom = F64(side) / grid_size

@@ -4,6 +4,7 @@ import ../rules/pairs { Pair }
 import ../state/findings
 import ../state/review
 import ../state/workspace
+import ./loupe { Loupe }
 import ./stage { Stage }
 import ./status { PairPicture, status_of }
 
@@ -12,6 +13,7 @@ pub view ReviewTab() {
     <div class="stack">
       if review.pair is some(pair) {
         <Stage pair={pair}/>
+        <Loupe pair={pair}/>
       } else {
         <EmptyQueue/>
       }

@@ -1,9 +1,14 @@
 import json
-import test_tabs { css, wait }
+import test_tabs { BrowserTab, css, wait }
 import ../rules/icon_set { IconSet }
 import ../steps { block, blocks, flash_time, go_to, judge, open_with, queued }
 
 with test_tabs
+
+// Counts the pixels of a bitmap that has just one shade.
+fn pixels_in(tab: BrowserTab, selector: Str) -> Int {
+  (tab.attribute(css("{selector} path"), "d") else "").bytes.count(byte => byte == 'M')
+}
 
 test "the queue has the close pairs that share a screen, closest first" {
   tab = open_with(blocks())
@@ -23,10 +28,7 @@ test "a flash shows both icons at their true size, under each condition in turn"
   expect tab.attribute(css(".slot:first-child svg"), "width") == "16"
 
   // At 16 pixels the blocks are 12 tall, and 12 and 10 wide.
-  inked = [".slot:first-child path", ".slot:last-child path"].map(
-    slot => (tab.attribute(css(slot), "d") else "").bytes.count(byte => byte == 'M')
-  )
-  expect inked == [144, 120]
+  expect pixels_in(tab, ".slot:first-child") == 144 and pixels_in(tab, ".slot:last-child") == 120
   wait(750ms)
   expect tab.texts(css(".conditions [aria-current]")) == ["Blurred"]
   expect tab.count(css(".slot path")) > 10
@@ -96,4 +98,17 @@ test "verdicts outlast a reload" {
 test "an empty set says why there's nothing to review" {
   tab = open_with(IconSet())
   expect queued(tab).is_empty() and tab.is_visible("No two icons share a screen")
+}
+
+test "a closer look scores each condition, and shows whose ink is whose" {
+  tab = open_with(blocks())
+  go_to(tab, "Review")
+  tab.click("Look closer")
+
+  // Of 264 inked pixels, 24 differ: by 239 out of 255, or by 73 out of 89 when dimmed.
+  captions = tab.texts(css("figcaption"))
+  expect captions[0] == "Small 91% alike" and captions[2] == "Dimmed 92% alike"
+  expect pixels_in(tab, "figure:first-child .shared") == 120
+  expect pixels_in(tab, "figure:first-child .first-ink") == 24
+  expect tab.count(css("figure:first-child .second-ink path")) == 0
 }
