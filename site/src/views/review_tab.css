@@ -9,7 +9,7 @@
 
 .queue { max-height: 21rem; margin: 0 -0.5rem; padding: 0; overflow-y: auto; list-style: none; }
 .queue li { margin: 0; }
-.queue button { display: flex; align-items: center; gap: 0.75rem; width: 100%; padding: 0.5rem; border-radius: 8px; }
+.queue button { display: flex; justify-content: start; align-items: center; gap: 0.75rem; width: 100%; padding: 0.5rem; border-radius: 8px; }
 .queue button:is(:hover, [aria-current]) { --paper: var(--muted); background: var(--paper); }
 
 .about { display: grid; min-width: 0; text-align: start; }
