@@ -1,9 +1,11 @@
 import site
 import widgets/tabs
+import widgets/toasts
 import ./commands
 import ./state/findings
 import ./state/navigation { Section }
 import ./views/gallery { Gallery }
+import ./views/redraw_tab { RedrawTab }
 import ./views/review_tab { ReviewTab }
 
 const config = site.Config { base: "./" }
@@ -19,9 +21,11 @@ view Page() {
         match navigation.section {
           :icons => <Gallery/>
           :review => <ReviewTab/>
+          :redraw => <RedrawTab/>
         }
       </tabs.Panel>
     </main>
+    <toasts.ToastList/>
   </div>
 }
 
@@ -43,6 +47,7 @@ view SectionTabs() {
 fn work_in(section: Section) -> Int {
   match section {
     :review => findings.queue.size
+    :redraw => findings.to_redraw.icons.size + findings.to_redraw.stuck.size
     else => 0
   }
 }

@@ -46,3 +46,8 @@ pub fn queued(tab: BrowserTab) -> List<Text> {
   go_to(tab, "Review")
   tab.texts(css(".queue .names"))
 }
+
+pub fn to_redraw(tab: BrowserTab) -> List<Text> {
+  go_to(tab, "Redraw")
+  tab.texts(css(".redraws h3"))
+}

@@ -6,7 +6,7 @@ import ../art/likeness { Looks }
 import ../art/svg
 import ../rules/pairs { IconId, Pair, PixelSize, Screen, pairs_on }
 import ../rules/queue { Percent, queue_for }
-import ../rules/redraw { confusable_pairs }
+import ../rules/redraw { confusable_pairs, redraw_list }
 import ./workspace
 
 const usual_threshold: Percent = 90
@@ -24,6 +24,7 @@ live scores = Map.of_pairs(pairs_on(@screens).map(pair => (pair, measure(pair, @
 pub live closest_first = @scores.keys().sorted_by(pair => -@scores[pair])
 pub live queue = queue_by(@scores)
 pub live confusable = confusable_pairs(workspace.set)
+pub live to_redraw = redraw_list(workspace.set)
 pub live judged_count = @scores.count((pair, _) => workspace.set.verdict(pair) is not none)
 live queued = Set.of(@queue)
 

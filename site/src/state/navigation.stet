@@ -5,6 +5,7 @@ import ./review
 pub table Section | label: Str {
   icons           | "Icons"
   review          | "Review"
+  redraw          | "Redraw"
 }
 
 pub var section = Section.icons
