@@ -7,6 +7,7 @@ import ./state/navigation { Section }
 import ./views/gallery { Gallery }
 import ./views/redraw_tab { RedrawTab }
 import ./views/review_tab { ReviewTab }
+import ./views/screens_tab { ScreensTab }
 
 const config = site.Config { base: "./" }
 
@@ -20,6 +21,7 @@ view Page() {
       <tabs.Panel id="sections" class="panel">
         match navigation.section {
           :icons => <Gallery/>
+          :screens => <ScreensTab/>
           :review => <ReviewTab/>
           :redraw => <RedrawTab/>
         }

@@ -4,6 +4,7 @@ import ./review
 
 pub table Section | label: Str {
   icons           | "Icons"
+  screens         | "Screens"
   review          | "Review"
   redraw          | "Redraw"
 }

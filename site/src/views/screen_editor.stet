@@ -1,0 +1,94 @@
+// The dialog that adds a screen, or changes one.
+import text_search
+import widgets/combobox { MultiSelect, Option }
+import widgets/dialog
+import ../rules/icon_set { ScreenId }
+import ../rules/pairs { IconId, PixelSize, Screen }
+import ../state/workspace { name_of }
+import ./pictures { IconPicture }
+
+// `id` is none for a screen that's being added.
+pub view ScreenEditor(id: ScreenId?, screen: Screen, on.close) {
+  var draft = screen
+
+  fn save() {
+    if @draft.name.is_blank() { return }
+    saved = Screen { ..@draft, name: @draft.name.trim() }
+    workspace.change(set => {
+      if id is some(existing) { set.replace_screen(existing, saved) } else { set.add_screen(saved) }
+    })
+
+    on.close()
+  }
+
+  fn remove(existing: ScreenId) {
+    on.close()
+    workspace.change(set => set.remove_screen(existing))
+  }
+
+  <dialog.AlertDialog class="roomy" aria-label="Screen" on.close={on.close()}>
+    <form on.submit={save()}>
+      <h2>
+        if id is none { "Add a screen" } else { "Edit {screen.name}" }
+      </h2>
+      <div class="columns">
+        <label>"Name" <input value={edit @draft.name} placeholder="Toolbar" autofocus/></label>
+        <label>
+          "Icons are {@draft.size} px"
+          <input type="range" min="8" max="48" value={edit @draft.size}/>
+        </label>
+      </div>
+      <IconPicker chosen={edit @draft.icons}/>
+      <footer>
+        if id is some(existing) {
+          <button type="button" class="ghost danger apart" on.click={remove(existing)}>
+            "Remove screen"
+          </button>
+        }
+        <button type="button" on.click={on.close()}>"Cancel"</button>
+        <button class="primary" disabled={@draft.name.is_blank()}>"Save"</button>
+      </footer>
+    </form>
+  </dialog.AlertDialog>
+}
+
+view IconPicker(edit chosen: List<IconId>) {
+  var search = ""
+  live matching =
+    workspace.set.icons.keys().filter(id => text_search.contains(name_of(id), @search))
+  live unchosen = workspace.set.icons.keys().filter(id => not @chosen.has(id))
+
+  <div class="stack" style.gap="0.4rem">
+    <div class="row">
+      <label for="screen-icons">"Icons on it"</label>
+      <button
+        type="button"
+        class="link end"
+        disabled={@unchosen.is_empty()}
+        on.click={@chosen += @unchosen}
+      >
+        "Add every icon"
+      </button>
+    </div>
+    <MultiSelect
+      id="screen-icons"
+      placeholder="Type a name"
+      no_options="No other icon has that name."
+      chosen={@chosen.map(option_for)}
+      options={@matching.map(option_for)}
+      on.search={@search = value}
+      on.change={@chosen = value.filter_map(option => option.value.to_int())}
+    >
+      view row(option) { <NamedIcon option={option}/> }
+      view chip(option) { <NamedIcon option={option}/> }
+    </MultiSelect>
+  </div>
+}
+
+fn option_for(id: IconId) -> Option { Option { value: "{id}", label: name_of(id) } }
+
+view NamedIcon(option: Option) {
+  id = option.value.to_int() else return
+
+  <span class="named-icon"><IconPicture id={id}/>{option.label}</span>
+}

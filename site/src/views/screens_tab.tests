@@ -1,0 +1,61 @@
+import test_tabs { BrowserTab, css, role }
+import ../steps { blocks, go_to, judge, open_with, queued, to_redraw }
+
+with test_tabs
+
+fn resize_toolbar(tab: BrowserTab, size: Str) {
+  go_to(tab, "Screens")
+  tab.click("Edit Toolbar")
+  tab.type(css("dialog [type=range]"), size)
+  tab.click("Save")
+}
+
+test "an arc joins each close pair, in the color of its verdict" {
+  tab = open_with(blocks())
+  judge(tab, ["confusable"])
+  go_to(tab, "Screens")
+  expect tab.texts(css(".diagram li")) == ["wide", "medium", "narrow", "sliver", "twin", "sliver"]
+  expect tab.count(css(".arcs path")) == 2
+  expect tab.attribute(css(".arcs .confusable"), "d") == "M0 1A0.5 0.40 0 0 1 1 1"
+  expect tab.attribute(css(".arcs .waiting"), "d") == "M1 1A0.5 0.40 0 0 1 2 1"
+  expect tab.texts(css(".verdict")) == ["1 to review", "1 confusable", "No close pairs"]
+}
+
+test "identical icons are queued only while they share a screen" {
+  tab = open_with(blocks())
+  go_to(tab, "Screens")
+  tab.click("Add a screen")
+  expect tab.is_disabled("Save")
+  tab.type("Name", "Menu")
+  for name in ["twin", "wide"] {
+    tab.type(css("#screen-icons"), name)
+    tab.click(role(:option, name))
+  }
+
+  tab.click("Save")
+  expect queued(tab) == ["wide and twin", "wide and medium", "medium and narrow"]
+  go_to(tab, "Screens")
+  tab.click("Edit Menu")
+  tab.click("Remove screen")
+  expect queued(tab) == ["wide and medium", "medium and narrow"]
+}
+
+test "verdicts stay with the size that they were given at" {
+  tab = open_with(blocks())
+  judge(tab, ["confusable", "confusable"])
+  resize_toolbar(tab, "12")
+  expect queued(tab) == ["wide and medium", "medium and narrow"] and to_redraw(tab).is_empty()
+  resize_toolbar(tab, "16")
+  expect queued(tab).is_empty() and to_redraw(tab) == ["medium"]
+}
+
+test "a canceled edit is forgotten" {
+  tab = open_with(blocks())
+  go_to(tab, "Screens")
+  tab.click("Edit Dock")
+  tab.click("Add every icon")
+  expect tab.count(css(".chip")) == 5
+  tab.click("Cancel")
+  tab.click("Edit Dock")
+  expect tab.count(css(".chip")) == 2
+}
