@@ -50,6 +50,20 @@ pub fn parse(source: Str) -> Drawing {
   finished(layers)
 }
 
+pub fn problem_with(source: Str) -> Text? {
+  _ = parse(source) catch e { return e.reason }
+  none
+}
+
+// For a source that `problem_with` has passed, or whose problem is being shown.
+pub fn drawing_or_blank(source: Str) -> Drawing {
+  parse(source) catch _ { Drawing {} }
+}
+
+// Design tools often clip an icon to its own frame, which changes nothing. So a clip path is
+// ignored with a warning, and isn't refused.
+pub fn is_clipped(source: Str) -> Bool { source.contains("clip-path") }
+
 fn style_of(tag: Tag, open: [OpenElement]) -> Style? {
   parent = open.last() else {
     if tag.name != "svg" {

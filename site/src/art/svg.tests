@@ -2,10 +2,7 @@ fn layers_in(shapes: Str) -> List<Text> {
   parse(`<svg viewBox="0 0 24 24">` + shapes + "</svg>").layers.map(layer => layer.to_svg())
 }
 
-fn problem(source: Str) -> Text {
-  _ = parse(source) catch e { return e.reason }
-  "none"
-}
+fn problem(source: Str) -> Text { problem_with(source) else "none" }
 
 test "paint and transforms are inherited, and end with their group" {
   found = layers_in(

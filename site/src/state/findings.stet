@@ -17,7 +17,7 @@ pub live threshold = @saved_threshold.value
 live sources = Map.of_pairs(workspace.set.icons.map((id, icon) => (id, Text(icon.source()))))
 live screens = workspace.set.screens.values()
 
-live drawings = Map.of_pairs(@sources.map((id, source) => (id, drawing_or_blank(source))))
+live drawings = Map.of_pairs(@sources.map((id, source) => (id, svg.drawing_or_blank(source))))
 live looks = render_screens(@screens, @drawings)
 live scores = Map.of_pairs(pairs_on(@screens).map(pair => (pair, measure(pair, @looks))))
 
@@ -35,11 +35,6 @@ pub fn is_queued(pair: Pair) -> Bool { @queued.has(pair) }
 pub fn drawing_of(id: IconId) -> Drawing? { @drawings.get(id) }
 pub fn looks_of(id: IconId, size: PixelSize) -> Looks? { @looks.get((id, size)) }
 pub fn likeness_of(pair: Pair) -> Percent { @scores.get(pair) else 0 }
-
-// The page saves only drawings that it can read, but a saved set may have been edited by hand.
-pub fn drawing_or_blank(source: Str) -> Drawing {
-  svg.parse(source) catch _ { Drawing {} }
-}
 
 fn queue_by(measured: Map<Pair, Percent>) -> List<Pair> {
   queue_for(workspace.set, @threshold, pair => measured[pair])

@@ -1,26 +1,37 @@
 // The Icons tab.
-import ../rules/icon { Icon }
+import icons { Icon }
 import ../rules/pairs { IconId }
 import ../state/findings
 import ../state/workspace
+import ./paste_dialog { PasteDialog }
 import ./pictures { IconPicture }
 import ./spotlight { Spotlight }
 
 pub view Gallery() {
+  var is_pasting = false
+
   if findings.closest_first.first() is some(pair) { <Spotlight pair={pair}/> }
   <header class="heading">
     <hgroup>
       <h2>{workspace.set.icons.size.with_noun("icon", "icons")}</h2>
     </hgroup>
+    <button on.click={@is_pasting = true}><Icon name={icons.plus}/>"Add icons"</button>
   </header>
+  if workspace.set.icons.is_empty() {
+    <p class="empty">"Add your own icons, by pasting their SVG."</p>
+  }
+  if @is_pasting { <PasteDialog on.close={@is_pasting = false}/> }
   <ul class="tiles">
-    for id, icon in workspace.set.icons { <li><Tile id={id} icon={icon}/></li> }
+    for id, _ in workspace.set.icons { <li><Tile id={id}/></li> }
   </ul>
 }
 
-view Tile(id: IconId, icon: Icon) {
+view Tile(id: IconId) {
   <div class="tile">
     <IconPicture id={id}/>
-    <span class="name">{icon.name}</span>
+    <span class="name">{workspace.name_of(id)}</span>
+    if not workspace.set.screens.any((_, screen) => screen.icons.has(id)) {
+      <span class="name warning">"on no screen"</span>
+    }
   </div>
 }

@@ -1,0 +1,57 @@
+// Finds the icons in whatever a designer pastes.
+import html
+import ./generate { line_icon }
+import ./path
+
+const max_name_bytes = 60
+
+pub data Pasted { name: Text, source: Text }
+
+// Each <svg> is one icon. With no <svg>, the whole text is one icon's shapes or path data.
+pub fn icons_in(text: Str) -> List<Pasted> {
+  if text.is_blank() { return [] }
+  var found = List<Pasted>(), tokens = html.tokenizer(text)
+  var label = "", start = 0, depth = 0
+  loop {
+    if depth == 0 { start = tokens.position }
+    token = tokens.next() else break
+    match token {
+      :start(tag) if tag.name == "svg" and not tag.is_self_closing => depth += 1
+      :end(name) if name == "svg" and depth > 0 => {
+        depth -= 1
+        if depth == 0 {
+          found.push(named(replace(edit label, ""), text[start..tokens.position]))
+        }
+      }
+      :text(words) if depth == 0 => label += words
+      else => {}
+    }
+  }
+
+  if depth > 0 { found.push(named(label, text[start..])) }
+  if found.is_empty() { [named("", as_svg(text))] } else { found }
+}
+
+// Gives loose shapes a 24-unit viewBox. Path data is filled if it's closed, and otherwise stroked.
+pub fn as_svg(text: Str) -> Text {
+  trimmed = text.trim()
+  if trimmed.contains("<svg") { return trimmed }
+  if trimmed.starts_with("<") { return "<svg viewBox=\"0 0 24 24\">{trimmed}</svg>" }
+  is_closed = path.parse(trimmed).all(outline => outline.is_closed) catch _ { false }
+  if is_closed { as_svg("<path d=\"{trimmed}\"/>") } else { line_icon(trimmed) }
+}
+
+// A name on the line before an <svg> wins over the one inside it.
+fn named(label: Str, source: Str) -> Pasted {
+  name = if label.trim().lines().last() is some(line) { Text(line) } else { own_name(source) }
+  Pasted {
+    name: if name.is_blank() { "icon" } else { name.trim().first_bytes(max_name_bytes) },
+    source,
+  }
+}
+
+fn own_name(source: Str) -> Text {
+  if source.cut_text("<title>").1 is some(rest) { return html.unescape(rest.cut('<').0) }
+  [:start(svg), ..] = html.tokens(source) else return ""
+  svg.get("aria-label") else svg.get("data-icon") else svg.get("id") else ""
+}

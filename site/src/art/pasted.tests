@@ -1,0 +1,40 @@
+import ./svg
+
+test "each svg is one icon, named by its label, its title or its id" {
+  text = "<?xml version='1.0'?>\nnotes\ncafé\n<svg id='a'>é</svg>\r\n"
+    + "<!-- license --><svg id='b'><title>R&amp;D</title></svg><svg id='c'></svg><svg><svg></svg></svg>"
+  expect icons_in(text).map(icon => icon.name) == ["café", "R&D", "c", "icon"]
+  expect icons_in(text)[0].source == "<svg id='a'>é</svg>"
+  expect icons_in(text)[3].source == "<svg><svg></svg></svg>"
+  expect icons_in(" \n").is_empty()
+}
+
+test "an svg that's cut short isn't dropped in silence" {
+  expect icons_in("<svg></svg><svg><path").map(icon => icon.source) == ["<svg></svg>", "<svg><path"]
+}
+
+test "loose shapes and path data are accepted" {
+  expect svg.parse(as_svg("<circle r='4'/>")).layers.size == 1
+  expect svg.parse(as_svg("M2 2h9v9z")).layers[0].brush is :fill(_)
+  expect svg.parse(as_svg("M2 2h9v9")).layers[0].brush is :stroke(_)
+}
+
+const pieces = [
+  "<svg>",
+  "</svg>",
+  "<g ",
+  "</g>",
+  "<path d='M1 1h4v4z'/>",
+  "<title>",
+  "é",
+  "\r\n",
+  ">",
+  "\u{feff}",
+]
+
+test "no jumble of markup panics" (choices: List<u8>, extra: Text) {
+  text = choices.map(choice => Text(pieces[choice % pieces.size])).join("") + extra
+  for icon in icons_in(text) {
+    _ = svg.parse(icon.source) catch _ { continue }
+  }
+}

@@ -1,0 +1,133 @@
+// The dialog that adds icons, from pasted text or from files.
+import uploads
+import extra/code_view { CodeField }
+import widgets/dialog
+import widgets/toasts
+import ../art/pasted { Pasted }
+import ../art/svg
+import ../rules/icon_set { IconSet, ScreenId }
+import ../rules/pairs { Screen }
+import ../state/workspace
+import ./pictures { Vector }
+
+const example =
+  "save\n<svg viewBox=\"0 0 24 24\">…</svg>\n\nopen\n<svg viewBox=\"0 0 24 24\">…</svg>"
+
+pub view PasteDialog(on.close) {
+  var text = ""
+  var chosen_screens = Set<ScreenId>()
+  var makes_screen = workspace.set.screens.is_empty()
+  live found = pasted.icons_in(@text)
+  live readable = @found.filter(icon => svg.problem_with(icon.source) is none)
+
+  action read_file(file: File) {
+    queue if running
+
+    @text += await labeled_contents(file)
+  }
+
+  fn add() {
+    if @readable.is_empty() { return }
+    workspace.change(set => add_icons(edit set, @readable, @chosen_screens.keys(), @makes_screen))
+    toasts.show("Added {@readable.size.with_noun("icon", "icons")}.", kind: :success)
+    on.close()
+  }
+
+  <dialog.AlertDialog class="roomy" aria-label="Add icons" on.close={on.close()}>
+    <form on.submit={add()}>
+      <hgroup>
+        <h2>"Add icons"</h2>
+        <p>
+          "Paste as many SVGs as you like, each under its name. Bare shapes or path data work too."
+        </p>
+      </hgroup>
+      <uploads.DropZone class="stack" on.files={for file in value { read_file(file) }}>
+        <CodeField
+          aria-label="SVG"
+          language="html"
+          line_numbers={false}
+          placeholder={example}
+          value={edit @text}
+          autofocus
+        />
+        <div class="row">
+          <uploads.FileButton
+            class="small"
+            accept=".svg"
+            on.files={for file in value { read_file(file) }}
+          >
+            "Choose SVG files"
+          </uploads.FileButton>
+          <small class="muted">"or drop them here"</small>
+        </div>
+      </uploads.DropZone>
+      if not @found.is_empty() { <Previews found={@found}/> }
+      <ScreenChoices chosen={edit @chosen_screens} makes_screen={edit @makes_screen}/>
+      <footer>
+        <button type="button" on.click={on.close()}>"Cancel"</button>
+        <button class="primary" disabled={@readable.is_empty()}>
+          "Add {@readable.size.with_noun("icon", "icons")}"
+        </button>
+      </footer>
+    </form>
+  </dialog.AlertDialog>
+}
+
+view Previews(found: [Pasted]) {
+  <ul class="previews">
+    for at, icon in found key at {
+      if svg.problem_with(icon.source) is some(problem) {
+        <li class="problem danger">"Can’t add “{icon.name}”. {problem}"</li>
+      } else {
+        <li class="preview"><Vector drawing={svg.drawing_or_blank(icon.source)}/>{icon.name}</li>
+      }
+    }
+  </ul>
+  if found.any(icon => svg.is_clipped(icon.source)) { <ClipNote/> }
+}
+
+pub view ClipNote() {
+  <small class="warning">"Clip paths are ignored, so check that the preview looks right."</small>
+}
+
+view ScreenChoices(edit chosen: Set<ScreenId>, edit makes_screen: Bool) {
+  <fieldset class="choices">
+    <legend>"Put them on"</legend>
+    for id, screen in workspace.set.screens {
+      <label>
+        <input
+          type="checkbox"
+          checked={@chosen.has(id)}
+          on.change={if checked { @chosen.add(id) } else { @chosen.swap_remove(id) }}
+        />
+        {screen.name}
+      </label>
+    }
+    <label><input type="checkbox" checked={edit @makes_screen}/>"A new screen"</label>
+  </fieldset>
+}
+
+// A file's text under its name, just as if both had been pasted. It's empty if the file won't do.
+fn labeled_contents(file: File) -> Text {
+  name = Files.name(file)
+  if Files.size(file) <= svg.max_source_bytes
+      and await Files.read_text(file) is some(text)
+      and text.contains("<svg") {
+    return "\n{name.strip_suffix(".svg") else name}\n{text.trim()}\n"
+  }
+
+  toasts.show("{name} isn’t an SVG of {svg.max_source_bytes / 1000} KB or less.", kind: :error)
+  ""
+}
+
+fn add_icons(edit set: IconSet, icons: [Pasted], screens: [ScreenId], makes_screen: Bool) {
+  added = icons.map(icon => set.add_icon(set.unused_name(icon.name), icon.source))
+  for id in screens {
+    screen = set.screens.get(id) else continue
+    set.replace_screen(id, Screen { ..screen, icons: screen.icons + added })
+  }
+
+  if makes_screen {
+    set.add_screen(Screen { name: "Screen {set.screens.size + 1}", size: 16, icons: added })
+  }
+}

@@ -1,0 +1,45 @@
+import test_tabs { css, wait }
+import ../rules/icon_set { IconSet }
+import ../steps { block, blocks, open_with, queued }
+
+with test_tabs
+
+test "the first icons that are pasted get a screen, and are compared at once" {
+  tab = open_with(IconSet())
+  tab.click("Add icons")
+  expect tab.is_disabled("Add 0 icons")
+  tab.type("SVG", "save\n{block(18.0)}\nsave\n{block(16.5)}")
+  tab.click("Add 2 icons")
+  expect queued(tab) == ["save and save-2"]
+}
+
+test "an icon that can't be read is explained, and the rest go on the chosen screen" {
+  tab = open_with(blocks())
+  tab.click("Add icons")
+  tab.type("SVG", "letter <svg><text>A</text></svg> copy {block(18.0)}")
+  expect tab.texts(css(".problem"))
+    == ["Can’t add “letter”. This has <text> in it. Flatten it to plain shapes first."]
+  expect tab.attribute(css(".preview path"), "d") == "M3 3L21 3L21 21L3 21Z"
+  tab.click("Dock")
+  tab.click("Add 1 icon")
+  expect queued(tab) == ["twin and copy", "wide and medium", "medium and narrow"]
+}
+
+test "dropped files are named after themselves, and an icon on no screen says so" {
+  tab = open_with(blocks())
+  tab.add_file("door.svg", "image/svg+xml", "<?xml version='1.0'?>\n{block(9.0)}".bytes)
+  tab.add_file("notes.txt", "text/plain", "hello".bytes)
+  tab.click("Add icons")
+  tab.drop_files(css(".drop-zone"), ["door.svg", "notes.txt"])
+  wait(100ms)
+  expect tab.is_visible("notes.txt isn’t an SVG of 20 KB or less.")
+  tab.click("Add 1 icon")
+  expect tab.texts(css("li:last-child .tile span")) == ["door", "on no screen"]
+}
+
+test "a clip path gets a warning" {
+  tab = open_with(blocks())
+  tab.click("Add icons")
+  tab.type("SVG", "<circle r='9' clip-path='url(#a)'/>")
+  expect tab.is_visible("Clip paths are ignored, so check that the preview looks right.")
+}
