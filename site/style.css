@@ -71,6 +71,6 @@ body { background: light-dark(#f6f4f0, #0e0d11); }
   white-space: nowrap;
 }
 
-dialog.roomy { --paper: var(--popover); width: min(44rem, 100vw - 1rem); max-width: none; }
+dialog.roomy { --paper: var(--popover); width: min(var(--dialog-width, 44rem), 100vw - 1rem); max-width: none; }
 dialog h2 { overflow-wrap: anywhere; }
 footer .apart { margin-inline-end: auto; }

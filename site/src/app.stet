@@ -4,7 +4,9 @@ import widgets/toasts
 import ./commands
 import ./state/findings
 import ./state/navigation { Section }
+import ./state/workspace
 import ./views/gallery { Gallery }
+import ./views/icon_editor { IconEditor }
 import ./views/redraw_tab { RedrawTab }
 import ./views/review_tab { ReviewTab }
 import ./views/screens_tab { ScreensTab }
@@ -27,6 +29,9 @@ view Page() {
         }
       </tabs.Panel>
     </main>
+    if navigation.edited_icon is some(id) and workspace.set.icons.get(id) is some(icon) {
+      <IconEditor key={id} id={id} icon={icon} on.close={navigation.close_editor()}/>
+    }
     <toasts.ToastList/>
   </div>
 }

@@ -36,6 +36,19 @@ pub fn drawing_of(id: IconId) -> Drawing? { @drawings.get(id) }
 pub fn looks_of(id: IconId, size: PixelSize) -> Looks? { @looks.get((id, size)) }
 pub fn likeness_of(pair: Pair) -> Percent { @scores.get(pair) else 0 }
 
+pub fn pairs_with(id: IconId) -> List<Pair> { @closest_first.filter(pair => pair.has(id)) }
+
+// How alike each of an icon's pairs would be if it had this drawing, closest first.
+pub fn try_drawing(id: IconId, draft: Drawing) -> List<(Pair, Percent)> {
+  var by_size = Map<PixelSize, Looks>(), tried = List<(Pair, Percent)>()
+  for pair in pairs_with(id) {
+    rendered = by_size.get_or_insert_by(pair.size, () => Looks(draft, pair.size))
+    tried.push((pair, likeness.between(rendered, @looks[(pair.partner_of(id), pair.size)])))
+  }
+
+  tried.sorted_by(((_, score)) => -score)
+}
+
 fn queue_by(measured: Map<Pair, Percent>) -> List<Pair> {
   queue_for(workspace.set, @threshold, pair => measured[pair])
 }

@@ -1,5 +1,5 @@
-// Which tab is open.
-import ../rules/pairs { Pair }
+// Which tab is open, and which icon is being edited.
+import ../rules/pairs { IconId, Pair }
 import ./review
 
 pub table Section | label: Str {
@@ -10,6 +10,10 @@ pub table Section | label: Str {
 }
 
 pub var section = Section.icons
+pub var edited_icon: IconId? = none
+
+pub fn open_editor(id: IconId) { @edited_icon = id }
+pub fn close_editor() { @edited_icon = none }
 
 pub fn go_to(next: Section) {
   review.stop()

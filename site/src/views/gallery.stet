@@ -2,6 +2,7 @@
 import icons { Icon }
 import ../rules/pairs { IconId }
 import ../state/findings
+import ../state/navigation
 import ../state/workspace
 import ./paste_dialog { PasteDialog }
 import ./pictures { IconPicture }
@@ -14,6 +15,7 @@ pub view Gallery() {
   <header class="heading">
     <hgroup>
       <h2>{workspace.set.icons.size.with_noun("icon", "icons")}</h2>
+      <p>"Open one to revise it, or to lock it against redrawing."</p>
     </hgroup>
     <button on.click={@is_pasting = true}><Icon name={icons.plus}/>"Add icons"</button>
   </header>
@@ -27,11 +29,17 @@ pub view Gallery() {
 }
 
 view Tile(id: IconId) {
-  <div class="tile">
+  live needs_redraw = findings.to_redraw.icons.has(id)
+
+  <button class="plain tile" class.confusable={@needs_redraw} on.click={navigation.open_editor(id)}>
+    if workspace.set.is_locked(id) {
+      <i class="lock" role="img" aria-label="locked"><Icon name={icons.lock}/></i>
+    }
     <IconPicture id={id}/>
     <span class="name">{workspace.name_of(id)}</span>
     if not workspace.set.screens.any((_, screen) => screen.icons.has(id)) {
       <span class="name warning">"on no screen"</span>
     }
-  </div>
+    if @needs_redraw { <span class="name danger">"to redraw"</span> }
+  </button>
 }

@@ -71,6 +71,9 @@ view Redraw(id: IconId) {
       for pair in pairs_with(id) key pair { <Partner id={pair.partner_of(id)} pair={pair}/> }
     </ul>
     <footer class="row">
+      <button aria-label="Revise {name_of(id)}" on.click={navigation.open_editor(id)}>
+        <Icon name={icons.pen_tool}/>"Revise"
+      </button>
       <button class="ghost" aria-label="Lock {name_of(id)}" on.click={set_locked(id, true)}>
         <Icon name={icons.lock}/>"Lock"
       </button>
