@@ -68,3 +68,14 @@ test "a removed icon takes its pairs with it" {
   tab.click("Remove icon")
   expect tab.is_visible("4 icons") and queued(tab) == ["medium and narrow"]
 }
+
+test "a sketch is saved as a new version" {
+  tab = open_with(blocks())
+  open_editor(tab, "wide")
+  tab.click("Tilted")
+  tilted = tab.value("SVG")
+  tab.click("Save")
+  open_editor(tab, "wide")
+  expect tilted != block(18.0) and tab.value("SVG") == tilted
+  expect tab.attribute("Version 2", "aria-pressed") == "true"
+}

@@ -124,7 +124,7 @@ fn add_icons(edit set: IconSet, icons: [Pasted], screens: [ScreenId], makes_scre
   added = icons.map(icon => set.add_icon(set.unused_name(icon.name), icon.source))
   for id in screens {
     screen = set.screens.get(id) else continue
-    set.replace_screen(id, Screen { ..screen, icons: screen.icons + added })
+    set.replace_screen(id, Screen { ..screen, icons: screen.icons + copy added })
   }
 
   if makes_screen {

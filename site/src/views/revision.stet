@@ -1,6 +1,7 @@
 // The parts of the icon editor that show how a drawing would fare before it's saved.
 import ../art/drawing { Drawing }
 import ../art/likeness { Looks }
+import ../art/sketches { Sketch }
 import ../art/svg
 import ../rules/icon { Icon }
 import ../rules/pairs { IconId, PixelSize }
@@ -49,10 +50,16 @@ view Score(percent: Int) {
 }
 
 pub view StartingPoints(id: IconId, icon: Icon, edit text: Text) {
+  live saved = svg.drawing_or_blank(icon.source())
+
   <h3>"Start from " <small>"with its likeness to its closest neighbor"</small></h3>
   <div class="starting-points">
     for at, source in icon.versions key at {
       <StartingPoint id={id} label="Version {at + 1}" source={source} text={edit @text}/>
+    }
+    for sketch in Sketch.all {
+      sketched = sketch.apply(@saved) else continue
+      <StartingPoint id={id} label={sketch.label} source={sketched.to_svg()} text={edit @text}/>
     }
   </div>
 }
