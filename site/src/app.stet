@@ -7,6 +7,7 @@ import ./state/navigation { Section }
 import ./state/workspace
 import ./views/gallery { Gallery }
 import ./views/icon_editor { IconEditor }
+import ./views/pairs_tab { PairsTab }
 import ./views/redraw_tab { RedrawTab }
 import ./views/review_tab { ReviewTab }
 import ./views/screens_tab { ScreensTab }
@@ -26,6 +27,7 @@ view Page() {
           :screens => <ScreensTab/>
           :review => <ReviewTab/>
           :redraw => <RedrawTab/>
+          :pairs => <PairsTab/>
         }
       </tabs.Panel>
     </main>

@@ -7,6 +7,7 @@ pub table Section | label: Str {
   screens         | "Screens"
   review          | "Review"
   redraw          | "Redraw"
+  pairs | "Pairs"
 }
 
 pub var section = Section.icons
