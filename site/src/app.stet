@@ -1,12 +1,14 @@
 import site
 import widgets/tabs
 import widgets/toasts
+import widgets/tooltips
 import ./commands
 import ./state/findings
 import ./state/navigation { Section }
 import ./state/workspace
 import ./views/gallery { Gallery }
 import ./views/icon_editor { IconEditor }
+import ./views/masthead { Masthead }
 import ./views/pairs_tab { PairsTab }
 import ./views/redraw_tab { RedrawTab }
 import ./views/review_tab { ReviewTab }
@@ -16,9 +18,7 @@ const config = site.Config { base: "./" }
 
 view Page() {
   <div class="app" on.keydown={commands.press(event)}>
-    <header class="masthead">
-      <h1><Logo/>"Icons Too Much Alike"</h1>
-    </header>
+    <Masthead/>
     <main>
       <SectionTabs/>
       <tabs.Panel id="sections" class="panel">
@@ -35,6 +35,7 @@ view Page() {
       <IconEditor key={id} id={id} icon={icon} on.close={navigation.close_editor()}/>
     }
     <toasts.ToastList/>
+    <tooltips.Tooltips/>
   </div>
 }
 
@@ -59,11 +60,4 @@ fn work_in(section: Section) -> Int {
     :redraw => findings.to_redraw.icons.size + findings.to_redraw.stuck.size
     else => 0
   }
-}
-
-view Logo() {
-  <svg class="logo" viewBox="0 0 32 24" fill="none" stroke-width="3" aria-hidden="true">
-    <circle class="first-ink" cx="12" cy="12" r="9.5" stroke="currentColor"/>
-    <rect class="second-ink" x="11" y="3" width="18" height="18" rx="6" stroke="currentColor"/>
-  </svg>
 }

@@ -1,4 +1,5 @@
-import test_tabs { css, open_tab }
+import test_tabs { css, open_tab, wait }
+import ./steps { blocks, flash_time, judge, open_with, queued, to_redraw }
 
 with test_tabs
 
@@ -6,4 +7,36 @@ test "the first visit has a generated set, with its closest pair in the spotligh
   tab = open_tab("/")
   expect tab.is_visible("28 icons") and tab.count(css(".tile")) == 28
   expect tab.texts(css(".spotlight b")) == ["hexagon-check", "hexagon-lines", "12 px"]
+}
+
+test "a verdict can be undone and redone" {
+  tab = open_with(blocks())
+  expect tab.is_disabled("Undo")
+  judge(tab, ["distinct", "confusable"])
+  tab.press("ctrl+z")
+  expect queued(tab) == ["medium and narrow"] and to_redraw(tab).is_empty()
+  tab.click("Redo")
+  expect queued(tab).is_empty() and to_redraw(tab).size == 1
+}
+
+test "two tabs that review at once keep each other's verdicts" {
+  first = open_with(blocks())
+  second = open_tab("/")
+  for tab in [first, second] { tab.click("Review 2 close pairs") }
+  wait(flash_time)
+  first.press("c")
+
+  // The second tab has moved on to a pair that it hasn't shown yet.
+  second.press("d")
+  wait(flash_time)
+  second.press("c")
+  expect to_redraw(first) == ["medium"] and first.is_visible("In 2 confusable pairs")
+  expect first.is_disabled("Undo")
+}
+
+test "work goes on when the browser's storage is full" {
+  tab = open_with(blocks())
+  tab.set_storage_full(true)
+  judge(tab, ["confusable", "confusable"])
+  expect to_redraw(tab) == ["medium"] and tab.is_visible("In 2 confusable pairs")
 }

@@ -1,21 +1,41 @@
 // The set that's being worked on, which is saved in the browser.
+import extra/undo
 import storage
 import ../art/generate { generated_set }
 import ../rules/icon_set { IconSet }
 import ../rules/pairs { IconId, Pair }
 
 const first_visit_seed = 2
+const undo_steps = 100
 
-live saved = storage.slot("icon-set", generated_set(first_visit_seed))
+var history = undo.History<IconSet>.new(undo_steps)
+
+// An Undo after another tab's change would erase that tab's work, so the history ends there.
+live saved = storage.slot("icon-set", generated_set(first_visit_seed), on.outside_change: @history.clear())
 
 pub live set = @saved.value
+pub live can_undo = @history.can_undo()
+pub live can_redo = @history.can_redo()
 
 pub fn change(make_change: fn(edit IconSet)) {
   @saved.read_again()
   var changed = copy @set
   make_change(edit changed)
   if changed == @set { return }
+  @history.record(@set)
   @saved.set(changed)
+}
+
+pub fn step_back() {
+  @saved.read_again()
+  var restored = copy @set
+  if @history.undo(edit restored) { @saved.set(restored) }
+}
+
+pub fn step_forward() {
+  @saved.read_again()
+  var restored = copy @set
+  if @history.redo(edit restored) { @saved.set(restored) }
 }
 
 pub fn name_of(id: IconId) -> Text { @set.icons.get(id)?.name else "" }
