@@ -15,11 +15,12 @@ pub data Showing { pair: Pair, first_source: Text, second_source: Text }
 data Versions { first: Size, second: Size }
 Versions is Json
 
+// The fields have no defaults, or any JSON object at all would read as an empty set.
 pub type IconSet {
-  pub readonly icons: Map<IconId, Icon> = Map(),
-  pub readonly screens: Map<ScreenId, Screen> = Map(),
-  verdicts: Map<Pair, Map<Versions, Verdict>> = Map(),
-  next_id: Int = 0,
+  pub readonly icons: Map<IconId, Icon>,
+  pub readonly screens: Map<ScreenId, Screen>,
+  verdicts: Map<Pair, Map<Versions, Verdict>>,
+  next_id: Int,
 }
   claim every id, _ in @icons { id < @next_id }
   claim every id, _ in @screens { id < @next_id }
@@ -40,7 +41,7 @@ fn are_on_real_drawings(
   given.all((on, _) => on.first < first.versions.size and on.second < second.versions.size)
 }
 
-pub fn IconSet.new() -> IconSet { IconSet {} }
+pub fn IconSet.new() -> IconSet { IconSet { icons: Map(), screens: Map(), verdicts: Map(), next_id: 0 } }
 
 pub fn IconSet.pairs(self) -> Set<Pair> { pairs_on(@screens.values()) }
 

@@ -20,7 +20,7 @@ pub view Gallery() {
     <button on.click={@is_pasting = true}><Icon name={icons.plus}/>"Add icons"</button>
   </header>
   if workspace.set.icons.is_empty() {
-    <p class="empty">"Add your own icons, by pasting their SVG."</p>
+    <p class="empty">"Choose “Add icons” to paste your own, or “New set” to generate some."</p>
   }
   if @is_pasting { <PasteDialog on.close={@is_pasting = false}/> }
   <ul class="tiles">

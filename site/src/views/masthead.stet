@@ -1,8 +1,11 @@
 // The bar across the top.
 import icons { Icon }
 import ../state/workspace
+import ./set_dialog { SetDialog, download_set }
 
 pub view Masthead() {
+  var is_replacing = false
+
   <header class="masthead">
     <h1><Logo/>"Icons Too Much Alike"</h1>
     <button class="ghost icon" aria-label="Undo" data-tip="Undo" disabled={not workspace.can_undo} on.click={workspace.step_back()}>
@@ -11,7 +14,12 @@ pub view Masthead() {
     <button class="ghost icon" aria-label="Redo" data-tip="Redo" disabled={not workspace.can_redo} on.click={workspace.step_forward()}>
       <Icon name={icons.redo_2}/>
     </button>
+    <button class="ghost icon" aria-label="Download this set" data-tip="Download this set" on.click={download_set()}>
+      <Icon name={icons.download}/>
+    </button>
+    <button on.click={@is_replacing = true}>"New set"</button>
   </header>
+  if @is_replacing { <SetDialog on.close={@is_replacing = false}/> }
 }
 
 view Logo() {

@@ -1,0 +1,81 @@
+// The dialog that replaces the whole set, and the file that a set is shared in.
+import browser
+import icons { Icon }
+import json
+import uploads
+import widgets/dialog
+import ../art/generate { generated_set }
+import ../art/svg
+import ../rules/icon_set { IconSet }
+import ../state/navigation
+import ../state/workspace
+
+const seed_count = 1_000_000_000
+
+pub view SetDialog(on.close) {
+  var problem = ""
+
+  action open_file(file: File) {
+    restart if running
+
+    opened = parse_set(await Files.read_text(file) else "") else {
+      @problem = "{Files.name(file)} isn’t a set that was downloaded from this page."
+      return
+    }
+
+    switch_to(opened)
+    await on.close()
+  }
+
+  fn choose(set: IconSet) {
+    switch_to(set)
+    on.close()
+  }
+
+  <dialog.Dialog aria-label="New set" on.close={on.close()}>
+    <div class="stack">
+      <hgroup>
+        <h2>"New set"</h2>
+        <p>
+          "This replaces your icons, screens and verdicts. Undo brings them back until you leave the page, and a download keeps them for good."
+        </p>
+      </hgroup>
+      <div class="ways">
+        <button on.click={choose(IconSet())}>
+          <Icon name={icons.square_dashed}/>"Start empty"
+        </button>
+        <button on.click={choose(generated_set(Random.below(seed_count)))}>
+          <Icon name={icons.dices}/>"Generate one"
+        </button>
+        <uploads.FileButton
+          accept=".json"
+          multiple={false}
+          on.files={for file in value { open_file(file) }}
+        >
+          <Icon name={icons.folder_open}/>"Open a file"
+        </uploads.FileButton>
+      </div>
+      if not @problem.is_empty() { <p class="danger" role="alert">{@problem}</p> }
+      <footer class="row">
+        <button class="ghost apart" on.click={download_set()}>
+          <Icon name={icons.download}/>"Download this one first"
+        </button>
+        <button autofocus on.click={on.close()}>"Cancel"</button>
+      </footer>
+    </div>
+  </dialog.Dialog>
+}
+
+pub fn download_set() {
+  Files.download(File([json.encode(workspace.set)], "icon-set.json"))
+}
+
+fn parse_set(text: Str) -> IconSet? {
+  set = try json.try_decode<IconSet>(text)
+  if set.icons.all((_, icon) => svg.problem_with(icon.source()) is none) { set } else { none }
+}
+
+fn switch_to(next: IconSet) {
+  workspace.change(set => set = next)
+  navigation.go_to(:icons)
+}

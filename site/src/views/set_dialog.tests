@@ -1,0 +1,44 @@
+import json
+import test_tabs { BrowserTab, css, open_tab, wait }
+import ../rules/icon_set { IconSet }
+import ../steps { blocks, judge, open_with, queued, to_redraw }
+
+with test_tabs
+
+fn open_set_file(tab: BrowserTab, contents: [u8]) {
+  tab.add_file("team.json", "application/json", contents)
+  tab.click("New set")
+  tab.type(css("[type=file]"), "team.json")
+  wait(100ms)
+}
+
+test "a new set replaces the old one, until it's undone" {
+  tab = open_with(blocks())
+  tab.click("New set")
+  tab.click("Start empty")
+  expect tab.is_visible("0 icons")
+  tab.click("New set")
+  tab.click("Generate one")
+  expect tab.count(css(".tile")) > 20
+  tab.click("Undo")
+  tab.click("Undo")
+  expect tab.is_visible("5 icons")
+}
+
+test "a downloaded set opens in another browser, with its verdicts" {
+  tab = open_with(blocks())
+  judge(tab, ["confusable", "confusable"])
+  tab.click("Download this set")
+  colleague = open_tab("/", browser: "colleague")
+  open_set_file(colleague, tab.downloads()[0].body)
+  expect queued(colleague).is_empty() and to_redraw(colleague) == ["medium"]
+}
+
+test "a file that isn't a set changes nothing" {
+  var undrawable = IconSet()
+  undrawable.add_icon("blank", "<svg></svg>")
+  tab = open_with(blocks())
+  open_set_file(tab, each("hello", `{"name":"my-package"}`, json.encode(undrawable)).bytes)
+  expect tab.is_visible("team.json isn’t a set that was downloaded from this page.")
+  expect tab.is_visible("5 icons")
+}
