@@ -4,7 +4,7 @@
 
 :root {
   --font-size: 15px;
-  --night: #17151c;
+  --night: #1a1618;
 
   /* The two icons of a pair keep these colors wherever they're compared. */
   --first-ink: light-dark(#d81e5b, #ff6b9d);
@@ -15,14 +15,28 @@
   --icon-size: 24px;
 }
 
-body { background: light-dark(#f6f4f0, #0e0d11); }
+html, body { background: light-dark(#f6f4f0, #100e0c); }
 
 .app { max-width: 74rem; margin-inline: auto; padding: 0 clamp(0.75rem, 3vw, 2rem) 4rem; }
 .panel { display: grid; grid-template-columns: minmax(0, 1fr); gap: 1.25rem; padding-top: 1.25rem; }
 
-.masthead { display: flex; flex-wrap: wrap; align-items: center; gap: 0.25rem; padding-block: 1rem 0.5rem; }
-.masthead h1 { display: flex; align-items: center; gap: 0.5rem; margin-inline-end: auto; }
-.masthead h1 { font-size: clamp(0.95rem, 3vw, 1.2rem); letter-spacing: -0.02em; }
+.masthead {
+  display: flex;
+  flex-wrap: wrap;
+  align-items: center;
+  gap: 0.25rem;
+  padding-block: 1rem 0.5rem;
+}
+
+.masthead h1 {
+  display: flex;
+  align-items: center;
+  gap: 0.5rem;
+  margin: 0 auto 0 0;
+  font-size: clamp(0.95rem, 3vw, 1.2rem);
+  letter-spacing: -0.02em;
+}
+
 .logo { width: 1.75em; }
 
 .heading { display: flex; flex-wrap: wrap; align-items: center; gap: 0.5rem; }
@@ -36,9 +50,18 @@ body { background: light-dark(#f6f4f0, #0e0d11); }
 .second-ink { color: var(--second-ink); }
 .pair-picture { display: inline-flex; flex: none; gap: 0.4rem; vertical-align: middle; }
 
-.count { min-width: 1.6em; padding-inline: 0.4em; border-radius: 1em; font-size: 0.75rem; background: var(--first-ink); color: var(--background); }
+.count {
+  min-width: 1.6em;
+  padding-inline: 0.4em;
+  border-radius: 1em;
+  font-size: 0.75rem;
+  text-align: center;
+  background: var(--first-ink);
+  color: var(--background);
+}
 
 .block {
+  --background: var(--card);
   display: grid;
   grid-template-columns: minmax(0, 1fr);
   align-content: start;
@@ -71,6 +94,11 @@ body { background: light-dark(#f6f4f0, #0e0d11); }
   white-space: nowrap;
 }
 
-dialog.roomy { --paper: var(--popover); width: min(var(--dialog-width, 44rem), 100vw - 1rem); max-width: none; }
+dialog.roomy {
+  --paper: var(--popover);
+  width: min(var(--dialog-width, 44rem), 100vw - 1rem);
+  max-width: none;
+}
+
 dialog h2 { overflow-wrap: anywhere; }
 footer .apart { margin-inline-end: auto; }

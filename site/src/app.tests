@@ -1,5 +1,5 @@
 import test_tabs { css, open_tab, wait }
-import ./steps { blocks, flash_time, judge, open_with, queued, to_redraw }
+import ./steps { blocks, flash_time, go_to, judge, open_with, queued, to_redraw }
 
 with test_tabs
 
@@ -39,4 +39,15 @@ test "work goes on when the browser's storage is full" {
   tab.set_storage_full(true)
   judge(tab, ["confusable", "confusable"])
   expect to_redraw(tab) == ["medium"] and tab.is_visible("In 2 confusable pairs")
+}
+
+test "every tab fits a phone" {
+  set_time_limit(120s)
+  tab = open_tab("/")
+  tab.resize(360, 740)
+  judge(tab, ["confusable", "confusable"])
+  for section in ["Icons", "Screens", "Review", "Redraw", "Pairs"] {
+    go_to(tab, section)
+    expect not tab.overflows_horizontally(css("html"))
+  }
 }

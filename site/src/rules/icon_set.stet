@@ -41,7 +41,9 @@ fn are_on_real_drawings(
   given.all((on, _) => on.first < first.versions.size and on.second < second.versions.size)
 }
 
-pub fn IconSet.new() -> IconSet { IconSet { icons: Map(), screens: Map(), verdicts: Map(), next_id: 0 } }
+pub fn IconSet.new() -> IconSet {
+  IconSet { icons: Map(), screens: Map(), verdicts: Map(), next_id: 0 }
+}
 
 pub fn IconSet.pairs(self) -> Set<Pair> { pairs_on(@screens.values()) }
 

@@ -7,7 +7,7 @@ pub table Section | label: Str {
   screens         | "Screens"
   review          | "Review"
   redraw          | "Redraw"
-  pairs | "Pairs"
+  pairs           | "Pairs"
 }
 
 pub var section = Section.icons
@@ -26,4 +26,5 @@ pub fn go_to(next: Section) {
 pub fn start_review(pair: Pair?) {
   go_to(:review)
   review.start(pair)
+  Window.focus("flash")
 }

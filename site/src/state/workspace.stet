@@ -1,6 +1,6 @@
 // The set that's being worked on, which is saved in the browser.
-import extra/undo
 import storage
+import extra/undo
 import ../art/generate { generated_set }
 import ../rules/icon_set { IconSet }
 import ../rules/pairs { IconId, Pair }
@@ -11,7 +11,8 @@ const undo_steps = 100
 var history = undo.History<IconSet>.new(undo_steps)
 
 // An Undo after another tab's change would erase that tab's work, so the history ends there.
-live saved = storage.slot("icon-set", generated_set(first_visit_seed), on.outside_change: @history.clear())
+live saved =
+  storage.slot("icon-set", generated_set(first_visit_seed), on.outside_change: @history.clear())
 
 pub live set = @saved.value
 pub live can_undo = @history.can_undo()

@@ -15,7 +15,9 @@ pub view Gallery() {
   <header class="heading">
     <hgroup>
       <h2>{workspace.set.icons.size.with_noun("icon", "icons")}</h2>
-      <p>"Open one to revise it, or to lock it against redrawing."</p>
+      if not workspace.set.icons.is_empty() {
+        <p>"Open one to revise it, or to lock it against redrawing."</p>
+      }
     </hgroup>
     <button on.click={@is_pasting = true}><Icon name={icons.plus}/>"Add icons"</button>
   </header>

@@ -1,7 +1,12 @@
 details.block { display: block; padding-block: 0.5rem; }
 details[open] { padding-bottom: 1.25rem; }
 
-.comparisons { display: grid; grid-template-columns: repeat(3, 1fr); gap: 6%; margin-block: 0.5rem 1rem; }
+.comparisons {
+  display: grid;
+  grid-template-columns: repeat(3, 1fr);
+  gap: 6%;
+  margin-block: 0.5rem 1rem;
+}
 
 figure { display: grid; grid-template-columns: 1fr 1fr; gap: 0.4rem; margin: 0; }
 figure :global(svg) { display: block; width: 100%; height: auto; outline: 1px solid var(--border); }

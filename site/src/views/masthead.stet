@@ -8,13 +8,30 @@ pub view Masthead() {
 
   <header class="masthead">
     <h1><Logo/>"Icons Too Much Alike"</h1>
-    <button class="ghost icon" aria-label="Undo" data-tip="Undo" disabled={not workspace.can_undo} on.click={workspace.step_back()}>
+    <button
+      class="ghost icon"
+      aria-label="Undo"
+      data-tip="Undo"
+      disabled={not workspace.can_undo}
+      on.click={workspace.step_back()}
+    >
       <Icon name={icons.undo_2}/>
     </button>
-    <button class="ghost icon" aria-label="Redo" data-tip="Redo" disabled={not workspace.can_redo} on.click={workspace.step_forward()}>
+    <button
+      class="ghost icon"
+      aria-label="Redo"
+      data-tip="Redo"
+      disabled={not workspace.can_redo}
+      on.click={workspace.step_forward()}
+    >
       <Icon name={icons.redo_2}/>
     </button>
-    <button class="ghost icon" aria-label="Download this set" data-tip="Download this set" on.click={download_set()}>
+    <button
+      class="ghost icon wide-only"
+      aria-label="Download this set"
+      data-tip="Download this set"
+      on.click={download_set()}
+    >
       <Icon name={icons.download}/>
     </button>
     <button on.click={@is_replacing = true}>"New set"</button>

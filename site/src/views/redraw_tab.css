@@ -12,7 +12,15 @@
 .redraws h3 { font-size: 1.15rem; }
 .redraws span { display: flex; }
 
-.partners { display: grid; align-content: start; gap: 0.5rem; margin: 0; padding: 1rem 0 0; border-top: 1px solid var(--border); }
+.partners {
+  display: grid;
+  align-content: start;
+  gap: 0.5rem;
+  margin: 0;
+  padding: 1rem 0 0;
+  border-top: 1px solid var(--border);
+}
+
 .partners li { --icon-size: 30px; display: flex; align-items: center; gap: 0.75rem; margin: 0; }
 .partners small { display: block; color: var(--muted-foreground); }
 

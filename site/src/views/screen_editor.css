@@ -1,1 +1,7 @@
-.named-icon { --icon-size: 18px; display: inline-flex; align-items: center; gap: 0.4rem; vertical-align: middle; }
+.named-icon {
+  --icon-size: 18px;
+  display: inline-flex;
+  align-items: center;
+  gap: 0.4rem;
+  vertical-align: middle;
+}

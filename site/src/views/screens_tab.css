@@ -1,13 +1,32 @@
-.screens { display: grid; grid-template-columns: repeat(auto-fit, minmax(min(100%, 30rem), 1fr)); gap: 1rem; outline: 0; }
+.screens {
+  display: grid;
+  grid-template-columns: repeat(auto-fit, minmax(min(100%, 30rem), 1fr));
+  gap: 1rem;
+  outline: 0;
+}
 
 h3 { font-size: 1.1rem; }
 h3 small { font-weight: 400; }
 
-.true-size { display: flex; flex-wrap: wrap; justify-content: center; padding: 12px; border-radius: 10px; background: var(--muted); }
+.true-size {
+  display: flex;
+  flex-wrap: wrap;
+  justify-content: center;
+  padding: 12px;
+  border-radius: 10px;
+  background: var(--muted);
+}
 
 .diagram { overflow-x: auto; }
 .arcs { display: block; width: 100%; height: 5.5rem; }
-.arcs path { fill: none; stroke: var(--status-color); stroke-width: 1.5; vector-effect: non-scaling-stroke; }
+
+.arcs path {
+  fill: none;
+  stroke: var(--status-color);
+  stroke-width: 1.5;
+  vector-effect: non-scaling-stroke;
+}
+
 .arcs :is(.waiting, .requeued) { stroke-width: 2; stroke-dasharray: 5 4; }
 .arcs .confusable { stroke-width: 4; }
 
@@ -23,7 +42,7 @@ li {
   min-width: 0;
   margin: 0;
   color: var(--muted-foreground);
-  font-size: 0.68rem;
+  font-size: clamp(0.56rem, 2vw, 0.68rem);
   line-height: 1.2;
   text-align: center;
   overflow-wrap: anywhere;

@@ -65,7 +65,7 @@ view TrueSize(screen: Screen) {
 
 view Diagram(screen: Screen, linked: [Pair]) {
   <div class="diagram">
-    <div style.min-width="{screen.icons.size * 3}rem">
+    <div style.min-width="{screen.icons.size * 40}px">
       <svg
         class="arcs"
         viewBox="-0.5 0 {screen.icons.size} 1"

@@ -45,7 +45,7 @@ pub view SetDialog(on.close) {
           <Icon name={icons.square_dashed}/>"Start empty"
         </button>
         <button on.click={choose(generated_set(Random.below(seed_count)))}>
-          <Icon name={icons.dices}/>"Generate one"
+          <Icon name={icons.dices}/>"Generate"
         </button>
         <uploads.FileButton
           accept=".json"

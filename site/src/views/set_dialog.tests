@@ -18,7 +18,7 @@ test "a new set replaces the old one, until it's undone" {
   tab.click("Start empty")
   expect tab.is_visible("0 icons")
   tab.click("New set")
-  tab.click("Generate one")
+  tab.click("Generate")
   expect tab.count(css(".tile")) > 20
   tab.click("Undo")
   tab.click("Undo")

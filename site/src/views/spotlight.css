@@ -12,7 +12,14 @@
 }
 
 .pitch { display: grid; justify-items: start; gap: 1rem; }
-h2 { margin: 0; font-size: clamp(1.6rem, 3.4vw, 2.5rem); line-height: 1.1; letter-spacing: -0.03em; }
+
+h2 {
+  margin: 0;
+  font-size: clamp(1.6rem, 3.4vw, 2.5rem);
+  line-height: 1.1;
+  letter-spacing: -0.03em;
+}
+
 em { display: block; font-style: normal; color: var(--first-ink); }
 p { margin: 0; max-width: 28rem; font-size: 1.05rem; color: var(--muted-foreground); }
 b { color: var(--foreground); white-space: nowrap; }

@@ -9,7 +9,15 @@
 }
 
 .conditions { display: flex; gap: 0.25rem; margin: 0; padding: 0; list-style: none; }
-.conditions li { margin: 0; padding: 0.15rem 0.75rem; border-radius: 1rem; font-size: 0.85rem; color: var(--muted-foreground); }
+
+.conditions li {
+  margin: 0;
+  padding: 0.15rem 0.75rem;
+  border-radius: 1rem;
+  font-size: 0.85rem;
+  color: var(--muted-foreground);
+}
+
 .conditions [aria-current] { background: var(--paper); color: var(--foreground); }
 
 .toolbar {
@@ -25,7 +33,14 @@
 
 /* A tick under each slot tells the eye where to wait. */
 .slot { position: relative; display: flex; }
-.slot::after { content: ""; position: absolute; inset: auto 0 -18px; height: 2px; background: var(--input); }
+
+.slot::after {
+  content: "";
+  position: absolute;
+  inset: auto 0 -18px;
+  height: 2px;
+  background: var(--input);
+}
 
 .prompt { margin: 0; text-align: center; font-weight: 500; }
 

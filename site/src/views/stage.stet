@@ -33,6 +33,7 @@ pub view Stage(pair: Pair) {
       </div>
       <button
         class={if review.is_running { "ghost" } else { "primary" }}
+        id="flash"
         aria-label="Flash"
         on.click={review.flash_again()}
       >
