@@ -1,6 +1,6 @@
 // The Icons tab.
 import icons { Icon }
-import ../rules/pairs { IconId }
+import ../rules/pairs { IconId, Pair }
 import ../state/findings
 import ../state/navigation
 import ../state/workspace
@@ -11,7 +11,7 @@ import ./spotlight { Spotlight }
 pub view Gallery() {
   var is_pasting = false
 
-  if findings.closest_first.first() is some(pair) { <Spotlight pair={pair}/> }
+  if findings.closest_first.first_where(is_unsettled) is some(pair) { <Spotlight pair={pair}/> }
   <header class="heading">
     <hgroup>
       <h2>{workspace.set.icons.size.with_noun("icon", "icons")}</h2>
@@ -28,6 +28,10 @@ pub view Gallery() {
   <ul class="tiles">
     for id, _ in workspace.set.icons { <li><Tile id={id}/></li> }
   </ul>
+}
+
+fn is_unsettled(pair: Pair) -> Bool {
+  findings.is_queued(pair) or workspace.set.verdict(pair) == some(:confusable)
 }
 
 view Tile(id: IconId) {

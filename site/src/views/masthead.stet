@@ -1,10 +1,17 @@
 // The bar across the top.
 import icons { Icon }
+import ../state/review
 import ../state/workspace
 import ./set_dialog { SetDialog, download_set }
 
 pub view Masthead() {
   var is_replacing = false
+
+  // The dialog covers the stage, so a flash mustn't go on behind it.
+  fn open_dialog() {
+    review.stop()
+    @is_replacing = true
+  }
 
   <header class="masthead">
     <h1><Logo/>"Icons Too Much Alike"</h1>
@@ -34,7 +41,7 @@ pub view Masthead() {
     >
       <Icon name={icons.download}/>
     </button>
-    <button on.click={@is_replacing = true}>"New set"</button>
+    <button on.click={open_dialog()}>"New set"</button>
   </header>
   if @is_replacing { <SetDialog on.close={@is_replacing = false}/> }
 }

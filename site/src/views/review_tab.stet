@@ -2,6 +2,7 @@
 import icons { Icon }
 import ../rules/pairs { Pair }
 import ../state/findings
+import ../state/navigation
 import ../state/review
 import ../state/workspace
 import ./loupe { Loupe }
@@ -28,6 +29,7 @@ view EmptyQueue() {
     if findings.closest_first.is_empty() {
       <h2>"No two icons share a screen"</h2>
       <p>"Only icons that people see together are compared."</p>
+      <button class="primary" on.click={navigation.go_to(:screens)}>"Set up screens"</button>
     } else if findings.judged_count == 0 {
       <h2>"No pair is {findings.threshold}% alike"</h2>
       <p>"Lower the threshold to be asked about more distant pairs."</p>
@@ -35,6 +37,9 @@ view EmptyQueue() {
       judged = findings.judged_count.with_noun("pair", "pairs")
       <h2>"The queue is clear"</h2>
       <p>"You judged {judged}, and found {findings.confusable.size} confusable."</p>
+      if not findings.confusable.is_empty() {
+        <button class="primary" on.click={navigation.go_to(:redraw)}>"See the redraw list"</button>
+      }
     }
   </section>
 }

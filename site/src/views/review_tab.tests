@@ -112,3 +112,22 @@ test "a closer look scores each condition, and shows whose ink is whose" {
   expect pixels_in(tab, "figure:first-child .first-ink") == 24
   expect tab.count(css("figure:first-child .second-ink path")) == 0
 }
+
+test "a flash behind a dialog doesn't count" {
+  tab = open_with(blocks())
+  tab.click("Review 2 close pairs")
+  tab.click("New set")
+  wait(flash_time)
+  tab.click("Cancel")
+  tab.press("d")
+  expect tab.is_visible("0 of 2 judged")
+}
+
+test "a finished review leads to the redraw list, and the spotlight skips distinct pairs" {
+  tab = open_with(blocks())
+  judge(tab, ["distinct", "confusable"])
+  tab.click("See the redraw list")
+  expect tab.is_visible("Redraw 1 icon to cover 1 confusable pair")
+  go_to(tab, "Icons")
+  expect tab.texts(css(".spotlight b")) == ["medium", "narrow", "16 px"]
+}

@@ -1,4 +1,4 @@
-// The banner that shows the set's closest pair melting into one shape.
+// The banner that shows a close pair melting into one shape.
 import ../art/likeness { Condition }
 import ../rules/pairs { IconId, Pair }
 import ../state/findings
