@@ -1,4 +1,7 @@
 import test_tabs { css, open_tab, wait }
+import ./art/generate { generated_set }
+import ./rules/icon_set { IconSet }
+import ./rules/pairs { Screen }
 import ./steps { blocks, flash_time, go_to, judge, open_with, queued, to_redraw }
 
 with test_tabs
@@ -50,4 +53,23 @@ test "every tab fits a phone" {
     go_to(tab, section)
     expect not tab.overflows_horizontally(css("html"))
   }
+}
+
+test "two hundred icons on one screen can be reviewed and revised" {
+  set_time_limit(300s)
+  var set = IconSet()
+  for seed in 0..8 {
+    for _, icon in generated_set(seed).icons { set.add_icon("{icon.name}-{seed}", icon.source()) }
+  }
+
+  set.add_screen(Screen { name: "Picker", size: 16, icons: set.icons.keys()[..200] })
+  tab = open_with(set)
+  judge(tab, ["confusable"])
+  go_to(tab, "Screens")
+  go_to(tab, "Pairs")
+  expect tab.is_visible("19,900 pairs seen together") and to_redraw(tab).size == 1
+  tab.click(css(".redraws button", text: "Revise"))
+  tab.click("Tilted")
+  tab.click("Save")
+  expect tab.is_visible("1 pair is back in the queue.")
 }
