@@ -57,6 +57,11 @@ pub fn Transform.about(self, center: Point) -> Transform {
 // How much lengths grow, on average over all directions.
 pub fn Transform.scale(self) -> F64 { (@a * @d - @b * @c).abs().sqrt() }
 
+// Whether a circle would come out more than about a quarter longer than it's wide.
+pub fn Transform.distorts(self) -> Bool {
+  (@a * @a + @b * @b + @c * @c + @d * @d) / 2.0 > 1.025 * @scale() * @scale()
+}
+
 // A curve is a cubic Bézier: two control points, and then its end.
 pub type Segment = line(Point) | curve(Point, Point, Point)
 

@@ -17,7 +17,9 @@ const refused_elements: List<Text> = [
   "text", "image", "img", "use", "style", "foreignobject", "svg",
 ]
 
-const refused_properties: List<Text> = ["mask", "filter", "stroke-dasharray"]
+const refused_properties: List<Text> = [
+  "mask", "filter", "stroke-dasharray", "marker-start", "marker-mid", "marker-end",
+]
 
 // The shapes inside these are definitions, which aren't drawn.
 const undrawn_elements: List<Text> = ["defs", "clippath", "mask", "symbol", "pattern", "marker"]

@@ -40,6 +40,10 @@ test "what can't be drawn faithfully is refused" {
   expect problem("<svg><text>A</text></svg>").starts_with("This has <text> in it.")
   expect problem("<svg><defs><style/></defs></svg>").starts_with("This has <style> in it.")
   expect problem("<svg><g mask='url(#a)'/></svg>").starts_with("This has “mask” in it.")
+  expect problem("<svg><g marker-end='url(#a)'/></svg>").starts_with("This has “marker-end” in it.")
+  expect problem("<svg><circle r='4' stroke='red' transform='scale(2 .5)'/></svg>")
+    .starts_with("A stroke is stretched")
+  expect problem("<svg><circle r='4' stroke='red' transform='scale(-2 2)'/></svg>") == "none"
   expect problem("<svg></svg>") == "There are no painted shapes in this."
   expect problem("<div/>") == "A drawing has to begin with <svg>."
   expect problem("<svg><circle r='2'/></svg><svg></svg>") == "There's more here than one <svg>."

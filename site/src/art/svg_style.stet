@@ -2,6 +2,7 @@
 import html { Tag }
 import ./drawing { Cap, FillRule, Join, Layer, Pen }
 import ./geometry { Outline, Transform }
+import ./path { Unreadable }
 import ./svg_shapes { fit_to_grid, parse_length, parse_transform }
 
 // Only the silhouette matters, so every color but white is ink.
@@ -53,6 +54,11 @@ pub fn Style.layers(self, outlines: [Outline]) -> List<Layer> {
   }
 
   if @stroke != :unpainted and @pen.width > 0.0 {
+    // A pen has the same width in every direction.
+    if @transform.distorts() {
+      fail Unreadable { reason: "A stroke is stretched or skewed. Turn it into a fill first." }
+    }
+
     opacity = @opacity * @stroke_opacity
     layers.push(Layer { outlines, brush: :stroke(@pen), opacity, is_cutout: @stroke == :white })
   }
