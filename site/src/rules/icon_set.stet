@@ -62,8 +62,31 @@ fn IconSet.versions_of(self, pair: Pair) -> Versions? {
   Versions { first: first.current, second: second.current }
 }
 
+// Whether the set holds this verdict for these very drawings, at this size.
+pub spec fn IconSet.records(self, shown: Showing, verdict: Verdict) -> Bool {
+  given = @verdicts.get(shown.pair) else return false
+  first = @icons.get(shown.pair.first) else return false
+  second = @icons.get(shown.pair.second) else return false
+  any on, recorded in given {
+    recorded == verdict
+      and first.versions.get(on.first) == shown.first_source
+      and second.versions.get(on.second) == shown.second_source
+  }
+}
+
+// Every change to the icons claims this, so a verdict can't move to another drawing or size.
+pub spec fn IconSet.has_no_new_verdicts(self, before: IconSet) -> Bool {
+  every shown: Showing {
+    every verdict: Verdict {
+      if @records(shown, verdict) { before.records(shown, verdict) }
+    }
+  }
+}
+
 // The verdict on the pair as it's drawn now.
 pub fn IconSet.verdict(self, pair: Pair) -> Verdict? {
+  claim if result is some(found) { @showing(pair) is some(shown) and @records(shown, found) }
+
   given = try @verdicts.get(pair)
   given.get(try @versions_of(pair))
 }
@@ -80,6 +103,14 @@ pub fn IconSet.judge(edit self, shown: Showing, verdict: Verdict) -> Bool {
   // The verdict reaches no other icons, and no other size.
   claim every other: Pair {
     other == shown.pair or @verdict(other) == (old self).verdict(other)
+  }
+
+  claim every other: Showing {
+    every given: Verdict {
+      if @records(other, given) {
+        (old self).records(other, given) or (other == shown and given == verdict)
+      }
+    }
   }
 
   if @showing(shown.pair) != shown { return false }
@@ -106,6 +137,7 @@ pub fn IconSet.unused_name(self, wanted: Str) -> Text {
 }
 
 pub fn IconSet.add_icon(edit self, name: Str, source: Str) -> ignorable IconId {
+  claim @has_no_new_verdicts(old self)
   claim not (old @icons).has(result) and @icons.get(result)?.source() == source
   claim every pair: Pair { @verdict(pair) == (old self).verdict(pair) }
 
@@ -115,6 +147,7 @@ pub fn IconSet.add_icon(edit self, name: Str, source: Str) -> ignorable IconId {
 }
 
 pub fn IconSet.revise(edit self, id: IconId, source: Str) {
+  claim @has_no_new_verdicts(old self)
   claim if (old @icons).has(id) { @icons.get(id)?.source() == source }
   claim identical(@screens, old @screens) and identical(@verdicts, old @verdicts)
 
@@ -133,12 +166,15 @@ pub fn IconSet.revise(edit self, id: IconId, source: Str) {
 }
 
 pub fn IconSet.rename(edit self, id: IconId, name: Str) {
+  claim @has_no_new_verdicts(old self)
   claim every pair: Pair { @verdict(pair) == (old self).verdict(pair) }
 
   if edit @icons.get(id) is some(renamed) { renamed.name = name }
 }
 
 pub fn IconSet.set_locked(edit self, id: IconId, is_locked: Bool) {
+  claim if @icons.has(id) { @is_locked(id) == is_locked }
+  claim @has_no_new_verdicts(old self)
   claim every pair: Pair { @verdict(pair) == (old self).verdict(pair) }
 
   if edit @icons.get(id) is some(changed) { changed.is_locked = is_locked }
@@ -147,6 +183,7 @@ pub fn IconSet.set_locked(edit self, id: IconId, is_locked: Bool) {
 pub fn IconSet.is_locked(self, id: IconId) -> Bool { @icons.get(id)?.is_locked == true }
 
 pub fn IconSet.remove_icon(edit self, id: IconId) {
+  claim @has_no_new_verdicts(old self)
   claim not @icons.has(id)
   claim every pair: Pair { pair.has(id) or @verdict(pair) == (old self).verdict(pair) }
 
