@@ -73,3 +73,11 @@ test "two hundred icons on one screen can be reviewed and revised" {
   tab.click("Save")
   expect tab.is_visible("1 pair is back in the queue.")
 }
+
+test "no run of clicks and keys breaks the page" {
+  set_time_limit(300s)
+  tab = open_with(blocks())
+  judge(tab, ["confusable"])
+  go_to(tab, each("Icons", "Screens", "Redraw", "Pairs"))
+  tab.run_random_steps(60)
+}

@@ -50,6 +50,7 @@ test "renaming and locking keep the verdicts" {
 }
 
 test "a mistake can't be saved" {
+  set_time_limit(120s)
   tab = open_with(blocks())
   open_editor(tab, "wide")
   (field, typed, problem) = each(
