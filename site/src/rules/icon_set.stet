@@ -42,6 +42,8 @@ fn are_on_real_drawings(
 }
 
 pub fn IconSet.new() -> IconSet {
+  claim every pair: Pair { not result.was_ever_judged(pair) }
+
   IconSet { icons: Map(), screens: Map(), verdicts: Map(), next_id: 0 }
 }
 
@@ -99,8 +101,11 @@ pub fn IconSet.judge(edit self, shown: Showing, verdict: Verdict) -> Bool {
   claim result == (old @showing(shown.pair) == shown)
   claim if result { @verdict(shown.pair) == verdict } else { identical(self, old self) }
   claim identical(@icons, old @icons) and identical(@screens, old @screens)
+  claim every pair: Pair {
+    @was_ever_judged(pair) == ((old self).was_ever_judged(pair) or (result and pair == shown.pair))
+  }
 
-  // The verdict reaches no other icons, and no other size.
+  // The verdict reaches no other icons, no other size, and no other drawings.
   claim every other: Pair {
     other == shown.pair or @verdict(other) == (old self).verdict(other)
   }
@@ -154,6 +159,9 @@ pub fn IconSet.revise(edit self, id: IconId, source: Str) {
   // Only the pairs that the icon is in are touched.
   claim every pair: Pair { pair.has(id) or @verdict(pair) == (old self).verdict(pair) }
   claim every pair: Pair { pair.has(id) or @showing(pair) == (old self).showing(pair) }
+
+  // The queue relies on this to bring back the pairs that lose their verdict.
+  claim every pair: Pair { @was_ever_judged(pair) == (old self).was_ever_judged(pair) }
 
   // A drawing that nobody has seen has no verdicts.
   claim if (old @icons).get(id)?.versions.has(source) == false {
