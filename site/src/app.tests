@@ -2,7 +2,7 @@ import test_tabs { css, open_tab, wait }
 import ./art/generate { generated_set }
 import ./rules/icon_set { IconSet }
 import ./rules/pairs { Screen }
-import ./steps { blocks, flash_time, go_to, judge, open_with, queued, to_redraw }
+import ./steps { blocks, flash_time, go_to, judge, open_with, pixels_in, queued, to_redraw }
 
 with test_tabs
 
@@ -10,6 +10,13 @@ test "the first visit has a generated set, with its closest pair in the spotligh
   tab = open_tab("/")
   expect tab.is_visible("28 icons") and tab.count(css(".tile")) == 28
   expect tab.texts(css(".spotlight b")) == ["hexagon-check", "hexagon-lines", "12 px"]
+}
+
+test "the spotlight draws both icons of its pair, and gives their likeness" {
+  tab = open_with(blocks())
+  expect tab.is_visible("wide and medium share a screen at 16 px, where they’re 92% alike.")
+  expect pixels_in(tab, ".melt .first-ink svg:nth-child(2)") == 12 * 12
+  expect pixels_in(tab, ".melt .second-ink svg:nth-child(2)") == 10 * 12
 }
 
 test "a verdict can be undone and redone" {

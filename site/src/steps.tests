@@ -51,3 +51,8 @@ pub fn to_redraw(tab: BrowserTab) -> List<Text> {
   go_to(tab, "Redraw")
   tab.texts(css(".redraws h3"))
 }
+
+// Counts the pixels of a bitmap that has just one shade.
+pub fn pixels_in(tab: BrowserTab, selector: Str) -> Int {
+  (tab.attribute(css("{selector} path"), "d") else "").bytes.count(byte => byte == 'M')
+}

@@ -1,5 +1,5 @@
 import test_tabs { BrowserTab, css }
-import ../steps { block, blocks, go_to, judge, open_with, queued, to_redraw }
+import ../steps { block, blocks, go_to, judge, open_with, pixels_in, queued, to_redraw }
 
 with test_tabs
 
@@ -33,6 +33,9 @@ test "a draft is scored against its neighbors, and a new lookalike is queued too
   tab.type("SVG", block(3.0))
   expect tab.texts(css(".neighbors p")) == ["sliver 16 px", "narrow 16 px", "wide 16 px"]
   expect tab.texts(css(".neighbors .verdict"))[0] == "100%"
+  expect tab.texts(css(".neighbors del"))[2] == "92%"
+  expect tab.texts(css("[aria-label='Version 1'] .verdict")) == ["92%"]
+  expect pixels_in(tab, "dialog figure:nth-child(2)") == 2 * 12
   tab.click("Save")
   expect queued(tab) == ["medium and narrow", "wide and medium", "medium and sliver"]
 }

@@ -1,14 +1,9 @@
 import json
-import test_tabs { BrowserTab, css, wait }
+import test_tabs { css, wait }
 import ../rules/icon_set { IconSet }
-import ../steps { block, blocks, flash_time, go_to, judge, open_with, queued }
+import ../steps { block, blocks, flash_time, go_to, judge, open_with, pixels_in, queued }
 
 with test_tabs
-
-// Counts the pixels of a bitmap that has just one shade.
-fn pixels_in(tab: BrowserTab, selector: Str) -> Int {
-  (tab.attribute(css("{selector} path"), "d") else "").bytes.count(byte => byte == 'M')
-}
 
 test "the queue has the close pairs that share a screen, closest first" {
   tab = open_with(blocks())

@@ -1,5 +1,5 @@
 import test_tabs { BrowserTab, css, role }
-import ../steps { blocks, go_to, judge, open_with, queued, to_redraw }
+import ../steps { blocks, go_to, judge, open_with, pixels_in, queued, to_redraw }
 
 with test_tabs
 
@@ -58,4 +58,11 @@ test "a canceled edit is forgotten" {
   tab.click("Cancel")
   tab.click("Edit Dock")
   expect tab.count(css(".chip")) == 2
+}
+
+test "each screen shows its icons at its own size" {
+  tab = open_with(blocks())
+  go_to(tab, "Screens")
+  expect pixels_in(tab, "section:first-child .true-size svg:last-child") == 2 * 12
+  expect pixels_in(tab, "section:last-child .true-size svg:last-child") == 4 * 24
 }
