@@ -42,12 +42,21 @@ fn are_on_real_drawings(
 }
 
 pub fn IconSet.new() -> IconSet {
+  claim result.icons.is_empty() and result.screens.is_empty()
   claim every pair: Pair { not result.was_ever_judged(pair) }
 
   IconSet { icons: Map(), screens: Map(), verdicts: Map(), next_id: 0 }
 }
 
-pub fn IconSet.pairs(self) -> Set<Pair> { pairs_on(@screens.values()) }
+pub fn IconSet.pairs(self) -> Set<Pair> {
+  claim every pair: Pair {
+    result.has(pair) == any _, screen in @screens {
+      screen.size == pair.size and screen.icons.has(pair.first) and screen.icons.has(pair.second)
+    }
+  }
+
+  pairs_on(@screens.values())
+}
 
 // Verdicts
 
@@ -126,6 +135,11 @@ pub fn IconSet.judge(edit self, shown: Showing, verdict: Verdict) -> Bool {
 
 // Icons
 
+// Every other icon is still there, with its name, its drawings and its lock, and none is added.
+pub spec fn IconSet.keeps_icons_but(self, id: IconId, before: IconSet) -> Bool {
+  every other: IconId { other == id or @icons.get(other) == before.icons.get(other) }
+}
+
 pub fn IconSet.icon_named(self, name: Str) -> IconId? {
   @icons.keys().first_where(id => @icons[id].name == name)
 }
@@ -144,6 +158,8 @@ pub fn IconSet.unused_name(self, wanted: Str) -> Text {
 pub fn IconSet.add_icon(edit self, name: Str, source: Str) -> ignorable IconId {
   claim @has_no_new_verdicts(old self)
   claim not (old @icons).has(result) and @icons.get(result)?.source() == source
+  claim @icons.get(result)?.name == name and not @is_locked(result)
+  claim @keeps_icons_but(result, old self) and identical(@screens, old @screens)
   claim every pair: Pair { @verdict(pair) == (old self).verdict(pair) }
 
   @icons[@next_id] = Icon { name, versions: [source] }
@@ -155,6 +171,8 @@ pub fn IconSet.revise(edit self, id: IconId, source: Str) {
   claim @has_no_new_verdicts(old self)
   claim if (old @icons).has(id) { @icons.get(id)?.source() == source }
   claim identical(@screens, old @screens) and identical(@verdicts, old @verdicts)
+  claim @keeps_icons_but(id, old self) and @is_locked(id) == old @is_locked(id)
+  claim @icons.get(id)?.name == (old @icons).get(id)?.name
 
   // Only the pairs that the icon is in are touched.
   claim every pair: Pair { pair.has(id) or @verdict(pair) == (old self).verdict(pair) }
@@ -174,6 +192,8 @@ pub fn IconSet.revise(edit self, id: IconId, source: Str) {
 }
 
 pub fn IconSet.rename(edit self, id: IconId, name: Str) {
+  claim @icons.get(id) == (old @icons).get(id).map(icon => Icon { ..icon, name })
+  claim @keeps_icons_but(id, old self) and identical(@screens, old @screens)
   claim @has_no_new_verdicts(old self)
   claim every pair: Pair { @verdict(pair) == (old self).verdict(pair) }
 
@@ -182,27 +202,66 @@ pub fn IconSet.rename(edit self, id: IconId, name: Str) {
 
 pub fn IconSet.set_locked(edit self, id: IconId, is_locked: Bool) {
   claim if @icons.has(id) { @is_locked(id) == is_locked }
+  claim @icons.get(id) == (old @icons).get(id).map(icon => Icon { ..icon, is_locked })
+  claim @keeps_icons_but(id, old self) and identical(@screens, old @screens)
   claim @has_no_new_verdicts(old self)
   claim every pair: Pair { @verdict(pair) == (old self).verdict(pair) }
 
   if edit @icons.get(id) is some(changed) { changed.is_locked = is_locked }
 }
 
-pub fn IconSet.is_locked(self, id: IconId) -> Bool { @icons.get(id)?.is_locked == true }
+pub fn IconSet.is_locked(self, id: IconId) -> Bool {
+  claim result == (@icons.has(id) and @icons[id].is_locked)
+
+  @icons.get(id)?.is_locked == true
+}
 
 pub fn IconSet.remove_icon(edit self, id: IconId) {
   claim @has_no_new_verdicts(old self)
-  claim not @icons.has(id)
+  claim not @icons.has(id) and @keeps_icons_but(id, old self)
   claim every pair: Pair { pair.has(id) or @verdict(pair) == (old self).verdict(pair) }
 
-  for _, edit screen in @screens { screen.icons.retain(other => other != id) }
+  // Each screen loses this icon, and nothing else.
+  claim every at, screen in old @screens { @holds_screen(at, screen) }
+  claim every at, _ in @screens { (old @screens).has(at) }
+
   @verdicts.retain((pair, _) => not pair.has(id))
   @icons.retain((other, _) => other != id)
+  prove every other: IconId { other == id or @icons.get(other) == (old @icons).get(other) }
+  prove every pair, given in @verdicts { are_on_real_drawings(@icons, pair, given) }
+  take_off_screens(edit @screens, id)
+}
+
+fn take_off_screens(edit screens: Map<ScreenId, Screen>, id: IconId) {
+  claim every at: ScreenId { screens.has(at) == (old screens).has(at) }
+  claim every at, was in old screens {
+    screens[at].name == was.name
+      and screens[at].size == was.size
+      and screens[at].icons == was.icons.filter(other => other != id)
+  }
+
+  for _, edit screen in screens { screen.icons.retain(other => other != id) }
 }
 
 // Screens
 
+// The set has this screen under this id, less any of its icons that aren't in the set.
+pub spec fn IconSet.holds_screen(self, id: ScreenId, screen: Screen) -> Bool {
+  held = @screens.get(id) else return false
+  held.name == screen.name and held.size == screen.size and every icon: IconId {
+    held.icons.has(icon) == (screen.icons.has(icon) and @icons.has(icon))
+  }
+}
+
+pub spec fn IconSet.keeps_screens_but(self, id: ScreenId, before: IconSet) -> Bool {
+  every other: ScreenId {
+    other == id or @screens.get(other) == before.screens.get(other)
+  }
+}
+
 pub fn IconSet.add_screen(edit self, screen: Screen) -> ignorable ScreenId {
+  claim not (old @screens).has(result) and @holds_screen(result, screen)
+  claim @keeps_screens_but(result, old self)
   claim identical(@icons, old @icons) and identical(@verdicts, old @verdicts)
 
   @screens[@next_id] = @without_missing_icons(screen)
@@ -211,12 +270,15 @@ pub fn IconSet.add_screen(edit self, screen: Screen) -> ignorable ScreenId {
 }
 
 pub fn IconSet.replace_screen(edit self, id: ScreenId, screen: Screen) {
+  claim if (old @screens).has(id) { @holds_screen(id, screen) } else { identical(self, old self) }
+  claim @keeps_screens_but(id, old self)
   claim identical(@icons, old @icons) and identical(@verdicts, old @verdicts)
 
   if @screens.has(id) { @screens[id] = @without_missing_icons(screen) }
 }
 
 pub fn IconSet.remove_screen(edit self, id: ScreenId) {
+  claim not @screens.has(id) and @keeps_screens_but(id, old self)
   claim identical(@icons, old @icons) and identical(@verdicts, old @verdicts)
 
   @screens.retain((other, _) => other != id)
