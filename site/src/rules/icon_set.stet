@@ -25,11 +25,23 @@ pub type IconSet {
   claim every id, _ in @icons { id < @next_id }
   claim every id, _ in @screens { id < @next_id }
   claim every _, screen in @screens { screen.icons.all(id => @icons.has(id)) }
+  // A drawing is only one of its icon's versions, or its verdicts could be split between two.
+  claim every _, icon in @icons { has_no_repeats(icon.versions) }
   // No verdict waits for a drawing that doesn't exist yet, so a new drawing can't inherit one.
   // allow(slow-guard): The two loops together visit each verdict once.
   claim every pair, given in @verdicts { are_on_real_drawings(@icons, pair, given) }
 
 pub IconSet is Json
+
+fn has_no_repeats(versions: [Text]) -> Bool {
+  claim result == versions.all_distinct(source => source)
+
+  for at, source in versions {
+    if versions[..at].has(source) { return false }
+  }
+
+  true
+}
 
 fn are_on_real_drawings(
   icons: Map<IconId, Icon>,
@@ -62,6 +74,13 @@ pub fn IconSet.pairs(self) -> Set<Pair> {
 
 // What a designer would be shown of this pair now. It's none if either icon has gone.
 pub fn IconSet.showing(self, pair: Pair) -> Showing? {
+  claim (result is not none) == (@icons.has(pair.first) and @icons.has(pair.second))
+  claim if result is some(shown) {
+    shown.pair == pair
+      and shown.first_source == @icons[pair.first].source()
+      and shown.second_source == @icons[pair.second].source()
+  }
+
   first = try @icons.get(pair.first)
   second = try @icons.get(pair.second)
   Showing { pair, first_source: first.source(), second_source: second.source() }
@@ -85,11 +104,12 @@ pub spec fn IconSet.records(self, shown: Showing, verdict: Verdict) -> Bool {
   }
 }
 
-// Every change to the icons claims this, so a verdict can't move to another drawing or size.
-pub spec fn IconSet.has_no_new_verdicts(self, before: IconSet) -> Bool {
-  every shown: Showing {
+// The pair has neither gained nor lost a verdict, on the drawings in use or on any others. Every
+// change to the icons claims this, so a verdict can't move, and is there when its drawings return.
+pub spec fn IconSet.keeps_verdicts_on(self, pair: Pair, before: IconSet) -> Bool {
+  @was_ever_judged(pair) == before.was_ever_judged(pair) and every shown: Showing {
     every verdict: Verdict {
-      if @records(shown, verdict) { before.records(shown, verdict) }
+      if shown.pair == pair { @records(shown, verdict) == before.records(shown, verdict) }
     }
   }
 }
@@ -98,12 +118,25 @@ pub spec fn IconSet.has_no_new_verdicts(self, before: IconSet) -> Bool {
 pub fn IconSet.verdict(self, pair: Pair) -> Verdict? {
   claim if result is some(found) { @showing(pair) is some(shown) and @records(shown, found) }
 
+  // Whatever is recorded on these drawings is found, however they came to be in use.
+  claim if @showing(pair) is some(shown) {
+    every given: Verdict { @records(shown, given) == (result == given) }
+  }
+
   given = try @verdicts.get(pair)
   given.get(try @versions_of(pair))
 }
 
 // Whether the pair has had a verdict, on these drawings or on others.
-pub fn IconSet.was_ever_judged(self, pair: Pair) -> Bool { @verdicts.has(pair) }
+pub fn IconSet.was_ever_judged(self, pair: Pair) -> Bool {
+  claim every shown: Showing {
+    every given: Verdict {
+      if shown.pair == pair and @records(shown, given) { result }
+    }
+  }
+
+  @verdicts.has(pair)
+}
 
 // Returns false if a drawing has changed since it was shown.
 pub fn IconSet.judge(edit self, shown: Showing, verdict: Verdict) -> Bool {
@@ -114,16 +147,20 @@ pub fn IconSet.judge(edit self, shown: Showing, verdict: Verdict) -> Bool {
     @was_ever_judged(pair) == ((old self).was_ever_judged(pair) or (result and pair == shown.pair))
   }
 
-  // The verdict reaches no other icons, no other size, and no other drawings.
+  // The verdict reaches no other icons, and no other size.
   claim every other: Pair {
     other == shown.pair or @verdict(other) == (old self).verdict(other)
   }
 
+  // It replaces the one on these drawings, and those on the pair's other drawings all stay.
   claim every other: Showing {
     every given: Verdict {
-      if @records(other, given) {
-        (old self).records(other, given) or (other == shown and given == verdict)
-      }
+      @records(other, given)
+        == if result and other == shown {
+          given == verdict
+        } else {
+          (old self).records(other, given)
+        }
     }
   }
 
@@ -156,7 +193,7 @@ pub fn IconSet.unused_name(self, wanted: Str) -> Text {
 }
 
 pub fn IconSet.add_icon(edit self, name: Str, source: Str) -> ignorable IconId {
-  claim @has_no_new_verdicts(old self)
+  claim every pair: Pair { @keeps_verdicts_on(pair, old self) }
   claim not (old @icons).has(result) and @icons.get(result)?.source() == source
   claim @icons.get(result)?.name == name and not @is_locked(result)
   claim @keeps_icons_but(result, old self) and identical(@screens, old @screens)
@@ -168,7 +205,7 @@ pub fn IconSet.add_icon(edit self, name: Str, source: Str) -> ignorable IconId {
 }
 
 pub fn IconSet.revise(edit self, id: IconId, source: Str) {
-  claim @has_no_new_verdicts(old self)
+  claim every pair: Pair { @keeps_verdicts_on(pair, old self) }
   claim if (old @icons).has(id) { @icons.get(id)?.source() == source }
   claim identical(@screens, old @screens) and identical(@verdicts, old @verdicts)
   claim @keeps_icons_but(id, old self) and @is_locked(id) == old @is_locked(id)
@@ -194,7 +231,7 @@ pub fn IconSet.revise(edit self, id: IconId, source: Str) {
 pub fn IconSet.rename(edit self, id: IconId, name: Str) {
   claim @icons.get(id) == (old @icons).get(id).map(icon => Icon { ..icon, name })
   claim @keeps_icons_but(id, old self) and identical(@screens, old @screens)
-  claim @has_no_new_verdicts(old self)
+  claim every pair: Pair { @keeps_verdicts_on(pair, old self) }
   claim every pair: Pair { @verdict(pair) == (old self).verdict(pair) }
 
   if edit @icons.get(id) is some(renamed) { renamed.name = name }
@@ -204,7 +241,7 @@ pub fn IconSet.set_locked(edit self, id: IconId, is_locked: Bool) {
   claim if @icons.has(id) { @is_locked(id) == is_locked }
   claim @icons.get(id) == (old @icons).get(id).map(icon => Icon { ..icon, is_locked })
   claim @keeps_icons_but(id, old self) and identical(@screens, old @screens)
-  claim @has_no_new_verdicts(old self)
+  claim every pair: Pair { @keeps_verdicts_on(pair, old self) }
   claim every pair: Pair { @verdict(pair) == (old self).verdict(pair) }
 
   if edit @icons.get(id) is some(changed) { changed.is_locked = is_locked }
@@ -217,7 +254,10 @@ pub fn IconSet.is_locked(self, id: IconId) -> Bool {
 }
 
 pub fn IconSet.remove_icon(edit self, id: IconId) {
-  claim @has_no_new_verdicts(old self)
+  claim every pair: Pair {
+    if pair.has(id) { not @was_ever_judged(pair) } else { @keeps_verdicts_on(pair, old self) }
+  }
+
   claim not @icons.has(id) and @keeps_icons_but(id, old self)
   claim every pair: Pair { pair.has(id) or @verdict(pair) == (old self).verdict(pair) }
 

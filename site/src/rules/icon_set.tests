@@ -17,6 +17,17 @@ test "a revision clears its own pairs, and going back restores them" {
   expect set.verdict(pair(0, 1)) == some(:confusable)
 }
 
+test "a verdict on a new drawing leaves the one on the old drawing" {
+  var set = toolbar_of(2)
+  give(edit set, pair(0, 1), :confusable)
+  set.revise(0, "bolder")
+  give(edit set, pair(0, 1), :distinct)
+  set.revise(0, "drawing 0")
+  expect set.verdict(pair(0, 1)) == some(:confusable)
+  set.revise(0, "bolder")
+  expect set.verdict(pair(0, 1)) == some(:distinct)
+}
+
 test "a verdict is refused if the drawing changed after it was shown" {
   var set = toolbar_of(2)
   shown = set.showing(pair(0, 1)) else panic("both icons exist")
@@ -38,6 +49,14 @@ test "a saved set reads back, unless it has a verdict on a drawing that it lacks
   expect json.try_decode<IconSet>(saved) == set
   forged = saved.replace(`{"first":0,"second":0}`, `{"first":0,"second":1}`)
   expect json.try_decode<IconSet>(forged) is none
+}
+
+test "a saved set is refused if an icon has the same drawing twice" {
+  var set = toolbar_of(2)
+  set.revise(0, "bolder")
+  saved = json.encode(set)
+  expect json.try_decode<IconSet>(saved.replace("bolder", "drawing 1")) is not none
+  expect json.try_decode<IconSet>(saved.replace("bolder", "drawing 0")) is none
 }
 
 type Few = Int where 0 <= it <= 2
