@@ -30,6 +30,10 @@ pub fn open_with(set: IconSet) -> BrowserTab {
   tab
 }
 
+pub fn saved_set(tab: BrowserTab) -> IconSet {
+  json.try_decode<IconSet>(tab.stored(:local, "icon-set") else "") else panic("no set is saved")
+}
+
 pub fn go_to(tab: BrowserTab, section: Str) { tab.click(css("[role=tab] span", text: section)) }
 
 // Gives these verdicts to the pairs at the front of the queue.

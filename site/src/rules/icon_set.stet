@@ -204,9 +204,11 @@ pub fn IconSet.add_icon(edit self, name: Str, source: Str) -> ignorable IconId {
   @next_id - 1
 }
 
-pub fn IconSet.revise(edit self, id: IconId, source: Str) {
+// Returns false if the icon is locked, or has gone.
+pub fn IconSet.revise(edit self, id: IconId, source: Str) -> ignorable Bool {
+  claim result == old (@icons.has(id) and not @is_locked(id))
   claim every pair: Pair { @keeps_verdicts_on(pair, old self) }
-  claim if (old @icons).has(id) { @icons.get(id)?.source() == source }
+  claim if result { @icons.get(id)?.source() == source } else { identical(self, old self) }
   claim identical(@screens, old @screens) and identical(@verdicts, old @verdicts)
   claim @keeps_icons_but(id, old self) and @is_locked(id) == old @is_locked(id)
   claim @icons.get(id)?.name == (old @icons).get(id)?.name
@@ -219,13 +221,15 @@ pub fn IconSet.revise(edit self, id: IconId, source: Str) {
   claim every pair: Pair { @was_ever_judged(pair) == (old self).was_ever_judged(pair) }
 
   // A drawing that nobody has seen has no verdicts.
-  claim if (old @icons).get(id)?.versions.has(source) == false {
+  claim if result and (old @icons).get(id)?.versions.has(source) == false {
     every pair: Pair {
       if pair.has(id) { @verdict(pair) is none }
     }
   }
 
-  if edit @icons.get(id) is some(revised) { revised.revise(source) }
+  if not @icons.has(id) or @is_locked(id) { return false }
+  @icons[id].revise(source)
+  true
 }
 
 pub fn IconSet.rename(edit self, id: IconId, name: Str) {

@@ -36,6 +36,14 @@ test "a verdict is refused if the drawing changed after it was shown" {
   expect not set.was_ever_judged(pair(0, 1))
 }
 
+test "a locked icon keeps its drawing until it's unlocked" {
+  var set = toolbar_of(1)
+  set.set_locked(0, true)
+  expect not set.revise(0, "bolder") and set.icons[0].source() == "drawing 0"
+  set.set_locked(0, false)
+  expect set.revise(0, "bolder") and set.icons[0].source() == "bolder"
+}
+
 test "a removed icon leaves its screens" {
   var set = toolbar_of(3)
   set.remove_icon(1)

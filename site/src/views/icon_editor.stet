@@ -4,6 +4,7 @@ import widgets/dialog
 import widgets/toasts
 import ../art/pasted
 import ../art/svg
+import ../rules/edits { IconEdit, save_icon }
 import ../rules/icon { Icon }
 import ../rules/pairs { IconId }
 import ../state/findings
@@ -12,30 +13,45 @@ import ./paste_dialog { ClipNote }
 import ./revision { Neighbors, Preview, StartingPoints }
 
 pub view IconEditor(id: IconId, icon: Icon, on.close) {
+  var opened = icon
   var name = icon.name
   var text = Text(icon.source())
-  var is_locked = icon.is_locked
+  var unlocks = false
+  var locks = false
+  live is_locked = @locks or (icon.is_locked and not @unlocks)
   live source = if icon.versions.has(@text) { @text } else { pasted.as_svg(@text) }
   live drawing = svg.drawing_or_blank(@source)
+  live change = IconEdit {
+    name: if_changed(@opened.name, @name.trim()),
+    unlocks: @unlocks,
+    source: if_changed(@opened.source(), @source),
+    locks: @locks,
+  }
+
+  live tried = count_requeued(id, @change)
+  live requeued = @tried else 0
   live problem: Text? = if svg.problem_with(@source) is some(found) {
     found
+  } else if @tried is none {
+    "Another tab has locked {icon.name}. Unlock it to save this drawing."
   } else {
     problem_with_name(id, @name.trim())
   }
 
-  live requeued = count_requeued(id, @source)
+  fn switch_lock(is_on: Bool) {
+    @locks = is_on
+    if icon.is_locked and not is_on { @unlocks = true }
+  }
 
   fn save() {
     if @problem is not none { return }
-    if @requeued > 0 {
-      toasts.show("{@requeued.with_noun("pair is", "pairs are")} back in the queue.")
+    count = @requeued
+    var is_saved = false
+    workspace.change(set => is_saved = save_icon(edit set, id, @change))
+    if not is_saved { return }
+    if count > 0 {
+      toasts.show("{count.with_noun("pair is", "pairs are")} back in the queue.")
     }
-
-    workspace.change(set => {
-      set.rename(id, @name.trim())
-      set.revise(id, @source)
-      set.set_locked(id, @is_locked)
-    })
 
     on.close()
   }
@@ -52,7 +68,15 @@ pub view IconEditor(id: IconId, icon: Icon, on.close) {
         <div class="stack">
           <div class="identity">
             <input aria-label="Name" value={edit @name}/>
-            <label><input type="checkbox" role="switch" checked={edit @is_locked}/>"Locked"</label>
+            <label>
+              <input
+                type="checkbox"
+                role="switch"
+                checked={@is_locked}
+                on.change={switch_lock(checked)}
+              />
+              "Locked"
+            </label>
           </div>
           <CodeField
             aria-label="SVG"
@@ -97,10 +121,15 @@ fn problem_with_name(id: IconId, name: Str) -> Text? {
   if owner == id { none } else { "Another icon is called {name}." }
 }
 
-// Tries the revision on a copy of the set, and counts the pairs that lose their verdict.
-fn count_requeued(id: IconId, source: Str) -> Int {
+fn if_changed(before: Str, now: Str) -> Text? {
+  if now == before { none } else { now }
+}
+
+// Tries the change on a copy of the set, and counts the pairs that lose their verdict. It's none if
+// the change is refused.
+fn count_requeued(id: IconId, change: IconEdit) -> Int? {
   var revised = copy workspace.set
-  revised.revise(id, source)
+  if not save_icon(edit revised, id, change) { return none }
   judged = findings.pairs_with(id).filter(pair => workspace.set.verdict(pair) is not none)
   judged.count(pair => revised.verdict(pair) is none)
 }

@@ -1,5 +1,6 @@
-import test_tabs { BrowserTab, css }
-import ../steps { block, blocks, go_to, judge, open_with, pixels_in, queued, to_redraw }
+import json
+import test_tabs { BrowserTab, css, open_tab }
+import ../steps { block, blocks, go_to, judge, open_with, pixels_in, queued, saved_set, to_redraw }
 
 with test_tabs
 
@@ -82,4 +83,57 @@ test "a sketch is saved as a new version" {
   open_editor(tab, "wide")
   expect tilted != block(18.0) and tab.value("SVG") == tilted
   expect tab.attribute("Version 2", "aria-pressed") == "true"
+}
+
+fn first_icon(tab: BrowserTab) -> (Text, Text, Bool) {
+  set = saved_set(tab)
+  (set.icons[0].name, set.icons[0].source(), set.icons[0].is_locked)
+}
+
+test "an icon can be unlocked, revised and locked in one visit to the editor" {
+  set_time_limit(120s)
+  (was_locked, ends_locked) = (each(true, false), each(true, false))
+  var set = blocks()
+  set.set_locked(0, was_locked)
+  tab = open_with(set)
+  open_editor(tab, "wide")
+  expect (tab.attribute("SVG", "readonly") is not none) == was_locked
+  expect tab.is_visible("Tilted") != was_locked
+  if was_locked { tab.click("Locked") }
+  tab.type("SVG", block(6.0))
+  if ends_locked { tab.click("Locked") }
+  tab.click("Save")
+  expect first_icon(tab) == ("wide", block(6.0), ends_locked)
+}
+
+test "two tabs that edit one icon keep each other's changes" {
+  set_time_limit(120s)
+  (artist, namer) = (open_with(blocks()), open_tab("/"))
+  for tab in [artist, namer] { open_editor(tab, "wide") }
+  artist.type("SVG", block(6.0))
+  artist.click("Locked")
+  namer.type("Name", "broad")
+
+  // A switch that's turned on and off again hasn't unlocked anything.
+  for _ in 0..2 { namer.click("Locked") }
+  for tab in each([artist, namer], [namer, artist]) { tab.click("Save") }
+  expect first_icon(artist) == ("broad", block(6.0), true)
+}
+
+test "a draft isn't saved over another tab's lock, and isn't thrown away" {
+  set_time_limit(120s)
+  tab = open_with(blocks())
+  open_editor(tab, "wide")
+  tab.type("SVG", block(6.0))
+  tab.type("Name", "broad")
+  var locked = blocks()
+  locked.set_locked(0, true)
+  is_heard = each(true, false)
+  tab.store(:local, "icon-set", json.encode(locked), is_heard: is_heard)
+  if not is_heard { tab.click("Save") }
+  expect tab.is_visible("Another tab has locked wide. Unlock it to save this drawing.")
+  expect tab.is_disabled("Save") and saved_set(tab) == locked
+  tab.click("Locked")
+  tab.click("Save")
+  expect first_icon(tab) == ("broad", block(6.0), false)
 }

@@ -1,0 +1,49 @@
+// What an editor's Save does. Another tab may change the set while a dialog is open, so a Save has
+// only what the designer changed, and leaves the rest as it finds it.
+import ./icon_set { IconSet }
+import ./pairs { IconId, Pair }
+
+// A designer can unlock an icon, revise it and lock it again, so both flags may be set.
+pub data IconEdit {
+  name: Text? = none,
+  unlocks: Bool = false,
+  source: Text? = none,
+  locks: Bool = false,
+}
+
+// Returns false if the icon has gone, or if a lock keeps it from taking the drawing.
+pub fn save_icon(edit set: IconSet, id: IconId, change: IconEdit) -> Bool {
+  spec was = (old set).icons.get(id)
+  claim result
+    == (was is some(icon)
+      and (change.unlocks
+        or not icon.is_locked
+        or change.source is none
+        or change.source == icon.source()))
+  claim if not result { identical(set, old set) }
+  claim if result and was is some(icon) {
+    set.icons.get(id)?.name == (change.name else icon.name)
+      and set.icons.get(id)?.source() == (change.source else icon.source())
+      and set.is_locked(id) == (change.locks or (icon.is_locked and not change.unlocks))
+  }
+
+  claim set.keeps_icons_but(id, old set) and identical(set.screens, old set.screens)
+  claim every pair: Pair { set.keeps_verdicts_on(pair, old set) }
+
+  // No icon loses its lock or its locked drawing, unless the designer unlocked that very one.
+  claim every other, icon in old set.icons {
+    if icon.is_locked and not (other == id and change.unlocks) {
+      set.is_locked(other) and set.icons.get(other)?.source() == icon.source()
+    }
+  }
+
+  if not set.icons.has(id) { return false }
+  if change.unlocks { set.set_locked(id, false) }
+  if change.source is some(source) and source != set.icons[id].source() {
+    if not set.revise(id, source) { return false }
+  }
+
+  if change.name is some(name) { set.rename(id, name) }
+  if change.locks { set.set_locked(id, true) }
+  true
+}
