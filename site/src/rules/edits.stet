@@ -1,7 +1,7 @@
-// What an editor's Save does. Another tab may change the set while a dialog is open, so a Save has
+// What each dialog saves. Another tab may change the set while a dialog is open, so each saves
 // only what the designer changed, and leaves the rest as it finds it.
-import ./icon_set { IconSet }
-import ./pairs { IconId, Pair }
+import ./icon_set { IconSet, ScreenId }
+import ./pairs { IconId, Pair, Screen }
 
 // A designer can unlock an icon, revise it and lock it again, so both flags may be set.
 pub data IconEdit {
@@ -46,4 +46,32 @@ pub fn save_icon(edit set: IconSet, id: IconId, change: IconEdit) -> Bool {
   if change.name is some(name) { set.rename(id, name) }
   if change.locks { set.set_locked(id, true) }
   true
+}
+
+// `opened` is the screen as it was when its dialog opened.
+pub fn save_screen(edit set: IconSet, id: ScreenId, opened: Screen, draft: Screen) {
+  claim if (old set).screens.get(id) is some(was) {
+    set.screens.get(id) is some(now)
+      and now.name == (if draft.name == opened.name { was.name } else { draft.name })
+      and now.size == (if draft.size == opened.size { was.size } else { draft.size })
+      and every icon, _ in set.icons {
+        is_untouched = draft.icons.has(icon) == opened.icons.has(icon)
+        now.icons.has(icon)
+          == if is_untouched { was.icons.has(icon) } else { draft.icons.has(icon) }
+      }
+  } else {
+    identical(set, old set)
+  }
+
+  claim set.keeps_screens_but(id, old set) and identical(set.icons, old set.icons)
+  claim every pair: Pair { set.keeps_verdicts_on(pair, old set) }
+
+  var screen = copy (set.screens.get(id) else return)
+  if draft.name != opened.name { screen.name = draft.name }
+  if draft.size != opened.size { screen.size = draft.size }
+  kept = draft.icons.filter(icon => screen.icons.has(icon) or not opened.icons.has(icon))
+  added_elsewhere =
+    screen.icons.filter(icon => not opened.icons.has(icon) and not draft.icons.has(icon))
+  screen.icons = kept + added_elsewhere
+  set.replace_screen(id, screen)
 }

@@ -2,6 +2,7 @@
 import text_search
 import widgets/combobox { MultiSelect, Option }
 import widgets/dialog
+import ../rules/edits { save_screen }
 import ../rules/icon_set { ScreenId }
 import ../rules/pairs { IconId, PixelSize, Screen }
 import ../state/workspace { name_of }
@@ -9,13 +10,18 @@ import ./pictures { IconPicture }
 
 // `id` is none for a screen that's being added.
 pub view ScreenEditor(id: ScreenId?, screen: Screen, on.close) {
+  var opened = screen
   var draft = screen
 
   fn save() {
     if @draft.name.is_blank() { return }
     saved = Screen { ..@draft, name: @draft.name.trim() }
     workspace.change(set => {
-      if id is some(existing) { set.replace_screen(existing, saved) } else { set.add_screen(saved) }
+      if id is some(existing) {
+        save_screen(edit set, existing, @opened, saved)
+      } else {
+        set.add_screen(saved)
+      }
     })
 
     on.close()

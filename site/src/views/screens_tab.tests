@@ -1,5 +1,5 @@
-import test_tabs { BrowserTab, css, role }
-import ../steps { blocks, go_to, judge, open_with, pixels_in, queued, to_redraw }
+import test_tabs { BrowserTab, css, open_tab, role }
+import ../steps { blocks, go_to, judge, open_with, pixels_in, queued, saved_set, to_redraw }
 
 with test_tabs
 
@@ -65,4 +65,22 @@ test "each screen shows its icons at its own size" {
   go_to(tab, "Screens")
   expect pixels_in(tab, "section:first-child .true-size svg:last-child") == 2 * 12
   expect pixels_in(tab, "section:last-child .true-size svg:last-child") == 4 * 24
+}
+
+test "two tabs that edit one screen keep each other's changes" {
+  set_time_limit(120s)
+  (first, second) = (open_with(blocks()), open_tab("/"))
+  for tab in [first, second] {
+    go_to(tab, "Screens")
+    tab.click("Edit Toolbar")
+  }
+
+  first.type(css("dialog [type=range]"), "24")
+  first.click("Add every icon")
+  second.type("Name", "Ribbon")
+  for tab in each([first, second], [second, first]) { tab.click("Save") }
+  expect saved_set(first).screens.values() == [
+    Screen { name: "Ribbon", size: 24, icons: [0, 1, 2, 3, 4] },
+    Screen { name: "Dock", size: 32, icons: [4, 3] },
+  ]
 }
