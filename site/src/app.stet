@@ -3,8 +3,10 @@ import widgets/tabs
 import widgets/toasts
 import widgets/tooltips
 import ./commands
+import ./rules/icon_set { IconSet }
 import ./state/findings
 import ./state/navigation { Section }
+import ./state/review
 import ./state/workspace
 import ./views/gallery { Gallery }
 import ./views/icon_editor { IconEditor }
@@ -15,6 +17,9 @@ import ./views/review_tab { ReviewTab }
 import ./views/screens_tab { ScreensTab }
 
 const config = site.Config { base: "./" }
+
+// No control can give a verdict except through the review, which waits for a whole flash.
+claim never uses IconSet.judge except [review.answer]
 
 view Page() {
   <div class="app" on.keydown={commands.press(event)}>

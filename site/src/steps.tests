@@ -2,7 +2,7 @@
 import json
 import test_tabs { BrowserTab, css, open_blank_tab, wait }
 import ./rules/icon_set { IconSet }
-import ./rules/pairs { Screen }
+import ./rules/pairs { PixelSize, Screen }
 
 pub const flash_time = 2400ms
 
@@ -22,6 +22,20 @@ pub fn blocks() -> IconSet {
   set.add_screen(Screen { name: "Dock", size: 32, icons: [twin, sliver] })
   set
 }
+
+// At these sizes, the edges of "wide" and "medium" fall between pixels.
+pub const even_sizes: List<PixelSize> = [8, 16, 32, 48]
+
+// Just "wide" and "medium", which meet at each of those sizes.
+pub fn blocks_at_four_sizes() -> IconSet {
+  var set = IconSet()
+  icons = [set.add_icon("wide", block(18.0)), set.add_icon("medium", block(15.0))]
+  for size in even_sizes { set.add_screen(Screen { name: "Bar {size}", size, icons }) }
+  set
+}
+
+// How many pixels a block covers at one of those sizes.
+pub fn block_area(width: Int, size: PixelSize) -> Int { (width * size / 24) * (18 * size / 24) }
 
 pub fn open_with(set: IconSet) -> BrowserTab {
   tab = open_blank_tab()

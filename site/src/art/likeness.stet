@@ -23,6 +23,8 @@ pub table Condition | label: Str {
 pub data Looks { small: Bitmap, blurred: Bitmap, dimmed: Bitmap }
 
 pub fn Looks.new(drawing: Drawing, size: PixelSize) -> Looks {
+  claim every condition: Condition { result.when(condition).size == size }
+
   small = raster.render(drawing, size)
   fractions = small.ink.map(ink => F64(ink) / 255.0)
   Looks {

@@ -29,6 +29,8 @@ pub fn Bitmap.without(self, other: Bitmap) -> Bitmap {
 }
 
 pub fn render(drawing: Drawing, size: PixelSize) -> Bitmap {
+  claim result.size == size
+
   side = size * samples_across
   zoom = F64(side) / grid_size
   var fractions = List.filled(size * size, 0.0)

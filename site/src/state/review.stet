@@ -1,5 +1,5 @@
 // The pair that's under review, and its flash.
-import ../art/likeness { Condition }
+import ../art/frames { Frame, frames_of }
 import ../rules/icon_set { Showing, Verdict }
 import ../rules/pairs { Pair }
 import ./findings
@@ -17,7 +17,7 @@ var starts = 0
 var seen: Showing? = none
 
 pub var is_running = false
-pub var lit: Condition? = none
+pub var lit: Frame? = none
 
 pub live pair: Pair? = if @picked is some(it) and findings.is_paired(it) {
   it
@@ -34,9 +34,9 @@ task flash {
 
   (@seen, @lit) = (none, none)
   shown = copy (@showing else return)
-  for condition in Condition.all {
+  for frame in frames_of(shown) {
     await sleep(blank_time)
-    @lit = condition
+    @lit = frame
 
     // A hidden tab gets no frames, so a flash can't finish where nobody sees it.
     _ = await Window.next_frame()

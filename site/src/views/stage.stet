@@ -2,9 +2,9 @@
 import icons { Icon }
 import widgets/shortcuts { KeyCaps }
 import ../art/likeness { Condition }
+import ../art/raster { Bitmap }
 import ../rules/icon_set { Verdict }
-import ../rules/pairs { IconId, Pair, PixelSize }
-import ../state/findings
+import ../rules/pairs { Pair, PixelSize }
 import ../state/review
 import ../state/workspace
 import ./pictures { Pixels }
@@ -22,14 +22,14 @@ pub view Stage(pair: Pair) {
     <div class="viewport">
       <ol class="conditions">
         for condition in Condition.all {
-          <li aria-current={if review.lit == condition { "step" }}>
+          <li aria-current={if review.lit?.condition == condition { "step" }}>
             {condition.label}
           </li>
         }
       </ol>
       <div class="toolbar" style.gap="{pair.size}px">
-        <Slot id={pair.first} size={pair.size}/>
-        <Slot id={pair.second} size={pair.size}/>
+        <Slot bitmap={review.lit?.first} size={pair.size}/>
+        <Slot bitmap={review.lit?.second} size={pair.size}/>
       </div>
       <button
         class={if review.is_running { "ghost" } else { "primary" }}
@@ -56,11 +56,9 @@ fn prompt() -> Text {
   "The pair will flash three times in the bar, at its true size."
 }
 
-view Slot(id: IconId, size: PixelSize) {
+view Slot(bitmap: Bitmap?, size: PixelSize) {
   <span class="slot" style.width="{size}px" style.height="{size}px">
-    if review.lit is some(condition) and findings.looks_of(id, size) is some(looks) {
-      <Pixels bitmap={looks.when(condition)}/>
-    }
+    if bitmap is some(lit) { <Pixels bitmap={lit}/> }
   </span>
 }
 

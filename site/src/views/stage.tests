@@ -1,0 +1,91 @@
+import json
+import test_tabs { BrowserTab, css, wait }
+import ../rules/helpers { give, pair }
+import ../steps {
+  block, block_area, blocks, blocks_at_four_sizes, even_sizes, go_to, open_with, pixels_in,
+  saved_set,
+}
+
+with test_tabs
+
+// Watches a flash that has just begun to its end, and expects blocks of these widths in each
+// glance.
+fn watch_flash(tab: BrowserTab, first_width: Int, second_width: Int, size: PixelSize) {
+  wait(500ms)
+  for label in ["Small", "Blurred", "Dimmed"] {
+    expect tab.texts(css(".conditions [aria-current]")) == [label]
+    expect tab.attribute("Distinct", "aria-disabled") == "true"
+    for (slot, width) in [(".slot:first-child", first_width), (".slot:last-child", second_width)] {
+      expect tab.attribute(css("{slot} svg"), "viewBox") == "0 0 {size} {size}"
+      if label == "Blurred" {
+        expect tab.count(css("{slot} path")) > 5
+      } else {
+        expect pixels_in(tab, slot) == block_area(width, size)
+        opacity = tab.attribute(css("{slot} path"), "opacity") else ""
+        expect opacity.starts_with(if label == "Dimmed" { "0.35" } else { "1" })
+      }
+    }
+
+    wait(750ms)
+  }
+}
+
+test "a pair that meets at several sizes is flashed at the one that its verdict is saved for" {
+  set_time_limit(120s)
+  size = even_sizes[each(0..even_sizes.size)]
+  var set = blocks_at_four_sizes()
+  tab = open_with(set)
+  go_to(tab, "Pairs")
+  tab.click("Flash wide and medium at {size} px")
+  expect tab.is_visible("Together at {size} px on Bar {size}")
+  watch_flash(tab, 18, 15, size)
+  tab.click("Look closer")
+  expect pixels_in(tab, "figure:first-child .shared") == block_area(15, size)
+  tab.click("Confusable")
+  give(edit set, pair(0, 1, size: size), :confusable)
+  expect saved_set(tab) == set
+}
+
+test "the styles leave a flash at its true size, on a wide screen and on a phone" {
+  set_time_limit(120s)
+  tab = open_with(blocks_at_four_sizes())
+  tab.resize(each(1280, 320), 740)
+  for size in even_sizes {
+    go_to(tab, "Pairs")
+    tab.click("Flash wide and medium at {size} px")
+    wait(500ms)
+    boxes = tab.bounding_boxes(css(".slot svg"))
+    expect boxes.map(box => (box.width, box.height)) == List.filled(2, (F64(size), F64(size)))
+  }
+}
+
+test "each verdict is saved for the drawings that were last flashed" {
+  var set = blocks()
+  tab = open_with(set)
+  tab.click("Review 2 close pairs")
+  watch_flash(tab, 18, 15, 16)
+  tab.press("c")
+  give(edit set, pair(0, 1), :confusable)
+  expect saved_set(tab) == set
+  watch_flash(tab, 15, 12, 16)
+
+  // Another tab's revision puts the first pair back at the front, before the second is answered.
+  set.revise(1, block(6.0))
+  tab.store(:local, "icon-set", json.encode(set))
+  watch_flash(tab, 18, 6, 16)
+  tab.press("d")
+  give(edit set, pair(0, 1), :distinct)
+  expect saved_set(tab) == set
+}
+
+test "a verdict isn't saved for a revision that this tab hasn't heard of yet" {
+  var set = blocks()
+  tab = open_with(set)
+  tab.click("Review 2 close pairs")
+  watch_flash(tab, 18, 15, 16)
+  set.revise(0, block(15.0))
+  tab.store(:local, "icon-set", json.encode(set), is_heard: false)
+  tab.press("d")
+  expect saved_set(tab) == set
+  watch_flash(tab, 15, 15, 16)
+}
