@@ -1,4 +1,5 @@
 // The pair that's under review, and its flash.
+import tab
 import ../art/frames { Frame, frames_of }
 import ../rules/icon_set { Showing, Verdict }
 import ../rules/pairs { Pair }
@@ -45,6 +46,13 @@ task flash {
   }
 
   @seen = shown
+}
+
+// Hiding the tab cuts a glance short, so a flash that hadn't ended starts over.
+task restart_unseen_flash {
+  restart on tab.visible
+
+  if not @can_answer { @starts += 1 }
 }
 
 pub fn start(chosen: Pair?) {

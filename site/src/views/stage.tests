@@ -89,3 +89,22 @@ test "a verdict isn't saved for a revision that this tab hasn't heard of yet" {
   expect saved_set(tab) == set
   watch_flash(tab, 15, 15, 16)
 }
+
+test "a flash that's hidden partway starts over, and one that had ended still counts" {
+  tab = open_with(blocks())
+  tab.click("Review 2 close pairs")
+  wait(each(350ms, 1100ms, 1850ms))
+  look_away(tab)
+  tab.press("d")
+  expect tab.is_visible("0 of 2 judged")
+  watch_flash(tab, 18, 15, 16)
+  look_away(tab)
+  tab.press("d")
+  expect tab.is_visible("1 of 2 judged")
+}
+
+fn look_away(tab: BrowserTab) {
+  tab.hide()
+  wait(10s)
+  tab.show()
+}
