@@ -16,9 +16,15 @@ fn Pair.between(first: IconId, second: IconId, size: PixelSize) -> Pair? {
   if first < second { Pair { first, second, size } } else { none }
 }
 
-pub fn Pair.has(self, icon: IconId) -> Bool { @first == icon or @second == icon }
+pub fn Pair.has(self, icon: IconId) -> Bool {
+  claim result == [@first, @second].has(icon)
+
+  @first == icon or @second == icon
+}
 
 pub fn Pair.partner_of(self, icon: IconId) -> IconId {
+  claim if @has(icon) { @has(result) and result != icon }
+
   if @first == icon { @second } else { @first }
 }
 

@@ -33,6 +33,16 @@ pub fn queue_for(
   }
 
   claim every pair in result { set.verdict(pair) is none }
+  claim result.all_distinct(pair => pair)
+
+  claim every at in 1..result.size {
+    (earlier, later) = (result[at - 1], result[at])
+    if set.was_ever_judged(earlier) == set.was_ever_judged(later) {
+      likeness_of(earlier) >= likeness_of(later)
+    } else {
+      set.was_ever_judged(earlier)
+    }
+  }
 
   var queue =
     set.pairs().keys().filter(pair => needs_verdict(set, pair, likeness_of(pair), threshold))

@@ -12,6 +12,8 @@ pub fn confusable_pairs(set: IconSet) -> List<Pair> {
     result.has(pair) == (set.pairs().has(pair) and set.verdict(pair) == some(:confusable))
   }
 
+  claim result.all_distinct(pair => pair)
+
   set.pairs().keys().filter(pair => set.verdict(pair) == some(:confusable))
 }
 
@@ -33,6 +35,9 @@ pub fn redraw_list(set: IconSet) -> RedrawList {
       pair.has(icon) and not result.icons.has(pair.partner_of(icon))
     }
   }
+
+  // The page counts both lists.
+  claim result.icons.all_distinct(icon => icon) and result.stuck.all_distinct(pair => pair)
 
   pairs = confusable_pairs(set)
   chosen = without_spares(completed(propose(set, pairs), set, pairs), pairs)
@@ -99,6 +104,7 @@ fn without_spares(chosen: Set<IconId>, pairs: [Pair]) -> Set<IconId> {
 
 fn busiest_first(chosen: Set<IconId>, pairs: [Pair]) -> List<IconId> {
   claim every icon: IconId { result.has(icon) == chosen.has(icon) }
+  claim result.all_distinct(icon => icon)
 
   chosen.keys().sorted_by(icon => -pairs.count(pair => pair.has(icon)))
 }
