@@ -1,8 +1,11 @@
+import json
 import test_tabs { css, open_tab, wait }
 import ./art/generate { generated_set }
 import ./rules/icon_set { IconSet }
 import ./rules/pairs { Screen }
-import ./steps { blocks, flash_time, go_to, judge, open_with, pixels_in, queued, to_redraw }
+import ./steps {
+  blocks, flash_time, go_to, judge, open_with, pixels_in, queued, saved_set, to_redraw,
+}
 
 with test_tabs
 
@@ -27,6 +30,31 @@ test "a verdict can be undone and redone" {
   expect queued(tab) == ["medium and narrow"] and to_redraw(tab).is_empty()
   tab.click("Redo")
   expect queued(tab).is_empty() and to_redraw(tab).size == 1
+}
+
+test "undo and redo don't erase a lock that this tab hasn't heard of yet" {
+  tab = open_with(blocks())
+  judge(tab, ["distinct", "distinct"])
+  tab.click("Undo")
+  var locked = saved_set(tab)
+  locked.set_locked(0, true)
+  tab.store(:local, "icon-set", json.encode(locked), is_heard: false)
+  tab.click(each("Undo", "Redo"))
+  expect saved_set(tab) == locked
+}
+
+test "undo takes back a hundred changes" {
+  set_time_limit(120s)
+  tab = open_with(blocks())
+  judge(tab, ["confusable", "confusable"])
+  go_to(tab, "Redraw")
+  for _ in 0..50 {
+    tab.click("Lock medium")
+    tab.click(css(".redraws > li:first-child .partners button"))
+  }
+
+  for _ in 0..100 { tab.click("Undo") }
+  expect tab.is_disabled("Undo") and tab.is_visible("Redraw 1 icon to cover 2 confusable pairs")
 }
 
 test "two tabs that review at once keep each other's verdicts" {

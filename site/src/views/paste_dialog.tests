@@ -1,6 +1,7 @@
 import test_tabs { css, wait }
 import ../rules/icon_set { IconSet }
-import ../steps { block, blocks, open_with, queued }
+import ../rules/pairs { Screen }
+import ../steps { block, blocks, open_with, queued, saved_set }
 
 with test_tabs
 
@@ -23,6 +24,22 @@ test "an icon that can't be read is explained, and the rest go on the chosen scr
   tab.click("Dock")
   tab.click("Add 1 icon")
   expect queued(tab) == ["twin and copy", "wide and medium", "medium and narrow"]
+}
+
+test "a pasted icon goes on just the chosen screens, and changes nothing else about them" {
+  tab = open_with(blocks())
+  tab.click("Add icons")
+  tab.type("SVG", block(9.0))
+  tab.click("Dock")
+  tab.click("A new screen")
+  tab.click("Add 1 icon")
+  set = saved_set(tab)
+  added = set.icon_named("icon") else panic("it wasn't added")
+  expect set.screens.values() == [
+    Screen { name: "Toolbar", size: 16, icons: [0, 1, 2, 3] },
+    Screen { name: "Dock", size: 32, icons: [4, 3, added] },
+    Screen { name: "Screen 3", size: 16, icons: [added] },
+  ]
 }
 
 test "dropped files are named after themselves, and an icon on no screen says so" {

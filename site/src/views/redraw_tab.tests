@@ -25,7 +25,7 @@ test "the list works around locks, and reports a pair that's all locked" {
   tab.click("Lock medium")
   expect to_redraw(tab) == ["wide", "narrow"] and tab.count(css(".stuck")) == 0
   tab.click("Lock wide")
-  expect to_redraw(tab) == ["narrow"]
+  expect to_redraw(tab) == ["narrow"] and tab.texts(css(".count")) == ["2"]
   expect tab.texts(css(".stuck p")) == ["wide and medium at 16 px on Toolbar"]
 
   tab.click("Copy the list")
@@ -39,4 +39,6 @@ test "the list works around locks, and reports a pair that's all locked" {
   expect tab.is_visible("Locks leave nothing to redraw") and tab.count(css(".stuck p")) == 2
   tab.click("Unlock wide")
   expect to_redraw(tab) == ["wide"]
+  tab.click(css(".partners button"))
+  expect to_redraw(tab) == ["medium"]
 }

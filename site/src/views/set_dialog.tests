@@ -1,7 +1,8 @@
 import json
 import test_tabs { BrowserTab, css, open_tab, wait }
+import ../rules/helpers { give, pair }
 import ../rules/icon_set { IconSet }
-import ../steps { blocks, judge, open_with, queued, to_redraw }
+import ../steps { block, blocks, judge, open_with, queued, saved_set, to_redraw }
 
 with test_tabs
 
@@ -32,6 +33,19 @@ test "a downloaded set opens in another browser, with its verdicts" {
   colleague = open_tab("/", browser: "colleague")
   open_set_file(colleague, tab.downloads()[0].body)
   expect queued(colleague).is_empty() and to_redraw(colleague) == ["medium"]
+}
+
+test "a file keeps the locks, and the verdicts on earlier drawings and sizes" {
+  var set = blocks()
+  give(edit set, pair(0, 1), :confusable)
+  give(edit set, pair(1, 2, size: 24), :distinct)
+  set.revise(0, block(6.0))
+  set.set_locked(0, true)
+  tab = open_with(set)
+  tab.click("Download this set")
+  colleague = open_tab("/", browser: "colleague")
+  open_set_file(colleague, tab.downloads()[0].body)
+  expect saved_set(colleague) == set
 }
 
 test "a file that isn't a set changes nothing" {

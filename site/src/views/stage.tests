@@ -90,6 +90,18 @@ test "a verdict isn't saved for a revision that this tab hasn't heard of yet" {
   watch_flash(tab, 15, 15, 16)
 }
 
+test "a chosen pair leaves the stage once its icons no longer share a screen" {
+  var set = blocks()
+  tab = open_with(set)
+  go_to(tab, "Review")
+  tab.click(css(".queue .names", text: "medium and narrow"))
+  watch_flash(tab, 15, 12, 16)
+  set.remove_screen(set.screens.key_at(0))
+  tab.store(:local, "icon-set", json.encode(set))
+  tab.press("c")
+  expect tab.is_visible("No pair is 90% alike") and saved_set(tab) == set
+}
+
 test "a flash that's hidden partway starts over, and one that had ended still counts" {
   tab = open_with(blocks())
   tab.click("Review 2 close pairs")
