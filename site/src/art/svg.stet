@@ -18,7 +18,7 @@ const refused_elements: List<Text> = [
 ]
 
 const refused_properties: List<Text> = [
-  "mask", "filter", "stroke-dasharray", "marker-start", "marker-mid", "marker-end",
+  "mask", "filter", "stroke-dasharray", "marker", "marker-start", "marker-mid", "marker-end",
 ]
 
 // The shapes inside these are definitions, which aren't drawn.

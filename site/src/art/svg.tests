@@ -28,6 +28,30 @@ test "white cuts a hole, unless the whole icon is white" {
   expect parse("<svg>{dot}</svg>").layers.map(it => it.is_cutout) == [false]
 }
 
+test "white is known by its usual spellings, and a color that's near it is ink" {
+  whites = [
+    "White",
+    "#ffffff",
+    "#FFFF",
+    "#ffffffff",
+    "rgb(255, 255, 255)",
+    "rgb(255 255 255)",
+    "rgba(255, 255, 255, 1)",
+    "rgb(100%, 100%, 100%)",
+    "hsl(0, 0%, 100%)",
+  ]
+  for color in whites.list() + ["#fffffe", "#ffff00", "rgb(255, 255, 0)", "hsl(0, 100%, 50%)"] {
+    drawn = parse("<svg><circle r='9'/><circle r='2' fill='{color}'/></svg>")
+    expect drawn.layers[1].is_cutout == whites.has(color)
+  }
+}
+
+test "a fill and a stroke each have their own opacity, within their group's" {
+  shape = "<circle r='9' stroke='red' fill-opacity='.5' stroke-opacity='.25'/>"
+  drawn = parse("<svg><g opacity='.5'>{shape}</g></svg>")
+  expect drawn.layers.map(layer => layer.opacity) == [0.25, 0.125]
+}
+
 test "a drawing that's written out reads back the same" {
   drawn = parse(
     `<?xml version="1.0"?><svg><path d="M1 1h9v9z" fill-rule="evenodd" stroke="white"`
@@ -50,4 +74,14 @@ test "what can't be drawn faithfully is refused" {
   expect problem("<svg><circle r='1e30'/></svg>") == "A shape is far outside the viewBox."
   expect problem("<svg><circle r='50%'/></svg>") == "“50%” should be a plain number."
   expect problem(" ".repeat(20_001)) == "This is over 20 KB. Simplify it first."
+}
+
+test "images, references, nesting, filters, dashes and markers are all refused" {
+  for element in ["image", "use", "svg"] {
+    expect problem("<svg><circle r='2'/><{element}/></svg>").starts_with("This has <{element}>")
+  }
+
+  for name in ["filter", "stroke-dasharray", "marker", "marker-start", "marker-mid"] {
+    expect problem("<svg><circle r='2' style='{name}: a'/></svg>").starts_with("This has “{name}”")
+  }
 }

@@ -24,6 +24,15 @@ test "a transform's last step applies first" {
   expect parse_transform("wobble(1)") fails Unreadable { .. }
 }
 
+test "each kind of transform moves a line as SVG says" {
+  expect moved(parse_transform("matrix(1 2 3 4 5 6)")) == "M5 6L15 22"
+  expect moved(parse_transform("translate(3)")) == "M3 0L7 2"
+  expect moved(parse_transform("scale(2 3)")) == "M0 0L8 6"
+  expect moved(parse_transform("rotate(90)")) == "M0 0L-2 4"
+  expect moved(parse_transform("skewX(45)")) == "M0 0L6 2"
+  expect moved(parse_transform("skewY(45)")) == "M0 0L4 6"
+}
+
 test "any viewBox is centered on the grid" {
   expect moved(fit_to_grid(tag_in(`<svg viewBox="0 0 4 2">`))) == "M0 6L24 18"
   expect moved(fit_to_grid(tag_in(`<svg viewBox="0 -48 48 48">`))) == "M0 24L2 25"

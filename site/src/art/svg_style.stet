@@ -80,7 +80,9 @@ pub fn properties(tag: Tag) -> Map<Text, Text> {
 fn paint(color: Str) -> Paint {
   match color.lower_ascii().replace(" ", "")[..] {
     "none" | "transparent" => :unpainted
-    "white" | "#fff" | "#ffffff" | "rgb(255,255,255)" => :white
+    "white" | "#fff" | "#ffff" | "#ffffff" | "#ffffffff" => :white
+    "rgb(255,255,255)" | "rgb(255255255)" | "rgba(255,255,255,1)" => :white
+    "rgb(100%,100%,100%)" | "hsl(0,0%,100%)" => :white
     else => :ink
   }
 }
