@@ -21,18 +21,35 @@ Your work is saved in the browser, and can be downloaded as one file. Undo takes
 
 ## The rules
 
-These are proved for every set, in site/src/rules.
+These are proved for every set, in site/src/rules and site/src/art/frames.stet.
 
-- **The redraw list has at least one icon from every confusable pair, unless both are locked.** Exactly those pairs are reported. The list never has a locked icon, or one that it could do without.
+- **The redraw list has at least one icon from every confusable pair, unless both are locked.** Exactly those pairs are reported, once each. The list never has a repeat, a locked icon, or one that it could do without.
 - **A verdict applies only to the drawings and size that it was given on.** It's refused if either drawing has changed by then, and no later change moves it to another drawing or size. A new drawing has no verdicts, and a revision leaves alone the verdict of every pair that the icon isn't in.
+- **Going back to an earlier drawing or size brings its verdicts back.** A verdict stays until the same drawings are judged again at that size, or one of its icons is removed.
+- **A flash's pictures are rendered from the two drawings that it's given, at the pair's size,** once under each condition.
 - **Icons that never share a screen are never paired,** and any two that do are paired at that screen's size.
-- **The queue has exactly the pairs that lack a verdict** and either reach the likeness threshold or were judged before a revision.
+- **A screen changes only as asked.** Adding, editing or removing one leaves the others alone. Removing an icon only takes that icon off its screens, and no other change to an icon or a verdict touches them.
+- **A locked icon keeps its lock and its drawing** until that icon is unlocked or removed.
+- **Saving an icon or a screen applies what was changed,** and leaves the rest as it finds it. If a lock refuses the drawing, nothing is saved.
+- **The queue has exactly the pairs that lack a verdict** and either reach the likeness threshold or were judged before a revision. Each is there once. Those that came back go first, and otherwise the closest do.
+
+The proofs stop in these places:
+
+- They're about single changes to a set. Undo, Redo, *New set* and opening a file replace the whole set, with its locks and verdicts.
+- They don't cover what the page passes to a rule, or what it draws of the answer. That includes the likeness that the queue is given for each pair.
+- A drawing is its SVG text. That its pixels are right is only tested, and a change to the renderer would keep the old verdicts.
+- They say nothing of a call that panics or never ends.
+
+The compiler checks that no control gives a verdict except through the review.
+
+Each set that's read from the browser's storage or a file is checked at run time. It's refused if a screen or a verdict names an icon or a drawing that the set lacks, or if an icon lists one drawing twice. The page also checks, at each answer, that the pair on the stage is the one that it last flashed to the end.
 
 These are only tested:
 
-- that the page draws those lists, and takes a verdict only on a pair that it has flashed in full
+- that the stage shows a flash's pictures at their true size, that the verdict is saved for those drawings and that size, and that a flash which is cut short doesn't count
+- that the page draws those lists, and that each control asks for the right change, including which screens a pasted icon goes on
 - that the redraw list is the shortest possible, against brute force on sets of eight icons. On a very tangled set the search stops early, and the list may be longer than the shortest
-- reading SVG, rendering it, measuring likeness, and the queue's order
+- reading SVG, rendering it, and measuring likeness at each pair's size
 - saving, undo, files, and two tabs at once
 
 Likeness is the share of two icons' ink that doesn't noticeably differ, under whichever condition makes them most alike. It's a heuristic that hasn't been checked against people's eyes, which is why you give the verdict.
@@ -43,8 +60,11 @@ Likeness is the share of two icons' ink that doesn't noticeably differ, under wh
 - One verdict covers all three conditions, and holds in both light and dark mode.
 - A judged pair comes back after a revision however unlike it now measures. It's off the redraw list until it's judged again.
 - Going back to an earlier drawing or size brings its verdicts back. Any change to an SVG's text makes it a new drawing.
+- An icon can be unlocked, revised and locked again in one visit to its editor. If another tab locks it meanwhile, a new drawing isn't saved until you unlock it.
+- Two tabs that edit one icon or screen keep each other's changes. If both change the same thing, the later Save wins.
+- A flash starts over if its tab is hidden before it ends.
 - A confusable pair counts only while its icons share a screen at that size.
-- Only silhouettes are compared. Every color is ink except white, which cuts a hole unless the whole icon is white.
+- Only silhouettes are compared. Every color is ink except white in its usual spellings, which cuts a hole unless the whole icon is white.
 - An SVG may have paths, basic shapes, groups and transforms, in up to 20 KB. Text, images, `<use>`, nested SVGs, style sheets, masks, filters, markers, dashes and stretched strokes are refused. Clip paths are ignored, with a warning.
 
 ## The code
