@@ -60,3 +60,13 @@ test "a clip path gets a warning" {
   tab.type("SVG", "<circle r='9' clip-path='url(#a)'/>")
   expect tab.is_visible("Clip paths are ignored, so check that the preview looks right.")
 }
+
+test "Escape and then Tab leave the SVG field, and keep what was pasted" {
+  tab = open_with(blocks())
+  tab.click("Add icons")
+  tab.type("SVG", block(9.0))
+  tab.press("escape")
+  expect tab.is_visible("Add 1 icon")
+  tab.press("tab")
+  expect tab.is_focused("Choose SVG files") and tab.value("SVG") == block(9.0)
+}
