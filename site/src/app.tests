@@ -116,3 +116,28 @@ test "no run of clicks and keys breaks the page" {
   go_to(tab, each("Icons", "Screens", "Redraw", "Pairs"))
   tab.run_random_steps(60)
 }
+
+test "the keyboard goes all the way round each dialog, and changes nothing on the way" {
+  set_time_limit(120s)
+  (section, opener) = each(
+    ("Icons", Text("Add icons")),
+    ("Icons", css(".tile .name", text: "wide")),
+    ("Screens", Text("Edit Toolbar")),
+    ("Screens", Text("New set")),
+  )
+  tab = open_with(blocks())
+  go_to(tab, section)
+  tab.click(opener)
+  drawing = if tab.is_visible("SVG") { tab.value("SVG") } else { "" }
+  tab.focus("Cancel")
+  for _ in 0..30 {
+    if tab.count(css("textarea:focus")) > 0 { tab.press("escape") }
+    tab.press("tab")
+    expect tab.is_visible("Cancel")
+    if tab.is_focused("Cancel") { break }
+  }
+
+  expect tab.is_focused("Cancel") and (not tab.is_visible("SVG") or tab.value("SVG") == drawing)
+  tab.press("escape")
+  expect not tab.is_visible("Cancel")
+}
