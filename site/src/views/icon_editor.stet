@@ -1,5 +1,4 @@
 // The dialog in which an icon is revised, renamed, locked or removed.
-import extra/code_view { CodeField }
 import widgets/dialog
 import widgets/toasts
 import ../art/pasted
@@ -11,6 +10,7 @@ import ../state/findings
 import ../state/workspace
 import ./paste_dialog { ClipNote }
 import ./revision { Neighbors, Preview, StartingPoints }
+import ./svg_field { SvgField }
 
 pub view IconEditor(id: IconId, icon: Icon, on.close) {
   var opened = icon
@@ -78,13 +78,7 @@ pub view IconEditor(id: IconId, icon: Icon, on.close) {
               "Locked"
             </label>
           </div>
-          <CodeField
-            aria-label="SVG"
-            language="html"
-            line_numbers={false}
-            readonly={@is_locked}
-            value={edit @text}
-          />
+          <SvgField text={edit @text} readonly={@is_locked}/>
           if svg.is_clipped(@source) { <ClipNote/> }
           if @is_locked {
             <p class="muted">"A locked icon keeps its drawing, and is never on the redraw list."</p>

@@ -1,6 +1,5 @@
 // The dialog that adds icons, from pasted text or from files.
 import uploads
-import extra/code_view { CodeField }
 import widgets/dialog
 import widgets/toasts
 import ../art/pasted { Pasted }
@@ -9,6 +8,7 @@ import ../rules/icon_set { IconSet, ScreenId }
 import ../rules/pairs { Screen }
 import ../state/workspace
 import ./pictures { Vector }
+import ./svg_field { SvgField }
 
 const example =
   "save\n<svg viewBox=\"0 0 24 24\">…</svg>\n\nopen\n<svg viewBox=\"0 0 24 24\">…</svg>"
@@ -42,14 +42,7 @@ pub view PasteDialog(on.close) {
         </p>
       </hgroup>
       <uploads.DropZone class="stack" on.files={for file in value { read_file(file) }}>
-        <CodeField
-          aria-label="SVG"
-          language="html"
-          line_numbers={false}
-          placeholder={example}
-          value={edit @text}
-          autofocus
-        />
+        <SvgField text={edit @text} placeholder={example} autofocus/>
         <div class="row">
           <uploads.FileButton
             class="small"
