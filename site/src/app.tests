@@ -141,3 +141,13 @@ test "the keyboard goes all the way round each dialog, and changes nothing on th
   tab.press("escape")
   expect not tab.is_visible("Cancel")
 }
+
+const unreadable_notice = "The set that was saved in this browser can’t be read."
+
+test "a saved set that can't be read isn't swapped for the sample in silence" {
+  tab = open_with(blocks())
+  expect not tab.is_visible(unreadable_notice)
+  tab.store(:local, "icon-set", json.encode(blocks())[..200])
+  tab.reload()
+  expect tab.is_visible(unreadable_notice)
+}
