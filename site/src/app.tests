@@ -151,3 +151,21 @@ test "a saved set that can't be read isn't swapped for the sample in silence" {
   tab.reload()
   expect tab.is_visible(unreadable_notice)
 }
+
+test "whatever is wrong with a saved set, its text can be downloaded, even after more work" {
+  set_time_limit(120s)
+  whole = json.encode(blocks())
+  damaged = each(
+    Text(whole[..200]),
+    Text("\{}"),
+    whole.replace("[0,1,2,3]", "[0,1,2,99]"),
+    whole.replace(`"size":16`, `"size":64`),
+  )
+  tab = open_with(blocks())
+  tab.store(:local, "icon-set", damaged)
+  if each(true, false) { tab.reload() }
+  judge(tab, ["distinct"])
+  expect tab.is_visible(unreadable_notice)
+  tab.click("Download its text")
+  expect tab.downloads().map(file => file.text()) == [damaged]
+}
