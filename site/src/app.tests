@@ -164,8 +164,9 @@ test "whatever is wrong with a saved set, its text can be downloaded, even after
   tab = open_with(blocks())
   tab.store(:local, "icon-set", damaged)
   if each(true, false) { tab.reload() }
-  judge(tab, ["distinct"])
-  expect tab.is_visible(unreadable_notice)
+  tab.click("New set")
+  tab.click("Start empty")
+  expect saved_set(tab) == IconSet() and tab.is_visible(unreadable_notice)
   tab.click("Download its text")
   expect tab.downloads().map(file => file.text()) == [damaged]
 }

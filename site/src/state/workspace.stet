@@ -5,6 +5,7 @@ import ../art/generate { generated_set }
 import ../rules/icon_set { IconSet }
 import ../rules/pairs { IconId, Pair }
 
+const storage_key = "icon-set"
 const first_visit_seed = 2
 const undo_steps = 100
 
@@ -12,11 +13,20 @@ var history = undo.History<IconSet>.new(undo_steps)
 
 // An Undo after another tab's change would erase that tab's work, so the history ends there.
 live saved =
-  storage.slot("icon-set", generated_set(first_visit_seed), on.outside_change: @history.clear())
+  storage.slot(storage_key, generated_set(first_visit_seed), on.outside_change: @history.clear())
 
 pub live set = @saved.value
 pub live can_undo = @history.can_undo()
 pub live can_redo = @history.can_redo()
+
+// What was saved, if it couldn't be read. The next change saves over it, so it's held here.
+pub var unreadable_text: Text? = none
+
+task hold_unreadable_text {
+  run while @saved.is_unreadable
+
+  @unreadable_text = Storage.get(:local, storage_key)
+}
 
 pub fn change(make_change: fn(edit IconSet)) {
   @saved.read_again()

@@ -1,4 +1,5 @@
 // The bar across the top.
+import browser
 import icons { Icon }
 import ../state/review
 import ../state/workspace
@@ -43,7 +44,20 @@ pub view Masthead() {
     </button>
     <button on.click={open_dialog()}>"New set"</button>
   </header>
+  if workspace.unreadable_text is some(text) { <UnreadableSet text={text}/> }
   if @is_replacing { <SetDialog on.close={@is_replacing = false}/> }
+}
+
+view UnreadableSet(text: Str) {
+  <div class="alert warning row" role="alert">
+    <p>
+      <b>"The set that was saved in this browser can’t be read."</b>
+      " A sample has taken its place. Keep a copy before you leave."
+    </p>
+    <button class="small end" on.click={Files.download(File([text], "unreadable-icon-set.json"))}>
+      "Download its text"
+    </button>
+  </div>
 }
 
 view Logo() {
