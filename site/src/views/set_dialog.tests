@@ -56,3 +56,14 @@ test "a file that isn't a set changes nothing" {
   expect tab.is_visible("team.json isn’t a set that was downloaded from this page.")
   expect tab.is_visible("5 icons")
 }
+
+test "a download still opens if one of its icons is no longer accepted, and that icon says so" {
+  var set = blocks()
+  set.revise(0, "<svg><circle r='9' style='marker: url(#a)'/></svg>")
+  tab = open_with(set)
+  tab.click("Download this set")
+  colleague = open_tab("/", browser: "colleague")
+  open_set_file(colleague, tab.downloads()[0].body)
+  expect colleague.is_visible("5 icons") and saved_set(colleague) == set
+  expect colleague.texts(css(".tile:has(.danger) .name")) == ["wide", "can’t be drawn"]
+}
