@@ -79,3 +79,9 @@ fn switch_to(next: IconSet) {
   workspace.change(set => set = next)
   navigation.go_to(:icons)
 }
+
+test "any set that's downloaded opens again, whatever its drawings" (drawings: List<Text>) {
+  var set = generated_set(0)
+  for at, source in drawings { set.revise(at % 3, source) }
+  expect parse_set(json.encode(set)) == set
+}
