@@ -5,7 +5,6 @@ import json
 import uploads
 import widgets/dialog
 import ../art/generate { generated_set }
-import ../art/svg
 import ../rules/icon_set { IconSet }
 import ../state/navigation
 import ../state/workspace
@@ -70,10 +69,8 @@ pub fn download_set() {
   Files.download(File([json.encode(workspace.set)], "icon-set.json"))
 }
 
-fn parse_set(text: Str) -> IconSet? {
-  set = try json.try_decode<IconSet>(text)
-  if set.icons.all((_, icon) => svg.problem_with(icon.source()) is none) { set } else { none }
-}
+// Drawings aren't checked, or one that's no longer accepted would keep a whole backup from opening.
+fn parse_set(text: Str) -> IconSet? { json.try_decode<IconSet>(text) }
 
 fn switch_to(next: IconSet) {
   workspace.change(set => set = next)

@@ -49,10 +49,9 @@ test "a file keeps the locks, and the verdicts on earlier drawings and sizes" {
 }
 
 test "a file that isn't a set changes nothing" {
-  var undrawable = IconSet()
-  undrawable.add_icon("blank", "<svg></svg>")
+  whole = json.encode(blocks())
   tab = open_with(blocks())
-  open_set_file(tab, each("hello", `{"name":"my-package"}`, json.encode(undrawable)).bytes)
+  open_set_file(tab, each("hello", `{"name":"my-package"}`, whole[..200]).bytes)
   expect tab.is_visible("team.json isn’t a set that was downloaded from this page.")
   expect tab.is_visible("5 icons")
 }
