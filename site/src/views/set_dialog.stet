@@ -36,7 +36,7 @@ pub view SetDialog(on.close) {
       <hgroup>
         <h2>"New set"</h2>
         <p>
-          "This replaces your icons, screens and verdicts. Undo brings them back until you leave the page, and a download keeps them for good."
+          "This replaces your icons, screens and verdicts. Undo can bring them back for now, but only a download keeps them for good."
         </p>
       </hgroup>
       <div class="ways">
