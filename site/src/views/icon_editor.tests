@@ -137,3 +137,14 @@ test "a draft isn't saved over another tab's lock, and isn't thrown away" {
   tab.click("Save")
   expect first_icon(tab) == ("broad", block(6.0), false)
 }
+
+test "a draft isn't saved onto the icon that has its number in another tab's new set" {
+  (tab, other) = (open_with(blocks()), open_tab("/"))
+  open_editor(tab, "wide")
+  tab.type("SVG", block(6.0))
+  other.click("New set")
+  other.click("Generate")
+  generated = saved_set(other)
+  tab.press_in("Name", "enter")
+  expect saved_set(tab) == generated
+}
