@@ -170,3 +170,37 @@ test "whatever is wrong with a saved set, its text can be downloaded, even after
   tab.click("Download its text")
   expect tab.downloads().map(file => file.text()) == [damaged]
 }
+
+// These have the same ids as the blocks and their screens.
+fn strangers() -> IconSet {
+  var set = IconSet()
+  icons = List.filled_by(5, at => set.add_icon("dot {at}", "<svg><circle r='{at + 9}'/></svg>"))
+  for name in ["Menu", "Tray"] { set.add_screen(Screen { name, size: 24, icons }) }
+  set
+}
+
+test "a dialog whose subject has gone changes nothing, and keeps its draft until it's closed" {
+  set_time_limit(120s)
+  (section, opener, remover) = each(
+    ("Icons", css(".tile .name", text: "wide"), "Remove icon"),
+    ("Screens", Text("Edit Toolbar"), "Remove screen"),
+  )
+  (next, is_heard, button) = each(
+    (IconSet(), true, "Save"),
+    (IconSet(), false, "Save"),
+    (strangers(), true, "Save"),
+    (strangers(), false, "Save"),
+    (strangers(), false, remover),
+  )
+  tab = open_with(blocks())
+  go_to(tab, section)
+  tab.click(opener)
+  tab.type("Name", "Draft")
+  tab.store(:local, "icon-set", json.encode(next), is_heard: is_heard)
+  if not is_heard { tab.click(button) }
+  expect saved_set(tab) == next and tab.has_text(css("dialog"), "or replaced the set")
+  expect tab.value("Name") == "Draft" and tab.is_disabled("Save") and tab.is_disabled(remover)
+  tab.click("Cancel")
+  tab.store(:local, "icon-set", json.encode(blocks()))
+  expect tab.count(css("dialog")) == 0
+}

@@ -1,7 +1,6 @@
 import json
 import test_tabs { BrowserTab, css, open_tab, wait }
 import ../rules/helpers { give, pair }
-import ../rules/icon_set { IconSet }
 import ../steps { block, blocks, judge, open_with, queued, saved_set, to_redraw }
 
 with test_tabs
