@@ -7,7 +7,6 @@ import ./rules/icon_set { IconSet }
 import ./state/findings
 import ./state/navigation { Section }
 import ./state/review
-import ./state/workspace
 import ./views/gallery { Gallery }
 import ./views/icon_editor { IconEditor }
 import ./views/masthead { Masthead }
@@ -36,8 +35,8 @@ view Page() {
         }
       </tabs.Panel>
     </main>
-    if navigation.edited_icon is some(id) and workspace.set.icons.get(id) is some(icon) {
-      <IconEditor key={id} id={id} icon={icon} on.close={navigation.close_editor()}/>
+    if navigation.edited_icon is some(id) {
+      <IconEditor key={id} id={id} on.close={navigation.close_editor()}/>
     }
     <toasts.ToastList/>
     <tooltips.Tooltips/>

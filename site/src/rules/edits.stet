@@ -11,6 +11,15 @@ pub data IconEdit {
   locks: Bool = false,
 }
 
+// Every set numbers its icons from 0, so an id that a dialog holds may have passed to a stranger.
+// An icon keeps its first drawing for good, and is known by that.
+pub fn is_same_set(now: IconSet, earlier: IconSet) -> Bool {
+  now.icons.all((id, icon) => {
+    was = earlier.icons.get(id) else return true
+    was.versions[0] == icon.versions[0]
+  })
+}
+
 // Returns false if the icon has gone, or if a lock keeps it from taking the drawing.
 pub fn save_icon(edit set: IconSet, id: IconId, change: IconEdit) -> Bool {
   spec was = (old set).icons.get(id)

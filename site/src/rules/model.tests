@@ -1,6 +1,7 @@
 // Runs every kind of change on a set and on a plain model of README.md's rules, and compares them.
 // The claims cover one change at a time, and this covers how they add up, with saving in between.
 import json
+import ./edits { is_same_set }
 import ./helpers { give, pair }
 import ./icon_set { IconSet, ScreenId, Verdict }
 import ./pairs { IconId, Pair, PixelSize, Screen }
@@ -153,7 +154,9 @@ const opening: List<Step> = [
 test "any run of changes agrees with a plain model" (steps: List<Step>) {
   var set = IconSet(), model = Model {}
   for step in opening + steps {
+    before = copy set
     take_step(edit set, edit model, step)
+    expect is_same_set(set, before)
     expect_agreement(set, model)
   }
 }

@@ -28,8 +28,11 @@ task hold_unreadable_text {
   @unreadable_text = Storage.get(:local, storage_key)
 }
 
+// Takes in whatever another tab has saved, which this one may not have heard of yet.
+pub fn catch_up() { @saved.read_again() }
+
 pub fn change(make_change: fn(edit IconSet)) {
-  @saved.read_again()
+  catch_up()
   var changed = copy @set
   make_change(edit changed)
   if changed == @set { return }
@@ -38,13 +41,13 @@ pub fn change(make_change: fn(edit IconSet)) {
 }
 
 pub fn step_back() {
-  @saved.read_again()
+  catch_up()
   var restored = copy @set
   if @history.undo(edit restored) { @saved.set(restored) }
 }
 
 pub fn step_forward() {
-  @saved.read_again()
+  catch_up()
   var restored = copy @set
   if @history.redo(edit restored) { @saved.set(restored) }
 }

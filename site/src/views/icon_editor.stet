@@ -3,8 +3,7 @@ import widgets/dialog
 import widgets/toasts
 import ../art/pasted
 import ../art/svg
-import ../rules/edits { IconEdit, save_icon }
-import ../rules/icon { Icon }
+import ../rules/edits { IconEdit, is_same_set, save_icon }
 import ../rules/pairs { IconId }
 import ../state/findings
 import ../state/workspace
@@ -12,14 +11,17 @@ import ./paste_dialog { ClipNote }
 import ./revision { Neighbors, Preview, StartingPoints }
 import ./svg_field { SvgField }
 
-pub view IconEditor(id: IconId, icon: Icon, on.close) {
-  var opened = icon
-  var name = icon.name
-  var text = Text(icon.source())
+pub view IconEditor(id: IconId, on.close) {
+  var opened_set = workspace.set
+  var opened = workspace.set.icons[id]
+  var name = @opened.name
+  var text = Text(@opened.source())
   var unlocks = false
   var locks = false
-  live is_locked = @locks or (icon.is_locked and not @unlocks)
-  live source = if icon.versions.has(@text) { @text } else { pasted.as_svg(@text) }
+  live is_gone = not workspace.set.icons.has(id) or not is_same_set(workspace.set, @opened_set)
+  live icon = if @is_gone { @opened } else { workspace.set.icons[id] }
+  live is_locked = @locks or (@icon.is_locked and not @unlocks)
+  live source = if @icon.versions.has(@text) { @text } else { pasted.as_svg(@text) }
   live drawing = svg.drawing_or_blank(@source)
   live change = IconEdit {
     name: if_changed(@opened.name, @name.trim()),
@@ -30,20 +32,23 @@ pub view IconEditor(id: IconId, icon: Icon, on.close) {
 
   live tried = count_requeued(id, @change)
   live requeued = @tried else 0
-  live problem: Text? = if svg.problem_with(@source) is some(found) {
+  live problem: Text? = if @is_gone {
+    "Another tab has removed this icon, or replaced the set. Copy your drawing to keep it."
+  } else if svg.problem_with(@source) is some(found) {
     found
   } else if @tried is none {
-    "Another tab has locked {icon.name}. Unlock it to save this drawing."
+    "Another tab has locked {@icon.name}. Unlock it to save this drawing."
   } else {
     problem_with_name(id, @name.trim())
   }
 
   fn switch_lock(is_on: Bool) {
     @locks = is_on
-    if icon.is_locked and not is_on { @unlocks = true }
+    if @icon.is_locked and not is_on { @unlocks = true }
   }
 
   fn save() {
+    workspace.catch_up()
     if @problem is not none { return }
     count = @requeued
     var is_saved = false
@@ -57,13 +62,15 @@ pub view IconEditor(id: IconId, icon: Icon, on.close) {
   }
 
   fn remove() {
+    workspace.catch_up()
+    if @is_gone { return }
     on.close()
     workspace.change(set => set.remove_icon(id))
   }
 
-  <dialog.AlertDialog class="roomy editor" aria-label="Edit {icon.name}" on.close={on.close()}>
+  <dialog.AlertDialog class="roomy editor" aria-label="Edit {@icon.name}" on.close={on.close()}>
     <form on.submit={save()}>
-      <h2>"Edit {icon.name}"</h2>
+      <h2>"Edit {@icon.name}"</h2>
       <div class="halves">
         <div class="stack">
           <div class="identity">
@@ -83,13 +90,13 @@ pub view IconEditor(id: IconId, icon: Icon, on.close) {
           if @is_locked {
             <p class="muted">"A locked icon keeps its drawing, and is never on the redraw list."</p>
           } else {
-            <StartingPoints id={id} icon={icon} text={edit @text}/>
+            <StartingPoints id={id} icon={@icon} text={edit @text}/>
           }
         </div>
         <div class="stack">
           <Preview id={id} drawing={@drawing}/>
-          if not @drawing.layers.is_empty() {
-            <Neighbors id={id} drawing={@drawing} is_revised={@source != icon.source()}/>
+          if not @is_gone and not @drawing.layers.is_empty() {
+            <Neighbors id={id} drawing={@drawing} is_revised={@source != @icon.source()}/>
           }
         </div>
       </div>
@@ -101,7 +108,9 @@ pub view IconEditor(id: IconId, icon: Icon, on.close) {
         }
       </p>
       <footer>
-        <button type="button" class="ghost danger apart" on.click={remove()}>"Remove icon"</button>
+        <button type="button" class="ghost danger apart" disabled={@is_gone} on.click={remove()}>
+          "Remove icon"
+        </button>
         <button type="button" on.click={on.close()}>"Cancel"</button>
         <button class="primary" disabled={@problem is not none}>"Save"</button>
       </footer>

@@ -2,19 +2,24 @@
 import text_search
 import widgets/combobox { MultiSelect, Option }
 import widgets/dialog
-import ../rules/edits { save_screen }
+import ../rules/edits { is_same_set, save_screen }
 import ../rules/icon_set { ScreenId }
 import ../rules/pairs { IconId, PixelSize, Screen }
 import ../state/workspace { name_of }
 import ./pictures { IconPicture }
 
 // `id` is none for a screen that's being added.
-pub view ScreenEditor(id: ScreenId?, screen: Screen, on.close) {
-  var opened = screen
-  var draft = screen
+pub view ScreenEditor(id: ScreenId?, on.close) {
+  var opened_set = workspace.set
+  var opened = saved_screen(id) else Screen { name: "", size: 16 }
+  var draft = @opened
+  live is_gone =
+    (id is not none and saved_screen(id) is none) or not is_same_set(workspace.set, @opened_set)
+  live can_save = not @is_gone and not @draft.name.is_blank()
 
   fn save() {
-    if @draft.name.is_blank() { return }
+    workspace.catch_up()
+    if not @can_save { return }
     saved = Screen { ..@draft, name: @draft.name.trim() }
     workspace.change(set => {
       if id is some(existing) {
@@ -28,6 +33,8 @@ pub view ScreenEditor(id: ScreenId?, screen: Screen, on.close) {
   }
 
   fn remove(existing: ScreenId) {
+    workspace.catch_up()
+    if @is_gone { return }
     on.close()
     workspace.change(set => set.remove_screen(existing))
   }
@@ -35,7 +42,7 @@ pub view ScreenEditor(id: ScreenId?, screen: Screen, on.close) {
   <dialog.AlertDialog class="roomy" aria-label="Screen" on.close={on.close()}>
     <form on.submit={save()}>
       <h2>
-        if id is none { "Add a screen" } else { "Edit {screen.name}" }
+        if id is none { "Add a screen" } else { "Edit {@opened.name}" }
       </h2>
       <div class="columns">
         <label>"Name" <input value={edit @draft.name} placeholder="Toolbar" autofocus/></label>
@@ -45,18 +52,23 @@ pub view ScreenEditor(id: ScreenId?, screen: Screen, on.close) {
         </label>
       </div>
       <IconPicker chosen={edit @draft.icons}/>
+      if @is_gone {
+        <p class="danger" role="alert">"Another tab has removed this screen, or replaced the set."</p>
+      }
       <footer>
         if id is some(existing) {
-          <button type="button" class="ghost danger apart" on.click={remove(existing)}>
+          <button type="button" class="ghost danger apart" disabled={@is_gone} on.click={remove(existing)}>
             "Remove screen"
           </button>
         }
         <button type="button" on.click={on.close()}>"Cancel"</button>
-        <button class="primary" disabled={@draft.name.is_blank()}>"Save"</button>
+        <button class="primary" disabled={not @can_save}>"Save"</button>
       </footer>
     </form>
   </dialog.AlertDialog>
 }
+
+fn saved_screen(id: ScreenId?) -> Screen? { workspace.set.screens.get(try id) }
 
 view IconPicker(edit chosen: List<IconId>) {
   var search = ""

@@ -10,6 +10,7 @@ import ./status { Status, status_of }
 
 pub view ScreensTab() {
   var is_adding = false
+  var edited: ScreenId? = none
 
   <header class="heading">
     <hgroup>
@@ -24,23 +25,23 @@ pub view ScreensTab() {
     <p class="empty">"Add a toolbar, a menu or any other place where icons are seen together."</p>
   }
   <div class="screens" tabindex="-1">
-    for id, screen in workspace.set.screens { <ScreenCard id={id} screen={screen}/> }
+    for id, screen in workspace.set.screens { <ScreenCard screen={screen} on.open={@edited = id}/> }
   </div>
   if @is_adding {
-    <ScreenEditor id={none} screen={Screen { name: "", size: 16 }} on.close={@is_adding = false}/>
+    <ScreenEditor id={none} on.close={@is_adding = false}/>
+  }
+  if @edited is some(id) {
+    <ScreenEditor key={id} id={id} on.close={@edited = none}/>
   }
 }
 
-view ScreenCard(id: ScreenId, screen: Screen) {
-  var is_editing = false
+view ScreenCard(screen: Screen, on.open) {
   live linked = pairs_on([screen]).keys().filter(pair => status_of(pair) != :unasked)
 
   <section class="block">
     <header class="row">
       <h3>"{screen.name} " <small class="muted">"{screen.size} px"</small></h3>
-      <button class="small end" aria-label="Edit {screen.name}" on.click={@is_editing = true}>
-        "Edit"
-      </button>
+      <button class="small end" aria-label="Edit {screen.name}" on.click={on.open()}>"Edit"</button>
     </header>
     if screen.icons.is_empty() {
       <p class="muted">"There are no icons on this screen yet."</p>
@@ -50,9 +51,6 @@ view ScreenCard(id: ScreenId, screen: Screen) {
       <Tally linked={@linked}/>
     }
   </section>
-  if @is_editing {
-    <ScreenEditor id={id} screen={screen} on.close={@is_editing = false}/>
-  }
 }
 
 view TrueSize(screen: Screen) {
