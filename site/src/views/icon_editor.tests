@@ -148,3 +148,15 @@ test "a draft isn't saved onto the icon that has its number in another tab's new
   tab.press_in("Name", "enter")
   expect saved_set(tab) == generated
 }
+
+test "the version that's chosen is the one that's locked, after another tab's revision" {
+  var set = blocks()
+  tab = open_with(set)
+  open_editor(tab, "wide")
+  set.revise(0, block(6.0))
+  tab.store(:local, "icon-set", json.encode(set))
+  tab.click("Version 1")
+  tab.click("Locked")
+  tab.click("Save")
+  expect first_icon(tab) == ("wide", block(18.0), true)
+}
