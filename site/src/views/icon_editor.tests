@@ -160,3 +160,25 @@ test "the version that's chosen is the one that's locked, after another tab's re
   tab.click("Save")
   expect first_icon(tab) == ("wide", block(18.0), true)
 }
+
+test "the icon that's saved is the one in the editor, whatever another tab did meanwhile" {
+  set_time_limit(120s)
+  var set = blocks()
+  tab = open_with(set)
+  open_editor(tab, "wide")
+  is_typed_first = each(false, true)
+  if is_typed_first { retype(tab, "mine", block(9.0)) }
+  set.rename(0, "theirs")
+  set.revise(0, block(6.0))
+  tab.store(:local, "icon-set", json.encode(set))
+  expect tab.value("SVG") == block(if is_typed_first { 9.0 } else { 6.0 })
+  if each(false, true) { retype(tab, "wide", block(18.0)) }
+  shown = (tab.value("Name"), tab.value("SVG"), false)
+  tab.click("Save")
+  expect first_icon(tab) == shown
+}
+
+fn retype(tab: BrowserTab, name: Str, source: Str) {
+  tab.type("Name", name)
+  tab.type("SVG", source)
+}

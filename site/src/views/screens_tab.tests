@@ -1,3 +1,4 @@
+import json
 import test_tabs { BrowserTab, css, open_tab, role }
 import ../steps { blocks, go_to, judge, open_with, pixels_in, queued, saved_set, to_redraw }
 
@@ -83,4 +84,26 @@ test "two tabs that edit one screen keep each other's changes" {
     Screen { name: "Ribbon", size: 24, icons: [0, 1, 2, 3, 4] },
     Screen { name: "Dock", size: 32, icons: [4, 3] },
   ]
+}
+
+test "the screen that's saved is the one in its dialog, whatever another tab did meanwhile" {
+  set_time_limit(120s)
+  var set = blocks()
+  toolbar = set.screens.key_at(0)
+  tab = open_with(set)
+  go_to(tab, "Screens")
+  tab.click("Edit Toolbar")
+  set.replace_screen(toolbar, Screen { name: "Ribbon", size: 24, icons: [0, 1, 4] })
+  tab.store(:local, "icon-set", json.encode(set))
+  size = css("dialog [type=range]")
+  if each(false, true) {
+    tab.type("Name", "Toolbar")
+    tab.type(size, "16")
+    tab.click("Add every icon")
+  }
+
+  shown = (tab.value("Name"), tab.value(size), tab.texts(css(".chip .named-icon")))
+  tab.click("Save")
+  saved = saved_set(tab).screens[toolbar]
+  expect (saved.name, "{saved.size}", saved.icons.map(id => set.icons[id].name)) == shown
 }
