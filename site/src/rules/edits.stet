@@ -57,7 +57,7 @@ pub fn save_icon(edit set: IconSet, id: IconId, change: IconEdit) -> Bool {
   true
 }
 
-// `opened` is the screen as it was when its dialog opened.
+// `opened` is the screen that the draft was made from.
 pub fn save_screen(edit set: IconSet, id: ScreenId, opened: Screen, draft: Screen) {
   claim if (old set).screens.get(id) is some(was) {
     set.screens.get(id) is some(now)
@@ -75,12 +75,18 @@ pub fn save_screen(edit set: IconSet, id: ScreenId, opened: Screen, draft: Scree
   claim set.keeps_screens_but(id, old set) and identical(set.icons, old set.icons)
   claim every pair: Pair { set.keeps_verdicts_on(pair, old set) }
 
-  var screen = copy (set.screens.get(id) else return)
+  current = set.screens.get(id) else return
+  set.replace_screen(id, with_changes(current, opened, draft))
+}
+
+// Makes to `current` the changes that turned `opened` into `draft`.
+pub fn with_changes(current: Screen, opened: Screen, draft: Screen) -> Screen {
+  var screen = current
   if draft.name != opened.name { screen.name = draft.name }
   if draft.size != opened.size { screen.size = draft.size }
   kept = draft.icons.filter(icon => screen.icons.has(icon) or not opened.icons.has(icon))
   added_elsewhere =
     screen.icons.filter(icon => not opened.icons.has(icon) and not draft.icons.has(icon))
   screen.icons = kept + added_elsewhere
-  set.replace_screen(id, screen)
+  screen
 }

@@ -42,6 +42,15 @@ pub view IconEditor(id: IconId, on.close) {
     problem_with_name(id, @name.trim())
   }
 
+  // A field that hasn't been changed follows another tab's changes, so Save gives what's shown.
+  task follow_other_tabs {
+    restart on @icon
+
+    if @change.name is none { @name = @icon.name }
+    if @change.source is none { @text = @icon.source() }
+    @opened = @icon
+  }
+
   fn switch_lock(is_on: Bool) {
     @locks = is_on
     if @icon.is_locked and not is_on { @unlocks = true }

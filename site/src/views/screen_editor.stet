@@ -2,7 +2,7 @@
 import text_search
 import widgets/combobox { MultiSelect, Option }
 import widgets/dialog
-import ../rules/edits { is_same_set, save_screen }
+import ../rules/edits { is_same_set, save_screen, with_changes }
 import ../rules/icon_set { ScreenId }
 import ../rules/pairs { IconId, PixelSize, Screen }
 import ../state/workspace { name_of }
@@ -16,6 +16,16 @@ pub view ScreenEditor(id: ScreenId?, on.close) {
   live is_gone =
     (id is not none and saved_screen(id) is none) or not is_same_set(workspace.set, @opened_set)
   live can_save = not @is_gone and not @draft.name.is_blank()
+
+  // What hasn't been changed follows another tab's changes, so Save gives what's shown.
+  task follow_other_tabs {
+    run while not @is_gone
+    restart on saved_screen(id)
+
+    current = saved_screen(id) else return
+    @draft = with_changes(current, @opened, @draft)
+    @opened = current
+  }
 
   fn save() {
     workspace.catch_up()
