@@ -1,4 +1,5 @@
 import math { pi }
+import ./generate { generated_set }
 import ./svg
 
 fn rendered(shapes: Str, size: PixelSize) -> Bitmap {
@@ -48,4 +49,17 @@ test "each join adds its own area, whichever way the outline turns" {
 test "whatever can be read can be rendered" (x: F64, y: F64, width: F64, size: PixelSize) {
   shape = "<path d='M{x} {y}A{y} {width} {x} 1 0 {y} {x}z' stroke='red' stroke-width='{width}'/>"
   _ = rendered(shape, size) catch _ { return }
+}
+
+// A verdict is saved for an SVG's text. If this fails, a change to the renderer is about to move
+// people's verdicts onto pixels that they never saw.
+test "the first visit's icons keep the pixels that they've always had" {
+  var digest = 0
+  for _, icon in generated_set(2).icons {
+    for ink in render(svg.parse(icon.source()), 16).ink {
+      digest = (digest * 257 + Int(ink)) % 1_000_000_007
+    }
+  }
+
+  expect digest == 154207160
 }
