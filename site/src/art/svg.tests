@@ -85,3 +85,8 @@ test "images, references, nesting, filters, dashes and markers are all refused" 
     expect problem("<svg><circle r='2' style='{name}: a'/></svg>").starts_with("This has “{name}”")
   }
 }
+
+test "a frame that's painted in a clear color isn't drawn" {
+  expect layers_in(`<path d="M0 0h24v24H0z" fill="rgba(255,255,255,0)"/><path d="M1 1h2v2z"/>`)
+    == [`<path d="M1 1L3 1L3 3Z" fill="currentColor"/>`]
+}
