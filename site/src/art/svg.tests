@@ -90,3 +90,30 @@ test "a frame that's painted in a clear color isn't drawn" {
   expect layers_in(`<path d="M0 0h24v24H0z" fill="rgba(255,255,255,0)"/><path d="M1 1h2v2z"/>`)
     == [`<path d="M1 1L3 1L3 3Z" fill="currentColor"/>`]
 }
+
+// Whether a shape with these attributes cuts a hole, and its opacity out of 255.
+fn paint_of(attributes: Str) -> (Bool, F64)? {
+  drawn = parse("<svg fill='none'><circle r='9' fill='black'/><circle r='2' {attributes}/></svg>")
+  layer = try drawn.layers.get(1)
+  (layer.is_cutout, (layer.opacity * 255.0).round())
+}
+
+test "a color is as opaque as its alpha, however it's given" (blue: u8, alpha: u8) {
+  for channel in [blue, 255] {
+    expected: (Bool, F64)? = if alpha == 0 { none } else { (channel == 255, F64(alpha)) }
+    spellings: List<Text> = [
+      "#ffff{Int(channel).hex(2)}{Int(alpha).hex(2)}",
+      "rgba(255, 255, {channel}, {F64(alpha) / 255.0})",
+      "RGB(100% 100% {channel} / {F64(alpha) / 2.55}%)",
+    ]
+    for color in spellings {
+      expect paint_of("fill='{color}'") == expected and paint_of("stroke='{color}'") == expected
+      expect paint_of("fill='currentColor' color='{color}'") == expected
+    }
+  }
+}
+
+test "a gradient is ink, and an exporter's placeholder leaves the paint that's inherited" {
+  expect paint_of("fill='url(#shine)'") == (false, 255.0)
+  expect paint_of("stroke='{each("", "null", "undefined", "unset")}'") is none
+}
