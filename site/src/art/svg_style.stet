@@ -1,19 +1,24 @@
 // How an SVG element is painted, which it inherits from the elements around it.
+import colors { Color }
 import html { Tag }
-import ./drawing { Cap, FillRule, Join, Layer, Pen }
+import ./drawing { Brush, Cap, FillRule, Join, Layer, Pen }
 import ./geometry { Outline, Transform }
 import ./path { Unreadable }
 import ./svg_shapes { fit_to_grid, parse_length, parse_transform }
 
-// Only the silhouette matters, so every color but white is ink.
-type Paint = unpainted | ink | white
+const black = colors.rgb(0, 0, 0)
+const white = colors.rgb(255, 255, 255)
+const clear = black.with_alpha(0)
+
+type Paint = color(Color) | current_color
 
 // The defaults are SVG's own.
 pub type Style {
-  fill: Paint = :ink,
+  color: Color = black,
+  fill: Paint = :color(black),
   fill_rule: FillRule = :nonzero,
   fill_opacity: F64 = 1.0,
-  stroke: Paint = :unpainted,
+  stroke: Paint = :color(clear),
   stroke_opacity: F64 = 1.0,
   pen: Pen = Pen {},
   opacity: F64 = 1.0,
@@ -26,10 +31,11 @@ pub fn Style.inside(self, tag: Tag) -> Style {
   var style = self
   for name, value in properties(tag) {
     match name[..] {
-      "fill" => style.fill = paint(value)
+      "color" => style.color = @color_of(paint(value, :current_color))
+      "fill" => style.fill = paint(value, @fill)
       "fill-rule" => style.fill_rule = FillRule.from_name(value) else @fill_rule
       "fill-opacity" => style.fill_opacity = fraction(value)
-      "stroke" => style.stroke = paint(value)
+      "stroke" => style.stroke = paint(value, @stroke)
       "stroke-opacity" => style.stroke_opacity = fraction(value)
       "stroke-width" => style.pen.width = parse_length(value)
       "stroke-linecap" => style.pen.cap = Cap.from_name(value) else @pen.cap
@@ -47,24 +53,29 @@ pub fn Style.inside(self, tag: Tag) -> Style {
 
 // A shape's fill, and then its stroke.
 pub fn Style.layers(self, outlines: [Outline]) -> List<Layer> {
-  var layers = List<Layer>()
-  if @fill != :unpainted {
-    opacity = @opacity * @fill_opacity
-    layers.push(Layer { outlines, brush: :fill(@fill_rule), opacity, is_cutout: @fill == :white })
-  }
-
-  if @stroke != :unpainted and @pen.width > 0.0 {
+  var layers: List<Layer> = [@layer(outlines, :fill(@fill_rule), @fill, @fill_opacity)]
+  if @color_of(@stroke).alpha() > 0 and @pen.width > 0.0 {
     // A pen has the same width in every direction.
     if @transform.distorts() {
       fail Unreadable { reason: "A stroke is stretched or skewed. Turn it into a fill first." }
     }
 
-    opacity = @opacity * @stroke_opacity
-    layers.push(Layer { outlines, brush: :stroke(@pen), opacity, is_cutout: @stroke == :white })
+    layers.push(@layer(outlines, :stroke(@pen), @stroke, @stroke_opacity))
   }
 
   layers.retain(layer => layer.opacity > 0.0 and not layer.outlines.is_empty())
   layers.map(layer => layer.transformed(@transform))
+}
+
+// Only the silhouette matters, so every color but white is ink.
+fn Style.layer(self, outlines: [Outline], brush: Brush, painted: Paint, strength: F64) -> Layer {
+  color = @color_of(painted)
+  opacity = @opacity * strength * (F64(color.alpha()) / 255.0)
+  Layer { outlines, brush, opacity, is_cutout: color.with_alpha(255) == white }
+}
+
+fn Style.color_of(self, painted: Paint) -> Color {
+  if painted is :color(color) { color } else { @color }
 }
 
 // An element's attributes, overridden by what its `style` says.
@@ -77,13 +88,14 @@ pub fn properties(tag: Tag) -> Map<Text, Text> {
   found.filter((_, value) => value != "inherit")
 }
 
-fn paint(color: Str) -> Paint {
-  match color.lower_ascii().replace(" ", "")[..] {
-    "none" | "transparent" => :unpainted
-    "white" | "#fff" | "#ffff" | "#ffffff" | "#ffffffff" => :white
-    "rgb(255,255,255)" | "rgb(255255255)" | "rgba(255,255,255,1)" => :white
-    "rgb(100%,100%,100%)" | "hsl(0,0%,100%)" => :white
-    else => :ink
+fn paint(text: Str, inherited: Paint) -> Paint {
+  match text.trim().lower_ascii()[..] {
+    "none" => :color(clear)
+    "currentcolor" => :current_color
+    // Editors write these for a paint that was never set, and browsers ignore them.
+    "" | "null" | "undefined" | "unset" => inherited
+    // What isn't a color, such as a gradient, is ink.
+    else => :color(colors.parse(text.trim()) else black)
   }
 }
 
