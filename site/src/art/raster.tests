@@ -63,3 +63,7 @@ test "the first visit's icons keep the pixels that they've always had" {
 
   expect digest == 154207160
 }
+
+test "an icon of white lines isn't blank" {
+  expect has_area(`<path d="M3 6h18M3 12h18M3 18h18" stroke="#fff" stroke-width="2"/>`, 108.0)
+}
