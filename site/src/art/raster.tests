@@ -67,3 +67,29 @@ test "the first visit's icons keep the pixels that they've always had" {
 test "an icon of white lines isn't blank" {
   expect has_area(`<path d="M3 6h18M3 12h18M3 18h18" stroke="#fff" stroke-width="2"/>`, 108.0)
 }
+
+type OnGrid = Int where 2 <= it <= 22
+
+// None of these can be seen.
+const unseen_shapes = [
+  "",
+  "<path d='M2 2l9 3 9 3' transform='rotate(7)'/>",
+  "<rect width='24' height='24' fill-opacity='.01'/>",
+  "<circle cx='-40' cy='12' r='9'/>",
+  "<circle cx='12' cy='60' r='9' stroke='red'/>",
+]
+
+test "a white icon is drawn like its black twin, whatever is unseen in it" (x: OnGrid, y: OnGrid) {
+  line = "<line x1='1' y1='{y}' x2='{x}' y2='1' stroke='COLOR'/>"
+  for shape in [line, "<circle cx='{x}' cy='{y}' r='2' fill='COLOR'/>"] {
+    for unseen in unseen_shapes {
+      expect rendered(unseen + shape.replace("COLOR", "white"), 8)
+        == rendered(unseen + shape.replace("COLOR", "black"), 8)
+    }
+  }
+}
+
+test "an icon with nothing to see is refused, and one that only reaches into view isn't" {
+  for unseen in unseen_shapes { expect svg.problem_with("<svg>{unseen}</svg>") is not none }
+  expect has_area(stroked("M-1 0v24"), 48.0) and has_area(stroked("M0 25h24"), 48.0)
+}
