@@ -5,6 +5,10 @@ import ./path
 pub const grid_size = 24.0
 pub const grid_center = Point(12.0, 12.0)
 
+// Less than either of these can't be seen. The area is in square grid units.
+const least_opacity = 0.02
+const least_area = 0.001
+
 pub type FillRule = nonzero | evenodd
 pub type Cap = butt | round | square
 pub type Join = miter | round | bevel
@@ -29,6 +33,24 @@ pub fn Layer.transformed(self, by: Transform) -> Layer {
 }
 
 pub fn Layer.points(self) -> List<Point> { @outlines.flat_map(outline => outline.flattened()) }
+
+// False if it's too faint to see, fills no area, or lies wholly to one side of the grid.
+pub fn Layer.is_visible(self) -> Bool {
+  margin = match @brush {
+    :fill(_) if @outlines.sum(outline => outline.swept_area()) < least_area => return false
+    :fill(_) => 0.0
+    :stroke(pen) => pen.width / 2.0
+  }
+
+  points = @points()
+  @opacity >= least_opacity
+    and reaches_grid(points.map(point => point.x), margin)
+    and reaches_grid(points.map(point => point.y), margin)
+}
+
+fn reaches_grid(positions: [F64], margin: F64) -> Bool {
+  positions.any(at => at > -margin) and positions.any(at => at < grid_size + margin)
+}
 
 pub fn Drawing.transformed(self, by: Transform) -> Drawing {
   Drawing { layers: @layers.map(layer => layer.transformed(by)) }

@@ -102,6 +102,14 @@ pub fn Outline.flattened(self) -> List<Point> {
   points
 }
 
+// The area that a line from the start passes over, as its other end follows the outline.
+pub fn Outline.swept_area(self) -> F64 {
+  spokes = @flattened().map(point => point.minus(@start))
+  var area = 0.0
+  for at in 1..spokes.size { area += spokes[at - 1].quarter_turn().dot(spokes[at]).abs() / 2.0 }
+  area
+}
+
 fn along_curve(start: Point, first: Point, second: Point, end: Point, done: F64) -> Point {
   left = 1.0 - done
   near = start.times(left * left * left).plus(first.times(3.0 * left * left * done))

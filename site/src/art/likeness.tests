@@ -1,7 +1,7 @@
 import ./svg
 
 fn looks(d: Str, size: PixelSize = 24) -> Looks {
-  Looks(svg.parse("<svg><path d='{d}'/></svg>"), size)
+  Looks(svg.drawing_or_blank("<svg><path d='{d}'/></svg>"), size)
 }
 
 test "blurring spreads a pixel evenly around itself, and dimming fades it" {

@@ -106,8 +106,12 @@ fn finished(take layers: List<Layer>) -> Drawing {
     fail Unreadable { reason: "A shape is far outside the viewBox." }
   }
 
+  if not layers.any(layer => layer.is_visible()) {
+    fail Unreadable { reason: "Nothing in this can be seen inside its viewBox." }
+  }
+
   // An icon that's all white was drawn for a dark background, and has no cutouts.
-  if layers.all(layer => layer.is_cutout) {
+  if layers.all(layer => layer.is_cutout or not layer.is_visible()) {
     for edit layer in layers { layer.is_cutout = false }
   }
 
