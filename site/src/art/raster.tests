@@ -93,3 +93,8 @@ test "an icon with nothing to see is refused, and one that only reaches into vie
   for unseen in unseen_shapes { expect svg.problem_with("<svg>{unseen}</svg>") is not none }
   expect has_area(stroked("M-1 0v24"), 48.0) and has_area(stroked("M0 25h24"), 48.0)
 }
+
+test "an icon that's flipped by a transform on its <svg> is mirrored in place" {
+  flipped = svg.parse("<svg transform='scale(-1,1)'><path d='M2 2h4v20H2z'/></svg>")
+  expect render(flipped, 24) == rendered("<path d='M18 2h4v20h-4z'/>", 24)
+}

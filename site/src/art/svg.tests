@@ -117,3 +117,9 @@ test "a gradient is ink, and an exporter's placeholder leaves the paint that's i
   expect paint_of("fill='url(#shine)'") == (false, 255.0)
   expect paint_of("stroke='{each("", "null", "undefined", "unset")}'") is none
 }
+
+test "a picture that's wrapped in a pattern is refused, and not drawn as a square" {
+  pattern = "<defs><pattern id='p'><use href='#i'/></pattern><image id='i'/></defs>"
+  expect problem("<svg><rect width='24' height='24' fill='url(#p)'/>{pattern}</svg>")
+    .starts_with("This has a pattern in it.")
+}
