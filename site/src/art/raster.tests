@@ -98,3 +98,50 @@ test "an icon that's flipped by a transform on its <svg> is mirrored in place" {
   flipped = svg.parse("<svg transform='scale(-1,1)'><path d='M2 2h4v20H2z'/></svg>")
   expect render(flipped, 24) == rendered("<path d='M18 2h4v20h-4z'/>", 24)
 }
+
+const dot = "<circle cx='12' cy='12' r='6'/>"
+const bar = "<rect x='2' y='2' width='4' height='20'/>"
+
+// Chromium draws each of these just as it draws the plain shapes beside it.
+const twins: List<(Text, Text)> = [
+  ("<g style='fill: none !important'>{bar}</g>{dot}", dot),
+  ("<g style='/* a; b */ FILL: None'>{bar}</g>{dot}", dot),
+  ("<g display=' None '>{bar}</g>{dot}", dot),
+  ("<g visibility='collapse'>{bar}</g>{dot}", dot),
+  ("<g visibility='hidden'>{bar}<g visibility='visible'>{dot}</g></g>", dot),
+  ("<g display='none'><g display='inline'>{bar}</g></g>{dot}", dot),
+  ("<flowRoot><flowRegion>{bar}</flowRegion></flowRoot><a>{dot}</a>", dot),
+  ("<switch>{dot}{bar}</switch>", dot),
+  ("<pattern id='unused'>{bar}</pattern>{dot}", dot),
+  ("<ellipse cx='12' cy='12' rx='6'/>", dot),
+  ("<circle cx='12' cy='12' r='1' style='r: 6px'/>", dot),
+  ("<g stroke='white' stroke-width='2' paint-order='stroke'>{bar}</g>", bar),
+  (
+    "<g stroke='white' stroke-width='2' paint-order='markers fill'>{bar}</g>",
+    "<rect x='3' y='3' width='2' height='18'/>",
+  ),
+  ("<circle cx='12' cy='12' r='6' vector-effect='non-scaling-stroke'/>", dot),
+  ("<g transform-origin='center'>{bar}</g>", bar),
+  ("<g transform='scale(2)' transform-origin='0 0'><circle cx='6' cy='6' r='3'/></g>", dot),
+]
+
+test "each way of writing a shape gives the pixels of its plain twin" {
+  (written, plain) = twins[each(0..twins.size)]
+  expect rendered(written, 24) == rendered(plain, 24)
+}
+
+// Each of these changes what Chromium draws, in a way that the page can't follow.
+const unfollowed: List<Text> = [
+  "<svg><g transform='rotate(45)' transform-origin='center'>{bar}</g></svg>",
+  "<svg><g style='transform: scale(2); transform-box: fill-box'>{bar}</g></svg>",
+  "<svg><g style='rotate: 45deg'>{bar}</g></svg>",
+  "<svg><g style='scale: 2'>{bar}</g></svg>",
+  "<svg><g style='translate: 4px'>{bar}</g></svg>",
+  "<svg transform='translate(4)'>{bar}</svg>",
+  "<svg><path d='M2 2h9' stroke='red' vector-effect='non-scaling-stroke'/></svg>",
+  "<svg><pattern id='p'/><g style='stroke: url(&quot;#p&quot;)'>{bar}</g></svg>",
+]
+
+test "what can't be drawn as a browser draws it is refused" {
+  expect svg.problem_with(unfollowed[each(0..unfollowed.size)]) is not none
+}
