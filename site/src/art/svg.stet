@@ -1,6 +1,6 @@
 // Reads the simple SVG that icons are made of. The page draws only the numbers that come out of
 // here, and never the pasted markup.
-import html { Tag }
+import html { Tag, Token }
 import ./drawing { Drawing, Layer }
 import ./path { Unreadable }
 import ./svg_shapes { outlines_of }
@@ -19,10 +19,13 @@ const refused_elements: List<Text> = [
 
 const refused_properties: List<Text> = [
   "mask", "filter", "stroke-dasharray", "marker", "marker-start", "marker-mid", "marker-end",
+  "rotate", "scale", "translate",
 ]
 
-// The shapes inside these are definitions, which aren't drawn.
-const undrawn_elements: List<Text> = ["defs", "clippath", "mask", "symbol", "pattern", "marker"]
+// A shape inside anything else is a definition, or an editor's own note, and isn't drawn.
+const drawn_elements: List<Text> = [
+  "g", "a", "switch", "path", "polyline", "polygon", "line", "circle", "ellipse", "rect",
+]
 
 // An element that has begun and not yet ended. It has no style if it isn't drawn.
 data OpenElement { name: Text, style: Style? }
@@ -32,8 +35,10 @@ pub fn parse(source: Str) -> Drawing {
     fail Unreadable { reason: "This is over {max_source_bytes / 1000} KB. Simplify it first." }
   }
 
+  tokens = html.tokens(source)
+  patterns = tokens.filter_map(pattern_id)
   var open = List<OpenElement>(), layers = List<Layer>()
-  for token in html.tokens(source) {
+  for token in tokens {
     match token {
       :start(tag) => {
         if open.is_empty() and not layers.is_empty() {
@@ -41,7 +46,15 @@ pub fn parse(source: Str) -> Drawing {
         }
 
         style = style_of(tag, open)
-        if style is some(drawn) { layers.append(drawn.layers(outlines_of(tag))) }
+        if style is some(drawn) {
+          check_properties(tag, patterns)
+          styled = Tag { ..tag, attributes: properties(tag).into_list() }
+          layers.append(drawn.layers(outlines_of(styled)))
+
+          // A <switch> draws only its first child.
+          if edit open.last() is some(parent) and parent.name == "switch" { parent.style = none }
+        }
+
         if not tag.is_self_closing { open.push(OpenElement { name: tag.name, style }) }
       }
       :end(name) => open.truncate(open.find_last_where(it => it.name == name) else continue)
@@ -72,7 +85,6 @@ fn style_of(tag: Tag, open: [OpenElement]) -> Style? {
       fail Unreadable { reason: "A drawing has to begin with <svg>." }
     }
 
-    check_properties(tag)
     return Style.of_root(tag)
   }
 
@@ -81,16 +93,36 @@ fn style_of(tag: Tag, open: [OpenElement]) -> Style? {
     fail unsupported("<{tag.name}>")
   }
 
-  if undrawn_elements.has(tag.name) { return none }
+  if not drawn_elements.has(tag.name) { return none }
   inherited = try parent.style
-  check_properties(tag)
   inherited.inside(tag)
 }
 
-fn check_properties(tag: Tag) {
-  for name, value in properties(tag) {
+fn check_properties(tag: Tag, patterns: [Text]) {
+  all = properties(tag)
+  for name, value in all {
     if refused_properties.has(name) and value != "none" { fail unsupported("“{name}”") }
+    if url_target(value) is some(id) and patterns.has(id) { fail unsupported("a pattern") }
+    if all.has("transform") and moves_origin(name, value) { fail unsupported("“{name}”") }
   }
+}
+
+fn moves_origin(property: Str, value: Str) -> Bool {
+  match property {
+    "transform-origin" => value.replace("px", "") != "0 0"
+    "transform-box" => value != "view-box"
+    else => false
+  }
+}
+
+fn pattern_id(token: Token) -> Text? {
+  if token is :start(tag) and tag.name == "pattern" { Text(try tag.get("id")) } else { none }
+}
+
+// The id in a value such as url("#id").
+fn url_target(value: Str) -> Text? {
+  unquoted = value.replace("\"", "").replace("'", "")
+  Text((try unquoted.strip_prefix("url(#")).cut(')').0)
 }
 
 fn unsupported(feature: Str) -> Unreadable {

@@ -12,7 +12,7 @@ pub fn outlines_of(tag: Tag) -> List<Outline> {
     "polygon" => "M{tag.get("points") else "0 0"}Z"
     "line" => "M{length(tag, "x1")} {length(tag, "y1")} {length(tag, "x2")} {length(tag, "y2")}"
     "circle" => ellipse(tag, length(tag, "r"), length(tag, "r"))
-    "ellipse" => ellipse(tag, length(tag, "rx"), length(tag, "ry"))
+    "ellipse" => ellipse(tag, radius(tag, "rx", "ry"), radius(tag, "ry", "rx"))
     "rect" => rectangle(tag)
     else => ""
   })
@@ -29,10 +29,8 @@ fn rectangle(tag: Tag) -> Text {
   (x, y) = (length(tag, "x"), length(tag, "y"))
   (width, height) = (length(tag, "width"), length(tag, "height"))
   if width <= 0.0 or height <= 0.0 { return "" }
-
-  // Either radius stands in for the other.
-  rx = min(parse_length(tag.get("rx") else tag.get("ry") else "0"), width / 2.0)
-  ry = min(parse_length(tag.get("ry") else tag.get("rx") else "0"), height / 2.0)
+  rx = min(radius(tag, "rx", "ry"), width / 2.0)
+  ry = min(radius(tag, "ry", "rx"), height / 2.0)
   if rx <= 0.0 or ry <= 0.0 { return "M{x} {y}h{width}v{height}h{-width}Z" }
   (across, down) = (width - 2.0 * rx, height - 2.0 * ry)
   corner = "a{rx} {ry} 0 0 1"
@@ -41,6 +39,11 @@ fn rectangle(tag: Tag) -> Text {
 }
 
 fn length(tag: Tag, name: Str) -> F64 { parse_length(tag.get(name) else "0") }
+
+// Either radius stands in for the other.
+fn radius(tag: Tag, name: Str, other: Str) -> F64 {
+  parse_length(tag.get(name) else tag.get(other) else "0")
+}
 
 pub fn parse_length(text: Str) -> F64 {
   trimmed = text.trim()

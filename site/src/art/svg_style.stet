@@ -1,7 +1,8 @@
 // How an SVG element is painted, which it inherits from the elements around it.
 import colors { Color }
 import html { Tag }
-import ./drawing { Brush, Cap, FillRule, Join, Layer, Pen }
+import html/css_syntax
+import ./drawing { Brush, Cap, FillRule, Join, Layer, Pen, grid_center }
 import ./geometry { Outline, Transform }
 import ./path { Unreadable }
 import ./svg_shapes { fit_to_grid, parse_length, parse_transform }
@@ -21,28 +22,45 @@ pub type Style {
   stroke: Paint = :color(clear),
   stroke_opacity: F64 = 1.0,
   pen: Pen = Pen {},
+  is_stroke_under_fill: Bool = false,
+  is_stroke_unscaled: Bool = false,
   opacity: F64 = 1.0,
+  is_visible: Bool = true,
   transform: Transform,
 }
 
-pub fn Style.of_root(svg: Tag) -> Style { Style { transform: fit_to_grid(svg) }.inside(svg) }
+// A transform on the <svg> itself turns the whole picture about its center.
+pub fn Style.of_root(svg: Tag) -> Style {
+  style = Style { transform: Transform {} }.inside(svg)
+
+  // Such a move is in the screen's pixels, so it would differ at each size.
+  if style.transform.e != 0.0 or style.transform.f != 0.0 {
+    fail Unreadable { reason: "The <svg> itself is moved. Put its transform on a <g> first." }
+  }
+
+  Style { ..style, transform: fit_to_grid(svg).then(style.transform.about(grid_center)) }
+}
 
 pub fn Style.inside(self, tag: Tag) -> Style {
-  var style = self
+  var style = Style { ..self, is_stroke_unscaled: false }
   for name, value in properties(tag) {
+    keyword = value.lower_ascii()
     match name[..] {
       "color" => style.color = @color_of(paint(value, :current_color))
       "fill" => style.fill = paint(value, @fill)
-      "fill-rule" => style.fill_rule = FillRule.from_name(value) else @fill_rule
+      "fill-rule" => style.fill_rule = FillRule.from_name(keyword) else @fill_rule
       "fill-opacity" => style.fill_opacity = fraction(value)
       "stroke" => style.stroke = paint(value, @stroke)
       "stroke-opacity" => style.stroke_opacity = fraction(value)
       "stroke-width" => style.pen.width = parse_length(value)
-      "stroke-linecap" => style.pen.cap = Cap.from_name(value) else @pen.cap
-      "stroke-linejoin" => style.pen.join = Join.from_name(value) else @pen.join
+      "stroke-linecap" => style.pen.cap = Cap.from_name(keyword) else @pen.cap
+      "stroke-linejoin" => style.pen.join = Join.from_name(keyword) else @pen.join
+      "paint-order" => style.is_stroke_under_fill = keyword.cut_text("fill").0.contains("stroke")
+      "vector-effect" => style.is_stroke_unscaled = keyword == "non-scaling-stroke"
       "opacity" => style.opacity *= fraction(value)
-      "display" if value == "none" => style.opacity = 0.0
-      "visibility" if value == "hidden" => style.opacity = 0.0
+      "display" if keyword == "none" => style.opacity = 0.0
+      "visibility" if keyword == "hidden" or keyword == "collapse" => style.is_visible = false
+      "visibility" if keyword == "visible" => style.is_visible = true
       "transform" => style.transform = parse_transform(value).then(@transform)
       else => {}
     }
@@ -51,8 +69,9 @@ pub fn Style.inside(self, tag: Tag) -> Style {
   style
 }
 
-// A shape's fill, and then its stroke.
+// A shape's fill and its stroke, in the order that they're painted.
 pub fn Style.layers(self, outlines: [Outline]) -> List<Layer> {
+  if not @is_visible or outlines.is_empty() { return [] }
   var layers: List<Layer> = [@layer(outlines, :fill(@fill_rule), @fill, @fill_opacity)]
   if @color_of(@stroke).alpha() > 0 and @pen.width > 0.0 {
     // A pen has the same width in every direction.
@@ -60,10 +79,15 @@ pub fn Style.layers(self, outlines: [Outline]) -> List<Layer> {
       fail Unreadable { reason: "A stroke is stretched or skewed. Turn it into a fill first." }
     }
 
+    if @is_stroke_unscaled {
+      fail Unreadable { reason: "A stroke doesn't scale with the icon. Turn it into a fill first." }
+    }
+
     layers.push(@layer(outlines, :stroke(@pen), @stroke, @stroke_opacity))
   }
 
-  layers.retain(layer => layer.opacity > 0.0 and not layer.outlines.is_empty())
+  if @is_stroke_under_fill { layers.reverse() }
+  layers.retain(layer => layer.opacity > 0.0)
   layers.map(layer => layer.transformed(@transform))
 }
 
@@ -80,22 +104,25 @@ fn Style.color_of(self, painted: Paint) -> Color {
 
 // An element's attributes, overridden by what its `style` says.
 pub fn properties(tag: Tag) -> Map<Text, Text> {
-  var found = Map.of_pairs(tag.attributes)
-  for declaration in (tag.get("style") else "").split(';') {
-    if declaration.cut(':') is (name, some(value)) { found[name.trim()] = value.trim() }
+  var found = Map.of_pairs(tag.attributes.map(((name, value)) => (name, Text(value.trim()))))
+  declarations = css_syntax.strip_comments(tag.get("style") else "")
+  for declaration in declarations.split(';') {
+    if declaration.cut(':') is (name, some(value)) {
+      found[name.trim().lower_ascii()] = value.replace("!important", "").trim()
+    }
   }
 
   found.filter((_, value) => value != "inherit")
 }
 
 fn paint(text: Str, inherited: Paint) -> Paint {
-  match text.trim().lower_ascii()[..] {
+  match text.lower_ascii()[..] {
     "none" => :color(clear)
     "currentcolor" => :current_color
     // Editors write these for a paint that was never set, and browsers ignore them.
     "" | "null" | "undefined" | "unset" => inherited
     // What isn't a color, such as a gradient, is ink.
-    else => :color(colors.parse(text.trim()) else black)
+    else => :color(colors.parse(text) else black)
   }
 }
 
