@@ -70,3 +70,16 @@ test "Escape and then Tab leave the SVG field, and keep what was pasted" {
   tab.press("tab")
   expect tab.is_focused("Choose SVG files") and tab.value("SVG") == block(9.0)
 }
+
+test "a file's name, its preamble or its being cut short doesn't spoil what's dropped" {
+  tab = open_with(blocks())
+  doctype = "<!DOCTYPE svg PUBLIC 'svg' 'svg.dtd' [\n<!ENTITY flows 'flows'>\n]>\n"
+  tab.add_file("door.svg", "image/svg+xml", (doctype + block(9.0)).bytes)
+  tab.add_file("short.svg", "image/svg+xml", "<svg><circle r='9'/><path d='M1".bytes)
+  for name in ["cut&copy.svg", "a<b.svg"] { tab.add_file(name, "image/svg+xml", block(9.0).bytes) }
+  tab.click("Add icons")
+  tab.drop_files(css(".drop-zone"), ["door.svg", "short.svg", "cut&copy.svg", "a<b.svg"])
+  wait(100ms)
+  expect tab.texts(css(".previews li")) == ["door", "cut&copy", "a<b"]
+  expect tab.is_visible("short.svg is cut short.")
+}
