@@ -38,3 +38,12 @@ test "no jumble of markup panics" (choices: List<u8>, extra: Text) {
     _ = svg.parse(icon.source) catch _ { continue }
   }
 }
+
+const whole_icon = "<svg><g><circle r='4'/></g><!-- a note --><path d='M1 1h4v4z'/></svg>"
+
+test "an svg that's cut short anywhere is refused" {
+  expect svg.problem_with(whole_icon) is none
+  for end in 1..whole_icon.size {
+    for icon in icons_in(whole_icon[..end]) { expect svg.problem_with(icon.source) is not none }
+  }
+}
