@@ -1,4 +1,5 @@
 // Finds the icons in whatever a designer pastes.
+import codec
 import html
 import ./generate { line_icon }
 import ./path
@@ -10,6 +11,17 @@ pub data Pasted { name: Text, source: Text }
 // Each <svg> is one icon. With no <svg>, the whole text is one icon's shapes or path data.
 pub fn icons_in(text: Str) -> List<Pasted> {
   if text.is_blank() { return [] }
+  found = svgs_in(text)
+  if found.is_empty() { [named("", as_svg(text))] } else { found }
+}
+
+// A file's icons under its name, just as if they had been pasted. It's empty if it has none.
+pub fn labeled(name: Str, contents: Str) -> Text {
+  label = codec.escape_markup(name, ascii_set("&<>"))
+  svgs_in(contents).map(icon => "\n{label}\n{icon.source}\n").join("")
+}
+
+fn svgs_in(text: Str) -> List<Pasted> {
   var found = List<Pasted>(), tokens = html.tokenizer(text)
   var label = "", start = 0, depth = 0
   loop {
@@ -23,13 +35,14 @@ pub fn icons_in(text: Str) -> List<Pasted> {
           found.push(named(replace(edit label, ""), text[start..tokens.position]))
         }
       }
-      :text(words) if depth == 0 => label += words
+      // The tokenizer takes the end of a DOCTYPE that declares entities for text.
+      :text(words) if depth == 0 => label += if words.trim() == "]>" { "" } else { words }
       else => {}
     }
   }
 
   if depth > 0 { found.push(named(label, text[start..])) }
-  if found.is_empty() { [named("", as_svg(text))] } else { found }
+  found
 }
 
 // Gives loose shapes a 24-unit viewBox. Path data is filled if it's closed, and otherwise stroked.

@@ -47,3 +47,13 @@ test "an svg that's cut short anywhere is refused" {
     for icon in icons_in(whole_icon[..end]) { expect svg.problem_with(icon.source) is not none }
   }
 }
+
+const preambles = ["", "<?xml version='1.0'?>\n", "<!DOCTYPE svg [\n<!ENTITY a 'b'>\n]>\n"]
+
+test "each file gives its own icon, under its own name" (names: List<List<u8>>, choice: u8) {
+  spelled = names.map(name => "x" + name.map(it => "{Char("<>&;/!-]copy"[it % 12])}").join(""))
+  contents = "{preambles[choice % 3]}{whole_icon}\n"
+  expect icons_in("door\n{contents}") == [Pasted { name: "door", source: whole_icon }]
+  expect icons_in(spelled.map(name => labeled(name, contents)).join(""))
+    == spelled.map(name => Pasted { name: name.first_bytes(max_name_bytes), source: whole_icon })
+}

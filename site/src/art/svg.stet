@@ -36,6 +36,10 @@ pub fn parse(source: Str) -> Drawing {
   }
 
   tokens = html.tokens(source)
+  if is_cut_short(tokens) {
+    fail Unreadable { reason: "This is cut short, and needs a </svg>." }
+  }
+
   patterns = tokens.filter_map(pattern_id)
   var open = List<OpenElement>(), layers = List<Layer>()
   for token in tokens {
@@ -78,6 +82,12 @@ pub fn drawing_or_blank(source: Str) -> Drawing {
 // Design tools often clip an icon to its own frame, which changes nothing. So a clip path is
 // ignored with a warning, and isn't refused.
 pub fn is_clipped(source: Str) -> Bool { source.contains("clip-path") }
+
+pub fn is_cut_short(tokens: [Token]) -> Bool {
+  begun =
+    tokens.count(token => token is :start(tag) and tag.name == "svg" and not tag.is_self_closing)
+  begun > tokens.count(token => token is :end(name) and name == "svg")
+}
 
 fn style_of(tag: Tag, open: [OpenElement]) -> Style? {
   parent = open.last() else {

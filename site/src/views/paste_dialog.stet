@@ -1,4 +1,5 @@
 // The dialog that adds icons, from pasted text or from files.
+import html
 import uploads
 import widgets/dialog
 import widgets/toasts
@@ -100,13 +101,17 @@ view ScreenChoices(edit chosen: Set<ScreenId>, edit makes_screen: Bool) {
   </fieldset>
 }
 
-// A file's text under its name, just as if both had been pasted. It's empty if the file won't do.
+// It's empty if the file won't do. One that's cut short would swallow the files after it.
 fn labeled_contents(file: File) -> Text {
   name = Files.name(file)
-  if Files.size(file) <= svg.max_source_bytes
-      and await Files.read_text(file) is some(text)
-      and text.contains("<svg") {
-    return "\n{name.strip_suffix(".svg") else name}\n{text.trim()}\n"
+  if Files.size(file) <= svg.max_source_bytes and await Files.read_text(file) is some(text) {
+    if svg.is_cut_short(html.tokens(text)) {
+      toasts.show("{name} is cut short.", kind: :error)
+      return ""
+    }
+
+    labeled = pasted.labeled(name.strip_suffix(".svg") else name, text)
+    if not labeled.is_empty() { return labeled }
   }
 
   toasts.show("{name} isn’t an SVG of {svg.max_source_bytes / 1000} KB or less.", kind: :error)
