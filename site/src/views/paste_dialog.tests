@@ -1,4 +1,4 @@
-import test_tabs { css, wait }
+import test_tabs { becomes_true, css, wait }
 import ../rules/icon_set { IconSet }
 import ../rules/pairs { Screen }
 import ../steps { block, blocks, open_with, queued, saved_set }
@@ -82,4 +82,15 @@ test "a file's name, its preamble or its being cut short doesn't spoil what's dr
   wait(100ms)
   expect tab.texts(css(".previews li")) == ["door", "cut&copy", "a<b"]
   expect tab.is_visible("short.svg is cut short.")
+}
+
+test "a folder of six hundred files can be dropped at once" {
+  set_time_limit(120s)
+  tab = open_with(blocks())
+  names: List<Text> = List.filled_by(600, number => "icon {number}.svg")
+  drawing = "<svg><path d='M1 1{"c1 .2 .3 1-1-.5".repeat(60)}z'/></svg>"
+  for name in names { tab.add_file(name, "image/svg+xml", drawing.bytes) }
+  tab.click("Add icons")
+  tab.drop_files(css(".drop-zone"), names.map(name => name[..]))
+  expect becomes_true(60s, () => tab.is_visible("Add 600 icons"))
 }
