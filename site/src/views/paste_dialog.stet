@@ -21,10 +21,13 @@ pub view PasteDialog(on.close) {
   live found = pasted.icons_in(@text)
   live readable = @found.filter(icon => svg.problem_with(icon.source) is none)
 
-  action read_file(file: File) {
+  // Each change to the text has all of it read again, so the files are added in one go.
+  action read_files(files: List<File>) {
     queue if running
 
-    @text += await labeled_contents(file)
+    var contents = ""
+    for file in files { contents += await labeled_contents(file) }
+    @text += contents
   }
 
   fn add() {
@@ -42,14 +45,10 @@ pub view PasteDialog(on.close) {
           "Paste as many SVGs as you like, each under its name. Bare shapes or path data work too."
         </p>
       </hgroup>
-      <uploads.DropZone class="stack" on.files={for file in value { read_file(file) }}>
+      <uploads.DropZone class="stack" on.files={read_files(value)}>
         <SvgField text={edit @text} placeholder={example} autofocus/>
         <div class="row">
-          <uploads.FileButton
-            class="small"
-            accept=".svg"
-            on.files={for file in value { read_file(file) }}
-          >
+          <uploads.FileButton class="small" accept=".svg" on.files={read_files(value)}>
             "Choose SVG files"
           </uploads.FileButton>
           <small class="muted">"or drop them here"</small>
