@@ -9,6 +9,13 @@ It runs in the browser with no server, and is written in Stet, whose pages are e
     stet prove          # proves the claims
     stet release        # writes the site to site/dist
 
+## Questions for the owner
+
+- **Should a verdict lapse when the renderer changes?** It's tied to an SVG's text, so an icon that was drawn wrongly, or is now refused, keeps the verdicts given on its old picture. Tying verdicts to pixels would stop that, but those already saved would all have to be given again.
+- **Should a confusable pair be asked about again when its screen is resized?** It leaves the redraw list, and is queued at the new size only if it reaches the threshold there. So shrinking a screen can drop a known confusion without a word.
+- **Should a clip path be refused?** It's ignored with a warning, because design tools put a harmless one on most icons. An icon that's really cut by one is judged on the wrong shape.
+- **Should the page ask before work is dropped?** Escape or a reload discards a dialog's draft. If the browser's storage is full, a notice says so, but nothing asks before the page is left.
+
 ## Using it
 
 1. **Icons.** Try the generated set, or choose *New set* and paste or drop your own SVGs.
@@ -17,7 +24,7 @@ It runs in the browser with no server, and is written in Stet, whose pages are e
 4. **Redraw.** Revise the icons on the list, or lock one that mustn't change. The editor scores a draft against its neighbors as you type, and offers sketches to start from. Saving requeues that icon's pairs.
 5. **Pairs** lists every pair, so you can change a verdict or judge one that the queue left out.
 
-Your work is saved in the browser, and can be downloaded as one file. Undo takes back the last 100 changes, until you reload or another tab changes the set.
+Your work is saved in the browser, and can be downloaded as one file. A browser that crashes may lose the last minute of it. Undo takes back the last 100 changes, until you reload or another tab changes the set.
 
 ## The rules
 
@@ -37,12 +44,12 @@ The proofs stop in these places:
 
 - They're about single changes to a set. Undo, Redo, *New set* and opening a file replace the whole set, with its locks and verdicts.
 - They don't cover what the page passes to a rule, or what it draws of the answer. That includes the likeness that the queue is given for each pair.
-- A drawing is its SVG text. That its pixels are right is only tested, and a change to the renderer would keep the old verdicts.
+- A drawing is its SVG text. Turning that into the right pixels, in a flash or anywhere else, is only tested.
 - They say nothing of a call that panics or never ends.
 
 The compiler checks that no control gives a verdict except through the review.
 
-Each set that's read from the browser's storage or a file is checked at run time. It's refused if a screen or a verdict names an icon or a drawing that the set lacks, or if an icon lists one drawing twice. The page also checks, at each answer, that the pair on the stage is the one that it last flashed to the end.
+Each set that's read from the browser's storage or a file is checked at run time. It's refused if a screen or a verdict names an icon or a drawing that the set lacks, or if an icon lists one drawing twice. If that's the saved set, the page says so, shows the sample, and offers the saved text to download during that visit. The page also checks, at each answer, that the pair on the stage is the one that it last flashed to the end.
 
 These are only tested:
 
@@ -50,7 +57,8 @@ These are only tested:
 - that the page draws those lists, and that each control asks for the right change, including which screens a pasted icon goes on
 - that the redraw list is the shortest possible, against brute force on sets of eight icons. On a very tangled set the search stops early, and the list may be longer than the shortest
 - reading SVG, rendering it, and measuring likeness at each pair's size
-- saving, undo, files, and two tabs at once
+- saving, undo, files, and two tabs at once, including that a dialog notices when another tab has replaced the set
+- that the keyboard can go all the way round each dialog
 
 Likeness is the share of two icons' ink that doesn't noticeably differ, under whichever condition makes them most alike. It's a heuristic that hasn't been checked against people's eyes, which is why you give the verdict.
 
@@ -61,11 +69,14 @@ Likeness is the share of two icons' ink that doesn't noticeably differ, under wh
 - A judged pair comes back after a revision however unlike it now measures. It's off the redraw list until it's judged again.
 - Going back to an earlier drawing or size brings its verdicts back. Any change to an SVG's text makes it a new drawing.
 - An icon can be unlocked, revised and locked again in one visit to its editor. If another tab locks it meanwhile, a new drawing isn't saved until you unlock it.
-- Two tabs that edit one icon or screen keep each other's changes. If both change the same thing, the later Save wins.
+- Two tabs that edit one icon or screen keep each other's changes. A field that you haven't changed follows the other tab, and if both change the same thing, the later Save wins.
+- If another tab removes what you're editing, or replaces the set, the dialog keeps your draft but can't save it.
 - A flash starts over if its tab is hidden before it ends.
 - A confusable pair counts only while its icons share a screen at that size.
-- Only silhouettes are compared. Every color is ink except white in its usual spellings, which cuts a hole unless the whole icon is white.
-- An SVG may have paths, basic shapes, groups and transforms, in up to 20 KB. Text, images, `<use>`, nested SVGs, style sheets, masks, filters, markers, dashes and stretched strokes are refused. Clip paths are ignored, with a warning.
+- Only silhouettes are compared. Every color is ink except white, which cuts a hole unless all that can be seen of the icon is white. A color's alpha counts, and any gradient is solid ink.
+- An SVG may have paths, basic shapes, groups and transforms, in up to 20 KB. Text, images, `<use>`, nested SVGs, style sheets, masks, filters, markers, patterns, dashes, strokes that are stretched or don't scale, and transforms about a moved origin are refused. So is an SVG that's cut short, or has nothing to see. Clip paths are ignored, with a warning.
+- Two things differ from a browser: shapes that overlap in a translucent group or element darken each other, and the miter limit is always 4.
+- A saved icon that's no longer accepted stays in its set and its downloads. It's blank wherever it's shown or compared, its tile is marked, and its editor says why.
 
 ## The code
 
