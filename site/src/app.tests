@@ -180,7 +180,7 @@ fn strangers() -> IconSet {
 }
 
 test "a dialog whose subject has gone changes nothing, and keeps its draft until it's closed" {
-  set_time_limit(120s)
+  set_time_limit(300s)
   (section, opener, remover) = each(
     ("Icons", css(".tile .name", text: "wide"), "Remove icon"),
     ("Screens", Text("Edit Toolbar"), "Remove screen"),

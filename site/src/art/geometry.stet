@@ -106,7 +106,10 @@ pub fn Outline.flattened(self) -> List<Point> {
 pub fn Outline.swept_area(self) -> F64 {
   spokes = @flattened().map(point => point.minus(@start))
   var area = 0.0
-  for at in 1..spokes.size { area += spokes[at - 1].quarter_turn().dot(spokes[at]).abs() / 2.0 }
+  for at in 1..spokes.size {
+    area += spokes[at - 1].quarter_turn().dot(spokes[at]).abs() / 2.0
+  }
+
   area
 }
 

@@ -63,11 +63,18 @@ pub view ScreenEditor(id: ScreenId?, on.close) {
       </div>
       <IconPicker chosen={edit @draft.icons}/>
       if @is_gone {
-        <p class="danger" role="alert">"Another tab has removed this screen, or replaced the set."</p>
+        <p class="danger" role="alert">
+          "Another tab has removed this screen, or replaced the set."
+        </p>
       }
       <footer>
         if id is some(existing) {
-          <button type="button" class="ghost danger apart" disabled={@is_gone} on.click={remove(existing)}>
+          <button
+            type="button"
+            class="ghost danger apart"
+            disabled={@is_gone}
+            on.click={remove(existing)}
+          >
             "Remove screen"
           </button>
         }
