@@ -11,7 +11,6 @@ It runs in the browser with no server, and is written in Stet, whose pages are e
 
 ## Questions for the owner
 
-- **Should a verdict lapse when the renderer changes?** It's tied to an SVG's text, so an icon that was drawn wrongly, or is now refused, keeps the verdicts given on its old picture. Tying verdicts to pixels would stop that, but those already saved would all have to be given again.
 - **Should a confusable pair be asked about again when its screen is resized?** It leaves the redraw list, and is queued at the new size only if it reaches the threshold there. So shrinking a screen can drop a known confusion without a word.
 - **Should a clip path be refused?** It's ignored with a warning, because design tools put a harmless one on most icons. An icon that's really cut by one is judged on the wrong shape.
 - **Should the page ask before work is dropped?** Escape or a reload discards a dialog's draft. If the browser's storage is full, a notice says so, but nothing asks before the page is left.
@@ -42,7 +41,7 @@ These are proved for every set, in site/src/rules and site/src/art/frames.stet.
 
 The proofs stop in these places:
 
-- They're about single changes to a set. Undo, Redo, *New set* and opening a file replace the whole set, with its locks and verdicts.
+- They're about single changes to a set, and not about replacing it.
 - They don't cover what the page passes to a rule, or what it draws of the answer. That includes the likeness that the queue is given for each pair.
 - A drawing is its SVG text. Turning that into the right pixels, in a flash or anywhere else, is only tested.
 - They say nothing of a call that panics or never ends.
@@ -67,9 +66,10 @@ Likeness is the share of two icons' ink that doesn't noticeably differ, under wh
 - Size belongs to a screen, from 8 to 48 pixels. Icons that meet at two sizes are judged at each. They're rendered as on a display that isn't high-density.
 - One verdict covers all three conditions, and holds in both light and dark mode.
 - A judged pair comes back after a revision however unlike it now measures. It's off the redraw list until it's judged again.
-- Going back to an earlier drawing or size brings its verdicts back. Any change to an SVG's text makes it a new drawing.
+- A verdict is tied to an SVG's text, even when the renderer changes. Any change to that text makes a new drawing, and going back to an earlier drawing or size brings its verdicts back.
+- Undo, Redo, *New set* and opening a file replace the whole set, locks and verdicts included.
 - An icon can be unlocked, revised and locked again in one visit to its editor. If another tab locks it meanwhile, a new drawing isn't saved until you unlock it.
-- Two tabs that edit one icon or screen keep each other's changes. A field that you haven't changed follows the other tab, and if both change the same thing, the later Save wins.
+- Two tabs that edit one icon or screen keep each other's changes. A field that you haven't changed follows the other tab, and if both change one field, the later Save wins.
 - If another tab removes what you're editing, or replaces the set, the dialog keeps your draft but can't save it.
 - A flash starts over if its tab is hidden before it ends.
 - A confusable pair counts only while its icons share a screen at that size.
