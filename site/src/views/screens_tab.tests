@@ -1,6 +1,9 @@
 import json
-import test_tabs { BrowserTab, css, open_tab, role }
-import ../steps { blocks, go_to, judge, open_with, pixels_in, queued, saved_set, to_redraw }
+import test_tabs { BrowserTab, css, open_tab, role, wait }
+import ../rules/icon_set { IconSet }
+import ../steps {
+  blocks, flash_time, go_to, judge, open_with, pixels_in, queued, saved_set, to_redraw,
+}
 
 with test_tabs
 
@@ -48,6 +51,72 @@ test "verdicts stay with the size that they were given at" {
   expect queued(tab) == ["wide and medium", "medium and narrow"] and to_redraw(tab).is_empty()
   resize_toolbar(tab, "16")
   expect queued(tab).is_empty() and to_redraw(tab) == ["medium"]
+}
+
+fn arrow(d: Str) -> Text { "<svg viewBox='0 0 24 24'><path d='{d}'/></svg>" }
+
+// These two measure far below the threshold, at every size.
+fn open_with_arrows() -> BrowserTab {
+  var set = IconSet()
+  icons = [
+    set.add_icon("next", arrow("M4 4v16l16-8z")),
+    set.add_icon("back", arrow("M20 4v16L4 12z")),
+  ]
+  set.add_screen(Screen { name: "Toolbar", size: 24, icons })
+  open_with(set)
+}
+
+fn judge_arrows(tab: BrowserTab, size: Int, verdict: Str) {
+  go_to(tab, "Pairs")
+  tab.click("Flash next and back at {size} px")
+  wait(flash_time)
+  tab.click(verdict)
+}
+
+test "a confusable pair is asked about again when its screen is resized" {
+  set_time_limit(120s)
+  tab = open_with_arrows()
+  judge_arrows(tab, 24, "Confusable")
+  resize_toolbar(tab, "16")
+  expect to_redraw(tab).is_empty() and tab.is_visible("Nothing to redraw yet")
+  expect queued(tab) == ["next and back"] and tab.is_visible("Together at 16 px on Toolbar")
+  judge(tab, ["distinct"])
+  expect queued(tab).is_empty() and to_redraw(tab).is_empty()
+  resize_toolbar(tab, "24")
+  expect queued(tab).is_empty() and to_redraw(tab).size == 1
+}
+
+test "a confusion follows its icons through a revision, for as long as they share a screen" {
+  set_time_limit(120s)
+  tab = open_with_arrows()
+  judge_arrows(tab, 24, "Confusable")
+  resize_toolbar(tab, "16")
+  go_to(tab, "Icons")
+  tab.click(css(".tile .name", text: "next"))
+  tab.type("SVG", arrow("M4 5v14l16-7z"))
+  tab.click("Save")
+  expect queued(tab) == ["next and back"] and tab.is_visible("Together at 16 px on Toolbar")
+  go_to(tab, "Screens")
+  tab.click("Edit Toolbar")
+  tab.click(css(".chip-remove[aria-label*=back]"))
+  tab.click("Save")
+  expect queued(tab).is_empty()
+}
+
+test "only a confusable verdict queues a pair on a second screen" {
+  set_time_limit(120s)
+  tab = open_with_arrows()
+  judge_arrows(tab, 24, "Distinct")
+  go_to(tab, "Screens")
+  tab.click("Add a screen")
+  tab.type("Name", "Dock")
+  tab.type(css("dialog [type=range]"), "32")
+  tab.click("Add every icon")
+  tab.click("Save")
+  expect queued(tab).is_empty()
+  judge_arrows(tab, 24, "Confusable")
+  expect queued(tab) == ["next and back"] and tab.is_visible("Together at 32 px on Dock")
+  expect to_redraw(tab).size == 1 and tab.is_visible("Redraw 1 icon to cover 1 confusable pair")
 }
 
 test "a canceled edit is forgotten" {
