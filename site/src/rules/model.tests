@@ -47,6 +47,14 @@ fn Model.verdict(self, on: Pair) -> Verdict? {
   @answers.last_where(answer => answer.pair == on and answer.sources == @sources(on))?.verdict
 }
 
+// Whether a confusable answer on these icons still stands, for any of their drawings and sizes.
+fn Model.holds_confusion(self, of: Pair) -> Bool {
+  latest = Map.of(@answers, answer => ((answer.pair, answer.sources), answer.verdict))
+  latest.any(((on, _), verdict) => {
+    on.first == of.first and on.second == of.second and verdict == :confusable
+  })
+}
+
 fn Model.pairs(self) -> List<Pair> {
   var found = Set<Pair>()
   for _, screen in @screens {
@@ -139,7 +147,8 @@ fn expect_agreement(set: IconSet, model: Model) {
     free = [it.first, it.second].filter(id => not model.icons[id].is_locked)
     is_confusable = verdict == some(:confusable)
     expect set.verdict(it) == verdict
-    expect queue.has(it) == (verdict is none and (it.size == 16 or was_asked))
+    expect queue.has(it)
+      == (verdict is none and (it.size == 16 or was_asked or model.holds_confusion(it)))
     expect list.stuck.has(it) == (is_confusable and free.is_empty())
     expect not is_confusable or free.is_empty() or free.any(id => list.icons.has(id))
   }

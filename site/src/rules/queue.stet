@@ -1,5 +1,5 @@
 // Which pairs a designer is asked about, and in what order.
-import ./icon_set { IconSet }
+import ./icon_set { IconSet, Showing }
 import ./pairs { Pair }
 
 pub type Percent = Int where 0 <= it <= 100
@@ -24,6 +24,17 @@ pub fn queue_for(
   claim every pair: Pair {
     result.has(pair)
       == (set.pairs().has(pair) and needs_verdict(set, pair, likeness_of(pair), threshold))
+  }
+
+  // Icons that were found confusable, on any drawings and at any size, are never passed over.
+  claim every shown: Showing {
+    if set.records(shown, :confusable) {
+      every pair in set.pairs() {
+        if pair.first == shown.pair.first and pair.second == shown.pair.second {
+          result.has(pair) or set.verdict(pair) is not none
+        }
+      }
+    }
   }
 
   // Nobody is asked about icons that are never seen together, or asked the same thing twice.
