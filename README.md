@@ -11,7 +11,6 @@ It runs in the browser with no server, and is written in Stet, whose pages are e
 
 ## Questions for the owner
 
-- **Should a confusable pair be asked about again when its screen is resized?** It leaves the redraw list, and is queued at the new size only if it reaches the threshold there. So shrinking a screen can drop a known confusion without a word.
 - **Should a clip path be refused?** It's ignored with a warning, because design tools put a harmless one on most icons. An icon that's really cut by one is judged on the wrong shape.
 - **Should the page ask before work is dropped?** Escape or a reload discards a dialog's draft. If the browser's storage is full, a notice says so, but nothing asks before the page is left.
 
@@ -37,7 +36,8 @@ These are proved for every set, in site/src/rules and site/src/art/frames.stet.
 - **A screen changes only as asked.** Adding, editing or removing one leaves the others alone. Removing an icon only takes that icon off its screens, and no other change to an icon or a verdict touches them.
 - **A locked icon keeps its lock and its drawing** until that icon is unlocked or removed.
 - **Saving an icon or a screen applies what was changed,** and leaves the rest as it finds it. If a lock refuses the drawing, nothing is saved.
-- **The queue has exactly the pairs that lack a verdict** and either reach the likeness threshold or were judged before a revision. Each is there once. Those that came back go first, and otherwise the closest do.
+- **Icons that you found confusable are never passed over.** While they hold that verdict at one size, on their present drawings or earlier ones, they're queued at every size where they share a screen and have no verdict.
+- **The queue has exactly the pairs that lack a verdict** and reach the likeness threshold, were judged before a revision, or hold a confusable verdict at another size. Each is there once. The last two kinds go first, and otherwise the closest do.
 
 The proofs stop in these places:
 
@@ -53,7 +53,7 @@ Each set that's read from the browser's storage or a file is checked at run time
 These are only tested:
 
 - that the stage shows a flash's pictures at their true size, that the verdict is saved for those drawings and that size, and that a flash which is cut short doesn't count
-- that the page draws those lists, and that each control asks for the right change, including which screens a pasted icon goes on
+- that the page draws those lists and says why a pair is asked about, and that each control asks for the right change, including which screens a pasted icon goes on
 - that the redraw list is the shortest possible, against brute force on sets of eight icons. On a very tangled set the search stops early, and the list may be longer than the shortest
 - reading SVG, rendering it, and measuring likeness at each pair's size
 - saving, undo, files, and two tabs at once, including that a dialog notices when another tab has replaced the set
@@ -72,7 +72,7 @@ Likeness is the share of two icons' ink that doesn't noticeably differ, under wh
 - Two tabs that edit one icon or screen keep each other's changes. A field that you haven't changed follows the other tab, and if both change one field, the later Save wins.
 - If another tab removes what you're editing, or replaces the set, the dialog keeps your draft but can't save it.
 - A flash starts over if its tab is hidden before it ends.
-- A confusable pair counts only while its icons share a screen at that size.
+- A confusable pair is on the redraw list only while its icons share a screen at that size. At any other size it's marked *To recheck*, with the sizes where it was confused, until it's judged there. A redraw doesn't end that, but changing the verdict on the drawings that were confused does.
 - Only silhouettes are compared. Every color is ink except white, which cuts a hole unless all that can be seen of the icon is white. A color's alpha counts, and any gradient is solid ink.
 - An SVG may have paths, basic shapes, groups and transforms, in up to 20 KB. Text, images, `<use>`, nested SVGs, style sheets, masks, filters, markers, patterns, dashes, strokes that are stretched or don't scale, and transforms about a moved origin are refused. So is an SVG that's cut short, or has nothing to see. Clip paths are ignored, with a warning.
 - Two things differ from a browser: shapes that overlap in a translucent group or element darken each other, and the miter limit is always 4.

@@ -79,7 +79,7 @@ html, body { background: light-dark(#f6f4f0, #100e0c); }
 .all-done p { color: var(--muted-foreground); }
 
 .waiting { --status-color: light-dark(#a15c00, #f5b84a); }
-.requeued { --status-color: light-dark(#6d3fd1, #b79bff); }
+.requeued, .recheck { --status-color: light-dark(#6d3fd1, #b79bff); }
 .confusable { --status-color: light-dark(#c81e3c, #ff7d8f); }
 .distinct { --status-color: light-dark(#12784a, #5ad69a); }
 .unasked { --status-color: var(--muted-foreground); }

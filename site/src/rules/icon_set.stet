@@ -138,6 +138,24 @@ pub fn IconSet.was_ever_judged(self, pair: Pair) -> Bool {
   @verdicts.has(pair)
 }
 
+// The pairs that hold a confusable verdict, on these drawings or on others. They needn't share a
+// screen any more.
+pub fn IconSet.confusions(self) -> List<Pair> {
+  claim every pair: Pair {
+    result.has(pair) == any shown: Showing { shown.pair == pair and @records(shown, :confusable) }
+  }
+
+  prove every pair, given in @verdicts {
+    every on, verdict in given {
+      first_source = @icons[pair.first].versions[on.first]
+      second_source = @icons[pair.second].versions[on.second]
+      @records(Showing { pair, first_source, second_source }, verdict)
+    }
+  }
+
+  @verdicts.keys().filter(pair => @verdicts[pair].any((_, verdict) => verdict == :confusable))
+}
+
 // Returns false if a drawing has changed since it was shown.
 pub fn IconSet.judge(edit self, shown: Showing, verdict: Verdict) -> Bool {
   claim result == (old @showing(shown.pair) == shown)

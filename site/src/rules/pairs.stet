@@ -22,6 +22,9 @@ pub fn Pair.has(self, icon: IconId) -> Bool {
   @first == icon or @second == icon
 }
 
+// The two icons, whatever their size.
+pub fn Pair.icons(self) -> (IconId, IconId) { (@first, @second) }
+
 pub fn Pair.partner_of(self, icon: IconId) -> IconId {
   claim if @has(icon) { @has(result) and result != icon }
 

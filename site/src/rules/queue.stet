@@ -1,21 +1,28 @@
 // Which pairs a designer is asked about, and in what order.
 import ./icon_set { IconSet, Showing }
-import ./pairs { Pair }
+import ./pairs { IconId, Pair }
 
 pub type Percent = Int where 0 <= it <= 100
 
-// A pair whose verdict was lost to a revision comes back however unlike it now measures, since only
-// a person can say that the revision worked.
-fn needs_verdict(set: IconSet, pair: Pair, likeness: Percent, threshold: Percent) -> Bool {
-  claim if set.verdict(pair) is not none { not result }
-  claim if set.verdict(pair) is none {
-    result == (likeness >= threshold or set.was_ever_judged(pair))
-  }
-
-  if set.was_ever_judged(pair) { set.verdict(pair) is none } else { likeness >= threshold }
+// The pair's icons hold a confusable verdict, at any size.
+spec fn is_confused(set: IconSet, pair: Pair) -> Bool {
+  set.confusions().any(other => other.first == pair.first and other.second == pair.second)
 }
 
-// The pairs that came back after a revision go first. Otherwise the closest do.
+// This is worked out once, since a set may have thousands of pairs to look up.
+pub fn confused_icons(set: IconSet) -> Set<(IconId, IconId)> {
+  claim every pair: Pair { result.has(pair.icons()) == is_confused(set, pair) }
+
+  Set.of(set.confusions().map(pair => pair.icons()))
+}
+
+// Only a person can say that a revision worked, or that a confusion doesn't happen at another size.
+// So such a pair comes back however unlike it measures.
+spec fn comes_back(set: IconSet, pair: Pair) -> Bool {
+  set.was_ever_judged(pair) or is_confused(set, pair)
+}
+
+// The pairs that come back go first. Otherwise the closest do.
 pub fn queue_for(
   set: IconSet,
   threshold: Percent,
@@ -23,7 +30,9 @@ pub fn queue_for(
 ) -> List<Pair> {
   claim every pair: Pair {
     result.has(pair)
-      == (set.pairs().has(pair) and needs_verdict(set, pair, likeness_of(pair), threshold))
+      == (set.pairs().has(pair)
+        and set.verdict(pair) is none
+        and (likeness_of(pair) >= threshold or comes_back(set, pair)))
   }
 
   // Icons that were found confusable, on any drawings and at any size, are never passed over.
@@ -48,15 +57,23 @@ pub fn queue_for(
 
   claim every at in 1..result.size {
     (earlier, later) = (result[at - 1], result[at])
-    if set.was_ever_judged(earlier) == set.was_ever_judged(later) {
+    if comes_back(set, earlier) == comes_back(set, later) {
       likeness_of(earlier) >= likeness_of(later)
     } else {
-      set.was_ever_judged(earlier)
+      comes_back(set, earlier)
     }
   }
 
-  var queue =
-    set.pairs().keys().filter(pair => needs_verdict(set, pair, likeness_of(pair), threshold))
-  queue.sort_by(pair => (not set.was_ever_judged(pair), -likeness_of(pair)))
+  confused = confused_icons(set)
+  prove every pair: Pair { is_back(set, confused, pair) == comes_back(set, pair) }
+  var queue = set.pairs().keys().filter(pair => {
+    set.verdict(pair) is none and (likeness_of(pair) >= threshold or is_back(set, confused, pair))
+  })
+
+  queue.sort_by(pair => (not is_back(set, confused, pair), -likeness_of(pair)))
   queue
+}
+
+fn is_back(set: IconSet, confused: Set<(IconId, IconId)>, pair: Pair) -> Bool {
+  set.was_ever_judged(pair) or confused.has(pair.icons())
 }

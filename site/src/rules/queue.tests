@@ -36,3 +36,25 @@ test "a revision requeues its own pairs, ahead of the rest and however unlike th
   set.revise(0, "bolder")
   expect queue_for(set, 80, likeness) == [pair(0, 1), pair(0, 3), pair(1, 2)]
 }
+
+test "a confusion at another size ranks with the pairs that came back after a revision" {
+  var set = toolbar_of(4)
+  give(edit set, pair(0, 1, size: 24), :confusable)
+  give(edit set, pair(0, 2), :distinct)
+  give(edit set, pair(0, 3, size: 24), :distinct)
+  give(edit set, pair(2, 3), :distinct)
+  set.revise(2, "bolder")
+  expect queue_for(set, 90, likeness) == [pair(2, 3), pair(0, 1), pair(0, 2), pair(1, 2)]
+}
+
+test "a confusion is held until the very drawings that had it are judged distinct" {
+  var set = toolbar_of(2)
+  large = pair(0, 1, size: 24)
+  give(edit set, large, :confusable)
+  set.revise(0, "bolder")
+  give(edit set, large, :distinct)
+  expect queue_for(set, 90, likeness) == [pair(0, 1)]
+  set.revise(0, "drawing 0")
+  give(edit set, large, :distinct)
+  expect queue_for(set, 90, likeness).is_empty()
+}

@@ -5,7 +5,7 @@ import ../art/drawing { Drawing }
 import ../art/likeness { Looks }
 import ../art/svg
 import ../rules/pairs { IconId, Pair, PixelSize, Screen, pairs_on }
-import ../rules/queue { Percent, queue_for }
+import ../rules/queue { Percent, confused_icons, queue_for }
 import ../rules/redraw { confusable_pairs, redraw_list }
 import ./workspace
 
@@ -27,11 +27,13 @@ pub live confusable = confusable_pairs(workspace.set)
 pub live to_redraw = redraw_list(workspace.set)
 pub live judged_count = @scores.count((pair, _) => workspace.set.verdict(pair) is not none)
 live queued = Set.of(@queue)
+live confused = confused_icons(workspace.set)
 
 pub fn set_threshold(percent: Percent) { @saved_threshold.set(percent) }
 
 pub fn is_paired(pair: Pair) -> Bool { @scores.has(pair) }
 pub fn is_queued(pair: Pair) -> Bool { @queued.has(pair) }
+pub fn is_confused_at_any_size(pair: Pair) -> Bool { @confused.has(pair.icons()) }
 pub fn drawing_of(id: IconId) -> Drawing? { @drawings.get(id) }
 pub fn looks_of(id: IconId, size: PixelSize) -> Looks? { @looks.get((id, size)) }
 pub fn likeness_of(pair: Pair) -> Percent { @scores.get(pair) else 0 }

@@ -35,6 +35,7 @@
 .queue button:is(:hover, [aria-current]) { --paper: var(--muted); background: var(--paper); }
 
 .about { display: grid; min-width: 0; text-align: start; }
-.names { overflow: hidden; font-size: 0.9rem; text-overflow: ellipsis; white-space: nowrap; }
+.about > * { overflow: hidden; text-overflow: ellipsis; white-space: nowrap; }
+.names { font-size: 0.9rem; }
 small { color: var(--muted-foreground); }
 b { color: var(--status-color); }

@@ -27,7 +27,7 @@ h3 small { font-weight: 400; }
   vector-effect: non-scaling-stroke;
 }
 
-.arcs :is(.waiting, .requeued) { stroke-width: 2; stroke-dasharray: 5 4; }
+.arcs :is(.waiting, .requeued, .recheck) { stroke-width: 2; stroke-dasharray: 5 4; }
 .arcs .confusable { stroke-width: 4; }
 
 ul { display: flex; margin: 0.4rem 0 0; padding: 0; }

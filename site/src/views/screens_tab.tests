@@ -119,6 +119,27 @@ test "only a confusable verdict queues a pair on a second screen" {
   expect to_redraw(tab).size == 1 and tab.is_visible("Redraw 1 icon to cover 1 confusable pair")
 }
 
+test "the page says why a pair is asked about at another size, until it's answered" {
+  set_time_limit(120s)
+  tab = open_with_arrows()
+  for size in [32, 24] {
+    resize_toolbar(tab, "{size}")
+    judge_arrows(tab, size, "Confusable")
+  }
+
+  expect tab.count(css(".stage")) == 0
+  resize_toolbar(tab, "16")
+  expect tab.texts(css(".verdict")) == ["1 to recheck"] and tab.count(css(".arcs .recheck")) == 1
+  go_to(tab, "Review")
+  expect tab.texts(css(".queue b")) == ["· confused at 24 and 32 px"]
+  expect tab.is_visible("Asked because you’ve found these icons confusable at 24 and 32 px.")
+  judge(tab, ["confusable"])
+  expect to_redraw(tab).size == 1 and tab.texts(css(".partners small")) == ["at 16 px on Toolbar"]
+  go_to(tab, "Pairs")
+  tab.click("Flash next and back at 16 px")
+  expect not tab.has_text(css(".stage"), "Asked because")
+}
+
 test "a canceled edit is forgotten" {
   tab = open_with(blocks())
   go_to(tab, "Screens")

@@ -8,7 +8,7 @@ import ../rules/pairs { Pair, PixelSize }
 import ../state/review
 import ../state/workspace
 import ./pictures { Pixels }
-import ./status { StatusBadge }
+import ./status { StatusBadge, confused_at }
 
 pub view Stage(pair: Pair) {
   <section id="stage" class="block stage" aria-label="Flash test">
@@ -16,6 +16,9 @@ pub view Stage(pair: Pair) {
       <hgroup>
         <h2>{workspace.names_of(pair)}</h2>
         <p>"Together at {pair.size} px on {workspace.screens_showing(pair)}"</p>
+        if confused_at(pair) is some(sizes) {
+          <p>"Asked because you’ve found these icons confusable at {sizes}."</p>
+        }
       </hgroup>
       <StatusBadge pair={pair}/>
     </header>
