@@ -24,7 +24,14 @@ pub data Layer {
   is_cutout: Bool = false,
 }
 
-pub data Drawing { layers: List<Layer> = [] }
+// One shape of a clip path.
+pub data Region { outlines: List<Outline>, rule: FillRule }
+
+// A group that has a clip path shows only where one of its regions is.
+pub data Group { parts: List<Part>, clip: List<Region>? = none }
+
+pub type Part = layer(Layer) | group(Group)
+pub data Drawing { parts: List<Part> = [] }
 
 pub fn Layer.transformed(self, by: Transform) -> Layer {
   var brush = @brush
@@ -52,13 +59,88 @@ fn reaches_grid(positions: [F64], margin: F64) -> Bool {
   positions.any(at => at > -margin) and positions.any(at => at < grid_size + margin)
 }
 
+pub fn Region.transformed(self, by: Transform) -> Region {
+  Region { outlines: @outlines.map(outline => outline.transformed(by)), rule: @rule }
+}
+
+fn Part.transformed(self, by: Transform) -> Part {
+  match self {
+    :layer(layer) => :layer(layer.transformed(by))
+    :group(group) => :group(Group {
+      parts: group.parts.map(part => part.transformed(by)),
+      clip: group.clip.map(regions => regions.map(region => region.transformed(by))),
+    })
+  }
+}
+
 pub fn Drawing.transformed(self, by: Transform) -> Drawing {
-  Drawing { layers: @layers.map(layer => layer.transformed(by)) }
+  Drawing { parts: @parts.map(part => part.transformed(by)) }
+}
+
+// Every layer, from the bottom up, without its groups.
+pub fn Drawing.layers(self) -> List<Layer> { @parts.flat_map(part => part.layers()) }
+
+fn Part.layers(self) -> List<Layer> {
+  match self {
+    :layer(layer) => [layer]
+    :group(group) => group.parts.flat_map(part => part.layers())
+  }
+}
+
+// Puts others in each layer's place, inside the same groups. `change` is also given the layer's
+// position in `layers()`.
+pub fn Drawing.replacing_layers(self, change: fn(Int, Layer) -> List<Layer>) -> Drawing {
+  var position = 0
+  Drawing { parts: replaced(@parts, edit position, change) }
+}
+
+fn replaced(
+  parts: [Part],
+  edit position: Int,
+  change: fn(Int, Layer) -> List<Layer>,
+) -> List<Part> {
+  var found = List<Part>()
+  for part in parts {
+    match part {
+      :layer(layer) => {
+        found.append(change(position, layer).map(Part.layer))
+        position += 1
+      }
+      :group(group) =>
+        found.push(:group(Group { ..group, parts: replaced(group.parts, edit position, change) }))
+    }
+  }
+
+  found
 }
 
 pub fn Drawing.to_svg(self) -> Text {
-  elements = @layers.map(layer => "  {layer.to_svg()}\n").join("")
+  var clip_count = 0
+  elements = @parts.map(part => part.to_svg(edit clip_count)).join("")
   "<svg xmlns=\"http://www.w3.org/2000/svg\" viewBox=\"0 0 24 24\">\n{elements}</svg>"
+}
+
+fn Part.to_svg(self, edit clip_count: Int) -> Text {
+  match self {
+    :layer(layer) => "  {layer.to_svg()}\n"
+    :group(group) => group.to_svg(edit clip_count)
+  }
+}
+
+fn Group.to_svg(self, edit clip_count: Int) -> Text {
+  var text = "", attributes = ""
+  if @clip is some(regions) {
+    clip_count += 1
+    shapes = regions.map(region => region.to_svg()).join("")
+    text += "  <clipPath id=\"clip{clip_count}\">{shapes}</clipPath>\n"
+    attributes += attribute("clip-path", "url(#clip{clip_count})")
+  }
+
+  "{text}  <g{attributes}>\n{@parts.map(part => part.to_svg(edit clip_count)).join("")}  </g>\n"
+}
+
+fn Region.to_svg(self) -> Text {
+  "<path{attribute("d", path.write(@outlines))}{attribute("clip-rule", @rule.name)}/>"
 }
 
 pub fn Layer.to_svg(self) -> Text {

@@ -4,7 +4,7 @@ test "every generated icon can be read, and is on a screen" {
   set = generated_set(each(0..12))
   expect set.screens.size == 4 and set.screens.all((_, screen) => Set.of(screen.icons).size == 8)
   for id, icon in set.icons {
-    expect not svg.parse(icon.source()).layers.is_empty()
+    expect not svg.parse(icon.source()).layers().is_empty()
     expect set.icon_named(icon.name) == id
     expect set.screens.any((_, screen) => screen.icons.has(id))
   }

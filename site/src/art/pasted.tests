@@ -14,9 +14,9 @@ test "an svg that's cut short isn't dropped in silence" {
 }
 
 test "loose shapes and path data are accepted" {
-  expect svg.parse(as_svg("<circle r='4'/>")).layers.size == 1
-  expect svg.parse(as_svg("M2 2h9v9z")).layers[0].brush is :fill(_)
-  expect svg.parse(as_svg("M2 2h9v9")).layers[0].brush is :stroke(_)
+  expect svg.parse(as_svg("<circle r='4'/>")).layers().size == 1
+  expect svg.parse(as_svg("M2 2h9v9z")).layers()[0].brush is :fill(_)
+  expect svg.parse(as_svg("M2 2h9v9")).layers()[0].brush is :stroke(_)
 }
 
 const pieces = [

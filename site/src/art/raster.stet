@@ -1,7 +1,7 @@
 // Renders a drawing as pixels. The page does this itself, so that the pixels it measures are the
 // ones it shows, and are the same in every browser.
 import ../rules/pairs { PixelSize }
-import ./drawing { Drawing, FillRule, Layer, grid_size }
+import ./drawing { Drawing, FillRule, Layer, Part, Region, grid_size }
 import ./geometry { scaling }
 import ./stroke { Polygon }
 
@@ -11,7 +11,7 @@ const samples_across = 6
 // `ink` goes row by row, from 0 for none to 255 for solid.
 pub data Bitmap { size: PixelSize, ink: List<u8> } where ink.size == size * size
 
-// Which samples of a square one layer covers.
+// Which samples of a square a layer or a clip path covers.
 data Mask { side: Int, is_covered: List<Bool> }
 
 pub fn Bitmap.from_fractions(size: PixelSize, fractions: [F64]) -> Bitmap {
@@ -31,22 +31,55 @@ pub fn Bitmap.without(self, other: Bitmap) -> Bitmap {
 pub fn render(drawing: Drawing, size: PixelSize) -> Bitmap {
   claim result.size == size
 
-  side = size * samples_across
-  zoom = F64(side) / grid_size
   var fractions = List.filled(size * size, 0.0)
-  for layer in drawing.transformed(scaling(zoom, zoom)).layers {
-    mask = mask_of(layer, side)
-    target = if layer.is_cutout { 0.0 } else { 1.0 }
-    for at, edit fraction in fractions {
-      fraction += (target - fraction) * layer.opacity * mask.coverage(at % size, at / size)
-    }
-  }
-
+  paint(edit fractions, in_samples(drawing, size).parts, size, none)
   Bitmap.from_fractions(size, fractions)
 }
 
+fn in_samples(drawing: Drawing, size: PixelSize) -> Drawing {
+  zoom = F64(size * samples_across) / grid_size
+  drawing.transformed(scaling(zoom, zoom))
+}
+
+// `window` is what the clip paths around these parts leave open, if there are any.
+fn paint(edit fractions: List<F64>, parts: [Part], size: PixelSize, window: Mask?) {
+  side = size * samples_across
+  for part in parts {
+    match part {
+      :layer(layer) => {
+        mask = mask_of(layer, side).within(window)
+        target = if layer.is_cutout { 0.0 } else { 1.0 }
+        for at, edit fraction in fractions {
+          fraction += (target - fraction) * layer.opacity * mask.coverage(at % size, at / size)
+        }
+      }
+      :group(group) => paint(edit fractions, group.parts, size, narrowed(window, group.clip, side))
+    }
+  }
+}
+
+fn narrowed(window: Mask?, clip: List<Region>?, side: Int) -> Mask? {
+  regions = clip else return window
+  var mask = Mask(side)
+  for region in regions {
+    mask.fill(region.outlines.map(outline => outline.flattened()), region.rule)
+  }
+
+  mask.within(window)
+}
+
+fn Mask.new(side: Int) -> Mask { Mask { side, is_covered: List.filled(side * side, false) } }
+
+fn Mask.within(take self, window: Mask?) -> Mask {
+  if window is some(open) {
+    for at, edit is_covered in @is_covered { is_covered = is_covered and open.is_covered[at] }
+  }
+
+  self
+}
+
 fn mask_of(layer: Layer, side: Int) -> Mask {
-  var mask = Mask { side, is_covered: List.filled(side * side, false) }
+  var mask = Mask(side)
   match layer.brush {
     :fill(rule) => mask.fill(layer.outlines.map(outline => outline.flattened()), rule)
     :stroke(pen) => for outline in layer.outlines {

@@ -1,5 +1,7 @@
 import math { pi }
+import ./drawing { Group }
 import ./generate { generated_set }
+import ./path
 import ./svg
 
 fn rendered(shapes: Str, size: PixelSize) -> Bitmap {
@@ -44,6 +46,15 @@ test "each join adds its own area, whichever way the outline turns" {
   expect has_area(stroked(square), 288.0)
   expect has_area(stroked(square, attributes: "stroke-linejoin='bevel'"), 270.0)
   expect has_area(stroked(square, attributes: "stroke-linejoin='round'"), 252.0 + pi * 9.0)
+}
+
+test "a group shows only inside its clip path, and inside those around it" {
+  square = svg.parse("<svg><path d='M2 2h20v20H2z'/></svg>")
+  left = Region { outlines: path.parse("M0 0h12v24H0z"), rule: :nonzero }
+  top = Region { outlines: path.parse("M0 0h24v12H0z"), rule: :nonzero }
+  inner = Group { parts: square.parts, clip: [left] }
+  drawn = Drawing { parts: [:group(Group { parts: [:group(inner)], clip: [top] })] }
+  expect render(drawn, 16) == rendered("<path d='M2 2h10v10H2z'/>", 16)
 }
 
 test "whatever can be read can be rendered" (x: F64, y: F64, width: F64, size: PixelSize) {

@@ -1,5 +1,5 @@
 // Quick changes to a silhouette, which show a designer what kind of redraw would help.
-import ./drawing { Drawing, Layer, grid_center }
+import ./drawing { Drawing, Layer, Part, grid_center }
 import ./geometry { rotation, scaling }
 import ./path
 
@@ -22,32 +22,35 @@ pub fn Sketch.apply(self, original: Drawing) -> Drawing? {
     :tilted =>
       original.transformed(rotation(tilt_degrees).then(scaling(0.85, 0.85)).about(grid_center))
     :badged => Drawing {
-      layers: original.layers + [filled(badge_margin, true), filled(badge, false)],
+      parts: original.parts + [filled(badge_margin, true), filled(badge, false)],
     }
   }
 }
 
 // The frame is the first layer, if that's a stroke which begins with a closed outline.
-fn frame_of(original: Drawing) -> Layer? {
-  first = try original.layers.first()
-  if first.brush is :stroke(_) and first.outlines.first()?.is_closed == true { first } else { none }
+fn has_frame(original: Drawing) -> Bool {
+  layers = original.layers()
+  first = layers.first() else return false
+  first.brush is :stroke(_) and first.outlines.first()?.is_closed == true
 }
 
 // Fills the frame, and cuts the other layers out of it.
 fn solid(original: Drawing) -> Drawing? {
-  frame = try frame_of(original)
-  var layers: List<Layer> = [Layer { ..frame, brush: :fill(:nonzero) }, frame]
-  for mark in original.layers[1..] { layers.push(Layer { ..mark, is_cutout: true }) }
-  Drawing { layers }
+  if not has_frame(original) { return none }
+  original.replacing_layers((at, layer) => {
+    if at > 0 { return [Layer { ..layer, is_cutout: true }] }
+    [Layer { ..layer, brush: :fill(:nonzero) }, layer]
+  })
 }
 
 // Drops the frame, and enlarges what was in it.
 fn unframed(original: Drawing) -> Drawing? {
-  if frame_of(original) is none or original.layers.size < 2 { return none }
-  Drawing { layers: original.layers[1..] }.transformed(scaling(1.6, 1.6).about(grid_center))
+  if not has_frame(original) or original.layers().size < 2 { return none }
+  marks = original.replacing_layers((at, layer) => if at == 0 { [] } else { [layer] })
+  marks.transformed(scaling(1.6, 1.6).about(grid_center))
 }
 
-fn filled(path_data: Str, is_cutout: Bool) -> Layer {
+fn filled(path_data: Str, is_cutout: Bool) -> Part {
   outlines = path.parse(path_data) catch _ { panic("a sketch's own path can't be read") }
-  Layer { outlines, brush: :fill(:nonzero), is_cutout }
+  :layer(Layer { outlines, brush: :fill(:nonzero), is_cutout })
 }

@@ -1,7 +1,7 @@
 // Reads the simple SVG that icons are made of. The page draws only the numbers that come out of
 // here, and never the pasted markup.
 import html { Tag, Token }
-import ./drawing { Drawing, Layer }
+import ./drawing { Drawing, Layer, Part }
 import ./path { Unreadable }
 import ./svg_shapes { outlines_of }
 import ./svg_style { Style, properties }
@@ -157,7 +157,7 @@ fn finished(take layers: List<Layer>) -> Drawing {
     for edit layer in layers { layer.is_cutout = false }
   }
 
-  Drawing { layers }
+  Drawing { parts: layers.map(Part.layer) }
 }
 
 fn is_in_reach(layer: Layer) -> Bool {

@@ -1,5 +1,5 @@
 fn layers_in(shapes: Str) -> List<Text> {
-  parse(`<svg viewBox="0 0 24 24">` + shapes + "</svg>").layers.map(layer => layer.to_svg())
+  parse(`<svg viewBox="0 0 24 24">` + shapes + "</svg>").layers().map(layer => layer.to_svg())
 }
 
 fn problem(source: Str) -> Text { problem_with(source) else "none" }
@@ -24,8 +24,8 @@ test "definitions and invisible frames aren't drawn" {
 
 test "white cuts a hole, unless the whole icon is white" {
   dot = `<circle r="2" fill="#FFF"/>`
-  expect parse("<svg><circle r='9'/>{dot}</svg>").layers.map(it => it.is_cutout) == [false, true]
-  expect parse("<svg>{dot}</svg>").layers.map(it => it.is_cutout) == [false]
+  expect parse("<svg><circle r='9'/>{dot}</svg>").layers().map(it => it.is_cutout) == [false, true]
+  expect parse("<svg>{dot}</svg>").layers().map(it => it.is_cutout) == [false]
 }
 
 test "white is known by its usual spellings, and a color that's near it is ink" {
@@ -42,14 +42,14 @@ test "white is known by its usual spellings, and a color that's near it is ink" 
   ]
   for color in whites.list() + ["#fffffe", "#ffff00", "rgb(255, 255, 0)", "hsl(0, 100%, 50%)"] {
     drawn = parse("<svg><circle r='9'/><circle r='2' fill='{color}'/></svg>")
-    expect drawn.layers[1].is_cutout == whites.has(color)
+    expect drawn.layers()[1].is_cutout == whites.has(color)
   }
 }
 
 test "a fill and a stroke each have their own opacity, within their group's" {
   shape = "<circle r='9' stroke='red' fill-opacity='.5' stroke-opacity='.25'/>"
   drawn = parse("<svg><g opacity='.5'>{shape}</g></svg>")
-  expect drawn.layers.map(layer => layer.opacity) == [0.25, 0.125]
+  expect drawn.layers().map(layer => layer.opacity) == [0.25, 0.125]
 }
 
 test "a drawing that's written out reads back the same" {
@@ -94,7 +94,7 @@ test "a frame that's painted in a clear color isn't drawn" {
 // Whether a shape with these attributes cuts a hole, and its opacity out of 255.
 fn paint_of(attributes: Str) -> (Bool, F64)? {
   drawn = parse("<svg fill='none'><circle r='9' fill='black'/><circle r='2' {attributes}/></svg>")
-  layer = try drawn.layers.get(1)
+  layer = try drawn.layers().get(1)
   (layer.is_cutout, (layer.opacity * 255.0).round())
 }
 

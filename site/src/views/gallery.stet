@@ -46,7 +46,7 @@ view Tile(id: IconId) {
     if not workspace.set.screens.any((_, screen) => screen.icons.has(id)) {
       <span class="name warning">"on no screen"</span>
     }
-    if findings.drawing_of(id)?.layers.is_empty() == true {
+    if findings.drawing_of(id)?.parts.is_empty() == true {
       <span class="name danger">"can’t be drawn"</span>
     }
     if @needs_redraw { <span class="name danger">"to redraw"</span> }

@@ -104,7 +104,7 @@ pub view IconEditor(id: IconId, on.close) {
         </div>
         <div class="stack">
           <Preview id={id} drawing={@drawing}/>
-          if not @is_gone and not @drawing.layers.is_empty() {
+          if not @is_gone and not @drawing.parts.is_empty() {
             <Neighbors id={id} drawing={@drawing} is_revised={@source != @icon.source()}/>
           }
         </div>

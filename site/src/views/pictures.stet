@@ -1,5 +1,5 @@
 // The ways in which an icon is drawn. Each is hidden from screen readers, so name it nearby.
-import ../art/drawing { Drawing }
+import ../art/drawing { Drawing, Group, Layer, Part }
 import ../art/path
 import ../art/raster { Bitmap }
 import ../rules/pairs { IconId }
@@ -10,23 +10,51 @@ const shade_count = 51
 
 pub view Vector(drawing: Drawing) {
   <svg class="vector" viewBox="0 0 24 24" aria-hidden="true">
-    for at, layer in drawing.layers key at {
-      d = path.write(layer.outlines)
-      <g class.cutout={layer.is_cutout} opacity={layer.opacity}>
-        match layer.brush {
-          :fill(rule) => <path d={d} fill="currentColor" fill-rule={rule.name}/>
-          :stroke(pen) => <path
-            d={d}
-            fill="none"
-            stroke="currentColor"
-            stroke-width={pen.width}
-            stroke-linecap={pen.cap.name}
-            stroke-linejoin={pen.join.name}
-          />
-        }
-      </g>
-    }
+    <Parts parts={drawing.parts}/>
   </svg>
+}
+
+view Parts(parts: [Part]) {
+  for at, part in parts key at {
+    match part {
+      :layer(layer) => <LayerPicture layer={layer}/>
+      :group(group) => <GroupPicture group={group}/>
+    }
+  }
+}
+
+view GroupPicture(group: Group) {
+  // Ids are shared by the whole page, and url() only takes a number.
+  var id = Random.below(1 << 52)
+
+  if group.clip is some(regions) {
+    <clipPath id="clip-{@id}">
+      for at, region in regions key at {
+        <path d={path.write(region.outlines)} clip-rule={region.rule.name}/>
+      }
+    </clipPath>
+  }
+  <g clip-path={if group.clip is not none { "url(#clip-{@id})" }}>
+    <Parts parts={group.parts}/>
+  </g>
+}
+
+view LayerPicture(layer: Layer) {
+  d = path.write(layer.outlines)
+
+  <g class.cutout={layer.is_cutout} opacity={layer.opacity}>
+    match layer.brush {
+      :fill(rule) => <path d={d} fill="currentColor" fill-rule={rule.name}/>
+      :stroke(pen) => <path
+        d={d}
+        fill="none"
+        stroke="currentColor"
+        stroke-width={pen.width}
+        stroke-linecap={pen.cap.name}
+        stroke-linejoin={pen.join.name}
+      />
+    }
+  </g>
 }
 
 pub view IconPicture(id: IconId) {
