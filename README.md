@@ -11,7 +11,6 @@ It runs in the browser with no server, and is written in Stet, whose pages are e
 
 ## Questions for the owner
 
-- **Should a clip path be refused?** It's ignored with a warning, because design tools put a harmless one on most icons. An icon that's really cut by one is judged on the wrong shape.
 - **Should the page ask before work is dropped?** Escape or a reload discards a dialog's draft. If the browser's storage is full, a notice says so, but nothing asks before the page is left.
 
 ## Using it
@@ -74,7 +73,8 @@ Likeness is the share of two icons' ink that doesn't noticeably differ, under wh
 - A flash starts over if its tab is hidden before it ends.
 - A confusable pair is on the redraw list only while its icons share a screen at that size. At any other size it's marked *To recheck*, with the sizes where it was confused, until it's judged there. A redraw doesn't end that, but changing the verdict on the drawings that were confused does.
 - Only silhouettes are compared. Every color is ink except white, which cuts a hole unless all that can be seen of the icon is white. A color's alpha counts, and any gradient is solid ink.
-- An SVG may have paths, basic shapes, groups and transforms, in up to 20 KB. Text, images, `<use>`, nested SVGs, style sheets, masks, filters, markers, patterns, dashes, strokes that are stretched or don't scale, and transforms about a moved origin are refused. So is an SVG that's cut short, or has nothing to see. Clip paths are ignored, with a warning.
+- An SVG may have paths, basic shapes, groups and transforms, in up to 20 KB. Text, images, `<use>` outside a clip path, nested SVGs, style sheets, masks, filters, markers, patterns, dashes, strokes that are stretched or don't scale, and transforms about a moved origin are refused. So is an SVG that's cut short, or has nothing to see.
+- A clip path is drawn as a browser draws it, and one that refers to nothing clips nothing. It's refused if it's on the `<svg>` itself, is sized to a bounding box, is a CSS shape or in another file, has text in it, is itself clipped, or is inside something hidden. So are clip paths with over 10,000 segments in all, counting each use, which rectangles never reach.
 - Two things differ from a browser: shapes that overlap in a translucent group or element darken each other, and the miter limit is always 4.
 - A saved icon that's no longer accepted stays in its set and its downloads. It's blank wherever it's shown or compared, its tile is marked, and its editor says why.
 

@@ -2,11 +2,12 @@
 // ones it shows, and are the same in every browser.
 import ../rules/pairs { PixelSize }
 import ./drawing { Drawing, FillRule, Layer, Part, Region, grid_size }
-import ./geometry { scaling }
+import ./geometry { Transform, scaling }
 import ./stroke { Polygon }
 
 // A pixel's ink is the average of this many samples across, by this many down.
 const samples_across = 6
+const largest_size: PixelSize = 48
 
 // `ink` goes row by row, from 0 for none to 255 for solid.
 pub data Bitmap { size: PixelSize, ink: List<u8> } where ink.size == size * size
@@ -32,43 +33,60 @@ pub fn render(drawing: Drawing, size: PixelSize) -> Bitmap {
   claim result.size == size
 
   var fractions = List.filled(size * size, 0.0)
-  paint(edit fractions, in_samples(drawing, size).parts, size, none)
+  paint(edit fractions, drawing.parts, size, none)
   Bitmap.from_fractions(size, fractions)
 }
 
-fn in_samples(drawing: Drawing, size: PixelSize) -> Drawing {
+fn grid_to_samples(size: PixelSize) -> Transform {
   zoom = F64(size * samples_across) / grid_size
-  drawing.transformed(scaling(zoom, zoom))
+  scaling(zoom, zoom)
 }
 
 // `window` is what the clip paths around these parts leave open, if there are any.
 fn paint(edit fractions: List<F64>, parts: [Part], size: PixelSize, window: Mask?) {
-  side = size * samples_across
   for part in parts {
     match part {
       :layer(layer) => {
-        mask = mask_of(layer, side).within(window)
+        mask = mask_of(layer, size).within(window)
         target = if layer.is_cutout { 0.0 } else { 1.0 }
         for at, edit fraction in fractions {
           fraction += (target - fraction) * layer.opacity * mask.coverage(at % size, at / size)
         }
       }
-      :group(group) => paint(edit fractions, group.parts, size, narrowed(window, group.clip, side))
+      :group(group) => paint(edit fractions, group.parts, size, narrowed(window, group.clip, size))
     }
   }
 }
 
-fn narrowed(window: Mask?, clip: List<Region>?, side: Int) -> Mask? {
+// Whether a layer that passes the test can be seen, and isn't wholly clipped away.
+pub fn shows_any(drawing: Drawing, passes: fn(Layer) -> Bool) -> Bool {
+  shows_through(drawing.parts, none, passes)
+}
+
+fn shows_through(parts: [Part], window: Mask?, passes: fn(Layer) -> Bool) -> Bool {
+  parts.any(part => match part {
+    :layer(layer) => passes(layer)
+      and layer.is_visible()
+      and (window is none or mask_of(layer, largest_size).within(window).is_covered.has(true))
+    :group(group) => shows_through(group.parts, narrowed(window, group.clip, largest_size), passes)
+  })
+}
+
+fn narrowed(window: Mask?, clip: List<Region>?, size: PixelSize) -> Mask? {
   regions = clip else return window
-  var mask = Mask(side)
+  var mask = Mask(size)
   for region in regions {
-    mask.fill(region.outlines.map(outline => outline.flattened()), region.rule)
+    outlines = region.transformed(grid_to_samples(size)).outlines
+    mask.fill(outlines.map(outline => outline.flattened()), region.rule)
   }
 
   mask.within(window)
 }
 
-fn Mask.new(side: Int) -> Mask { Mask { side, is_covered: List.filled(side * side, false) } }
+fn Mask.new(size: PixelSize) -> Mask {
+  side = size * samples_across
+  Mask { side, is_covered: List.filled(side * side, false) }
+}
 
 fn Mask.within(take self, window: Mask?) -> Mask {
   if window is some(open) {
@@ -78,8 +96,9 @@ fn Mask.within(take self, window: Mask?) -> Mask {
   self
 }
 
-fn mask_of(layer: Layer, side: Int) -> Mask {
-  var mask = Mask(side)
+fn mask_of(on_grid: Layer, size: PixelSize) -> Mask {
+  layer = on_grid.transformed(grid_to_samples(size))
+  var mask = Mask(size)
   match layer.brush {
     :fill(rule) => mask.fill(layer.outlines.map(outline => outline.flattened()), rule)
     :stroke(pen) => for outline in layer.outlines {

@@ -26,3 +26,11 @@ test "a drawing with no frame can't be filled or unframed" {
   line = svg.parse(`<svg fill="none" stroke="red"><path d="M3 3h18"/></svg>`)
   expect Sketch.solid.apply(line) is none and Sketch.unframed.apply(line) is none
 }
+
+test "a sketch of a clipped drawing keeps its clip path" {
+  clip = `<clipPath id="c"><rect width="12" height="24"/></clipPath><g clip-path="url(#c)"><path`
+  halved = svg.parse(boxed_dash.replace(`2"><path`, `2">` + clip))
+  sketched = each(Sketch.solid, Sketch.unframed).apply(halved) else panic("the drawing has a frame")
+  ink = raster.render(svg.parse(sketched.to_svg()), 24).ink
+  expect ink.has(255) and (every at in 0..ink.size { at % 24 < 12 or ink[at] == 0 })
+}

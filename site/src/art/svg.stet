@@ -1,8 +1,11 @@
 // Reads the simple SVG that icons are made of. The page draws only the numbers that come out of
 // here, and never the pasted markup.
 import html { Tag, Token }
-import ./drawing { Drawing, Layer, Part }
+import ./drawing { Drawing, Group, Layer, Part }
 import ./path { Unreadable }
+import ./raster
+import ./svg_clips { ClipReader }
+import ./svg_elements { Element, check_properties, elements_in, shape_names, unsupported }
 import ./svg_shapes { outlines_of }
 import ./svg_style { Style, properties }
 
@@ -17,18 +20,19 @@ const refused_elements: List<Text> = [
   "text", "image", "img", "use", "style", "foreignobject", "svg",
 ]
 
-const refused_properties: List<Text> = [
-  "mask", "filter", "stroke-dasharray", "marker", "marker-start", "marker-mid", "marker-end",
-  "rotate", "scale", "translate",
-]
-
 // A shape inside anything else is a definition, or an editor's own note, and isn't drawn.
-const drawn_elements: List<Text> = [
-  "g", "a", "switch", "path", "polyline", "polygon", "line", "circle", "ellipse", "rect",
-]
+const drawn_elements: List<Text> = ["g", "a", "switch"] + shape_names
 
-// An element that has begun and not yet ended. It has no style if it isn't drawn.
-data OpenElement { name: Text, style: Style? }
+// An element that has begun and not yet ended, with what has been drawn in it. It has no style if
+// it isn't drawn.
+data OpenElement { at: Size, style: Style?, parts: List<Part> = [], takes_children: Bool = true }
+
+type Reader {
+  elements: [Element],
+  clips: ClipReader,
+  open: List<OpenElement> = [],
+  parts: List<Part> = [],
+}
 
 pub fn parse(source: Str) -> Drawing {
   if source.size > max_source_bytes {
@@ -41,32 +45,48 @@ pub fn parse(source: Str) -> Drawing {
   }
 
   patterns = tokens.filter_map(pattern_id)
-  var open = List<OpenElement>(), layers = List<Layer>()
-  for token in tokens {
-    match token {
-      :start(tag) => {
-        if open.is_empty() and not layers.is_empty() {
-          fail Unreadable { reason: "There's more here than one <svg>." }
-        }
+  elements = elements_in(tokens)
+  var reader = Reader { elements, clips: ClipReader(elements) }
+  for at, element in elements {
+    reader.end_all_inside(element.parent)
+    reader.begin(at, patterns)
+  }
 
-        style = style_of(tag, open)
-        if style is some(drawn) {
-          check_properties(tag, patterns)
-          styled = Tag { ..tag, attributes: properties(tag).into_list() }
-          layers.append(drawn.layers(outlines_of(styled)))
+  reader.end_all_inside(none)
+  finished(Drawing { parts: reader.parts })
+}
 
-          // A <switch> draws only its first child.
-          if edit open.last() is some(parent) and parent.name == "switch" { parent.style = none }
-        }
+fn Reader.begin(edit self, at: Size, patterns: [Text]) {
+  if @open.is_empty() and not @parts.is_empty() {
+    fail Unreadable { reason: "There's more here than one <svg>." }
+  }
 
-        if not tag.is_self_closing { open.push(OpenElement { name: tag.name, style }) }
-      }
-      :end(name) => open.truncate(open.find_last_where(it => it.name == name) else continue)
-      else => {}
+  tag = @elements[at].tag
+  var begun = OpenElement { at, style: style_of(tag, @open) }
+  if begun.style is some(drawn) {
+    check_properties(tag, patterns)
+    styled = Tag { ..tag, attributes: properties(tag).into_list() }
+    begun.parts = drawn.layers(outlines_of(styled)).map(Part.layer)
+
+    // A <switch> draws only its first child.
+    if edit @open.last() is some(parent) and @elements[parent.at].tag.name == "switch" {
+      parent.takes_children = false
     }
   }
 
-  finished(layers)
+  @open.push(begun)
+}
+
+fn Reader.end_all_inside(edit self, parent: Size?) {
+  while @open.last()?.at != parent and @open.pop() is some(ended) {
+    style = ended.style else continue
+    var parts = ended.parts
+    if not parts.is_empty() and @clips.clip_of(@elements[ended.at], style.transform) is some(clip) {
+      parts = [:group(Group { parts, clip })]
+    }
+
+    if edit @open.last() is some(around) { around.parts.append(parts) } else { @parts = parts }
+  }
 }
 
 pub fn problem_with(source: Str) -> Text? {
@@ -78,10 +98,6 @@ pub fn problem_with(source: Str) -> Text? {
 pub fn drawing_or_blank(source: Str) -> Drawing {
   parse(source) catch _ { Drawing {} }
 }
-
-// Design tools often clip an icon to its own frame, which changes nothing. So a clip path is
-// ignored with a warning, and isn't refused.
-pub fn is_clipped(source: Str) -> Bool { source.contains("clip-path") }
 
 pub fn is_cut_short(tokens: [Token]) -> Bool {
   begun =
@@ -98,66 +114,37 @@ fn style_of(tag: Tag, open: [OpenElement]) -> Style? {
     return Style.of_root(tag)
   }
 
+  inherited = if parent.takes_children { parent.style } else { none }
+
   // A style sheet applies to the whole drawing, even from among its definitions.
-  if refused_elements.has(tag.name) and (parent.style is not none or tag.name == "style") {
+  if refused_elements.has(tag.name) and (inherited is not none or tag.name == "style") {
     fail unsupported("<{tag.name}>")
   }
 
   if not drawn_elements.has(tag.name) { return none }
-  inherited = try parent.style
-  inherited.inside(tag)
-}
-
-fn check_properties(tag: Tag, patterns: [Text]) {
-  all = properties(tag)
-  for name, value in all {
-    if refused_properties.has(name) and value != "none" { fail unsupported("“{name}”") }
-    if url_target(value) is some(id) and patterns.has(id) { fail unsupported("a pattern") }
-    if all.has("transform") and moves_origin(name, value) { fail unsupported("“{name}”") }
-  }
-}
-
-fn moves_origin(property: Str, value: Str) -> Bool {
-  match property {
-    "transform-origin" => value.replace("px", "") != "0 0"
-    "transform-box" => value != "view-box"
-    else => false
-  }
+  (try inherited).inside(tag)
 }
 
 fn pattern_id(token: Token) -> Text? {
   if token is :start(tag) and tag.name == "pattern" { Text(try tag.get("id")) } else { none }
 }
 
-// The id in a value such as url("#id").
-fn url_target(value: Str) -> Text? {
-  unquoted = value.replace("\"", "").replace("'", "")
-  Text((try unquoted.strip_prefix("url(#")).cut(')').0)
-}
-
-fn unsupported(feature: Str) -> Unreadable {
-  Unreadable { reason: "This has {feature} in it. Flatten it to plain shapes first." }
-}
-
-fn finished(take layers: List<Layer>) -> Drawing {
-  if layers.is_empty() {
+fn finished(take drawn: Drawing) -> Drawing {
+  if drawn.parts.is_empty() {
     fail Unreadable { reason: "There are no painted shapes in this." }
   }
 
-  if not layers.all(is_in_reach) {
+  if not drawn.layers().all(is_in_reach) {
     fail Unreadable { reason: "A shape is far outside the viewBox." }
   }
 
-  if not layers.any(layer => layer.is_visible()) {
+  if raster.shows_any(drawn, layer => not layer.is_cutout) { return drawn }
+  if not raster.shows_any(drawn, _ => true) {
     fail Unreadable { reason: "Nothing in this can be seen inside its viewBox." }
   }
 
   // An icon that's all white was drawn for a dark background, and has no cutouts.
-  if layers.all(layer => layer.is_cutout or not layer.is_visible()) {
-    for edit layer in layers { layer.is_cutout = false }
-  }
-
-  Drawing { parts: layers.map(Part.layer) }
+  drawn.replacing_layers((_, layer) => [Layer { ..layer, is_cutout: false }])
 }
 
 fn is_in_reach(layer: Layer) -> Bool {

@@ -162,3 +162,10 @@ test "a clip path that can't be drawn as a browser draws it is refused, with the
   (source, reason) = unfollowed[each(0..unfollowed.size)]
   expect (svg.problem_with(source) else "").contains(reason)
 }
+
+test "an intricate clip path can't be used over and over, but a rectangle can" {
+  uses = "<g clip-path=url(#c)>".repeat(850) + disc
+  expect svg.problem_with(whole(clip("<rect width='12' height='24' rx='2'/>") + uses)) is none
+  expect svg.problem_with(whole(clip("<path d='M0 0{"h9v9".repeat(100)}'/>") + uses))
+    == "The clip paths in this are too intricate. Simplify them first."
+}

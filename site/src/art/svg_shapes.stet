@@ -51,18 +51,26 @@ pub fn parse_length(text: Str) -> F64 {
   number else fail Unreadable { reason: "“{text.first_bytes(20)}” should be a plain number." }
 }
 
-// Centers an <svg>'s viewBox on the grid, as large as it will fit.
-pub fn fit_to_grid(svg: Tag) -> Transform {
+pub data ViewBox { corner: Point, size: Point }
+
+pub fn view_box(svg: Tag) -> ViewBox {
   box = svg.get("viewbox") else "0 0 {svg.get("width") else "24"} {svg.get("height") else "24"}"
   match path.numbers(box.replace("px", "")) {
-    [x, y, width, height] if width > 0.0 and height > 0.0 => {
-      scale = grid_size / max(width, height)
-      translation(-x - width / 2.0, -y - height / 2.0)
-        .then(scaling(scale, scale))
-        .then(translation(grid_center.x, grid_center.y))
+    [x, y, width, height] if width > 0.0 and height > 0.0 => ViewBox {
+      corner: Point(x, y),
+      size: Point(width, height),
     }
     else => fail Unreadable { reason: "The viewBox needs a width and a height above zero." }
   }
+}
+
+// Centers an <svg>'s viewBox on the grid, as large as it will fit.
+pub fn fit_to_grid(svg: Tag) -> Transform {
+  ViewBox { corner, size } = view_box(svg)
+  scale = grid_size / max(size.x, size.y)
+  translation(-corner.x - size.x / 2.0, -corner.y - size.y / 2.0)
+    .then(scaling(scale, scale))
+    .then(translation(grid_center.x, grid_center.y))
 }
 
 // Reads a list such as "translate(2 2) scale(.5)", whose last step applies first.

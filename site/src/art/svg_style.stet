@@ -26,7 +26,7 @@ pub type Style {
   is_stroke_unscaled: Bool = false,
   opacity: F64 = 1.0,
   is_visible: Bool = true,
-  transform: Transform,
+  pub readonly transform: Transform,
 }
 
 // A transform on the <svg> itself turns the whole picture about its center.
@@ -108,11 +108,13 @@ pub fn properties(tag: Tag) -> Map<Text, Text> {
   declarations = css_syntax.strip_comments(tag.get("style") else "")
   for declaration in declarations.split(';') {
     if declaration.cut(':') is (name, some(value)) {
-      found[name.trim().lower_ascii()] = value.replace("!important", "").trim()
+      property = name.trim().lower_ascii().replace("-webkit-clip-path", "clip-path")
+      found[property] = value.replace("!important", "").trim()
     }
   }
 
-  found.filter((_, value) => value != "inherit")
+  // A clip path that's inherited clips again, so that isn't the same as leaving it out.
+  found.filter((name, value) => value != "inherit" or name == "clip-path")
 }
 
 fn paint(text: Str, inherited: Paint) -> Paint {

@@ -7,7 +7,6 @@ import ../rules/edits { IconEdit, is_same_set, save_icon }
 import ../rules/pairs { IconId }
 import ../state/findings
 import ../state/workspace
-import ./paste_dialog { ClipNote }
 import ./revision { Neighbors, Preview, StartingPoints }
 import ./svg_field { SvgField }
 
@@ -95,7 +94,6 @@ pub view IconEditor(id: IconId, on.close) {
             </label>
           </div>
           <SvgField text={edit @text} readonly={@is_locked}/>
-          if svg.is_clipped(@source) { <ClipNote/> }
           if @is_locked {
             <p class="muted">"A locked icon keeps its drawing, and is never on the redraw list."</p>
           } else {

@@ -76,11 +76,6 @@ view Previews(found: [Pasted]) {
       }
     }
   </ul>
-  if found.any(icon => svg.is_clipped(icon.source)) { <ClipNote/> }
-}
-
-pub view ClipNote() {
-  <small class="warning">"Clip paths are ignored, so check that the preview looks right."</small>
 }
 
 view ScreenChoices(edit chosen: Set<ScreenId>, edit makes_screen: Bool) {

@@ -54,11 +54,21 @@ test "dropped files are named after themselves, and an icon on no screen says so
   expect tab.texts(css("li:last-child .tile span")) == ["door", "on no screen"]
 }
 
-test "a clip path gets a warning" {
+test "each preview is cut by its own clip path, with no warning" {
   tab = open_with(blocks())
   tab.click("Add icons")
-  tab.type("SVG", "<circle r='9' clip-path='url(#a)'/>")
-  expect tab.is_visible("Clip paths are ignored, so check that the preview looks right.")
+  disc = "<circle cx='12' cy='12' r='10' clip-path='url(#c)'/>"
+  widths = [12, 24]
+  icons: List<Text> = widths.map(
+    it => "<svg><clipPath id='c'><rect width='{it}' height='24'/></clipPath>{disc}</svg>"
+  )
+  tab.type("SVG", icons.join(""))
+  expect tab.is_visible("Add 2 icons") and tab.count(css("dialog :is(.warning, .danger)")) == 0
+  for at, width in widths {
+    reference = tab.attribute(css(".preview:nth-child({at + 1}) [clip-path]"), "clip-path") else ""
+    id = reference.replace("url(", "").replace(")", "")
+    expect tab.attribute(css("{id} path"), "d") == "M0 0L{width} 0L{width} 24L0 24Z"
+  }
 }
 
 test "Escape and then Tab leave the SVG field, and keep what was pasted" {
