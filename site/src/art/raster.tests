@@ -156,3 +156,14 @@ const unfollowed: List<Text> = [
 test "what can't be drawn as a browser draws it is refused" {
   expect svg.problem_with(unfollowed[each(0..unfollowed.size)]) is not none
 }
+
+test "shapes that overlap in a translucent group fade as one" {
+  squares = "<rect x='2' y='2' width='16' height='16'/><rect x='6' y='6' width='16' height='16'/>"
+  ink = rendered("<g opacity='.5'>{squares}</g>", 24).ink
+  expect [ink[3 * 24 + 3], ink[12 * 24 + 12], ink[20 * 24 + 20]] == [128, 128, 128]
+}
+
+test "the fill and the stroke of a translucent element fade as one" {
+  expect rendered("<path d='M4 4h16v16H4z' stroke='black' stroke-width='4' opacity='.5'/>", 24)
+    == rendered("<path d='M2 2h20v20H2z' opacity='.5'/>", 24)
+}
