@@ -167,3 +167,55 @@ test "the fill and the stroke of a translucent element fade as one" {
   expect rendered("<path d='M4 4h16v16H4z' stroke='black' stroke-width='4' opacity='.5'/>", 24)
     == rendered("<path d='M2 2h20v20H2z' opacity='.5'/>", 24)
 }
+
+table Strength | share: F64 {
+  faint        | 0.25
+  half         | 0.5
+  full         | 1.0
+}
+
+// Every shape covers the whole grid, so that they all overlap.
+data Coat { is_white: Bool, strength: Strength }
+type Painting = shape(Strength, Coat, Coat?) | group(Strength, List<Painting>)
+
+fn Coat.to_svg(self, property: Str) -> Text {
+  "{property}='{if @is_white { "white" } else { "black" }}' {property}-opacity='{@strength.share}'"
+}
+
+fn Painting.to_svg(self) -> Text {
+  match self {
+    :shape(strength, fill, stroke) => {
+      paints = "{fill.to_svg("fill")} {stroke?.to_svg("stroke") else ""}"
+      "<path d='M0 0h24v24H0z' stroke-width='30' opacity='{strength.share}' {paints}/>"
+    }
+    :group(strength, inside) =>
+      "<g opacity='{strength.share}'>{inside.map(it => it.to_svg()).join("")}</g>"
+  }
+}
+
+fn blend(under: F64, over: F64, strength: Strength) -> F64 {
+  under * (1.0 - strength.share) + over * strength.share
+}
+
+fn Coat.over(self, under: F64) -> F64 {
+  blend(under, if @is_white { 0.0 } else { 1.0 }, @strength)
+}
+
+// An element's opacity blends the picture that has it with the picture that doesn't.
+fn Painting.over(self, under: F64) -> F64 {
+  match self {
+    :shape(strength, fill, stroke) =>
+      blend(under, stroke?.over(fill.over(under)) else fill.over(under), strength)
+    :group(strength, inside) => {
+      var ink = under
+      for painting in inside { ink = painting.over(ink) }
+      blend(under, ink, strength)
+    }
+  }
+}
+
+test "every element fades as one, however they're nested" (painting: Painting) {
+  shapes = "<path d='M0 0h24v24H0z' opacity='.5'/>{painting.to_svg()}"
+  if shapes.size > svg.max_source_bytes - "<svg></svg>".size { return }
+  expect F64(rendered(shapes, 8).ink[0]).is_near(painting.over(0.5) * 255.0, 0.501)
+}
