@@ -27,8 +27,8 @@ pub data Layer {
 // One shape of a clip path.
 pub data Region { outlines: List<Outline>, rule: FillRule }
 
-// A group that has a clip path shows only where one of its regions is.
-pub data Group { parts: List<Part>, clip: List<Region>? = none }
+// A group's parts fade as one. If it has a clip path, it shows only where one of those regions is.
+pub data Group { parts: List<Part>, opacity: F64 = 1.0, clip: List<Region>? = none }
 
 pub type Part = layer(Layer) | group(Group)
 pub data Drawing { parts: List<Part> = [] }
@@ -67,6 +67,7 @@ fn Part.transformed(self, by: Transform) -> Part {
   match self {
     :layer(layer) => :layer(layer.transformed(by))
     :group(group) => :group(Group {
+      opacity: group.opacity,
       parts: group.parts.map(part => part.transformed(by)),
       clip: group.clip.map(regions => regions.map(region => region.transformed(by))),
     })
@@ -77,14 +78,24 @@ pub fn Drawing.transformed(self, by: Transform) -> Drawing {
   Drawing { parts: @parts.map(part => part.transformed(by)) }
 }
 
-// Every layer, from the bottom up, without its groups.
+// Every layer, from the bottom up, as faint as its groups would make it if it were alone in them.
 pub fn Drawing.layers(self) -> List<Layer> { @parts.flat_map(part => part.layers()) }
 
 fn Part.layers(self) -> List<Layer> {
   match self {
     :layer(layer) => [layer]
-    :group(group) => group.parts.flat_map(part => part.layers())
+    :group(group) =>
+      group.parts.flat_map(part => part.layers()).map(layer => layer.faded(group.opacity))
   }
+}
+
+pub fn Layer.faded(self, by: F64) -> Layer { Layer { ..self, opacity: @opacity * by } }
+
+// The same picture, with no group where none is needed.
+pub fn Group.simplified(take self) -> List<Part> {
+  if @clip is not none { return [:group(self)] }
+  if @opacity == 1.0 { return @parts }
+  if @parts is [:layer(only)] { [:layer(only.faded(@opacity))] } else { [:group(self)] }
 }
 
 // Puts others in each layer's place, inside the same groups. `change` is also given the layer's
@@ -128,7 +139,7 @@ fn Part.to_svg(self, edit clip_count: Int) -> Text {
 }
 
 fn Group.to_svg(self, edit clip_count: Int) -> Text {
-  var text = "", attributes = ""
+  var text = "", attributes = opacity_attribute(@opacity)
   if @clip is some(regions) {
     clip_count += 1
     shapes = regions.map(region => region.to_svg()).join("")
@@ -145,17 +156,13 @@ fn Region.to_svg(self) -> Text {
 
 pub fn Layer.to_svg(self) -> Text {
   color = if @is_cutout { "white" } else { "currentColor" }
-  var attributes = match @brush {
+  attributes = match @brush {
     :fill(:nonzero) => attribute("fill", color)
     :fill(:evenodd) => attribute("fill", color) + attribute("fill-rule", "evenodd")
     :stroke(pen) => attribute("fill", "none") + attribute("stroke", color) + pen.to_svg()
   }
 
-  if @opacity < 1.0 {
-    attributes += attribute("opacity", path.write_number(@opacity))
-  }
-
-  "<path{attribute("d", path.write(@outlines))}{attributes}/>"
+  "<path{attribute("d", path.write(@outlines))}{attributes}{opacity_attribute(@opacity)}/>"
 }
 
 fn Pen.to_svg(self) -> Text {
@@ -163,6 +170,10 @@ fn Pen.to_svg(self) -> Text {
   if @cap != :butt { attributes += attribute("stroke-linecap", @cap.name) }
   if @join != :miter { attributes += attribute("stroke-linejoin", @join.name) }
   attributes
+}
+
+fn opacity_attribute(opacity: F64) -> Text {
+  if opacity < 1.0 { attribute("opacity", path.write_number(opacity)) } else { "" }
 }
 
 fn attribute(name: Str, value: Str) -> Text { " {name}=\"{value}\"" }

@@ -53,22 +53,33 @@ fn paint(edit fractions: List<F64>, parts: [Part], size: PixelSize, window: Mask
           fraction += (target - fraction) * layer.opacity * mask.coverage(at % size, at / size)
         }
       }
-      :group(group) => paint(edit fractions, group.parts, size, narrowed(window, group.clip, size))
+      :group(group) => {
+        under = copy fractions
+        paint(edit fractions, group.parts, size, narrowed(window, group.clip, size))
+        for at, edit fraction in fractions {
+          fraction = fraction * group.opacity + under[at] * (1.0 - group.opacity)
+        }
+      }
     }
   }
 }
 
 // Whether a layer that passes the test can be seen, and isn't wholly clipped away.
 pub fn shows_any(drawing: Drawing, passes: fn(Layer) -> Bool) -> Bool {
-  shows_through(drawing.parts, none, passes)
+  shows_through(drawing.parts, 1.0, none, passes)
 }
 
-fn shows_through(parts: [Part], window: Mask?, passes: fn(Layer) -> Bool) -> Bool {
+fn shows_through(parts: [Part], opacity: F64, window: Mask?, passes: fn(Layer) -> Bool) -> Bool {
   parts.any(part => match part {
     :layer(layer) => passes(layer)
-      and layer.is_visible()
+      and layer.faded(opacity).is_visible()
       and (window is none or mask_of(layer, largest_size).within(window).is_covered.has(true))
-    :group(group) => shows_through(group.parts, narrowed(window, group.clip, largest_size), passes)
+    :group(group) => shows_through(
+      group.parts,
+      opacity * group.opacity,
+      narrowed(window, group.clip, largest_size),
+      passes,
+    )
   })
 }
 

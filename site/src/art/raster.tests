@@ -86,6 +86,7 @@ const unseen_shapes = [
   "",
   "<path d='M2 2l9 3 9 3' transform='rotate(7)'/>",
   "<rect width='24' height='24' fill-opacity='.01'/>",
+  "<g opacity='.01'><circle r='9'/><circle r='8'/></g>",
   "<circle cx='-40' cy='12' r='9'/>",
   "<circle cx='12' cy='60' r='9' stroke='red'/>",
 ]
@@ -218,4 +219,10 @@ test "every element fades as one, however they're nested" (painting: Painting) {
   shapes = "<path d='M0 0h24v24H0z' opacity='.5'/>{painting.to_svg()}"
   if shapes.size > svg.max_source_bytes - "<svg></svg>".size { return }
   expect F64(rendered(shapes, 8).ink[0]).is_near(painting.over(0.5) * 255.0, 0.501)
+}
+
+test "a translucent <svg> fades as one, and so does a sketch of it" {
+  drawn = svg.parse("<svg opacity='.5'>{bar}{bar}</svg>")
+  expect render(drawn, 24) == rendered("<g opacity='.5'>{bar}</g>", 24)
+  expect render(svg.parse(drawn.to_svg()), 24) == render(drawn, 24)
 }

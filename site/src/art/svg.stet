@@ -80,11 +80,9 @@ fn Reader.begin(edit self, at: Size, patterns: [Text]) {
 fn Reader.end_all_inside(edit self, parent: Size?) {
   while @open.last()?.at != parent and @open.pop() is some(ended) {
     style = ended.style else continue
-    var parts = ended.parts
-    if not parts.is_empty() and @clips.clip_of(@elements[ended.at], style.transform) is some(clip) {
-      parts = [:group(Group { parts, clip })]
-    }
-
+    if ended.parts.is_empty() { continue }
+    clip = @clips.clip_of(@elements[ended.at], style.transform)
+    parts = Group { parts: ended.parts, opacity: style.opacity, clip }.simplified()
     if edit @open.last() is some(around) { around.parts.append(parts) } else { @parts = parts }
   }
 }

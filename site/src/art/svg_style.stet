@@ -24,7 +24,9 @@ pub type Style {
   pen: Pen = Pen {},
   is_stroke_under_fill: Bool = false,
   is_stroke_unscaled: Bool = false,
-  opacity: F64 = 1.0,
+  // This is the element's own, and fades all that's in it as one.
+  pub readonly opacity: F64 = 1.0,
+  is_displayed: Bool = true,
   is_visible: Bool = true,
   pub readonly transform: Transform,
 }
@@ -42,7 +44,7 @@ pub fn Style.of_root(svg: Tag) -> Style {
 }
 
 pub fn Style.inside(self, tag: Tag) -> Style {
-  var style = Style { ..self, is_stroke_unscaled: false }
+  var style = Style { ..self, is_stroke_unscaled: false, opacity: 1.0 }
   for name, value in properties(tag) {
     keyword = value.lower_ascii()
     match name[..] {
@@ -57,8 +59,8 @@ pub fn Style.inside(self, tag: Tag) -> Style {
       "stroke-linejoin" => style.pen.join = Join.from_name(keyword) else @pen.join
       "paint-order" => style.is_stroke_under_fill = keyword.cut_text("fill").0.contains("stroke")
       "vector-effect" => style.is_stroke_unscaled = keyword == "non-scaling-stroke"
-      "opacity" => style.opacity *= fraction(value)
-      "display" if keyword == "none" => style.opacity = 0.0
+      "opacity" => style.opacity = fraction(value)
+      "display" if keyword == "none" => style.is_displayed = false
       "visibility" if keyword == "hidden" or keyword == "collapse" => style.is_visible = false
       "visibility" if keyword == "visible" => style.is_visible = true
       "transform" => style.transform = parse_transform(value).then(@transform)
@@ -66,6 +68,7 @@ pub fn Style.inside(self, tag: Tag) -> Style {
     }
   }
 
+  if style.opacity == 0.0 { style.is_displayed = false }
   style
 }
 
@@ -87,14 +90,14 @@ pub fn Style.layers(self, outlines: [Outline]) -> List<Layer> {
   }
 
   if @is_stroke_under_fill { layers.reverse() }
-  layers.retain(layer => layer.opacity > 0.0)
+  layers.retain(layer => @is_displayed and layer.opacity > 0.0)
   layers.map(layer => layer.transformed(@transform))
 }
 
 // Only the silhouette matters, so every color but white is ink.
 fn Style.layer(self, outlines: [Outline], brush: Brush, painted: Paint, strength: F64) -> Layer {
   color = @color_of(painted)
-  opacity = @opacity * strength * (F64(color.alpha()) / 255.0)
+  opacity = strength * (F64(color.alpha()) / 255.0)
   Layer { outlines, brush, opacity, is_cutout: color.with_alpha(255) == white }
 }
 

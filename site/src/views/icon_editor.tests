@@ -182,3 +182,21 @@ fn retype(tab: BrowserTab, name: Str, source: Str) {
   tab.type("Name", name)
   tab.type("SVG", source)
 }
+
+test "an icon is shown and measured however deeply its groups are nested" {
+  set_time_limit(120s)
+  (group, depth) =
+    each(("<g opacity=.9>", 16), ("<g opacity=.9>", 1410), ("<g clip-path=url(#c)>", 940))
+  clip = "<clipPath id='c'><rect width='21' height='24'/></clipPath>"
+  shape = "<rect x='3' y='3' width='18' height='18'/>"
+  var set = blocks()
+  set.revise(0, "<svg>{clip}{shape}{group.repeat(depth)}{shape}{shape}</svg>")
+  tab = open_with(set)
+  open_editor(tab, "wide")
+  expect pixels_in(tab, "dialog figure:nth-child(2)") == 12 * 12
+  if depth > 16 {
+    expect pixels_in(tab, "dialog figure:first-child") == 36 * 36
+  } else {
+    expect tab.count(css("dialog figure:first-child path")) == 3
+  }
+}

@@ -71,6 +71,14 @@ test "each preview is cut by its own clip path, with no warning" {
   }
 }
 
+test "a preview fades a translucent group as one" {
+  tab = open_with(blocks())
+  tab.click("Add icons")
+  tab.type("SVG", "<g opacity='.5'><circle r='9'/><circle r='8'/></g>")
+  expect tab.count(css(".preview [opacity='0.5']")) == 1
+  expect tab.count(css(".preview [opacity='0.5'] path")) == 2
+}
+
 test "Escape and then Tab leave the SVG field, and keep what was pasted" {
   tab = open_with(blocks())
   tab.click("Add icons")

@@ -8,10 +8,27 @@ import ../state/findings
 // A bitmap is drawn as one path for each of this many shades, and not one for each pixel.
 const shade_count = 51
 
+// Views overflow the stack before they're a hundred deep, so a drawing whose groups are nested
+// deeper than this is shown as pixels.
+const deepest_vector = 16
+
 pub view Vector(drawing: Drawing) {
   <svg class="vector" viewBox="0 0 24 24" aria-hidden="true">
-    <Parts parts={drawing.parts}/>
+    if depth_of(drawing.parts) <= deepest_vector {
+      <Parts parts={drawing.parts}/>
+    } else {
+      <g transform="scale(0.5)"><Pixels bitmap={raster.render(drawing, 48)}/></g>
+    }
   </svg>
+}
+
+fn depth_of(parts: [Part]) -> Int {
+  var deepest = 0
+  for part in parts {
+    if part is :group(group) { deepest = max(deepest, 1 + depth_of(group.parts)) }
+  }
+
+  deepest
 }
 
 view Parts(parts: [Part]) {
@@ -34,7 +51,7 @@ view GroupPicture(group: Group) {
       }
     </clipPath>
   }
-  <g clip-path={if group.clip is not none { "url(#clip-{@id})" }}>
+  <g opacity={group.opacity} clip-path={if group.clip is not none { "url(#clip-{@id})" }}>
     <Parts parts={group.parts}/>
   </g>
 }
