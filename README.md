@@ -75,8 +75,7 @@ Likeness is the share of two icons' ink that doesn't noticeably differ, under wh
 - Only silhouettes are compared. Every color is ink except white, which cuts a hole unless all that can be seen of the icon is white. A color's alpha counts, and any gradient is solid ink.
 - An SVG may have paths, basic shapes, groups and transforms, in up to 20 KB. Text, images, `<use>` outside a clip path, nested SVGs, style sheets, masks, filters, markers, patterns, dashes, strokes that are stretched or don't scale, and transforms about a moved origin are refused. So is an SVG that's cut short, or has nothing to see.
 - A clip path is drawn as a browser draws it, and one that refers to nothing clips nothing. It's refused if it's on the `<svg>` itself, is sized to a bounding box, is a CSS shape or in another file, has text in it, is itself clipped, or is inside something hidden. So are clip paths with over 10,000 segments in all, counting each use, which rectangles never reach.
-- A translucent group or element fades as one.
-- One thing differs from a browser: the miter limit is always 4.
+- As in a browser, a translucent group or element fades as one, and a corner is cut off at the SVG's own miter limit.
 - A saved icon that's no longer accepted stays in its set and its downloads. It's blank wherever it's shown or compared, its tile is marked, and its editor says why.
 
 ## The code

@@ -1,6 +1,7 @@
 // A drawing is an icon's silhouette: layers of ink on a square grid, with no color.
 import ./geometry { Outline, Point, Transform }
 import ./path
+import ./stroke
 
 pub const grid_size = 24.0
 pub const grid_center = Point(12.0, 12.0)
@@ -13,7 +14,16 @@ pub type FillRule = nonzero | evenodd
 pub type Cap = butt | round | square
 pub type Join = miter | round | bevel
 
-pub data Pen { width: F64 = 1.0, cap: Cap = :butt, join: Join = :miter }
+pub const default_miter_limit = 4.0
+
+// A miter that's longer than `miter_limit` pen widths is cut off.
+pub data Pen {
+  width: F64 = 1.0,
+  cap: Cap = :butt,
+  join: Join = :miter,
+  miter_limit: F64 = default_miter_limit,
+}
+
 pub type Brush = fill(FillRule) | stroke(Pen)
 
 // A cutout erases the layers under it.
@@ -43,20 +53,19 @@ pub fn Layer.points(self) -> List<Point> { @outlines.flat_map(outline => outline
 
 // False if it's too faint to see, fills no area, or lies wholly to one side of the grid.
 pub fn Layer.is_visible(self) -> Bool {
-  margin = match @brush {
+  points = match @brush {
     :fill(_) if @outlines.sum(outline => outline.swept_area()) < least_area => return false
-    :fill(_) => 0.0
-    :stroke(pen) => pen.width / 2.0
+    :fill(_) => @points()
+    :stroke(pen) => @outlines.flat_map(outline => stroke.polygons(outline, pen).flat_map(it => it))
   }
 
-  points = @points()
   @opacity >= least_opacity
-    and reaches_grid(points.map(point => point.x), margin)
-    and reaches_grid(points.map(point => point.y), margin)
+    and reaches_grid(points.map(point => point.x))
+    and reaches_grid(points.map(point => point.y))
 }
 
-fn reaches_grid(positions: [F64], margin: F64) -> Bool {
-  positions.any(at => at > -margin) and positions.any(at => at < grid_size + margin)
+fn reaches_grid(positions: [F64]) -> Bool {
+  positions.any(at => at > 0.0) and positions.any(at => at < grid_size)
 }
 
 pub fn Region.transformed(self, by: Transform) -> Region {
@@ -169,6 +178,10 @@ fn Pen.to_svg(self) -> Text {
   var attributes = attribute("stroke-width", path.write_number(@width))
   if @cap != :butt { attributes += attribute("stroke-linecap", @cap.name) }
   if @join != :miter { attributes += attribute("stroke-linejoin", @join.name) }
+  if @miter_limit != default_miter_limit {
+    attributes += attribute("stroke-miterlimit", "{@miter_limit}")
+  }
+
   attributes
 }
 

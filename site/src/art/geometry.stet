@@ -89,17 +89,22 @@ pub fn Outline.transformed(self, by: Transform) -> Outline {
 pub fn Outline.flattened(self) -> List<Point> {
   var points: List<Point> = [@start], from = @start
   for segment in @segments {
-    if segment is :curve(first, second, end) {
-      for step in 1..lines_per_curve {
-        points.push(along_curve(from, first, second, end, F64(step) / F64(lines_per_curve)))
-      }
-    }
-
+    segment.flatten_into(edit points, from)
     from = segment.end()
-    points.push(from)
   }
 
   points
+}
+
+// Adds the corners that come after `start`.
+pub fn Segment.flatten_into(self, edit points: List<Point>, start: Point) {
+  if self is :curve(first, second, end) {
+    for step in 1..lines_per_curve {
+      points.push(along_curve(start, first, second, end, F64(step) / F64(lines_per_curve)))
+    }
+  }
+
+  points.push(@end())
 }
 
 // The area that a line from the start passes over, as its other end follows the outline.

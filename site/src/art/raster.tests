@@ -45,6 +45,8 @@ test "each join adds its own area, whichever way the outline turns" {
   square = each("M6 6h12v12H6z", "M6 6v12h12V6z")
   expect has_area(stroked(square), 288.0)
   expect has_area(stroked(square, attributes: "stroke-linejoin='bevel'"), 270.0)
+  expect has_area(stroked(square, attributes: "stroke-miterlimit='1.4'"), 270.0)
+  expect has_area(stroked(square, attributes: "stroke-miterlimit='1.42'"), 288.0)
   expect has_area(stroked(square, attributes: "stroke-linejoin='round'"), 252.0 + pi * 9.0)
 }
 

@@ -23,7 +23,8 @@ test "a sharp corner comes to a point if the SVG's miter limit allows it" {
 type Steepness = Int where 2 <= it <= 40
 type Limit = Int where 1 <= it <= 40
 
-// However it's made, each corner is at (12, 12), with sides that fall by `steepness` in one.
+// However it's made, each corner is at (12, 12), with sides that fall by `steepness` in one. So
+// it's sharper than a right angle, which raster.tests covers.
 test "a corner is pointed just when its miter is within the limit" (
   steepness: Steepness,
   limit: Limit,

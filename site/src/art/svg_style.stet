@@ -2,7 +2,7 @@
 import colors { Color }
 import html { Tag }
 import html/css_syntax
-import ./drawing { Brush, Cap, FillRule, Join, Layer, Pen, grid_center }
+import ./drawing { Brush, Cap, FillRule, Join, Layer, Pen, default_miter_limit, grid_center }
 import ./geometry { Outline, Transform }
 import ./path { Unreadable }
 import ./svg_shapes { fit_to_grid, parse_length, parse_transform }
@@ -57,6 +57,7 @@ pub fn Style.inside(self, tag: Tag) -> Style {
       "stroke-width" => style.pen.width = parse_length(value)
       "stroke-linecap" => style.pen.cap = Cap.from_name(keyword) else @pen.cap
       "stroke-linejoin" => style.pen.join = Join.from_name(keyword) else @pen.join
+      "stroke-miterlimit" => style.pen.miter_limit = miter_limit(keyword) else @pen.miter_limit
       "paint-order" => style.is_stroke_under_fill = keyword.cut_text("fill").0.contains("stroke")
       "vector-effect" => style.is_stroke_unscaled = keyword == "non-scaling-stroke"
       "opacity" => style.opacity = fraction(value)
@@ -129,6 +130,13 @@ fn paint(text: Str, inherited: Paint) -> Paint {
     // What isn't a color, such as a gradient, is ink.
     else => :color(colors.parse(text) else black)
   }
+}
+
+// It's none for a value that browsers ignore.
+fn miter_limit(text: Str) -> F64? {
+  if text == "initial" { return default_miter_limit }
+  limit = try text.to_float()
+  if limit.is_finite() and limit >= 0.0 { limit } else { none }
 }
 
 fn fraction(text: Str) -> F64 { parse_length(text).clamp(0.0, 1.0) }

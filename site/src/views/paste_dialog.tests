@@ -79,6 +79,13 @@ test "a preview fades a translucent group as one" {
   expect tab.count(css(".preview [opacity='0.5'] path")) == 2
 }
 
+test "a preview has its SVG's miter limit" {
+  tab = open_with(blocks())
+  tab.click("Add icons")
+  tab.type("SVG", "<path d='M9 22 12 8l3 14' fill='none' stroke='#000' stroke-miterlimit='10'/>")
+  expect tab.attribute(css(".preview path"), "stroke-miterlimit") == "10"
+}
+
 test "Escape and then Tab leave the SVG field, and keep what was pasted" {
   tab = open_with(blocks())
   tab.click("Add icons")

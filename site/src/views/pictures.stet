@@ -69,6 +69,7 @@ view LayerPicture(layer: Layer) {
         stroke-width={pen.width}
         stroke-linecap={pen.cap.name}
         stroke-linejoin={pen.join.name}
+        stroke-miterlimit={pen.miter_limit}
       />
     }
   </g>
