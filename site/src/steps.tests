@@ -48,6 +48,12 @@ pub fn saved_set(tab: BrowserTab) -> IconSet {
   json.try_decode<IconSet>(tab.stored(:local, "icon-set") else "") else panic("no set is saved")
 }
 
+// Reloads, and says whether the browser asked first. A test's tab always agrees to go.
+pub fn asks_at_reload(tab: BrowserTab) -> Bool {
+  tab.reload()
+  tab.browser_messages() == ["Leave site?"]
+}
+
 pub fn go_to(tab: BrowserTab, section: Str) { tab.click(css("[role=tab] span", text: section)) }
 
 // Gives these verdicts to the pairs at the front of the queue.
