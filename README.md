@@ -11,7 +11,7 @@ It runs in the browser with no server, and is written in Stet, whose pages are e
 
 ## Questions for the owner
 
-- **Should the page ask before work is dropped?** Escape or a reload discards a dialog's draft. If the browser's storage is full, a notice says so, but nothing asks before the page is left.
+- **Should the page ask before work is dropped?** Escape or a reload discards a dialog's draft.
 
 ## Using it
 
@@ -21,7 +21,7 @@ It runs in the browser with no server, and is written in Stet, whose pages are e
 4. **Redraw.** Revise the icons on the list, or lock one that mustn't change. The editor scores a draft against its neighbors as you type, and offers sketches to start from. Saving requeues that icon's pairs.
 5. **Pairs** lists every pair, so you can change a verdict or judge one that the queue left out.
 
-Your work is saved in the browser, and can be downloaded as one file. A browser that crashes may lose the last minute of it. Undo takes back the last 100 changes, until you reload or another tab changes the set.
+Your work is saved in the browser, and can be downloaded as one file. If the storage is full, the browser asks before you leave, until a save works or you download the set as it stands. A browser that crashes may lose the last minute of it. Undo takes back the last 100 changes, until you reload or another tab changes the set.
 
 ## The rules
 

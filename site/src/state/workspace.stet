@@ -1,4 +1,7 @@
 // The set that's being worked on, which is saved in the browser.
+import browser
+import json
+import router
 import storage
 import extra/undo
 import ../art/generate { generated_set }
@@ -26,6 +29,20 @@ task hold_unreadable_text {
   run while @saved.is_unreadable
 
   @unreadable_text = Storage.get(:local, storage_key)
+}
+
+// The sets that have been downloaded during this visit. Undo may come back to any of them.
+var downloaded: List<IconSet> = []
+
+task ask_before_losing_changes {
+  run while @saved.has_failed and not @downloaded.has(@set)
+
+  await router.ask_before_leaving("Your changes couldn’t be saved. Leave without downloading them?")
+}
+
+pub fn download() {
+  Files.download(File([json.encode(@set)], "icon-set.json"))
+  @downloaded.push(@set)
 }
 
 // Takes in whatever another tab has saved, which this one may not have heard of yet.

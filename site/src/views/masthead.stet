@@ -3,7 +3,7 @@ import browser
 import icons { Icon }
 import ../state/review
 import ../state/workspace
-import ./set_dialog { SetDialog, download_set }
+import ./set_dialog { SetDialog }
 
 pub view Masthead() {
   var is_replacing = false
@@ -38,7 +38,7 @@ pub view Masthead() {
       class="ghost icon wide-only"
       aria-label="Download this set"
       data-tip="Download this set"
-      on.click={download_set()}
+      on.click={workspace.download()}
     >
       <Icon name={icons.download}/>
     </button>

@@ -56,17 +56,13 @@ pub view SetDialog(on.close) {
       </div>
       if not @problem.is_empty() { <p class="danger" role="alert">{@problem}</p> }
       <footer class="row">
-        <button class="ghost apart" on.click={download_set()}>
+        <button class="ghost apart" on.click={workspace.download()}>
           <Icon name={icons.download}/>"Download this one first"
         </button>
         <button autofocus on.click={on.close()}>"Cancel"</button>
       </footer>
     </div>
   </dialog.Dialog>
-}
-
-pub fn download_set() {
-  Files.download(File([json.encode(workspace.set)], "icon-set.json"))
 }
 
 // Drawings aren't checked, or one that's no longer accepted would keep a whole backup from opening.
