@@ -9,10 +9,6 @@ It runs in the browser with no server, and is written in Stet, whose pages are e
     stet prove          # proves the claims
     stet release        # writes the site to site/dist
 
-## Questions for the owner
-
-- **Should the page ask before work is dropped?** Escape or a reload discards a dialog's draft.
-
 ## Using it
 
 1. **Icons.** Try the generated set, or choose *New set* and paste or drop your own SVGs.
@@ -56,6 +52,7 @@ These are only tested:
 - that the redraw list is the shortest possible, against brute force on sets of eight icons. On a very tangled set the search stops early, and the list may be longer than the shortest
 - reading SVG, rendering it, and measuring likeness at each pair's size
 - saving, undo, files, and two tabs at once, including that a dialog notices when another tab has replaced the set
+- that the page asks before a draft or an unsaved set is lost, and at no other time. A phone's browser may not ask at a reload
 - that the keyboard can go all the way round each dialog
 
 Likeness is the share of two icons' ink that doesn't noticeably differ, under whichever condition makes them most alike. It's a heuristic that hasn't been checked against people's eyes, which is why you give the verdict.
@@ -69,6 +66,7 @@ Likeness is the share of two icons' ink that doesn't noticeably differ, under wh
 - Undo, Redo, *New set* and opening a file replace the whole set, locks and verdicts included.
 - An icon can be unlocked, revised and locked again in one visit to its editor. If another tab locks it meanwhile, a new drawing isn't saved until you unlock it.
 - Two tabs that edit one icon or screen keep each other's changes. A field that you haven't changed follows the other tab, and if both change one field, the later Save wins.
+- When a dialog's draft differs from what's saved, Escape and leaving the page both ask before it's discarded. Its own buttons never ask. Escape in an SVG field only frees Tab.
 - If another tab removes what you're editing, or replaces the set, the dialog keeps your draft but can't save it.
 - A flash starts over if its tab is hidden before it ends.
 - A confusable pair is on the redraw list only while its icons share a screen at that size. At any other size it's marked *To recheck*, with the sizes where it was confused, until it's judged there. A redraw doesn't end that, but changing the verdict on the drawings that were confused does.

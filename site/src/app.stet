@@ -1,4 +1,5 @@
 import site
+import widgets/dialog
 import widgets/tabs
 import widgets/toasts
 import widgets/tooltips
@@ -7,6 +8,7 @@ import ./rules/icon_set { IconSet }
 import ./state/findings
 import ./state/navigation { Section }
 import ./state/review
+import ./views/draft_dialog { DraftDialog }
 import ./views/gallery { Gallery }
 import ./views/icon_editor { IconEditor }
 import ./views/masthead { Masthead }
@@ -19,6 +21,9 @@ const config = site.Config { base: "./" }
 
 // No control can give a verdict except through the review, which waits for a whole flash.
 claim never uses IconSet.judge except [review.answer]
+
+// A dialog that holds a form has to be a DraftDialog, so that Escape asks before discarding it.
+claim never uses dialog.AlertDialog except [DraftDialog, dialog.ConfirmDialog]
 
 view Page() {
   <div class="app" on.keydown={commands.press(event)}>
@@ -38,6 +43,7 @@ view Page() {
     if navigation.edited_icon is some(id) {
       <IconEditor key={id} id={id} on.close={navigation.close_editor()}/>
     }
+    <dialog.ConfirmDialog/>
     <toasts.ToastList/>
     <tooltips.Tooltips/>
   </div>

@@ -1,5 +1,4 @@
 // The dialog in which an icon is revised, renamed, locked or removed.
-import widgets/dialog
 import widgets/toasts
 import ../art/pasted
 import ../art/svg
@@ -7,6 +6,7 @@ import ../rules/edits { IconEdit, is_same_set, save_icon }
 import ../rules/pairs { IconId }
 import ../state/findings
 import ../state/workspace
+import ./draft_dialog { DraftDialog }
 import ./revision { Neighbors, Preview, StartingPoints }
 import ./svg_field { SvgField }
 
@@ -29,6 +29,9 @@ pub view IconEditor(id: IconId, on.close) {
     locks: @locks,
   }
 
+  live has_changes = @name.trim() != @opened.name.trim()
+    or @change.source is not none
+    or @is_locked != @icon.is_locked
   live tried = count_requeued(id, @change)
   live requeued = @tried else 0
   live problem: Text? = if @is_gone {
@@ -76,7 +79,12 @@ pub view IconEditor(id: IconId, on.close) {
     workspace.change(set => set.remove_icon(id))
   }
 
-  <dialog.AlertDialog class="roomy editor" aria-label="Edit {@icon.name}" on.close={on.close()}>
+  <DraftDialog
+    class="roomy editor"
+    aria-label="Edit {@icon.name}"
+    has_changes={@has_changes}
+    on.close={on.close()}
+  >
     <form on.submit={save()}>
       <h2>"Edit {@icon.name}"</h2>
       <div class="halves">
@@ -122,7 +130,7 @@ pub view IconEditor(id: IconId, on.close) {
         <button class="primary" disabled={@problem is not none}>"Save"</button>
       </footer>
     </form>
-  </dialog.AlertDialog>
+  </DraftDialog>
 }
 
 fn problem_with_name(id: IconId, name: Str) -> Text? {

@@ -1,13 +1,13 @@
 // The dialog that adds icons, from pasted text or from files.
 import html
 import uploads
-import widgets/dialog
 import widgets/toasts
 import ../art/pasted { Pasted }
 import ../art/svg
 import ../rules/icon_set { IconSet, ScreenId }
 import ../rules/pairs { Screen }
 import ../state/workspace
+import ./draft_dialog { DraftDialog }
 import ./pictures { Vector }
 import ./svg_field { SvgField }
 
@@ -17,9 +17,14 @@ const example =
 pub view PasteDialog(on.close) {
   var text = ""
   var chosen_screens = Set<ScreenId>()
-  var makes_screen = workspace.set.screens.is_empty()
+  var had_no_screens = workspace.set.screens.is_empty()
+  var makes_screen = @had_no_screens
   live found = pasted.icons_in(@text)
   live readable = @found.filter(icon => svg.problem_with(icon.source) is none)
+  live has_changes = not @text.is_blank()
+    or read_files.running
+    or not @chosen_screens.is_empty()
+    or @makes_screen != @had_no_screens
 
   // Each change to the text has all of it read again, so the files are added in one go.
   action read_files(files: List<File>) {
@@ -37,7 +42,12 @@ pub view PasteDialog(on.close) {
     on.close()
   }
 
-  <dialog.AlertDialog class="roomy" aria-label="Add icons" on.close={on.close()}>
+  <DraftDialog
+    class="roomy"
+    aria-label="Add icons"
+    has_changes={@has_changes}
+    on.close={on.close()}
+  >
     <form on.submit={add()}>
       <hgroup>
         <h2>"Add icons"</h2>
@@ -63,7 +73,7 @@ pub view PasteDialog(on.close) {
         </button>
       </footer>
     </form>
-  </dialog.AlertDialog>
+  </DraftDialog>
 }
 
 view Previews(found: [Pasted]) {

@@ -1,11 +1,11 @@
 // The dialog that adds a screen, or changes one.
 import text_search
 import widgets/combobox { MultiSelect, Option }
-import widgets/dialog
 import ../rules/edits { is_same_set, save_screen, with_changes }
 import ../rules/icon_set { ScreenId }
 import ../rules/pairs { IconId, PixelSize, Screen }
 import ../state/workspace { name_of }
+import ./draft_dialog { DraftDialog }
 import ./pictures { IconPicture }
 
 // `id` is none for a screen that's being added.
@@ -15,6 +15,7 @@ pub view ScreenEditor(id: ScreenId?, on.close) {
   var draft = @opened
   live is_gone =
     (id is not none and saved_screen(id) is none) or not is_same_set(workspace.set, @opened_set)
+  live has_changes = @draft != @opened
   live can_save = not @is_gone and not @draft.name.is_blank()
 
   // What hasn't been changed follows another tab's changes, so Save gives what's shown.
@@ -23,7 +24,7 @@ pub view ScreenEditor(id: ScreenId?, on.close) {
     restart on saved_screen(id)
 
     current = saved_screen(id) else return
-    @draft = with_changes(current, @opened, @draft)
+    @draft = if @has_changes { with_changes(current, @opened, @draft) } else { current }
     @opened = current
   }
 
@@ -49,7 +50,7 @@ pub view ScreenEditor(id: ScreenId?, on.close) {
     workspace.change(set => set.remove_screen(existing))
   }
 
-  <dialog.AlertDialog class="roomy" aria-label="Screen" on.close={on.close()}>
+  <DraftDialog class="roomy" aria-label="Screen" has_changes={@has_changes} on.close={on.close()}>
     <form on.submit={save()}>
       <h2>
         if id is none { "Add a screen" } else { "Edit {@opened.name}" }
@@ -82,7 +83,7 @@ pub view ScreenEditor(id: ScreenId?, on.close) {
         <button class="primary" disabled={not @can_save}>"Save"</button>
       </footer>
     </form>
-  </dialog.AlertDialog>
+  </DraftDialog>
 }
 
 fn saved_screen(id: ScreenId?) -> Screen? { workspace.set.screens.get(try id) }
