@@ -126,3 +126,18 @@ test "a finished review leads to the redraw list, and the spotlight skips distin
   go_to(tab, "Icons")
   expect tab.texts(css(".spotlight b")) == ["medium", "narrow", "16 px"]
 }
+
+test "the queue's pictures are hidden while a flash plays, and nothing moves" {
+  set_time_limit(120s)
+  tab = open_with(blocks())
+  go_to(tab, "Review")
+  (pictures, layout) =
+    (css(".queue .vector"), css(".stage, .toolbar, aside, .queue li, .queue .names"))
+  before = tab.bounding_boxes(layout)
+  expect tab.is_visible(pictures)
+  tab.press("f")
+  wait(500ms)
+  expect not tab.is_visible(pictures) and tab.bounding_boxes(layout) == before
+  wait(flash_time)
+  expect tab.is_visible(pictures) and tab.bounding_boxes(layout) == before
+}
