@@ -141,3 +141,35 @@ test "the queue's pictures are hidden while a flash plays, and nothing moves" {
   wait(flash_time)
   expect tab.is_visible(pictures) and tab.bounding_boxes(layout) == before
 }
+
+test "however a flash begins, no sharp picture shows anywhere until it ends" {
+  set_time_limit(120s)
+  tab = open_with(blocks())
+  go_to(tab, "Review")
+  tab.click("Look closer")
+  match each("key", "queue", "verdict", "again", "other tab") {
+    "key" => tab.press("f")
+    "queue" => tab.click(css(".queue .names", text: "medium and narrow"))
+    "verdict" => judge(tab, ["distinct"])
+    after_one => {
+      tab.press("f")
+      wait(flash_time)
+      var revised = blocks()
+      revised.revise(0, block(16.5))
+      if after_one == "again" {
+        tab.press("f")
+      } else {
+        tab.store(:local, "icon-set", json.encode(revised))
+      }
+    }
+  }
+
+  // The blanks between glances count too.
+  for _ in 0..11 {
+    expect not tab.is_visible(css(".vector")) and tab.is_visible(css(".comparisons .pixels"))
+    wait(200ms)
+  }
+
+  wait(200ms)
+  expect tab.is_visible(css(".vector"))
+}
