@@ -13,7 +13,7 @@ It runs in the browser with no server, and is written in Stet, whose pages are e
 
 1. **Icons.** Try the generated set, or choose *New set* and paste or drop your own SVGs.
 2. **Screens.** Say which icons appear together, and at what size. Arcs join the ones that look alike.
-3. **Review.** Each close pair flashes at its true size: small, then blurred, then dimmed. Press D for distinct, C for confusable, or F to see it again.
+3. **Review.** Each close pair flashes at its true size: small, then blurred, then dimmed, while the queue's pictures are hidden. Press D for distinct, C for confusable, or F to see it again.
 4. **Redraw.** Revise the icons on the list, or lock one that mustn't change. The editor scores a draft against its neighbors as you type, and offers sketches to start from. Saving requeues that icon's pairs.
 5. **Pairs** lists every pair, so you can change a verdict or judge one that the queue left out.
 
@@ -47,7 +47,7 @@ Each set that's read from the browser's storage or a file is checked at run time
 
 These are only tested:
 
-- that the stage shows a flash's pictures at their true size, that the verdict is saved for those drawings and that size, and that a flash which is cut short doesn't count
+- that the stage shows a flash's pictures at their true size, that the verdict is saved for those drawings and that size, that a flash which is cut short doesn't count, and that the queue's pictures are hidden during one
 - that the page draws those lists and says why a pair is asked about, and that each control asks for the right change, including which screens a pasted icon goes on
 - that the redraw list is the shortest possible, against brute force on sets of eight icons. On a very tangled set the search stops early, and the list may be longer than the shortest
 - reading SVG, rendering it, and measuring likeness at each pair's size

@@ -28,6 +28,7 @@ pub live pair: Pair? = if @picked is some(it) and findings.is_paired(it) {
 
 live showing = if @pair is some(it) { workspace.set.showing(it) } else { none }
 pub live can_answer = @is_running and @seen is not none and @seen == @showing
+pub live is_flashing = @is_running and @showing is not none and not @can_answer
 
 task flash {
   run while @is_running

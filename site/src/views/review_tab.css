@@ -22,6 +22,9 @@
 .queue { max-height: 21rem; margin: 0 -0.5rem; padding: 0; overflow-y: auto; list-style: none; }
 .queue li { margin: 0; }
 
+/* Sharp pictures beside a flash would spoil the glance. These keep their room. */
+.flashing :global(.pair-picture) { visibility: hidden; }
+
 .queue button {
   display: flex;
   justify-content: start;

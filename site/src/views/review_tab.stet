@@ -63,7 +63,7 @@ view Queue() {
         on.input={findings.set_threshold(value)}
       />
     </label>
-    <ol class="queue">
+    <ol class="queue" class.flashing={review.is_flashing}>
       for pair in findings.queue key pair row_height 56 { <li><QueuedPair pair={pair}/></li> }
     </ol>
   </aside>
