@@ -69,7 +69,7 @@ Likeness is the share of two icons' ink that doesn't noticeably differ, under wh
 - When a dialog's draft differs from what's saved, Escape and leaving the page both ask before it's discarded. Its own buttons never ask. Escape in an SVG field only frees Tab.
 - If another tab removes what you're editing, or replaces the set, the dialog keeps your draft but can't save it.
 - A flash starts over if its tab is hidden before it ends.
-- A confusable pair is on the redraw list only while its icons share a screen at that size. At any other size it's marked *To recheck*, with the sizes where it was confused, until it's judged there. A redraw doesn't end that, but changing the verdict on the drawings that were confused does.
+- A confusable pair is on the redraw list only while its icons share a screen at that size. At any other size it's marked *To recheck* until it's judged there, and the stage gives the sizes where it was confused. A redraw doesn't end that, but changing the verdict on the drawings that were confused does.
 - Only silhouettes are compared. Every color is ink except white, which cuts a hole unless all that can be seen of the icon is white. A color's alpha counts, and any gradient is solid ink.
 - An SVG may have paths, basic shapes, groups and transforms, in up to 20 KB. Text, images, `<use>` outside a clip path, nested SVGs, style sheets, masks, filters, markers, patterns, dashes, strokes that are stretched or don't scale, and transforms about a moved origin are refused. So is an SVG that's cut short, or has nothing to see.
 - A clip path is drawn as a browser draws it, and one that refers to nothing clips nothing. It's refused if it's on the `<svg>` itself, is sized to a bounding box, is a CSS shape or in another file, has text in it, is itself clipped, or is inside something hidden. So are clip paths with over 10,000 segments in all, counting each use, which rectangles never reach.

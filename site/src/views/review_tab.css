@@ -38,7 +38,6 @@
 .queue button:is(:hover, [aria-current]) { --paper: var(--muted); background: var(--paper); }
 
 .about { display: grid; min-width: 0; text-align: start; }
-.about > * { overflow: hidden; text-overflow: ellipsis; white-space: nowrap; }
-.names { font-size: 0.9rem; }
+.names { overflow: hidden; font-size: 0.9rem; text-overflow: ellipsis; white-space: nowrap; }
 small { color: var(--muted-foreground); }
 b { color: var(--status-color); }

@@ -7,7 +7,7 @@ import ../state/review
 import ../state/workspace
 import ./loupe { Loupe }
 import ./stage { Stage }
-import ./status { PairPicture, confused_at, status_of }
+import ./status { PairPicture, status_of }
 
 pub view ReviewTab() {
   <div class="review">
@@ -81,11 +81,8 @@ view QueuedPair(pair: Pair) {
       <span class="names">{workspace.names_of(pair)}</span>
       <small>
         "{findings.likeness_of(pair)}% alike at {pair.size} px"
-        if status_of(pair) == :requeued {
-          <b class="requeued">" · requeued"</b>
-        } else if confused_at(pair) is some(sizes) {
-          <b class="recheck">" · confused at {sizes}"</b>
-        }
+        status = status_of(pair)
+        if status is :requeued | :recheck { <b class={status.name}>" · {status.label.lower_ascii()}"</b> }
       </small>
     </span>
   </button>

@@ -131,7 +131,7 @@ test "the page says why a pair is asked about at another size, until it's answer
   resize_toolbar(tab, "16")
   expect tab.texts(css(".verdict")) == ["1 to recheck"] and tab.count(css(".arcs .recheck")) == 1
   go_to(tab, "Review")
-  expect tab.texts(css(".queue b")) == ["· confused at 24 and 32 px"]
+  expect tab.texts(css(".queue b")) == ["· to recheck"]
   expect tab.is_visible("Asked because you’ve found these icons confusable at 24 and 32 px.")
   judge(tab, ["confusable"])
   expect to_redraw(tab).size == 1 and tab.texts(css(".partners small")) == ["at 16 px on Toolbar"]

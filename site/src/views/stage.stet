@@ -8,7 +8,7 @@ import ../rules/pairs { Pair, PixelSize }
 import ../state/review
 import ../state/workspace
 import ./pictures { Pixels }
-import ./status { StatusBadge, confused_at }
+import ./status { StatusBadge }
 
 pub view Stage(pair: Pair) {
   <section id="stage" class="block stage" aria-label="Flash test">
@@ -51,6 +51,15 @@ pub view Stage(pair: Pair) {
       <Answer verdict={:confusable} label="Confusable" keys="c"/>
     </div>
   </section>
+}
+
+// The other sizes at which a pair's icons were found confusable, as in "16 and 24 px". It's none if
+// there aren't any, or if the pair has a verdict of its own.
+fn confused_at(pair: Pair) -> Text? {
+  if workspace.set.verdict(pair) is not none { return none }
+  others = workspace.set.confusions().filter(it => it.icons() == pair.icons() and it != pair)
+  sizes: List<Text> = others.map(it => it.size).sorted().map(size => "{size}")
+  if sizes.is_empty() { none } else { "{sizes.join(" and ")} px" }
 }
 
 fn prompt() -> Text {

@@ -23,15 +23,6 @@ pub fn status_of(pair: Pair) -> Status {
   }
 }
 
-// The other sizes at which a pair's icons were found confusable, as in "16 and 24 px". It's none if
-// there aren't any, or if the pair has a verdict of its own.
-pub fn confused_at(pair: Pair) -> Text? {
-  if workspace.set.verdict(pair) is not none { return none }
-  others = workspace.set.confusions().filter(it => it.icons() == pair.icons() and it != pair)
-  sizes: List<Text> = others.map(it => it.size).sorted().map(size => "{size}")
-  if sizes.is_empty() { none } else { "{sizes.join(" and ")} px" }
-}
-
 pub view StatusBadge(pair: Pair) {
   status = status_of(pair)
 
