@@ -82,7 +82,9 @@ view QueuedPair(pair: Pair) {
       <small>
         "{findings.likeness_of(pair)}% alike at {pair.size} px"
         status = status_of(pair)
-        if status is :requeued | :recheck { <b class={status.name}>" · {status.label.lower_ascii()}"</b> }
+        if status is :requeued | :recheck {
+          <b class={status.name}>" · {status.label.lower_ascii()}"</b>
+        }
       </small>
     </span>
   </button>

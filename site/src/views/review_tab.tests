@@ -130,6 +130,7 @@ test "a finished review leads to the redraw list, and the spotlight skips distin
 test "the queue's pictures are hidden while a flash plays, and nothing moves" {
   set_time_limit(120s)
   tab = open_with(blocks())
+  tab.resize(each(1280, 480, 320), 1400)
   go_to(tab, "Review")
   (pictures, layout) =
     (css(".queue .vector"), css(".stage, .toolbar, aside, .queue li, .queue .names"))

@@ -44,6 +44,11 @@
 
 .prompt { margin: 0; text-align: center; font-weight: 500; }
 
+/* The longest prompt wraps here, and nothing should move when a flash begins. */
+@media (max-width: 32rem) {
+  .prompt { min-height: 2lh; }
+}
+
 .answers { display: grid; grid-template-columns: 1fr 1fr; gap: 0.75rem; }
 
 .answers button {
