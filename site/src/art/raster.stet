@@ -7,7 +7,9 @@ import ./stroke { Polygon }
 
 // A pixel's ink is the average of this many samples across, by this many down.
 const samples_across = 6
-const largest_size: PixelSize = 48
+
+// Most layers are found at the smallest size, which is much quicker. A hairline needs the largest.
+const sizes_to_search: List<PixelSize> = [8, 48]
 
 // `ink` goes row by row, from 0 for none to 255 for solid.
 pub data Bitmap { size: PixelSize, ink: List<u8> } where ink.size == size * size
@@ -66,20 +68,25 @@ fn paint(edit fractions: List<F64>, parts: [Part], size: PixelSize, window: Mask
 
 // Whether a layer that passes the test can be seen, and isn't wholly clipped away.
 pub fn shows_any(drawing: Drawing, passes: fn(Layer) -> Bool) -> Bool {
-  shows_through(drawing.parts, 1.0, none, passes)
+  drawing.layers().any(passes)
+    and sizes_to_search.any(size => shows_through(drawing.parts, 1.0, none, size, passes))
 }
 
-fn shows_through(parts: [Part], opacity: F64, window: Mask?, passes: fn(Layer) -> Bool) -> Bool {
+fn shows_through(
+  parts: [Part],
+  opacity: F64,
+  window: Mask?,
+  size: PixelSize,
+  passes: fn(Layer) -> Bool,
+) -> Bool {
   parts.any(part => match part {
     :layer(layer) => passes(layer)
       and layer.faded(opacity).is_visible()
-      and (window is none or mask_of(layer, largest_size).within(window).is_covered.has(true))
-    :group(group) => shows_through(
-      group.parts,
-      opacity * group.opacity,
-      narrowed(window, group.clip, largest_size),
-      passes,
-    )
+      and (window is none or mask_of(layer, size).within(window).is_covered.has(true))
+    :group(group) => {
+      inside = narrowed(window, group.clip, size)
+      shows_through(group.parts, opacity * group.opacity, inside, size, passes)
+    }
   })
 }
 

@@ -134,6 +134,11 @@ test "what's clipped away doesn't count as seen" {
   expect rendered("{hidden}<g fill='white'>{half_square}</g>", 24) == rendered(half_square, 24)
 }
 
+test "a hairline that's inside its clip path is something to see" {
+  hairline = "<rect x='4' width='.1' height='24' clip-path='url(#c)'/>"
+  expect svg.problem_with(whole(clip(left_half) + hairline)) is none
+}
+
 // The page can't follow these, or browsers differ on them.
 const unfollowed: List<(Text, Text)> = [
   (
