@@ -8,7 +8,7 @@ import ./svg_shapes { outlines_of, parse_length, parse_transform, view_box }
 import ./svg_style { properties }
 
 // A clip path is rendered at each use, so a small SVG could keep the page busy for minutes. This is
-// more than it has room to ask for with rectangles.
+// more than it has room to ask for with clip paths of one rectangle.
 const max_segments = 10_000
 
 // In grid units. It's generous, since a clip path that's meant to cut nothing may be huge.
@@ -131,7 +131,12 @@ fn ClipReader.lineage(self, of: Size) -> List<Tag> {
 
 // The transform of a clip path or one of its parts. This fails if anything else would reshape it.
 fn own_transform(tag: Tag) -> Transform {
-  check_properties(tag, [])
+  // A clip path's shapes aren't painted, so their dashes and markers do no harm.
+  shaping = properties(tag).filter((name, _) => {
+    name != "style" and name != "stroke-dasharray" and not name.starts_with("marker")
+  })
+
+  check_properties(Tag { ..tag, attributes: shaping.into_list() }, [])
   if (property(tag, "clip-path") else "none") != "none" {
     fail unsupported("a clip path that’s itself clipped")
   }

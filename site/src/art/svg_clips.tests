@@ -79,6 +79,7 @@ const ring = "M2 2h20v20H2zM8 8h8v8H8z"
 const twins: List<(Text, Text)> = [
   (clip(disc) + square, disc),
   (clip("<rect x='2' y='2' width='20' height='20' rx='10'/>") + square, disc),
+  (clip("<rect width='12' height='24' style='stroke-dasharray: 2 1'/>") + square, half_square),
   (clip("<rect width='50%' height='100%'/>") + square, half_square),
   (
     clip("<title>Frame</title><rect width='12' height='24' fill='none' opacity='0'/>") + square,
