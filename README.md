@@ -17,7 +17,7 @@ It runs in the browser with no server, and is written in Stet, whose pages are e
 4. **Redraw.** Revise the icons on the list, or lock one that mustn't change. The editor scores a draft against its neighbors as you type, and offers sketches to start from. Saving requeues that icon's pairs.
 5. **Pairs** lists every pair, so you can change a verdict or judge one that the queue left out.
 
-Your work is saved in the browser, and can be downloaded as one file. If the storage is full, the browser asks before you leave, until a save works or you download the set as it stands. A browser that crashes may lose the last minute of it. Undo takes back the last 100 changes, until you reload or another tab changes the set.
+Your work is saved in the browser, and can be downloaded as one file. A browser that crashes may lose the last minute of it. While a change couldn't be saved, the browser asks before you leave, until a save works or you download the set as it stands. Undo takes back the last 100 changes, until you reload or another tab changes the set.
 
 ## The rules
 
@@ -32,7 +32,7 @@ These are proved for every set, in site/src/rules and site/src/art/frames.stet.
 - **A locked icon keeps its lock and its drawing** until that icon is unlocked or removed.
 - **Saving an icon or a screen applies what was changed,** and leaves the rest as it finds it. If a lock refuses the drawing, nothing is saved.
 - **Icons that you found confusable are never passed over.** While they hold that verdict at one size, on their present drawings or earlier ones, they're queued at every size where they share a screen and have no verdict.
-- **The queue has exactly the pairs that lack a verdict** and reach the likeness threshold, were judged before a revision, or hold a confusable verdict at another size. Each is there once. The last two kinds go first, and otherwise the closest do.
+- **The queue has exactly the pairs that lack a verdict** and reach the likeness threshold, were judged before a revision, or hold a confusable verdict at another size. Each is there once. The last two kinds go first, together, and otherwise the closest do.
 
 The proofs stop in these places:
 
@@ -41,7 +41,7 @@ The proofs stop in these places:
 - A drawing is its SVG text. Turning that into the right pixels, in a flash or anywhere else, is only tested.
 - They say nothing of a call that panics or never ends.
 
-The compiler checks that no control gives a verdict except through the review.
+The compiler checks that no control gives a verdict except through the review, and that the page opens no AlertDialog except through the one that asks before a draft is discarded.
 
 Each set that's read from the browser's storage or a file is checked at run time. It's refused if a screen or a verdict names an icon or a drawing that the set lacks, or if an icon lists one drawing twice. If that's the saved set, the page says so, shows the sample, and offers the saved text to download during that visit. The page also checks, at each answer, that the pair on the stage is the one that it last flashed to the end.
 
@@ -72,8 +72,9 @@ Likeness is the share of two icons' ink that doesn't noticeably differ, under wh
 - A confusable pair is on the redraw list only while its icons share a screen at that size. At any other size it's marked *To recheck* until it's judged there, and the stage gives the sizes where it was confused. A redraw doesn't end that, but changing the verdict on the drawings that were confused does.
 - Only silhouettes are compared. Every color is ink except white, which cuts a hole unless all that can be seen of the icon is white. A color's alpha counts, and any gradient is solid ink.
 - An SVG may have paths, basic shapes, groups and transforms, in up to 20 KB. Text, images, `<use>` outside a clip path, nested SVGs, style sheets, masks, filters, markers, patterns, dashes, strokes that are stretched or don't scale, and transforms about a moved origin are refused. So is an SVG that's cut short, or has nothing to see.
-- A clip path is drawn as a browser draws it, and one that refers to nothing clips nothing. It's refused if it's on the `<svg>` itself, is sized to a bounding box, is a CSS shape or in another file, has text in it, is itself clipped, or is inside something hidden. So are clip paths with over 10,000 segments in all, counting each use, which rectangles never reach.
-- As in a browser, a translucent group or element fades as one, and a corner is cut off at the SVG's own miter limit.
+- A clip path is drawn as a browser draws it, and one that refers to nothing clips nothing. It's refused if it's on the `<svg>` itself, is sized to a bounding box, is a CSS shape or in another file, has text in it, is itself clipped, or is inside something hidden. So are clip paths with over 10,000 segments in all, counting each use, which those of one rectangle never reach.
+- As in a browser, a translucent group or element fades as one, and a corner is cut off at the SVG's own miter limit. Curves are followed by short lines, so a thick stroke on a very tight bend can be slightly off.
+- If an icon's translucent or clipped groups are over 16 deep, its sharp picture is drawn from its pixels at 48 px.
 - A saved icon that's no longer accepted stays in its set and its downloads. It's blank wherever it's shown or compared, its tile is marked, and its editor says why.
 
 ## The code
