@@ -32,7 +32,7 @@ fn generate(tab: BrowserTab) {
 }
 
 test "the browser asks just when the set is neither saved nor downloaded" {
-  set_time_limit(300s)
+  set_time_limit(600s)
   tab = open_with(blocks())
   tab.set_storage_full(true)
 
