@@ -11,13 +11,40 @@ It runs in the browser with no server, and is written in Stet, whose pages are e
 
 ## Using it
 
-1. **Icons.** Try the generated set, or choose *New set* and paste or drop your own SVGs.
-2. **Screens.** Say which icons appear together, and at what size. Arcs join the ones that look alike.
+1. **Icons.** Try the generated set, or choose *New set* and paste or drop your own SVGs. Drop the next export too, and *Add or update icons* shows what has changed.
+2. **Screens.** Say which icons appear together, and at what size, one at a time or by pasting rows from a spreadsheet. Arcs join the ones that look alike.
 3. **Review.** Each close pair flashes at its true size: small, then blurred, then dimmed, while the queue's pictures are hidden. Press D for distinct, C for confusable, or F to see it again.
 4. **Redraw.** Revise the icons on the list, or lock one that mustn't change. The editor scores a draft against its neighbors as you type, and offers sketches to start from. Saving requeues that icon's pairs.
 5. **Pairs** lists every pair, so you can change a verdict or judge one that the queue left out.
 
 Your work is saved in the browser, and can be downloaded as one file. A browser that crashes may lose the last minute of it. While a change couldn't be saved, the browser asks before you leave, until a save works or you download the set as it stands. Undo takes back the last 100 changes, until you reload or another tab changes the set.
+
+## Bringing in the next round
+
+*Add or update icons* puts each SVG in the first of these groups that fits, and leaves alone the icons that aren't in the batch.
+
+| Group | When | Applying |
+|-|-|-|
+| Refused | It can't be read, or its file or the line above it gives the same name as another's | skips it |
+| New | No icon has exactly that name, or neither a file nor a line above names it | adds it, on the screens under *Put them on* |
+| Unchanged | It draws the same shapes as the icon does now | keeps the saved text |
+| Locked | It differs, but the icon is locked | keeps the drawing |
+| Earlier | It draws the same shapes as an earlier drawing, the most recently added if there are several | brings back that drawing and its verdicts, if you tick it |
+| Revised | Otherwise | saves it as the editor would, unless you untick it |
+
+- "The same shapes" means that the page reads exactly the same outlines, pens, opacities, holes and clip paths from both, in the same order. So spacing, comments, titles, ids, the order of attributes and the ink's color don't count, but a square that's redrawn from another corner is a revision.
+- An SVG that nothing names takes its title, with a number if an icon or a new SVG in the batch has that name. It's new each time that it's pasted.
+- A name is cut to 60 bytes, unless an icon has the whole of it.
+- A file that's too large, cut short or not an SVG is refused without going into the field. It's listed until you remove it, or drop a file of that name again.
+
+*Paste screens* takes a row for each screen: its name, its size, and its icons' names. A row with exactly a screen's name gives it that size and just those icons, in that order. Any other adds a screen, and unlisted screens are left alone.
+
+- Cells are separated by tabs if the row has any, and otherwise by commas, and may be quoted as in CSV. Blank rows, empty icon cells, repeated icons and spaces around a cell are ignored. A row of empty cells is blank.
+- A row is bad if it has no name, its size isn't from 8 to 48 in plain digits, it names an unknown icon, its name is on another row or belongs to several screens, or its quotes can't be read. Nothing is applied while any row is bad. A row's number is that of its line, counting blank ones.
+
+In both dialogs, applying is one change for Undo, and the preview follows other tabs. If another tab's change arrives just as you apply, nothing is applied until you've seen the new preview.
+
+An icon's editor downloads the saved drawing, and not the draft. The file is its text rewritten as XML that a browser opens, without scripts or an editor's own markup. Dropped back in, it's Unchanged, unless the browser had to alter the file's name or the rewriting took it over 20 KB.
 
 ## The rules
 
