@@ -18,7 +18,7 @@
 html, body { background: light-dark(#f6f4f0, #100e0c); }
 
 .app { max-width: 74rem; margin-inline: auto; padding: 0 clamp(0.75rem, 3vw, 2rem) 4rem; }
-.panel { display: grid; grid-template-columns: minmax(0, 1fr); gap: 1.25rem; padding-top: 1.25rem; }
+.panel { display: grid; grid-template-columns: minmax(0, 1fr); gap: 1.25rem; margin-top: 1.25rem; }
 
 .masthead {
   display: flex;

@@ -90,6 +90,16 @@ test "every tab fits a phone" {
   }
 }
 
+test "the focus ring around a panel is clear of the tabs" {
+  tab = open_with(blocks())
+  tab.press_in(css("[role=tab][aria-selected=true]"), "tab")
+  expect tab.is_focused(css(".panel"))
+
+  // The ring's outer edge is 8 pixels from the panel.
+  (bar, panel) = (tab.bounding_box(css("[role=tablist]")), tab.bounding_box(css(".panel")))
+  expect panel.y - 8.0 > bar.y + bar.height
+}
+
 test "two hundred icons on one screen can be reviewed and revised" {
   set_time_limit(300s)
   var set = IconSet()
