@@ -1,3 +1,4 @@
+import ./batch { Arrival }
 import ./icon_set { IconSet, Verdict }
 import ./pairs { IconId, Pair, PixelSize, Screen }
 
@@ -17,3 +18,8 @@ pub fn give(edit set: IconSet, judged: Pair, verdict: Verdict) {
   shown = set.showing(judged) else panic("the pair's icons aren't in the set")
   expect set.judge(shown, verdict)
 }
+
+// In these tests, drawings that differ only in case stand for SVGs of the same shapes.
+pub fn is_same(first: Str, second: Str) -> Bool { first.equals_no_case_ascii(second) }
+
+pub fn named(name: Str, source: Str) -> Arrival { Arrival { name, is_named: true, source } }
