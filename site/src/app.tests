@@ -130,7 +130,7 @@ test "no run of clicks and keys breaks the page" {
 test "the keyboard goes all the way round each dialog, and changes nothing on the way" {
   set_time_limit(120s)
   (section, opener) = each(
-    ("Icons", Text("Add icons")),
+    ("Icons", Text("Add or update icons")),
     ("Icons", css(".tile .name", text: "wide")),
     ("Screens", Text("Edit Toolbar")),
     ("Screens", Text("New set")),

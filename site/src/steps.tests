@@ -1,6 +1,7 @@
 // A small set whose figures can be worked out by hand, and the steps that page tests share.
 import json
 import test_tabs { BrowserTab, css, open_blank_tab, wait }
+import ./rules/helpers { give, pair }
 import ./rules/icon_set { IconSet }
 import ./rules/pairs { PixelSize, Screen }
 
@@ -36,6 +37,36 @@ pub fn blocks_at_four_sizes() -> IconSet {
 
 // How many pixels a block covers at one of those sizes.
 pub fn block_area(width: Int, size: PixelSize) -> Int { (width * size / 24) * (18 * size / 24) }
+
+pub const next_path = "M4 4v16l16-8z"
+pub const back_path = "M20 4v16L4 12z"
+pub const stop_path = "M5 5h14v14H5z"
+
+pub fn one_path(d: Str) -> Text { "<svg viewBox=\"0 0 24 24\"><path d=\"{d}\"/></svg>" }
+
+// "next", "back" and "stop" share a screen. The first two are confusable, and the rest distinct.
+pub fn player() -> IconSet {
+  var set = IconSet()
+  next = set.add_icon("next", one_path(next_path))
+  back = set.add_icon("back", one_path(back_path))
+  stop = set.add_icon("stop", one_path(stop_path))
+  set.add_screen(Screen { name: "Player", size: 24, icons: [next, back, stop] })
+  give(edit set, pair(next, back, size: 24), :confusable)
+  for other in [next, back] { give(edit set, pair(other, stop, size: 24), :distinct) }
+  set
+}
+
+// Opens the dialog, and drops files that have these names and contents.
+pub fn drop_svgs(tab: BrowserTab, files: [(Str, Text)]) {
+  go_to(tab, "Icons")
+  tab.click("Add or update icons")
+  for (name, contents) in files { tab.add_file(name, "image/svg+xml", contents.bytes) }
+  tab.drop_files(css(".drop-zone"), files.map(file => file.0))
+  wait(100ms)
+}
+
+// The heading of each group in that dialog's preview, such as "2 new".
+pub fn groups(tab: BrowserTab) -> List<Text> { tab.texts(css("[data-group] .total")) }
 
 pub fn open_with(set: IconSet) -> BrowserTab {
   tab = open_blank_tab()

@@ -6,7 +6,8 @@ import ./path
 
 const max_name_bytes = 60
 
-pub data Pasted { name: Text, source: Text }
+// `label` is the whole of the line above, if there is one. The name may be cut shorter.
+pub data Pasted { name: Text, label: Text?, source: Text }
 
 // Each <svg> is one icon. With no <svg>, the whole text is one icon's shapes or path data.
 pub fn icons_in(text: Str) -> List<Pasted> {
@@ -55,10 +56,12 @@ pub fn as_svg(text: Str) -> Text {
 }
 
 // A name on the line before an <svg> wins over the one inside it.
-fn named(label: Str, source: Str) -> Pasted {
-  name = if label.trim().lines().last() is some(line) { Text(line) } else { own_name(source) }
+fn named(above: Str, source: Str) -> Pasted {
+  label = above.trim().lines().last().map(line => Text(line.trim()))
+  name = label else own_name(source)
   Pasted {
     name: if name.is_blank() { "icon" } else { name.trim().first_bytes(max_name_bytes) },
+    label,
     source,
   }
 }

@@ -199,17 +199,6 @@ pub fn IconSet.icon_named(self, name: Str) -> IconId? {
   @icons.keys().first_where(id => @icons[id].name == name)
 }
 
-// Adds a number to the name if it's taken.
-pub fn IconSet.unused_name(self, wanted: Str) -> Text {
-  var name = Text(wanted), number = 1
-  while @icon_named(name) is not none {
-    number += 1
-    name = "{wanted}-{number}"
-  }
-
-  name
-}
-
 pub fn IconSet.add_icon(edit self, name: Str, source: Str) -> ignorable IconId {
   claim every pair: Pair { @keeps_verdicts_on(pair, old self) }
   claim not (old @icons).has(result) and @icons.get(result)?.source() == source

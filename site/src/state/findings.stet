@@ -25,7 +25,8 @@ pub live closest_first = @scores.keys().sorted_by(pair => -@scores[pair])
 pub live queue = queue_by(@scores)
 pub live confusable = confusable_pairs(workspace.set)
 pub live to_redraw = redraw_list(workspace.set)
-pub live judged_count = @scores.count((pair, _) => workspace.set.verdict(pair) is not none)
+pub live judged = @scores.keys().filter(pair => workspace.set.verdict(pair) is not none)
+pub live judged_count = @judged.size
 live queued = Set.of(@queue)
 live confused = confused_icons(workspace.set)
 

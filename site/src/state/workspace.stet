@@ -57,6 +57,19 @@ pub fn change(make_change: fn(edit IconSet)) {
   @saved.set(changed)
 }
 
+// For a change that has been previewed. It returns false, and changes nothing, if the preview was
+// of a set that another tab has since changed.
+pub fn change_as_previewed(make_change: fn(edit IconSet)) -> Bool {
+  previewed = copy @set
+  var is_current = false
+  change(set => {
+    is_current = set == previewed
+    if is_current { make_change(edit set) }
+  })
+
+  is_current
+}
+
 pub fn step_back() {
   catch_up()
   var restored = copy @set

@@ -5,9 +5,9 @@ import ../steps { asks_at_reload, block, blocks, open_with }
 with test_tabs
 
 fn add_icon(tab: BrowserTab, name: Str) {
-  tab.click("Add icons")
+  tab.click("Add or update icons")
   tab.type("SVG", "{name} {block(9.0)}")
-  tab.click("Add 1 icon")
+  tab.click("Apply")
 }
 
 test "with storage full, the browser asks before a new icon is lost, until it's downloaded" {

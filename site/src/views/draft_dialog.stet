@@ -26,6 +26,13 @@ pub view DraftDialog(has_changes: Bool, on.close, children: view(), ...dialog) {
   <dialog.AlertDialog on.close={dismiss()} ...>children()</dialog.AlertDialog>
 }
 
+// For a dialog whose change was refused by `workspace.change_as_previewed`.
+pub view StaleNotice() {
+  <p class="warning" role="alert">
+    "Another tab had just changed the set, so nothing was applied. Check the preview again."
+  </p>
+}
+
 fn confirm_discard() -> Bool {
   await dialog.confirm(question, accept: "Discard", decline: "Keep editing", is_destructive: true)
 }

@@ -5,18 +5,18 @@ import ../steps { asks_at_reload, block, blocks, go_to, open_with, saved_set }
 
 with test_tabs
 
-test "Escape on a button of Add icons asks before it throws away what was pasted" {
+test "Escape on a button of Add or update icons asks before it throws away what was pasted" {
   set_time_limit(120s)
   tab = open_with(blocks())
-  tab.click("Add icons")
+  tab.click("Add or update icons")
   tab.type("SVG", block(9.0) + block(6.0))
   tab.press_in("Cancel", "escape")
   expect tab.is_visible("Discard your changes?")
   tab.click("Keep editing")
-  expect tab.is_enabled("Add 2 icons")
+  expect tab.is_visible("2 new") and tab.is_enabled("Apply")
   tab.click("Cancel")
   expect tab.count(css("dialog")) == 0
-  tab.click("Add icons")
+  tab.click("Add or update icons")
   tab.press_in("Cancel", "escape")
   expect tab.count(css("dialog")) == 0
 }
@@ -36,7 +36,7 @@ type Field =
 
 fn Field.open_dialog(self, tab: BrowserTab) {
   match self {
-    :pasted_text | :pasted_screen | :pasted_new_screen => tab.click("Add icons")
+    :pasted_text | :pasted_screen | :pasted_new_screen => tab.click("Add or update icons")
     :icon_name | :icon_drawing | :icon_lock => tab.click(css(".tile .name", text: "wide"))
     :screen_name | :screen_size | :screen_icons | :new_screen_name => {
       go_to(tab, "Screens")

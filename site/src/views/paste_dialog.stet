@@ -1,14 +1,19 @@
-// The dialog that adds icons, from pasted text or from files.
+// The dialog that adds icons or updates them, from pasted text or from files.
 import html
 import uploads
 import widgets/toasts
 import ../art/pasted { Pasted }
+import ../art/readings { Readings }
 import ../art/svg
+import ../rules/batch { Arrival, Entry, sort_batch }
 import ../rules/icon_set { IconSet, ScreenId }
-import ../rules/pairs { Screen }
+import ../rules/update {
+  Placement, Switched, additions_in, apply_update, count_requeued, revisions_in,
+}
+import ../state/findings
 import ../state/workspace
-import ./draft_dialog { DraftDialog }
-import ./pictures { Vector }
+import ./batch_preview { BatchPreview }
+import ./draft_dialog { DraftDialog, StaleNotice }
 import ./svg_field { SvgField }
 
 const example =
@@ -19,8 +24,15 @@ pub view PasteDialog(on.close) {
   var chosen_screens = Set<ScreenId>()
   var had_no_screens = workspace.set.screens.is_empty()
   var makes_screen = @had_no_screens
+  var switched: Switched = Set()
+  var was_stale = false
   live found = pasted.icons_in(@text)
-  live readable = @found.filter(icon => svg.problem_with(icon.source) is none)
+  live readings = Readings().of(sources_to_read(workspace.set, @found))
+  live entries = sorted(workspace.set, @found, @readings)
+  live additions = additions_in(@entries)
+  live revisions = revisions_in(@entries, @switched)
+  live requeued = count_requeued(workspace.set, @revisions, findings.judged)
+  live can_apply = not read_files.running and @additions.size + @revisions.size > 0
   live has_changes = not @text.is_blank()
     or read_files.running
     or not @chosen_screens.is_empty()
@@ -35,22 +47,28 @@ pub view PasteDialog(on.close) {
     @text += contents
   }
 
-  fn add() {
-    if @readable.is_empty() { return }
-    workspace.change(set => add_icons(edit set, @readable, @chosen_screens.keys(), @makes_screen))
-    toasts.show("Added {@readable.size.with_noun("icon", "icons")}.", kind: :success)
+  fn apply() {
+    if not @can_apply { return }
+    notice = "{@additions.size.with_noun("icon", "icons")} added, and {@revisions.size} updated."
+    placement = Placement { screens: @chosen_screens.keys(), makes_screen: @makes_screen }
+    @was_stale = not workspace.change_as_previewed(set => {
+      apply_update(edit set, @revisions, @additions, placement)
+    })
+
+    if @was_stale { return }
+    toasts.show(notice, kind: :success)
     on.close()
   }
 
   <DraftDialog
     class="roomy"
-    aria-label="Add icons"
+    aria-label="Add or update icons"
     has_changes={@has_changes}
     on.close={on.close()}
   >
-    <form on.submit={add()}>
+    <form on.submit={apply()}>
       <hgroup>
-        <h2>"Add icons"</h2>
+        <h2>"Add or update icons"</h2>
         <p>
           "Paste as many SVGs as you like, each under its name. Bare shapes or path data work too."
         </p>
@@ -64,33 +82,25 @@ pub view PasteDialog(on.close) {
           <small class="muted">"or drop them here"</small>
         </div>
       </uploads.DropZone>
-      if not @found.is_empty() { <Previews found={@found}/> }
+      <BatchPreview entries={@entries} readings={@readings} switched={edit @switched}/>
       <ScreenChoices chosen={edit @chosen_screens} makes_screen={edit @makes_screen}/>
+      <p class="outcome" role="status">
+        if not @entries.is_empty() {
+          "{@requeued.with_noun("judged pair", "judged pairs")} will go back to the queue."
+        }
+      </p>
+      if @was_stale { <StaleNotice/> }
       <footer>
         <button type="button" on.click={on.close()}>"Cancel"</button>
-        <button class="primary" disabled={@readable.is_empty()}>
-          "Add {@readable.size.with_noun("icon", "icons")}"
-        </button>
+        <button class="primary" disabled={not @can_apply}>"Apply"</button>
       </footer>
     </form>
   </DraftDialog>
 }
 
-view Previews(found: [Pasted]) {
-  <ul class="previews">
-    for at, icon in found key at {
-      if svg.problem_with(icon.source) is some(problem) {
-        <li class="problem danger">"Can’t add “{icon.name}”. {problem}"</li>
-      } else {
-        <li class="preview"><Vector drawing={svg.drawing_or_blank(icon.source)}/>{icon.name}</li>
-      }
-    }
-  </ul>
-}
-
 view ScreenChoices(edit chosen: Set<ScreenId>, edit makes_screen: Bool) {
   <fieldset class="choices">
-    <legend>"Put them on"</legend>
+    <legend>"Put them on " <small class="muted">"(new icons only)"</small></legend>
     for id, screen in workspace.set.screens {
       <label>
         <input
@@ -122,14 +132,30 @@ fn labeled_contents(file: File) -> Text {
   ""
 }
 
-fn add_icons(edit set: IconSet, icons: [Pasted], screens: [ScreenId], makes_screen: Bool) {
-  added = icons.map(icon => set.add_icon(set.unused_name(icon.name), icon.source))
-  for id in screens {
-    screen = set.screens.get(id) else continue
-    set.replace_screen(id, Screen { ..screen, icons: screen.icons + copy added })
+// What was pasted, and every drawing that it may be compared with.
+fn sources_to_read(set: IconSet, found: [Pasted]) -> List<Text> {
+  names = Set.of(found.map(icon => name_in(set, icon)))
+  var sources = found.map(icon => copy icon.source)
+  for _, icon in set.icons {
+    if names.has(icon.name) { sources.extend(icon.versions) }
   }
 
-  if makes_screen {
-    set.add_screen(Screen { name: "Screen {set.screens.size + 1}", size: 16, icons: added })
-  }
+  sources
+}
+
+fn sorted(set: IconSet, found: [Pasted], readings: Readings) -> List<Entry> {
+  batch = found.map(icon => Arrival {
+    name: name_in(set, icon),
+    is_named: icon.label is not none,
+    source: icon.source,
+    problem: readings.problem_with(icon.source),
+  })
+
+  sort_batch(set, batch, (saved, incoming) => readings.is_same(saved, incoming))
+}
+
+// The editor allows a longer name than a pasted icon is given.
+fn name_in(set: IconSet, icon: Pasted) -> Text {
+  label = icon.label else return icon.name
+  if label == icon.name or set.icon_named(label) is none { icon.name } else { label }
 }

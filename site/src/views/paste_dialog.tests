@@ -7,32 +7,32 @@ with test_tabs
 
 test "the first icons that are pasted get a screen, and are compared at once" {
   tab = open_with(IconSet())
-  tab.click("Add icons")
-  expect tab.is_disabled("Add 0 icons")
-  tab.type("SVG", "save\n{block(18.0)}\nsave\n{block(16.5)}")
-  tab.click("Add 2 icons")
+  tab.click("Add or update icons")
+  expect tab.is_disabled("Apply")
+  tab.type("SVG", [18.0, 16.5].map(it => block(it).replace("<svg>", "<svg id='save'>")).join(""))
+  tab.click("Apply")
   expect queued(tab) == ["save and save-2"]
 }
 
 test "an icon that can't be read is explained, and the rest go on the chosen screen" {
   tab = open_with(blocks())
-  tab.click("Add icons")
+  tab.click("Add or update icons")
   tab.type("SVG", "letter <svg><text>A</text></svg> copy {block(18.0)}")
   expect tab.texts(css(".problem"))
-    == ["Can’t add “letter”. This has <text> in it. Flatten it to plain shapes first."]
+    == ["Can’t use “letter”. This has <text> in it. Flatten it to plain shapes first."]
   expect tab.attribute(css(".preview path"), "d") == "M3 3L21 3L21 21L3 21Z"
   tab.click("Dock")
-  tab.click("Add 1 icon")
+  tab.click("Apply")
   expect queued(tab) == ["twin and copy", "wide and medium", "medium and narrow"]
 }
 
 test "a pasted icon goes on just the chosen screens, and changes nothing else about them" {
   tab = open_with(blocks())
-  tab.click("Add icons")
+  tab.click("Add or update icons")
   tab.type("SVG", block(9.0))
   tab.click("Dock")
   tab.click("A new screen")
-  tab.click("Add 1 icon")
+  tab.click("Apply")
   set = saved_set(tab)
   added = set.icon_named("icon") else panic("it wasn't added")
   expect set.screens.values() == [
@@ -46,24 +46,24 @@ test "dropped files are named after themselves, and an icon on no screen says so
   tab = open_with(blocks())
   tab.add_file("door.svg", "image/svg+xml", "<?xml version='1.0'?>\n{block(9.0)}".bytes)
   tab.add_file("notes.txt", "text/plain", "hello".bytes)
-  tab.click("Add icons")
+  tab.click("Add or update icons")
   tab.drop_files(css(".drop-zone"), ["door.svg", "notes.txt"])
   wait(100ms)
   expect tab.is_visible("notes.txt isn’t an SVG of 20 KB or less.")
-  tab.click("Add 1 icon")
+  tab.click("Apply")
   expect tab.texts(css("li:last-child .tile span")) == ["door", "on no screen"]
 }
 
 test "each preview is cut by its own clip path, with no warning" {
   tab = open_with(blocks())
-  tab.click("Add icons")
+  tab.click("Add or update icons")
   disc = "<circle cx='12' cy='12' r='10' clip-path='url(#c)'/>"
   widths = [12, 24]
   icons: List<Text> = widths.map(
     it => "<svg><clipPath id='c'><rect width='{it}' height='24'/></clipPath>{disc}</svg>"
   )
   tab.type("SVG", icons.join(""))
-  expect tab.is_visible("Add 2 icons") and tab.count(css("dialog :is(.warning, .danger)")) == 0
+  expect tab.is_visible("2 new") and tab.count(css("dialog :is(.warning, .danger)")) == 0
   for at, width in widths {
     reference = tab.attribute(css(".preview:nth-child({at + 1}) [clip-path]"), "clip-path") else ""
     id = reference.replace("url(", "").replace(")", "")
@@ -73,7 +73,7 @@ test "each preview is cut by its own clip path, with no warning" {
 
 test "a preview fades a translucent group as one" {
   tab = open_with(blocks())
-  tab.click("Add icons")
+  tab.click("Add or update icons")
   tab.type("SVG", "<g opacity='.5'><circle r='9'/><circle r='8'/></g>")
   expect tab.count(css(".preview [opacity='0.5']")) == 1
   expect tab.count(css(".preview [opacity='0.5'] path")) == 2
@@ -81,17 +81,17 @@ test "a preview fades a translucent group as one" {
 
 test "a preview has its SVG's miter limit" {
   tab = open_with(blocks())
-  tab.click("Add icons")
+  tab.click("Add or update icons")
   tab.type("SVG", "<path d='M9 22 12 8l3 14' fill='none' stroke='#000' stroke-miterlimit='10'/>")
   expect tab.attribute(css(".preview path"), "stroke-miterlimit") == "10"
 }
 
 test "Escape and then Tab leave the SVG field, and keep what was pasted" {
   tab = open_with(blocks())
-  tab.click("Add icons")
+  tab.click("Add or update icons")
   tab.type("SVG", block(9.0))
   tab.press("escape")
-  expect tab.is_visible("Add 1 icon")
+  expect tab.is_visible("1 new")
   tab.press("tab")
   expect tab.is_focused("Choose SVG files") and tab.value("SVG") == block(9.0)
 }
@@ -102,7 +102,7 @@ test "a file's name, its preamble or its being cut short doesn't spoil what's dr
   tab.add_file("door.svg", "image/svg+xml", (doctype + block(9.0)).bytes)
   tab.add_file("short.svg", "image/svg+xml", "<svg><circle r='9'/><path d='M1".bytes)
   for name in ["cut&copy.svg", "a<b.svg"] { tab.add_file(name, "image/svg+xml", block(9.0).bytes) }
-  tab.click("Add icons")
+  tab.click("Add or update icons")
   tab.drop_files(css(".drop-zone"), ["door.svg", "short.svg", "cut&copy.svg", "a<b.svg"])
   wait(100ms)
   expect tab.texts(css(".previews li")) == ["door", "cut&copy", "a<b"]
@@ -115,7 +115,7 @@ test "a folder of six hundred files can be dropped at once" {
   names: List<Text> = List.filled_by(600, number => "icon {number}.svg")
   drawing = "<svg><path d='M1 1{"c1 .2 .3 1-1-.5".repeat(60)}z'/></svg>"
   for name in names { tab.add_file(name, "image/svg+xml", drawing.bytes) }
-  tab.click("Add icons")
+  tab.click("Add or update icons")
   tab.drop_files(css(".drop-zone"), names.map(name => name[..]))
-  expect becomes_true(60s, () => tab.is_visible("Add 600 icons"))
+  expect becomes_true(60s, () => tab.is_visible("600 new"))
 }

@@ -1,0 +1,155 @@
+import json
+import test_tabs { BrowserTab, css, open_tab }
+import ../rules/helpers { pair }
+import ../rules/pairs { Screen }
+import ../steps {
+  back_path, drop_svgs, groups, next_path, one_path, open_with, player, queued, saved_set,
+  stop_path, to_redraw,
+}
+
+with test_tabs
+
+const new_next = one_path("M4 5v14l16-7z")
+const new_back = one_path("M20 5v14L4 12z")
+
+fn going_back(tab: BrowserTab) -> Text { tab.texts(css("dialog .outcome"))[0].cut_text(" will").0 }
+
+test "a folder's next export revises one icon and adds another, in one change" {
+  set_time_limit(120s)
+  tab = open_with(player())
+  files: List<(Str, Text)> = [
+    ("next.svg", new_next),
+    ("back.svg", one_path(back_path)),
+    ("stop.svg", one_path(stop_path)),
+    ("dot.svg", one_path("M10 10h4v4h-4z")),
+  ]
+  drop_svgs(tab, files)
+  tab.click("A new screen")
+  expect groups(tab) == ["1 revised", "1 new", "2 unchanged"]
+  expect tab.is_visible("2 judged pairs will go back to the queue.")
+  expect tab.attribute(css(".present path"), "d") == "M4 4L4 20L20 12Z"
+  expect tab.attribute(css(".incoming path"), "d") == "M4 5L4 19L20 12Z"
+  expect tab.texts(css("[data-group=unchanged] li")).is_empty()
+  tab.click(css("summary"))
+  expect tab.texts(css("[data-group=unchanged] li")) == ["back", "stop"]
+  tab.click("Apply")
+  set = saved_set(tab)
+  expect set.icons.map((_, icon) => Text(icon.source())) == files.map(file => copy file.1)
+  expect set.screens.values()
+    == player().screens.values() + [Screen { name: "Screen 2", size: 16, icons: [4] }]
+  expect queued(tab).sorted() == ["next and back", "next and stop"] and to_redraw(tab).is_empty()
+  expect set.verdict(pair(1, 2, size: 24)) == some(:distinct)
+
+  drop_svgs(tab, files)
+  tab.click("A new screen")
+  expect groups(tab) == ["4 unchanged"] and tab.is_disabled("Apply")
+  tab.click("Cancel")
+  tab.click("Undo")
+  expect saved_set(tab) == player()
+}
+
+test "a comment, a title, an id or a color isn't a revision, but a quarter unit or an opacity is" {
+  set_time_limit(120s)
+  stop = one_path(stop_path)
+  (contents, group) = each(
+    (
+      stop.replace("<path", `<!-- v2 --><title>Halt</title><path id="a1" fill="#333"`),
+      "1 unchanged",
+    ),
+    (one_path("M5 5h14v14.25H5z"), "1 revised"),
+    (stop.replace("<path", `<path opacity=".5"`), "1 revised"),
+  )
+  tab = open_with(player())
+  drop_svgs(tab, [("stop.svg", contents)])
+  expect groups(tab) == [group]
+}
+
+test "an icon that another tab locks moves to Locked, and keeps its drawing" {
+  set_time_limit(120s)
+  tab = open_with(player())
+  drop_svgs(tab, [("next.svg", new_next), ("back.svg", new_back)])
+  expect groups(tab) == ["2 revised"] and going_back(tab) == "3 judged pairs"
+  other = open_tab("/")
+  other.click(css(".tile .name", text: "back"))
+  other.click("Locked")
+  other.click("Save")
+  expect groups(tab) == ["1 revised", "1 locked"] and going_back(tab) == "2 judged pairs"
+  expect tab.attribute(css("[data-group=locked] .present path"), "d") == "M20 4L20 20L4 12Z"
+  expect tab.attribute(css("[data-group=locked] .incoming path"), "d") == "M20 5L20 19L4 12Z"
+  tab.click("Apply")
+  var expected = player()
+  expected.set_locked(1, true)
+  expected.revise(0, new_next)
+  expect saved_set(tab) == expected and expected.verdict(pair(1, 2, size: 24)) == some(:distinct)
+}
+
+test "nothing is applied from a preview that another tab has just made stale" {
+  tab = open_with(player())
+  drop_svgs(tab, [("next.svg", new_next), ("back.svg", new_back)])
+  var theirs = player()
+  theirs.remove_icon(1)
+  tab.store(:local, "icon-set", json.encode(theirs), is_heard: false)
+  tab.click("Apply")
+  expect saved_set(tab) == theirs and tab.has_text(css("dialog"), "nothing was applied")
+  expect groups(tab) == ["1 revised", "1 new"]
+  tab.click("Apply")
+  expect saved_set(tab).icons.map((_, icon) => copy icon.name) == ["next", "stop", "back"]
+}
+
+test "an earlier drawing comes back, with its text and its verdicts, only if it's ticked" {
+  set_time_limit(120s)
+  tab = open_with(player())
+  tab.click(css(".tile .name", text: "next"))
+  tab.type("SVG", new_next)
+  tab.click("Save")
+  drop_svgs(tab, [("next.svg", one_path(next_path).replace("<path", "<!-- old --><path"))])
+  expect groups(tab) == ["1 earlier"] and tab.is_disabled("Apply")
+  expect not tab.is_checked(css(".comparison input"))
+  expect tab.attribute(css(".incoming path"), "d") == "M4 4L4 20L20 12Z"
+  tab.click(css(".comparison input"))
+  tab.click("Apply")
+  set = saved_set(tab)
+  expect set.icons[0].source() == one_path(next_path) and queued(tab).is_empty()
+  expect set.verdict(pair(0, 1, size: 24)) == some(:confusable)
+}
+
+test "a revision that's unticked stays so as the text changes, and isn't applied" {
+  tab = open_with(player())
+  drop_svgs(tab, [("next.svg", new_next), ("back.svg", new_back)])
+  tab.click(css(".comparison label", text: "next"))
+  tab.type("SVG", "back {new_back} next {one_path("M4 6v12l16-6z")}")
+  expect going_back(tab) == "2 judged pairs"
+  expect tab.texts(css(".comparison label:has(:checked)")) == ["back"]
+  tab.click("Apply")
+  var expected = player()
+  expected.revise(1, new_back)
+  expect saved_set(tab) == expected
+}
+
+test "only a name that's given once, outside the SVG and exactly, updates an icon" {
+  tab = open_with(player())
+  tab.click("Add or update icons")
+  titled = new_next.replace("<path", "<title>next</title><path")
+  tab.type("SVG", "stop\n{new_next}\nstop\n{new_back}\nStop\n{new_back}\n{titled}")
+  expect groups(tab) == ["2 refused", "2 new"]
+  expect tab.texts(css(".problem"))[1] == "Can’t use “stop”. Another SVG here has the same name."
+  expect tab.texts(css(".preview")) == ["Stop", "next-2"]
+  tab.click("Apply")
+  var expected = player()
+  expected.add_icon("Stop", new_back)
+  expected.add_icon("next-2", titled)
+  expect saved_set(tab) == expected
+}
+
+test "a long name finds its icon, whether or not that was cut when it was added" {
+  (whole, cut) = ("a".repeat(70), "b".repeat(70))
+  var set = player()
+  set.rename(0, whole)
+  tab = open_with(set)
+  files: List<(Str, Text)> = [(whole, new_next), (cut, new_back)]
+  drop_svgs(tab, files)
+  expect groups(tab) == ["1 revised", "1 new"]
+  tab.click("Apply")
+  drop_svgs(tab, files)
+  expect groups(tab) == ["2 unchanged"] and saved_set(tab).icons[4].name == cut[..60]
+}
