@@ -3,6 +3,7 @@ import html
 import uploads
 import widgets/toasts
 import ../art/pasted { Pasted }
+import ../art/path { Unreadable }
 import ../art/readings { Readings }
 import ../art/svg
 import ../rules/batch { Arrival, Entry, sort_batch }
@@ -21,6 +22,9 @@ const example =
 
 pub view PasteDialog(on.close) {
   var text = ""
+
+  // Why each file that couldn't go into the text was refused, by the name that it gives its icon.
+  var refused_files = Map<Text, Text>()
   var chosen_screens = Set<ScreenId>()
   var had_no_screens = workspace.set.screens.is_empty()
   var makes_screen = @had_no_screens
@@ -28,7 +32,7 @@ pub view PasteDialog(on.close) {
   var was_stale = false
   live found = pasted.icons_in(@text)
   live readings = Readings().of(sources_to_read(workspace.set, @found))
-  live entries = sorted(workspace.set, @found, @readings)
+  live entries = sorted(workspace.set, @found, @refused_files, @readings)
   live additions = additions_in(@entries)
   live revisions = revisions_in(@entries, @switched)
   live requeued = count_requeued(workspace.set, @revisions, findings.judged)
@@ -43,7 +47,17 @@ pub view PasteDialog(on.close) {
     queue if running
 
     var contents = ""
-    for file in files { contents += await labeled_contents(file) }
+    for file in files {
+      name = Files.name(file)
+      label = name.strip_suffix(".svg") else name
+      contents += await labeled_contents(file, label) catch e {
+        @refused_files[label] = e.reason
+        continue
+      }
+
+      _ = @refused_files.swap_remove(label)
+    }
+
     @text += contents
   }
 
@@ -80,6 +94,11 @@ pub view PasteDialog(on.close) {
             "Choose SVG files"
           </uploads.FileButton>
           <small class="muted">"or drop them here"</small>
+          if not @refused_files.is_empty() {
+            <button type="button" class="link end" on.click={@refused_files.clear()}>
+              "Remove {@refused_files.size.with_noun("unreadable file", "unreadable files")}"
+            </button>
+          }
         </div>
       </uploads.DropZone>
       <BatchPreview entries={@entries} readings={@readings} switched={edit @switched}/>
@@ -115,21 +134,16 @@ view ScreenChoices(edit chosen: Set<ScreenId>, edit makes_screen: Bool) {
   </fieldset>
 }
 
-// It's empty if the file won't do. One that's cut short would swallow the files after it.
-fn labeled_contents(file: File) -> Text {
+// It fails if the file can't go into the text. One that's cut short would swallow those after it.
+fn labeled_contents(file: File, label: Str) -> Text {
   name = Files.name(file)
   if Files.size(file) <= svg.max_source_bytes and await Files.read_text(file) is some(text) {
-    if svg.is_cut_short(html.tokens(text)) {
-      toasts.show("{name} is cut short.", kind: :error)
-      return ""
-    }
-
-    labeled = pasted.labeled(name.strip_suffix(".svg") else name, text)
+    if svg.is_cut_short(html.tokens(text)) { fail Unreadable { reason: "{name} is cut short." } }
+    labeled = pasted.labeled(label, text)
     if not labeled.is_empty() { return labeled }
   }
 
-  toasts.show("{name} isn’t an SVG of {svg.max_source_bytes / 1000} KB or less.", kind: :error)
-  ""
+  fail Unreadable { reason: "{name} isn’t an SVG of {svg.max_source_bytes / 1000} KB or less." }
 }
 
 // What was pasted, and every drawing that it may be compared with.
@@ -143,15 +157,22 @@ fn sources_to_read(set: IconSet, found: [Pasted]) -> List<Text> {
   sources
 }
 
-fn sorted(set: IconSet, found: [Pasted], readings: Readings) -> List<Entry> {
-  batch = found.map(icon => Arrival {
+fn sorted(
+  set: IconSet,
+  found: [Pasted],
+  refused_files: Map<Text, Text>,
+  readings: Readings,
+) -> List<Entry> {
+  unread =
+    refused_files.map((name, problem) => Arrival { name, is_named: true, source: "", problem })
+  read_in = found.map(icon => Arrival {
     name: name_in(set, icon),
     is_named: icon.label is not none,
     source: icon.source,
     problem: readings.problem_with(icon.source),
   })
 
-  sort_batch(set, batch, (saved, incoming) => readings.is_same(saved, incoming))
+  sort_batch(set, unread + read_in, (saved, incoming) => readings.is_same(saved, incoming))
 }
 
 // The editor allows a longer name than a pasted icon is given.

@@ -1,7 +1,7 @@
 import test_tabs { becomes_true, css, wait }
 import ../rules/icon_set { IconSet }
 import ../rules/pairs { Screen }
-import ../steps { block, blocks, open_with, queued, saved_set }
+import ../steps { block, blocks, drop_svgs, groups, open_with, queued, saved_set }
 
 with test_tabs
 
@@ -49,7 +49,8 @@ test "dropped files are named after themselves, and an icon on no screen says so
   tab.click("Add or update icons")
   tab.drop_files(css(".drop-zone"), ["door.svg", "notes.txt"])
   wait(100ms)
-  expect tab.is_visible("notes.txt isn’t an SVG of 20 KB or less.")
+  expect tab.texts(css(".problem"))
+    == ["Can’t use “notes.txt”. notes.txt isn’t an SVG of 20 KB or less."]
   tab.click("Apply")
   expect tab.texts(css("li:last-child .tile span")) == ["door", "on no screen"]
 }
@@ -105,8 +106,26 @@ test "a file's name, its preamble or its being cut short doesn't spoil what's dr
   tab.click("Add or update icons")
   tab.drop_files(css(".drop-zone"), ["door.svg", "short.svg", "cut&copy.svg", "a<b.svg"])
   wait(100ms)
-  expect tab.texts(css(".previews li")) == ["door", "cut&copy", "a<b"]
-  expect tab.is_visible("short.svg is cut short.")
+  expect tab.texts(css(".preview")) == ["door", "cut&copy", "a<b"]
+  expect tab.texts(css(".problem")) == ["Can’t use “short”. short.svg is cut short."]
+}
+
+test "a file that can't be read holds its name, until it's removed or dropped again" {
+  set_time_limit(120s)
+  tab = open_with(blocks())
+  drop_svgs(tab, [("wide.svg", block(9.0) + " ".repeat(20_000))])
+  expect groups(tab) == ["1 refused"]
+  if each(true, false) {
+    tab.type("SVG", "wide {block(9.0)}")
+    expect groups(tab) == ["2 refused"] and tab.is_disabled("Apply")
+    tab.click("Remove 1 unreadable file")
+  } else {
+    tab.add_file("wide.svg", "image/svg+xml", block(9.0).bytes)
+    tab.drop_files(css(".drop-zone"), ["wide.svg"])
+    wait(100ms)
+  }
+
+  expect groups(tab) == ["1 revised"]
 }
 
 test "a folder of six hundred files can be dropped at once" {
