@@ -37,3 +37,6 @@ h3, summary { margin: 0 0 0.5rem; font-size: 0.95rem; font-weight: 600; }
 .sides figcaption { margin: 0; font-size: 0.7rem; }
 
 .problem { width: 100%; font-size: 0.9rem; }
+
+/* A batch may have hundreds of these, and most are scrolled out of sight. */
+.preview, .comparison { content-visibility: auto; contain-intrinsic-block-size: auto 5rem; }

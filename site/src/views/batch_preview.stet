@@ -50,7 +50,8 @@ view Heading(group: Group, count: Int) {
 
 view Members(entries: [Entry], readings: Readings, edit switched: Switched) {
   <ul class="previews">
-    for at, entry in entries key at {
+    // By name, a row isn't drawn again when one above it leaves. Only refused ones share a name.
+    for at, entry in entries key (entry.name, if entry.fate is :refused(_) { at } else { 0 }) {
       match entry.fate {
         :refused(reason) => <li class="problem danger">"Can’t use “{entry.name}”. {reason}"</li>
         :new => <li class="preview"><Incoming entry={entry} readings={readings}/>{entry.name}</li>

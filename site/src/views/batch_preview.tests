@@ -142,6 +142,7 @@ test "only a name that's given once, outside the SVG and exactly, updates an ico
 }
 
 test "a long name finds its icon, whether or not that was cut when it was added" {
+  set_time_limit(120s)
   (whole, cut) = ("a".repeat(70), "b".repeat(70))
   var set = player()
   set.rename(0, whole)
@@ -152,4 +153,29 @@ test "a long name finds its icon, whether or not that was cut when it was added"
   tab.click("Apply")
   drop_svgs(tab, files)
   expect groups(tab) == ["2 unchanged"] and saved_set(tab).icons[4].name == cut[..60]
+}
+
+fn paste_over(tab: BrowserTab, text: Str) {
+  tab.press_in("SVG", "ctrl+a")
+  tab.paste("SVG", text)
+}
+
+test "the preview of three hundred icons follows each change to the text" {
+  set_time_limit(180s)
+  var set = player(), text = ""
+  for number in 0..300 {
+    set.add_icon("icon {number}", one_path("M1 1h9v{number + 1}z"))
+    text += "icon {number}\n{one_path("M1 1h{8 + number % 2}v{number + 1}z")}\n"
+  }
+
+  tab = open_with(set)
+  tab.click("Add or update icons")
+  paste_over(tab, text)
+  expect groups(tab) == ["150 revised", "150 unchanged"]
+  paste_over(tab, text.replace("h8v1z", "h9v1z").replace("icon 2\n", "icon 300\n"))
+  expect groups(tab) == ["148 revised", "1 new", "151 unchanged"]
+  paste_over(tab, text.replace("h8v1z", "h8v"))
+  expect groups(tab) == ["1 refused", "149 revised", "150 unchanged"]
+  tab.click("Apply")
+  expect saved_set(tab).icons.count((_, icon) => icon.source().contains("h8")) == 149
 }

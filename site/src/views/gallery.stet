@@ -22,7 +22,9 @@ pub view Gallery() {
     <button on.click={@is_pasting = true}><Icon name={icons.plus}/>"Add or update icons"</button>
   </header>
   if workspace.set.icons.is_empty() {
-    <p class="empty">"Choose “Add or update icons” to paste your own, or “New set” to generate some."</p>
+    <p class="empty">
+      "Choose “Add or update icons” to paste your own, or “New set” to generate some."
+    </p>
   }
   if @is_pasting { <PasteDialog on.close={@is_pasting = false}/> }
   <ul class="tiles">

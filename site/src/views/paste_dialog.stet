@@ -30,8 +30,10 @@ pub view PasteDialog(on.close) {
   var makes_screen = @had_no_screens
   var switched: Switched = Set()
   var was_stale = false
+  var known = Readings()
   live found = pasted.icons_in(@text)
-  live readings = Readings().of(sources_to_read(workspace.set, @found))
+  live sources = sources_to_read(workspace.set, @found)
+  live readings = @known.of(@sources)
   live entries = sorted(workspace.set, @found, @refused_files, @readings)
   live additions = additions_in(@entries)
   live revisions = revisions_in(@entries, @switched)
@@ -42,7 +44,14 @@ pub view PasteDialog(on.close) {
     or not @chosen_screens.is_empty()
     or @makes_screen != @had_no_screens
 
-  // Each change to the text has all of it read again, so the files are added in one go.
+  // With this, a keystroke reads only the SVG that it changes.
+  task keep_readings {
+    restart on @sources
+
+    @known = @readings
+  }
+
+  // Each change to the text has all of it searched again, so the files are added in one go.
   action read_files(files: List<File>) {
     queue if running
 
