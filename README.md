@@ -44,7 +44,7 @@ Your work is saved in the browser, and can be downloaded as one file. A browser 
 
 In both dialogs, applying is one change for Undo, and the preview follows other tabs. If another tab's change arrives just as you apply, nothing is applied until you've seen the new preview.
 
-An icon's editor downloads the saved drawing, and not the draft. The file is its text rewritten as XML that a browser opens, without scripts or an editor's own markup. Dropped back in, it's Unchanged, unless the browser had to alter the file's name or the rewriting took it over 20 KB.
+An icon's editor downloads the saved drawing, and not the draft. The file is its text rewritten as XML that a browser opens, with scripts and an editor's own markup made inert. Dropped back in, it's Unchanged, unless the browser had to alter the file's name or the rewriting took it over 20 KB.
 
 ## The rules
 

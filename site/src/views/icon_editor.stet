@@ -1,7 +1,9 @@
-// The dialog in which an icon is revised, renamed, locked or removed.
+// The dialog in which an icon is revised, renamed, locked, downloaded or removed.
+import browser
 import widgets/toasts
 import ../art/pasted
 import ../art/svg
+import ../art/svg_file
 import ../rules/edits { IconEdit, is_same_set, save_icon }
 import ../rules/pairs { IconId }
 import ../state/findings
@@ -79,6 +81,11 @@ pub view IconEditor(id: IconId, on.close) {
     workspace.change(set => set.remove_icon(id))
   }
 
+  fn download() {
+    contents = svg_file.as_file(@icon.source())
+    Files.download(File([contents], "{@icon.name}.svg", type: "image/svg+xml"))
+  }
+
   <DraftDialog
     class="roomy editor"
     aria-label="Edit {@icon.name}"
@@ -126,6 +133,7 @@ pub view IconEditor(id: IconId, on.close) {
         <button type="button" class="ghost danger apart" disabled={@is_gone} on.click={remove()}>
           "Remove icon"
         </button>
+        <button type="button" class="ghost" on.click={download()}>"Download saved SVG"</button>
         <button type="button" on.click={on.close()}>"Cancel"</button>
         <button class="primary" disabled={@problem is not none}>"Save"</button>
       </footer>

@@ -1,6 +1,9 @@
 import json
 import test_tabs { BrowserTab, css, open_tab }
-import ../steps { block, blocks, go_to, judge, open_with, pixels_in, queued, saved_set, to_redraw }
+import ../steps {
+  block, blocks, drop_svgs, go_to, groups, judge, open_with, pixels_in, player, queued, saved_set,
+  to_redraw,
+}
 
 with test_tabs
 
@@ -199,4 +202,19 @@ test "an icon is shown and measured however deeply its groups are nested" {
   } else {
     expect tab.count(css("dialog figure:first-child path")) == 3
   }
+}
+
+test "the saved drawing is downloaded under the saved name, and is unchanged when it's dropped" {
+  tab = open_with(player())
+  open_editor(tab, "stop")
+  tab.type("Name", "halt")
+  tab.click("Tilted")
+  tab.click("Download saved SVG")
+  [file] = tab.downloads() else panic("there should be one file")
+  expect file.name == "stop.svg" and saved_set(tab) == player()
+  expect file.text()
+    == `<svg xmlns="http://www.w3.org/2000/svg" viewBox="0 0 24 24"><path d="M5 5h14v14H5z"/></svg>`
+  tab.click("Cancel")
+  drop_svgs(tab, [(file.name[..], file.text())])
+  expect groups(tab) == ["1 unchanged"]
 }
