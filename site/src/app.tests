@@ -133,6 +133,7 @@ test "the keyboard goes all the way round each dialog, and changes nothing on th
     ("Icons", Text("Add or update icons")),
     ("Icons", css(".tile .name", text: "wide")),
     ("Screens", Text("Edit Toolbar")),
+    ("Screens", Text("Paste screens")),
     ("Screens", Text("New set")),
   )
   tab = open_with(blocks())

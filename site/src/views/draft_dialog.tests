@@ -33,6 +33,7 @@ type Field =
   | screen_size
   | screen_icons
   | new_screen_name
+  | pasted_rows
 
 fn Field.open_dialog(self, tab: BrowserTab) {
   match self {
@@ -41,6 +42,10 @@ fn Field.open_dialog(self, tab: BrowserTab) {
     :screen_name | :screen_size | :screen_icons | :new_screen_name => {
       go_to(tab, "Screens")
       tab.click(if self == :new_screen_name { "Add a screen" } else { "Edit Toolbar" })
+    }
+    :pasted_rows => {
+      go_to(tab, "Screens")
+      tab.click("Paste screens")
     }
   }
 }
@@ -59,6 +64,7 @@ fn Field.change(self, tab: BrowserTab, is_back: Bool = false) {
     :screen_icons if is_back => tab.click(css(".chip-remove[aria-label*=twin]"))
     :screen_icons => tab.click("Add every icon")
     :new_screen_name => tab.type("Name", if is_back { "" } else { "Menu" })
+    :pasted_rows => tab.type("Rows", if is_back { "" } else { "Menu, 8" })
   }
 }
 

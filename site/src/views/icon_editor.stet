@@ -10,7 +10,7 @@ import ../state/findings
 import ../state/workspace
 import ./draft_dialog { DraftDialog }
 import ./revision { Neighbors, Preview, StartingPoints }
-import ./svg_field { SvgField }
+import ./code_fields { SvgField }
 
 pub view IconEditor(id: IconId, on.close) {
   var opened_set = workspace.set

@@ -15,7 +15,7 @@ import ../state/findings
 import ../state/workspace
 import ./batch_preview { BatchPreview }
 import ./draft_dialog { DraftDialog, StaleNotice }
-import ./svg_field { SvgField }
+import ./code_fields { SvgField }
 
 const example =
   "save\n<svg viewBox=\"0 0 24 24\">…</svg>\n\nopen\n<svg viewBox=\"0 0 24 24\">…</svg>"

@@ -5,11 +5,13 @@ import ../rules/pairs { Pair, Screen, pairs_on }
 import ../state/findings
 import ../state/workspace { name_of, names_of }
 import ./pictures { IconPicture, Pixels }
+import ./rows_dialog { RowsDialog }
 import ./screen_editor { ScreenEditor }
 import ./status { Status, status_of }
 
 pub view ScreensTab() {
   var is_adding = false
+  var is_pasting = false
   var edited: ScreenId? = none
 
   <header class="heading">
@@ -17,6 +19,9 @@ pub view ScreensTab() {
       <h2>{workspace.set.screens.size.with_noun("screen", "screens")}</h2>
       <p>"Icons are compared only if they share a screen, and at that screen’s size."</p>
     </hgroup>
+    <button on.click={@is_pasting = true}>
+      <Icon name={icons.clipboard_paste}/>"Paste screens"
+    </button>
     <button class="primary" on.click={@is_adding = true}>
       <Icon name={icons.plus}/>"Add a screen"
     </button>
@@ -27,6 +32,7 @@ pub view ScreensTab() {
   <div class="screens" tabindex="-1">
     for id, screen in workspace.set.screens { <ScreenCard screen={screen} on.open={@edited = id}/> }
   </div>
+  if @is_pasting { <RowsDialog on.close={@is_pasting = false}/> }
   if @is_adding {
     <ScreenEditor id={none} on.close={@is_adding = false}/>
   }
