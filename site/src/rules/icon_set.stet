@@ -196,6 +196,12 @@ pub spec fn IconSet.keeps_icons_but(self, id: IconId, before: IconSet) -> Bool {
 }
 
 pub fn IconSet.icon_named(self, name: Str) -> IconId? {
+  claim if result is some(id) {
+    @icons.get(id)?.name == name
+  } else {
+    every _, icon in @icons { icon.name != name }
+  }
+
   @icons.keys().first_where(id => @icons[id].name == name)
 }
 
@@ -312,6 +318,7 @@ pub spec fn IconSet.keeps_screens_but(self, id: ScreenId, before: IconSet) -> Bo
 
 pub fn IconSet.add_screen(edit self, screen: Screen) -> ignorable ScreenId {
   claim not (old @screens).has(result) and @holds_screen(result, screen)
+  claim if screen.icons.all(id => @icons.has(id)) { @screens.get(result) == screen }
   claim @keeps_screens_but(result, old self)
   claim identical(@icons, old @icons) and identical(@verdicts, old @verdicts)
 
@@ -322,6 +329,10 @@ pub fn IconSet.add_screen(edit self, screen: Screen) -> ignorable ScreenId {
 
 pub fn IconSet.replace_screen(edit self, id: ScreenId, screen: Screen) {
   claim if (old @screens).has(id) { @holds_screen(id, screen) } else { identical(self, old self) }
+  claim if @screens.has(id) and screen.icons.all(icon => @icons.has(icon)) {
+    @screens[id] == screen
+  }
+
   claim @keeps_screens_but(id, old self)
   claim identical(@icons, old @icons) and identical(@verdicts, old @verdicts)
 
