@@ -55,16 +55,13 @@ pub view PasteDialog(on.close) {
   action read_files(files: List<File>) {
     queue if running
 
+    for file in files { _ = @refused_files.swap_remove(label_of(file)) }
     var contents = ""
     for file in files {
-      name = Files.name(file)
-      label = name.strip_suffix(".svg") else name
-      contents += await labeled_contents(file, label) catch e {
-        @refused_files[label] = e.reason
+      contents += await labeled_contents(file) catch e {
+        @refused_files[label_of(file)] = e.reason
         continue
       }
-
-      _ = @refused_files.swap_remove(label)
     }
 
     @text += contents
@@ -143,12 +140,17 @@ view ScreenChoices(edit chosen: Set<ScreenId>, edit makes_screen: Bool) {
   </fieldset>
 }
 
+fn label_of(file: File) -> Text {
+  name = Files.name(file)
+  name.strip_suffix(".svg") else name
+}
+
 // It fails if the file can't go into the text. One that's cut short would swallow those after it.
-fn labeled_contents(file: File, label: Str) -> Text {
+fn labeled_contents(file: File) -> Text {
   name = Files.name(file)
   if Files.size(file) <= svg.max_source_bytes and await Files.read_text(file) is some(text) {
     if svg.is_cut_short(html.tokens(text)) { fail Unreadable { reason: "{name} is cut short." } }
-    labeled = pasted.labeled(label, text)
+    labeled = pasted.labeled(label_of(file), text)
     if not labeled.is_empty() { return labeled }
   }
 

@@ -138,3 +138,11 @@ test "a folder of six hundred files can be dropped at once" {
   tab.drop_files(css(".drop-zone"), names.map(name => name[..]))
   expect becomes_true(60s, () => tab.is_visible("600 new"))
 }
+
+test "two files of one name in one drop are both refused, whichever can't be read" {
+  set_time_limit(120s)
+  tab = open_with(blocks())
+  (first, second) = each((block(9.0), Text("<svg>")), (Text("<svg>"), block(9.0)))
+  drop_svgs(tab, [("wide", first), ("wide.svg", second)])
+  expect groups(tab) == ["2 refused"]
+}
