@@ -60,12 +60,16 @@ These are proved for every set, in site/src/rules and site/src/art/frames.stet.
 - **Saving an icon or a screen applies what was changed,** and leaves the rest as it finds it. If a lock refuses the drawing, nothing is saved.
 - **Icons that you found confusable are never passed over.** While they hold that verdict at one size, on their present drawings or earlier ones, they're queued at every size where they share a screen and have no verdict.
 - **The queue has exactly the pairs that lack a verdict** and reach the likeness threshold, were judged before a revision, or hold a confusable verdict at another size. Each is there once. The last two kinds go first, together, and otherwise the closest do.
+- **Each SVG in a batch goes in the first group that fits,** given whether it can be read and which drawings have the same shapes. A new icon keeps the name that its file or line gives it.
+- **An update adds just the new icons, and changes only the drawings that are ticked.** It leaves alone every lock, every locked icon, and the verdicts between icons that it doesn't revise. It changes no existing screen that wasn't chosen, and with no new icons it changes or makes none.
+- **Pasted rows change nothing while one is bad.** A row is bad for just the reasons above, and any other stands for a screen with its name, its size and its icons in order. Applying adds or replaces those screens, and leaves alone every other screen, icon and verdict.
 
 The proofs stop in these places:
 
 - They're about single changes to a set, and not about replacing it.
 - They don't cover what the page passes to a rule, or what it draws of the answer. That includes the likeness that the queue is given for each pair.
 - A drawing is its SVG text. Turning that into the right pixels, in a flash or anywhere else, is only tested.
+- Whether two SVGs draw the same shapes is only tested, and so is finding the names in a batch, and splitting a row into its name, its size and its icons' names.
 - They say nothing of a call that panics or never ends.
 
 The compiler checks that no control gives a verdict except through the review, and that the page opens no AlertDialog except through the one that asks before a draft is discarded.
@@ -78,6 +82,9 @@ These are only tested:
 - that the page draws those lists and says why a pair is asked about, and that each control asks for the right change, including which screens a pasted icon goes on
 - that the redraw list is the shortest possible, against brute force on sets of eight icons. On a very tangled set the search stops early, and the list may be longer than the shortest
 - reading SVG, rendering it, and measuring likeness at each pair's size
+- that a drawing which would look different at any size isn't taken for unchanged. Looks are the page's own silhouettes, so two that differ only in a gradient are the same
+- that applying a batch or rows does what the preview showed, and that doing it again changes nothing. That includes the count of pairs that go back, the numbering of unnamed icons, and putting new icons on their screens
+- that a downloaded drawing comes back the same. That a browser opens it was only checked by hand
 - saving, undo, files, and two tabs at once, including that a dialog notices when another tab has replaced the set
 - that the page asks before a draft or an unsaved set is lost, and at no other time. A phone's browser may not ask at a reload
 - that the keyboard can go all the way round each dialog
@@ -93,7 +100,7 @@ Likeness is the share of two icons' ink that doesn't noticeably differ, under wh
 - Undo, Redo, *New set* and opening a file replace the whole set, locks and verdicts included.
 - An icon can be unlocked, revised and locked again in one visit to its editor. If another tab locks it meanwhile, a new drawing isn't saved until you unlock it.
 - Two tabs that edit one icon or screen keep each other's changes. A field that you haven't changed follows the other tab, and if both change one field, the later Save wins.
-- When a dialog's draft differs from what's saved, Escape and leaving the page both ask before it's discarded. Its own buttons never ask. Escape in an SVG field only frees Tab.
+- When a dialog's draft differs from what's saved, Escape and leaving the page both ask before it's discarded. Its own buttons never ask. Escape in a field of SVG or rows only frees Tab.
 - If another tab removes what you're editing, or replaces the set, the dialog keeps your draft but can't save it.
 - A flash starts over if its tab is hidden before it ends.
 - A confusable pair is on the redraw list only while its icons share a screen at that size. At any other size it's marked *To recheck* until it's judged there, and the stage gives the sizes where it was confused. A redraw doesn't end that, but changing the verdict on the drawings that were confused does.
@@ -108,4 +115,4 @@ Likeness is the share of two icons' ink that doesn't noticeably differ, under wh
 
 In site/src, rules/ has the proved rules, and art/ reads, renders and compares drawings. Neither has vars or views. state/ holds the set and what's derived from it, and views/ draws them.
 
-The page uses Stet's look, icons, tabs, dialogs, toasts, tooltips, shortcuts, MultiSelect, uploads, data_table, code_view and undo. It leaves out menus, since its few commands fit as buttons; sortable, since the order of a screen's icons changes no result; zoomable, since *Look closer* already shows every pixel; and diff_view, since revisions are compared as pictures. Nothing in it is nested or resizable, so it has no tree_view or panes.
+The page uses Stet's look, icons, tabs, dialogs, toasts, tooltips, shortcuts, MultiSelect, uploads, data_table, code_view and undo. It leaves out menus, since its few commands fit as buttons; sortable, since the order of a screen's icons changes no result; zoomable, since *Look closer* already shows every pixel; and diff_view, since revisions are compared as pictures. The previews of a batch and of rows are short lists with no columns, so they aren't data_tables. Nothing in it is nested or resizable, so it has no tree_view or panes.
