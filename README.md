@@ -14,10 +14,19 @@ It runs in the browser with no server, and is written in Stet, whose pages are e
 1. **Icons.** Try the generated set, or choose *New set* and paste or drop your own SVGs. Drop the next export too, and *Add or update icons* shows what has changed.
 2. **Screens.** Say which icons appear together, and at what size, one at a time or by pasting rows from a spreadsheet. Arcs join the ones that look alike.
 3. **Review.** Each close pair flashes at its true size: small, then blurred, then dimmed, while the queue's pictures are hidden. Press D for distinct, C for confusable, or F to see it again.
-4. **Redraw.** Revise the icons on the list, or lock one that mustn't change. The editor scores a draft against its neighbors as you type, and offers sketches to start from. Saving requeues that icon's pairs.
+4. **Redraw.** Revise the icons on the list, spare one that you'd rather keep, or lock one that mustn't change. The editor scores a draft against its neighbors as you type, and offers sketches to start from. Saving requeues that icon's pairs.
 5. **Pairs** lists every pair, so you can change a verdict or judge one that the queue left out.
 
 Your work is saved in the browser, and can be downloaded as one file. A browser that crashes may lose the last minute of it. While a change couldn't be saved, the browser asks before you leave, until a save works or you download the set as it stands. Undo takes back the last 100 changes, until you reload or another tab changes the set.
+
+## Sparing an icon
+
+*Spare* takes an icon off the redraw list, and the icons that it's confused with go on instead. The Redraw tab names every spared icon, each with *Stop sparing*, and its tile says "spared".
+
+- Sparing is a preference, and not a lock. A spared icon can be revised, and stays spared until you stop sparing it or remove it. A new icon is never spared, and nor is one in a set from before there was sparing.
+- Sparing or stopping is one change for Undo, and is saved with the set. It changes no drawing, lock, screen or verdict, and leaves the queue as it was.
+- **A spared icon is still listed if a confusable pair would otherwise have no icon on the list,** which happens when its partner is locked, or is spared too. The ticket doesn't cover this, and the brief excuses a pair only if both are locked. The icon stays spared, its card says why it's there in place of offering *Spare*, and its tile says both "spared" and "to redraw".
+- The list has as few spared icons as it can, and is then as short as it can be. So of two spared icons that are confused, the one that makes the shorter list goes on, whichever was spared first.
 
 ## Bringing in the next round
 
