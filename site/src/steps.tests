@@ -56,6 +56,21 @@ pub fn player() -> IconSet {
   set
 }
 
+// Eight icons share a screen, and every pair is judged. "search" and "key" are each confusable with
+// "zoom-in", "zoom-out" and "pin", and "info" is with "alert" and "clock".
+pub fn finder() -> IconSet {
+  var set = IconSet()
+  names = ["search", "key", "zoom-in", "zoom-out", "pin", "info", "alert", "clock"]
+  icons = List.filled_by(names.size, at => set.add_icon(names[at], block(F64(at * 2 + 4))))
+  set.add_screen(Screen { name: "Finder", size: 16, icons })
+  for it in set.pairs().keys() {
+    is_confusable = (it.first <= 1 and 2 <= it.second <= 4) or it.first == 5
+    give(edit set, it, if is_confusable { :confusable } else { :distinct })
+  }
+
+  set
+}
+
 // Opens the dialog, and drops files that have these names and contents.
 pub fn drop_svgs(tab: BrowserTab, files: [(Str, Text)]) {
   go_to(tab, "Icons")
@@ -73,6 +88,13 @@ pub fn open_with(set: IconSet) -> BrowserTab {
   tab.store(:local, "icon-set", json.encode(set))
   tab.visit("/")
   tab
+}
+
+pub fn open_set_file(tab: BrowserTab, contents: [u8]) {
+  tab.add_file("team.json", "application/json", contents)
+  tab.click("New set")
+  tab.type(css("[type=file]"), "team.json")
+  wait(100ms)
 }
 
 pub fn saved_set(tab: BrowserTab) -> IconSet {

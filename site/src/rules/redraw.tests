@@ -31,11 +31,27 @@ test "the busiest icon is left out when the list is shorter without it" {
   expect redraw_list(confusing(spokes.list() + rim.list())).icons.sorted() == [1, 2, 3]
 }
 
+fn tangle() -> List<Pair> {
+  toolbar_of(70).pairs().keys().filter(it => (it.first * 7 + it.second * it.second) % 11 < 2)
+}
+
 test "a tangle that's too large to search in full still gets a list" {
-  tangle =
-    toolbar_of(70).pairs().keys().filter(it => (it.first * 7 + it.second * it.second) % 11 < 2)
-  icons = redraw_list(confusing(tangle, icon_count: 70)).icons
-  expect cover.uncovered(tangle, icons).is_empty() and icons.size < 70
+  icons = redraw_list(confusing(tangle(), icon_count: 70)).icons
+  expect cover.uncovered(tangle(), icons).is_empty() and icons.size < 70
+}
+
+// Other lists would be as good, but these are the ones that people's saved sets have had.
+test "a set with nothing spared has the list that it had before sparing" {
+  path = [pair(0, 1), pair(1, 2), pair(2, 3)].list()
+  expect redraw_list(confusing([pair(0, 1)])).icons == [1]
+  expect redraw_list(confusing(path)).icons == [1, 3]
+  expect redraw_list(confusing([pair(0, 1), pair(1, 2), pair(0, 2)])).icons == [0, 2]
+  expect redraw_list(confusing(path + [pair(3, 4), pair(4, 5), pair(0, 5)])).icons == [0, 2, 4]
+  expect redraw_list(confusing(path + [pair(3, 4), pair(0, 4)], locked: [2])).icons == [1, 3, 4]
+  expect redraw_list(confusing(tangle(), icon_count: 70)).icons == [
+    1, 12, 23, 9, 34, 20, 0, 45, 11, 31, 22, 56, 33, 42, 44, 67, 53, 55, 68, 3, 14, 25, 36, 47, 58,
+    63, 69, 4, 15, 26, 37, 48, 62, 52, 41, 30, 6, 17, 28, 39, 50, 19, 8,
+  ]
 }
 
 type OneOfEight = Int where 0 <= it < 8

@@ -1,16 +1,11 @@
 import json
-import test_tabs { BrowserTab, css, open_tab, wait }
+import test_tabs { css, open_tab }
 import ../rules/helpers { give, pair }
-import ../steps { block, blocks, judge, open_with, queued, saved_set, to_redraw }
+import ../steps {
+  block, blocks, finder, judge, open_set_file, open_with, queued, saved_set, to_redraw,
+}
 
 with test_tabs
-
-fn open_set_file(tab: BrowserTab, contents: [u8]) {
-  tab.add_file("team.json", "application/json", contents)
-  tab.click("New set")
-  tab.type(css("[type=file]"), "team.json")
-  wait(100ms)
-}
 
 test "a new set replaces the old one, until it's undone" {
   tab = open_with(blocks())
@@ -64,4 +59,20 @@ test "a download still opens if one of its icons is no longer accepted, and that
   open_set_file(colleague, tab.downloads()[0].body)
   expect colleague.is_visible("5 icons") and saved_set(colleague) == set
   expect colleague.texts(css(".tile:has(.danger) .name")) == ["wide", "can’t be drawn"]
+}
+
+// The page wrote this from `finder()`, before icons could be spared.
+const set_before_sparing: [u8] = embed "set_before_sparing.json"
+
+test "a set from before sparing opens with its list, from a file or from the browser" {
+  set_time_limit(120s)
+  tab = open_with(blocks())
+  if each(true, false) {
+    open_set_file(tab, set_before_sparing)
+  } else {
+    tab.store(:local, "icon-set", set_before_sparing.utf8_lossy())
+    tab.reload()
+  }
+
+  expect saved_set(tab) == finder() and to_redraw(tab) == ["search", "key", "info"]
 }
