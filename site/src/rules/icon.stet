@@ -3,7 +3,13 @@ import json { Json }
 
 // A drawing is its SVG source. `versions` only ever grows, so a position in it names one drawing
 // for good, and `current` is the position of the one in use.
-pub data Icon { name: Text, versions: List<Text>, current: Size = 0, is_locked: Bool = false }
+pub data Icon {
+  name: Text,
+  versions: List<Text>,
+  current: Size = 0,
+  is_locked: Bool = false,
+  is_spared: Bool = false,
+}
   where current < versions.size
 
 pub Icon is Json

@@ -270,6 +270,17 @@ pub fn IconSet.is_locked(self, id: IconId) -> Bool {
   @icons.get(id)?.is_locked == true
 }
 
+// Sparing only steers the redraw list, so unlike a lock it refuses nothing.
+pub fn IconSet.set_spared(edit self, id: IconId, is_spared: Bool) {
+  if edit @icons.get(id) is some(changed) { changed.is_spared = is_spared }
+}
+
+pub fn IconSet.is_spared(self, id: IconId) -> Bool {
+  claim result == (@icons.has(id) and @icons[id].is_spared)
+
+  @icons.get(id)?.is_spared == true
+}
+
 pub fn IconSet.remove_icon(edit self, id: IconId) {
   claim every pair: Pair {
     if pair.has(id) { not @was_ever_judged(pair) } else { @keeps_verdicts_on(pair, old self) }

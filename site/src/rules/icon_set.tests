@@ -44,6 +44,17 @@ test "a locked icon keeps its drawing until it's unlocked" {
   expect set.revise(0, "bolder") and set.icons[0].source() == "bolder"
 }
 
+test "a spared icon can be revised, and stays spared until that's stopped" {
+  var set = toolbar_of(2)
+  set.set_spared(0, true)
+  expect set.revise(0, "bolder")
+  set.rename(0, "bold")
+  for is_locked in [true, false] { set.set_locked(0, is_locked) }
+  expect set.is_spared(0) and not set.is_spared(1)
+  set.set_spared(0, false)
+  expect not set.is_spared(0)
+}
+
 test "a removed icon leaves its screens" {
   var set = toolbar_of(3)
   set.remove_icon(1)

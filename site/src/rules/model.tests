@@ -22,6 +22,7 @@ type Step =
   | revise(Pick, Shape)
   | rename(Pick, Shape)
   | set_locked(Pick, Bool)
+  | set_spared(Pick, Bool)
   | remove_icon(Pick)
   | add_screen(Scale, List<Pick>)
   | replace_screen(Pick, Scale, List<Pick>)
@@ -29,7 +30,7 @@ type Step =
   | judge(Pick, Verdict)
   | reload
 
-data PlainIcon { name: Text, source: Text, is_locked: Bool = false }
+data PlainIcon { name: Text, source: Text, is_locked: Bool = false, is_spared: Bool = false }
 data Answer { pair: Pair, sources: (Text, Text), verdict: Verdict }
 
 // It has no versions. Each answer is written down with the drawings themselves.
@@ -100,6 +101,10 @@ fn take_step(edit set: IconSet, edit model: Model, step: Step) {
       set.set_locked(id, is_locked)
       model.icons[id].is_locked = is_locked
     }
+    :set_spared(pick, is_spared) => if one_of(model.icons.keys(), pick) is some(id) {
+      set.set_spared(id, is_spared)
+      model.icons[id].is_spared = is_spared
+    }
     :remove_icon(pick) => if one_of(model.icons.keys(), pick) is some(id) {
       set.remove_icon(id)
       _ = model.icons.swap_remove(id)
@@ -136,8 +141,12 @@ fn likeness(of: Pair) -> Percent {
 fn expect_agreement(set: IconSet, model: Model) {
   expect set.icons.size == model.icons.size and set.pairs() == Set.of(model.pairs())
   for id, icon in set.icons {
-    expect model.icons[id]
-      == PlainIcon { name: icon.name, source: icon.source(), is_locked: icon.is_locked }
+    expect model.icons[id] == PlainIcon {
+      name: icon.name,
+      source: icon.source(),
+      is_locked: icon.is_locked,
+      is_spared: icon.is_spared,
+    }
   }
 
   (queue, list) = (queue_for(set, 90, likeness), redraw_list(set))
@@ -154,10 +163,11 @@ fn expect_agreement(set: IconSet, model: Model) {
   }
 }
 
-// Three icons on a screen, with verdicts and a lock for the steps to disturb.
+// Three icons on a screen, with verdicts, a lock and a spared icon for the steps to disturb.
 const opening: List<Step> = [
   :add_icon(:dot), :add_icon(:dot), :add_icon(:ring), :add_screen(:small, [0, 1, 2]),
   :judge(0, :confusable), :judge(1, :distinct), :judge(2, :confusable), :set_locked(2, true),
+  :set_spared(0, true),
 ]
 
 test "any run of changes agrees with a plain model" (steps: List<Step>) {
