@@ -161,6 +161,13 @@ fn expect_agreement(set: IconSet, model: Model) {
     expect list.stuck.has(it) == (is_confusable and free.is_empty())
     expect not is_confusable or free.is_empty() or free.any(id => list.icons.has(id))
   }
+
+  // A spared icon is listed only if one that it's confused with is locked, or spared too.
+  confusable = model.pairs().filter(it => model.verdict(it) == some(:confusable))
+  for id in list.icons.filter(listed => model.icons[listed].is_spared) {
+    partners = confusable.filter(it => it.has(id)).map(it => model.icons[it.partner_of(id)])
+    expect partners.any(partner => partner.is_locked or partner.is_spared)
+  }
 }
 
 // Three icons on a screen, with verdicts, a lock and a spared icon for the steps to disturb.

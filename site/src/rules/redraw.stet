@@ -17,6 +17,10 @@ pub fn confusable_pairs(set: IconSet) -> List<Pair> {
   set.pairs().keys().filter(pair => set.verdict(pair) == some(:confusable))
 }
 
+pub fn spared_icons(set: IconSet) -> List<IconId> {
+  set.icons.keys().filter(icon => set.is_spared(icon))
+}
+
 pub fn redraw_list(set: IconSet) -> RedrawList {
   spec confusable = confusable_pairs(set)
   claim every pair in confusable {
@@ -40,7 +44,9 @@ pub fn redraw_list(set: IconSet) -> RedrawList {
   claim result.icons.all_distinct(icon => icon) and result.stuck.all_distinct(pair => pair)
 
   pairs = confusable_pairs(set)
-  chosen = without_spares(completed(propose(set, pairs), set, pairs), pairs)
+  proposal = propose(set, pairs)
+  start = given_up(proposal, set, pairs).keys() + proposal.filter(icon => not set.is_spared(icon))
+  chosen = without_needless(completed(start, set, pairs), pairs)
   RedrawList {
     icons: busiest_first(chosen, pairs),
     stuck: pairs.filter(pair => is_stuck(set, pair)),
@@ -50,6 +56,8 @@ pub fn redraw_list(set: IconSet) -> RedrawList {
 fn is_stuck(set: IconSet, pair: Pair) -> Bool {
   set.is_locked(pair.first) and set.is_locked(pair.second)
 }
+
+fn is_kept(set: IconSet, icon: IconId) -> Bool { set.is_locked(icon) or set.is_spared(icon) }
 
 fn covers(chosen: Set<IconId>, pair: Pair) -> Bool {
   chosen.has(pair.first) or chosen.has(pair.second)
@@ -68,10 +76,17 @@ fn propose(set: IconSet, pairs: [Pair]) -> List<IconId> {
     if set.is_locked(pair.second) { forced.push(pair.first) }
   }
 
-  forced + cover.smallest_cover(cover.uncovered(fixable, forced))
+  forced + cover.smallest_cover(cover.uncovered(fixable, forced), Set.of(spared_icons(set)))
 }
 
-// Turns any proposal into a cover that has no locked icon.
+// The spared icons that are listed all the same. Only two locks excuse a pair, so one whose icons
+// are each locked or spared still needs one of them redrawn.
+fn given_up(proposal: [IconId], set: IconSet, pairs: [Pair]) -> Set<IconId> {
+  clashes = pairs.filter(pair => is_kept(set, pair.first) and is_kept(set, pair.second))
+  without_needless(completed(proposal.filter(icon => set.is_spared(icon)), set, clashes), clashes)
+}
+
+// Turns any proposal into a cover that has no locked icon. It adds a spared one only if it must.
 fn completed(proposal: [IconId], set: IconSet, pairs: [Pair]) -> Set<IconId> {
   claim every pair in pairs { covers(result, pair) or is_stuck(set, pair) }
   claim every icon in result { not set.is_locked(icon) }
@@ -79,13 +94,14 @@ fn completed(proposal: [IconId], set: IconSet, pairs: [Pair]) -> Set<IconId> {
   var chosen = Set.of(proposal.filter(icon => not set.is_locked(icon)))
   for pair in pairs {
     if covers(chosen, pair) or is_stuck(set, pair) { continue }
-    chosen.add(if set.is_locked(pair.first) { pair.second } else { pair.first })
+    keeps_first = is_kept(set, pair.first) and not set.is_locked(pair.second)
+    chosen.add(if keeps_first { pair.second } else { pair.first })
   }
 
   chosen
 }
 
-fn without_spares(chosen: Set<IconId>, pairs: [Pair]) -> Set<IconId> {
+fn without_needless(chosen: Set<IconId>, pairs: [Pair]) -> Set<IconId> {
   claim every pair in pairs { covers(result, pair) == covers(chosen, pair) }
   claim every icon in result { chosen.has(icon) and is_needed(icon, result, pairs) }
 

@@ -1,10 +1,16 @@
 import ./helpers { give, pair, toolbar_of }
 import ./pairs { Screen }
 
-fn confusing(pairs: [Pair], locked: [IconId] = [], icon_count: Size = 8) -> IconSet {
+fn confusing(
+  pairs: [Pair],
+  locked: [IconId] = [],
+  spared: [IconId] = [],
+  icon_count: Size = 8,
+) -> IconSet {
   var set = toolbar_of(icon_count)
   for confused in pairs { give(edit set, confused, :confusable) }
   for icon in locked { set.set_locked(icon, true) }
+  for icon in spared { set.set_spared(icon, true) }
   set
 }
 
@@ -54,6 +60,41 @@ test "a set with nothing spared has the list that it had before sparing" {
   ]
 }
 
+test "a spared icon's partners are redrawn, however many they are" {
+  star = [pair(0, 2), pair(1, 2), pair(2, 3)]
+  expect redraw_list(confusing(star, spared: [2])) == RedrawList { icons: [0, 1, 3], stuck: [] }
+}
+
+test "a spared icon is listed if its partner is locked, and its other partners then aren't" {
+  set = confusing([pair(0, 2), pair(1, 2), pair(2, 3)], locked: [3], spared: [2])
+  expect redraw_list(set) == RedrawList { icons: [2], stuck: [] }
+}
+
+test "an icon that's locked as well as spared is never listed" {
+  set = confusing([pair(0, 1), pair(0, 2)], locked: [0, 2], spared: [0, 1])
+  expect redraw_list(set) == RedrawList { icons: [1], stuck: [pair(0, 2)] }
+}
+
+test "of two spared icons that are confused, the one that makes the shorter list goes on" {
+  busier = each(0, 1)
+  set = confusing([pair(0, 1), pair(busier, 2)], spared: [0, 1])
+  expect redraw_list(set) == RedrawList { icons: [busier], stuck: [] }
+}
+
+test "one spared icon is listed in place of two, though the list is longer for it" {
+  set = confusing([pair(0, 1), pair(1, 2), pair(0, 3), pair(2, 4)], spared: [0, 1, 2])
+  expect redraw_list(set).icons.sorted() == [1, 3, 4]
+}
+
+test "sparing is followed in a tangle that's too large to search in full" {
+  spared = [1, 12, 20, 23]
+  icons = redraw_list(confusing(tangle(), spared: spared, icon_count: 70)).icons
+  expect cover.uncovered(tangle(), icons).is_empty()
+  among_spared = tangle().filter(it => spared.has(it.first) and spared.has(it.second))
+  expect among_spared == [pair(1, 20), pair(12, 20)]
+  expect icons.filter(icon => spared.has(icon)) == [20]
+}
+
 type OneOfEight = Int where 0 <= it < 8
 
 test "no list of eight icons is shorter" (ends: List<(OneOfEight, OneOfEight)>, lock: OneOfEight?) {
@@ -68,4 +109,29 @@ test "no list of eight icons is shorter" (ends: List<(OneOfEight, OneOfEight)>, 
   }
 
   expect redraw_list(set).icons.size == shortest
+}
+
+type Wish = free | spared | locked | both
+
+test "no list of eight icons has fewer spared ones, or as few and is shorter" (
+  ends: List<(OneOfEight, OneOfEight)>,
+  wishes: List<(OneOfEight, Wish)>,
+) {
+  pairs = ends.filter(((a, b)) => a != b).map(((a, b)) => pair(min(a, b), max(a, b)))
+  wish_for = Map.of_pairs(wishes)
+  spared = wish_for.keys().filter(icon => wish_for[icon] is :spared | :both).map(icon => Int(icon))
+  locked = wish_for.keys().filter(icon => wish_for[icon] is :locked | :both).map(icon => Int(icon))
+  set = confusing(pairs, locked: locked, spared: spared)
+  fixable = pairs.filter(it => not locked.has(it.first) or not locked.has(it.second))
+  var best = (8, 8)
+  for bits in 0..256 {
+    icons = set.icons.keys().filter(icon => (bits >> icon) & 1 == 1 and not locked.has(icon))
+    if fixable.all(it => icons.has(it.first) or icons.has(it.second)) {
+      score = (Int(icons.count(icon => spared.has(icon))), Int(icons.size))
+      if score < best { best = score }
+    }
+  }
+
+  listed = redraw_list(set).icons
+  expect listed.count(icon => spared.has(icon)) == best.0 and listed.size == best.1
 }
