@@ -84,6 +84,7 @@ test "every tab fits a phone" {
   tab = open_tab("/")
   tab.resize(360, 740)
   judge(tab, ["confusable", "confusable"])
+  tab.click("Spare {to_redraw(tab)[0]}")
   for section in ["Icons", "Screens", "Review", "Redraw", "Pairs"] {
     go_to(tab, section)
     expect not tab.overflows_horizontally(css("html"))

@@ -129,6 +129,16 @@ pub fn to_redraw(tab: BrowserTab) -> List<Text> {
   tab.texts(css(".redraws h3"))
 }
 
+pub fn spared(tab: BrowserTab) -> List<Text> {
+  go_to(tab, "Redraw")
+  tab.texts(css(".spared-icons li p"))
+}
+
+pub fn open_editor(tab: BrowserTab, name: Str) {
+  go_to(tab, "Icons")
+  tab.click(css(".tile .name", text: name))
+}
+
 // Counts the pixels of a bitmap that has just one shade.
 pub fn pixels_in(tab: BrowserTab, selector: Str) -> Int {
   (tab.attribute(css("{selector} path"), "d") else "").bytes.count(byte => byte == 'M')

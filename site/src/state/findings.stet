@@ -6,7 +6,7 @@ import ../art/likeness { Looks }
 import ../art/svg
 import ../rules/pairs { IconId, Pair, PixelSize, Screen, pairs_on }
 import ../rules/queue { Percent, confused_icons, queue_for }
-import ../rules/redraw { confusable_pairs, redraw_list }
+import ../rules/redraw { confusable_pairs, redraw_list, spared_icons }
 import ./workspace
 
 const usual_threshold: Percent = 90
@@ -25,6 +25,7 @@ pub live closest_first = @scores.keys().sorted_by(pair => -@scores[pair])
 pub live queue = queue_by(@scores)
 pub live confusable = confusable_pairs(workspace.set)
 pub live to_redraw = redraw_list(workspace.set)
+pub live spared = spared_icons(workspace.set)
 pub live judged = @scores.keys().filter(pair => workspace.set.verdict(pair) is not none)
 pub live judged_count = @judged.size
 live queued = Set.of(@queue)

@@ -24,6 +24,7 @@
 
 .name { font-size: 0.75rem; color: var(--muted-foreground); overflow-wrap: anywhere; }
 .name:is(.danger, .warning) { margin-top: -0.5rem; color: var(--first-ink); font-weight: 600; }
+.name.spared { margin-top: -0.5rem; color: var(--second-ink); font-weight: 600; }
 .lock { position: absolute; inset: 0.3rem 0.4rem auto auto; color: var(--muted-foreground); }
 
 .tile:hover { border-color: var(--foreground); }

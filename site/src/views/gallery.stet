@@ -51,6 +51,7 @@ view Tile(id: IconId) {
     if findings.drawing_of(id)?.parts.is_empty() == true {
       <span class="name danger">"can’t be drawn"</span>
     }
+    if workspace.set.is_spared(id) { <span class="name spared">"spared"</span> }
     if @needs_redraw { <span class="name danger">"to redraw"</span> }
   </button>
 }

@@ -1,16 +1,11 @@
 import json
 import test_tabs { BrowserTab, css, open_tab }
 import ../steps {
-  block, blocks, drop_svgs, go_to, groups, judge, open_with, pixels_in, player, queued, saved_set,
-  to_redraw,
+  block, blocks, drop_svgs, go_to, groups, judge, open_editor, open_with, pixels_in, player, queued,
+  saved_set, to_redraw,
 }
 
 with test_tabs
-
-fn open_editor(tab: BrowserTab, name: Str) {
-  go_to(tab, "Icons")
-  tab.click(css(".tile .name", text: name))
-}
 
 test "a revision requeues only its own pairs, and going back restores their verdicts" {
   tab = open_with(blocks())

@@ -27,3 +27,25 @@
 .stuck { border-color: var(--status-color); }
 .stuck h3 { color: var(--status-color); }
 .stuck p { flex: 1 1 12rem; }
+
+.spared-icons ul {
+  display: grid;
+  grid-template-columns: repeat(auto-fill, minmax(min(100%, 17rem), 1fr));
+  gap: 0.5rem;
+  margin: 0;
+  padding: 0;
+  outline: 0;
+}
+
+.spared-icons li {
+  --icon-size: 30px;
+  display: flex;
+  align-items: center;
+  gap: 0.75rem;
+  margin: 0;
+  padding: 0.5rem 0.75rem;
+  border: 1px solid var(--border);
+  border-radius: 12px;
+}
+
+.spared-icons button { flex: none; }

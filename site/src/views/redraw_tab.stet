@@ -1,4 +1,4 @@
-// The Redraw tab: the icons to redraw, and the pairs that locks leave stuck.
+// The Redraw tab: the icons to redraw, the pairs that locks leave stuck, and the spared icons.
 import icons { Icon }
 import widgets/toasts
 import ../rules/pairs { IconId, Pair }
@@ -9,6 +9,11 @@ import ./pictures { IconPicture }
 import ./status { PairPicture }
 
 pub view RedrawTab() {
+  <Redraws/>
+  if not findings.spared.is_empty() { <SparedIcons/> }
+}
+
+view Redraws() {
   if findings.confusable.is_empty() {
     <section class="block all-done">
       <Icon name={icons.pen_tool}/>
@@ -24,7 +29,9 @@ pub view RedrawTab() {
   <header class="heading">
     <hgroup>
       <h2>{headline()}</h2>
-      <p>"Lock an icon that mustn’t change, and the list works around it."</p>
+      <p>
+        "Spare an icon that you’d rather keep, or lock one that mustn’t change, and the list works around it."
+      </p>
     </hgroup>
     <button on.click={copy_list()}><Icon name={icons.clipboard}/>"Copy the list"</button>
     <ReviewTheRest/>
@@ -58,6 +65,30 @@ view StuckPairs() {
   </section>
 }
 
+view SparedIcons() {
+  <section class="block spared-icons" aria-labelledby="spared-heading">
+    <hgroup>
+      <h3 id="spared-heading">"Spared"</h3>
+      <p>"These stay off the list wherever another icon can be redrawn instead."</p>
+    </hgroup>
+    <ul tabindex="-1">
+      for id in findings.spared {
+        <li>
+          <IconPicture id={id}/>
+          <p>{name_of(id)}</p>
+          <button
+            class="small end"
+            aria-label="Stop sparing {name_of(id)}"
+            on.click={set_spared(id, false)}
+          >
+            "Stop sparing"
+          </button>
+        </li>
+      }
+    </ul>
+  </section>
+}
+
 view Redraw(id: IconId) {
   <li class="block">
     <header>
@@ -65,6 +96,7 @@ view Redraw(id: IconId) {
       <hgroup>
         <h3>{name_of(id)}</h3>
         <p>"In {pairs_with(id).size.with_noun("confusable pair", "confusable pairs")}"</p>
+        if workspace.set.is_spared(id) { <p class="warning">{why_listed(id)}</p> }
       </hgroup>
     </header>
     <ul class="partners">
@@ -77,6 +109,12 @@ view Redraw(id: IconId) {
       <button class="ghost" aria-label="Lock {name_of(id)}" on.click={set_locked(id, true)}>
         <Icon name={icons.lock}/>"Lock"
       </button>
+      // This comes last, so that no other button slides under the pointer when it goes.
+      if not workspace.set.is_spared(id) {
+        <button class="ghost" aria-label="Spare {name_of(id)}" on.click={set_spared(id, true)}>
+          <Icon name={icons.heart}/>"Spare"
+        </button>
+      }
     </footer>
   </li>
 }
@@ -99,6 +137,23 @@ view Partner(id: IconId, pair: Pair) {
 
 fn set_locked(id: IconId, is_locked: Bool) {
   workspace.change(set => set.set_locked(id, is_locked))
+}
+
+fn set_spared(id: IconId, is_spared: Bool) {
+  workspace.change(set => set.set_spared(id, is_spared))
+}
+
+fn why_listed(spared: IconId) -> Text {
+  var reasons = Set<Text>()
+  for partner in pairs_with(spared).map(pair => pair.partner_of(spared)) {
+    if workspace.set.is_locked(partner) {
+      reasons.add("{name_of(partner)} is locked")
+    } else if workspace.set.is_spared(partner) and not findings.to_redraw.icons.has(partner) {
+      reasons.add("{name_of(partner)} is spared too")
+    }
+  }
+
+  "Spared, but listed because {reasons.keys().join(" and ")}."
 }
 
 fn pairs_with(id: IconId) -> List<Pair> { findings.confusable.filter(pair => pair.has(id)) }

@@ -2,7 +2,7 @@ import json
 import test_tabs { css, open_tab }
 import ../rules/helpers { give, pair }
 import ../steps {
-  block, blocks, finder, judge, open_set_file, open_with, queued, saved_set, to_redraw,
+  block, blocks, finder, judge, open_set_file, open_with, queued, saved_set, spared, to_redraw,
 }
 
 with test_tabs
@@ -75,4 +75,5 @@ test "a set from before sparing opens with its list, from a file or from the bro
   }
 
   expect saved_set(tab) == finder() and to_redraw(tab) == ["search", "key", "info"]
+  expect spared(tab).is_empty()
 }
