@@ -33,7 +33,9 @@ fn search(pairs: [Pair], spared: Set<IconId>, edit budget: Int) -> List<IconId> 
       others.size == 1 and count_in(spared, others) == 0
     }
 
-    if gives_way { return search_after(others.keys(), pairs, spared, edit budget) }
+    if gives_way {
+      return search_after(others.keys(), pairs, spared, edit budget)
+    }
   }
 
   // Either the busiest icon is chosen, or all of its partners have to be.

@@ -36,6 +36,7 @@ pub fn save_icon(edit set: IconSet, id: IconId, change: IconEdit) -> Bool {
       and set.is_locked(id) == (change.locks or (icon.is_locked and not change.unlocks))
   }
 
+  claim set.is_spared(id) == (old set).is_spared(id)
   claim set.keeps_icons_but(id, old set) and identical(set.screens, old set.screens)
   claim every pair: Pair { set.keeps_verdicts_on(pair, old set) }
 

@@ -9,8 +9,7 @@ pub data Icon {
   current: Size = 0,
   is_locked: Bool = false,
   is_spared: Bool = false,
-}
-  where current < versions.size
+} where current < versions.size
 
 pub Icon is Json
 
@@ -19,6 +18,7 @@ pub fn Icon.source(self) -> Str { @versions[@current] }
 // Going back to an earlier drawing reuses its version, so the verdicts on it apply again.
 pub fn Icon.revise(edit self, source: Str) {
   claim @source() == source and @name == old @name and @is_locked == old @is_locked
+  claim @is_spared == old @is_spared
   claim if source == old @source() { identical(self, old self) }
   claim if (old @versions).has(source) {
     @versions == old @versions

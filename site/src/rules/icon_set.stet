@@ -190,7 +190,7 @@ pub fn IconSet.judge(edit self, shown: Showing, verdict: Verdict) -> Bool {
 
 // Icons
 
-// Every other icon is still there, with its name, its drawings and its lock, and none is added.
+// Every other icon is still there, just as it was, and none is added.
 pub spec fn IconSet.keeps_icons_but(self, id: IconId, before: IconSet) -> Bool {
   every other: IconId { other == id or @icons.get(other) == before.icons.get(other) }
 }
@@ -208,7 +208,7 @@ pub fn IconSet.icon_named(self, name: Str) -> IconId? {
 pub fn IconSet.add_icon(edit self, name: Str, source: Str) -> ignorable IconId {
   claim every pair: Pair { @keeps_verdicts_on(pair, old self) }
   claim not (old @icons).has(result) and @icons.get(result)?.source() == source
-  claim @icons.get(result)?.name == name and not @is_locked(result)
+  claim @icons.get(result)?.name == name and not @is_locked(result) and not @is_spared(result)
   claim @keeps_icons_but(result, old self) and identical(@screens, old @screens)
   claim every pair: Pair { @verdict(pair) == (old self).verdict(pair) }
 
@@ -224,7 +224,7 @@ pub fn IconSet.revise(edit self, id: IconId, source: Str) -> ignorable Bool {
   claim if result { @icons.get(id)?.source() == source } else { identical(self, old self) }
   claim identical(@screens, old @screens) and identical(@verdicts, old @verdicts)
   claim @keeps_icons_but(id, old self) and @is_locked(id) == old @is_locked(id)
-  claim @icons.get(id)?.name == (old @icons).get(id)?.name
+  claim @icons.get(id)?.name == (old @icons).get(id)?.name and @is_spared(id) == old @is_spared(id)
 
   // Only the pairs that the icon is in are touched.
   claim every pair: Pair { pair.has(id) or @verdict(pair) == (old self).verdict(pair) }
@@ -272,6 +272,13 @@ pub fn IconSet.is_locked(self, id: IconId) -> Bool {
 
 // Sparing only steers the redraw list, so unlike a lock it refuses nothing.
 pub fn IconSet.set_spared(edit self, id: IconId, is_spared: Bool) {
+  claim if @icons.has(id) { @is_spared(id) == is_spared }
+  claim @icons.get(id) == (old @icons).get(id).map(icon => Icon { ..icon, is_spared })
+  claim @keeps_icons_but(id, old self) and identical(@screens, old @screens)
+  claim every pair: Pair { @keeps_verdicts_on(pair, old self) }
+  claim every pair: Pair { @verdict(pair) == (old self).verdict(pair) }
+  claim identical(@verdicts, old @verdicts)
+
   if edit @icons.get(id) is some(changed) { changed.is_spared = is_spared }
 }
 

@@ -102,7 +102,9 @@ fn take_step(edit set: IconSet, edit model: Model, step: Step) {
       model.icons[id].is_locked = is_locked
     }
     :set_spared(pick, is_spared) => if one_of(model.icons.keys(), pick) is some(id) {
+      queue = queue_for(set, 90, likeness)
       set.set_spared(id, is_spared)
+      expect queue_for(set, 90, likeness) == queue
       model.icons[id].is_spared = is_spared
     }
     :remove_icon(pick) => if one_of(model.icons.keys(), pick) is some(id) {

@@ -77,3 +77,27 @@ pub fn queue_for(
 fn is_back(set: IconSet, confused: Set<(IconId, IconId)>, pair: Pair) -> Bool {
   set.was_ever_judged(pair) or confused.has(pair.icons())
 }
+
+// Sparing an icon, or stopping, leaves the same pairs in the queue. model.tests checks their order.
+pub proof fn sparing_keeps_the_queue(
+  before: IconSet,
+  id: IconId,
+  is_spared: Bool,
+  threshold: Percent,
+  likeness_of: pure fn(Pair) -> Percent,
+) {
+  spec was = queue_for(before, threshold, likeness_of)
+  spec now = queue_for(with_sparing(before, id, is_spared), threshold, likeness_of)
+  claim every pair: Pair { now.has(pair) == was.has(pair) }
+
+  after = with_sparing(before, id, is_spared)
+  prove identical(after.pairs(), before.pairs())
+  prove identical(after.confusions(), before.confusions())
+  prove every pair: Pair { comes_back(after, pair) == comes_back(before, pair) }
+}
+
+spec fn with_sparing(before: IconSet, id: IconId, is_spared: Bool) -> IconSet {
+  var set = before
+  set.set_spared(id, is_spared)
+  set
+}

@@ -18,6 +18,8 @@ pub fn confusable_pairs(set: IconSet) -> List<Pair> {
 }
 
 pub fn spared_icons(set: IconSet) -> List<IconId> {
+  claim every icon: IconId { result.has(icon) == set.is_spared(icon) }
+
   set.icons.keys().filter(icon => set.is_spared(icon))
 }
 
@@ -40,17 +42,39 @@ pub fn redraw_list(set: IconSet) -> RedrawList {
     }
   }
 
+  // A spared icon is listed only in place of one that's locked, or is spared too.
+  claim every icon in result.icons {
+    not set.is_spared(icon) or any pair in confusable {
+      partner = pair.partner_of(icon)
+      pair.has(icon)
+        and not result.icons.has(partner)
+        and (set.is_locked(partner) or set.is_spared(partner))
+    }
+  }
+
   // The page counts both lists.
   claim result.icons.all_distinct(icon => icon) and result.stuck.all_distinct(pair => pair)
 
   pairs = confusable_pairs(set)
-  proposal = propose(set, pairs)
-  start = given_up(proposal, set, pairs).keys() + proposal.filter(icon => not set.is_spared(icon))
-  chosen = without_needless(completed(start, set, pairs), pairs)
-  RedrawList {
-    icons: busiest_first(chosen, pairs),
-    stuck: pairs.filter(pair => is_stuck(set, pair)),
+  chosen = without_needless(cover_from(propose(set, pairs), set, pairs), pairs)
+  prove every icon in chosen {
+    not set.is_spared(icon) or settles_a_clash(icon, chosen, set, pairs)
   }
+
+  icons = busiest_first(chosen, pairs)
+  prove every icon in icons {
+    not set.is_spared(icon) or settles_a_clash(icon, chosen, set, pairs)
+  }
+
+  prove every pair in pairs {
+    every icon: IconId {
+      if is_clash(set, pair) and pair.has(icon) {
+        set.is_locked(pair.partner_of(icon)) or set.is_spared(pair.partner_of(icon))
+      }
+    }
+  }
+
+  RedrawList { icons, stuck: pairs.filter(pair => is_stuck(set, pair)) }
 }
 
 fn is_stuck(set: IconSet, pair: Pair) -> Bool {
@@ -58,6 +82,10 @@ fn is_stuck(set: IconSet, pair: Pair) -> Bool {
 }
 
 fn is_kept(set: IconSet, icon: IconId) -> Bool { set.is_locked(icon) or set.is_spared(icon) }
+
+fn is_clash(set: IconSet, pair: Pair) -> Bool {
+  is_kept(set, pair.first) and is_kept(set, pair.second)
+}
 
 fn covers(chosen: Set<IconId>, pair: Pair) -> Bool {
   chosen.has(pair.first) or chosen.has(pair.second)
@@ -79,10 +107,40 @@ fn propose(set: IconSet, pairs: [Pair]) -> List<IconId> {
   forced + cover.smallest_cover(cover.uncovered(fixable, forced), Set.of(spared_icons(set)))
 }
 
+// Turns any proposal into a cover that has no locked icon, and no spared one that could give way.
+fn cover_from(proposal: [IconId], set: IconSet, pairs: [Pair]) -> Set<IconId> {
+  claim every pair in pairs { covers(result, pair) or is_stuck(set, pair) }
+  claim every icon in result { not set.is_locked(icon) }
+  claim every icon in result {
+    not set.is_spared(icon) or settles_a_clash(icon, result, set, pairs)
+  }
+
+  listed = given_up(proposal, set, pairs)
+  start = listed.keys() + proposal.filter(icon => not set.is_spared(icon))
+  chosen = completed(start, set, pairs)
+  prove every icon in listed { start.has(icon) }
+  prove every icon in chosen { listed.has(icon) or not is_kept(set, icon) }
+  chosen
+}
+
+spec fn settles_a_clash(icon: IconId, chosen: Set<IconId>, set: IconSet, pairs: [Pair]) -> Bool {
+  any pair in pairs {
+    is_clash(set, pair) and pair.has(icon) and not chosen.has(pair.partner_of(icon))
+  }
+}
+
 // The spared icons that are listed all the same. Only two locks excuse a pair, so one whose icons
 // are each locked or spared still needs one of them redrawn.
 fn given_up(proposal: [IconId], set: IconSet, pairs: [Pair]) -> Set<IconId> {
-  clashes = pairs.filter(pair => is_kept(set, pair.first) and is_kept(set, pair.second))
+  claim every pair in pairs {
+    if is_clash(set, pair) { covers(result, pair) or is_stuck(set, pair) }
+  }
+
+  claim every icon in result {
+    not set.is_locked(icon) and settles_a_clash(icon, result, set, pairs)
+  }
+
+  clashes = pairs.filter(pair => is_clash(set, pair))
   without_needless(completed(proposal.filter(icon => set.is_spared(icon)), set, clashes), clashes)
 }
 
@@ -90,6 +148,14 @@ fn given_up(proposal: [IconId], set: IconSet, pairs: [Pair]) -> Set<IconId> {
 fn completed(proposal: [IconId], set: IconSet, pairs: [Pair]) -> Set<IconId> {
   claim every pair in pairs { covers(result, pair) or is_stuck(set, pair) }
   claim every icon in result { not set.is_locked(icon) }
+  claim every icon in proposal { result.has(icon) or set.is_locked(icon) }
+  claim every icon in result {
+    proposal.has(icon) or not set.is_spared(icon) or any pair in pairs {
+      is_clash(set, pair)
+        and not is_stuck(set, pair)
+        and every end in [pair.first, pair.second] { set.is_locked(end) or not proposal.has(end) }
+    }
+  }
 
   var chosen = Set.of(proposal.filter(icon => not set.is_locked(icon)))
   for pair in pairs {

@@ -67,13 +67,14 @@ pub fn count_requeued(set: IconSet, revisions: Map<IconId, Text>, judged: [Pair]
   judged.count(pair => revised.verdict(pair) is none)
 }
 
-// Each icon that was there keeps its name and its lock. It has its revision's drawing unless it's
-// locked, and otherwise is just as it was.
+// Each icon that was there keeps its name, its lock and its sparing. It has its revision's drawing
+// unless it's locked, and otherwise is just as it was.
 spec fn is_revised(set: IconSet, before: IconSet, revisions: Map<IconId, Text>) -> Bool {
   every id, was in before.icons {
     set.icons.get(id) is some(now)
       and now.name == was.name
       and now.is_locked == was.is_locked
+      and now.is_spared == was.is_spared
       and if revisions.has(id) and not was.is_locked {
         now.source() == revisions[id]
       } else {
@@ -118,7 +119,7 @@ pub fn apply_update(
 }
 
 spec fn is_made_from(icon: Icon, entry: Entry) -> Bool {
-  icon.name == entry.name and icon.source() == entry.source
+  icon.name == entry.name and icon.source() == entry.source and not icon.is_spared
 }
 
 fn revise_all(edit set: IconSet, revisions: Map<IconId, Text>) {
