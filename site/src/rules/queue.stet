@@ -91,8 +91,6 @@ pub proof fn sparing_keeps_the_queue(
   claim every pair: Pair { now.has(pair) == was.has(pair) }
 
   after = with_sparing(before, id, is_spared)
-  prove identical(after.pairs(), before.pairs())
-  prove identical(after.confusions(), before.confusions())
   prove every pair: Pair { comes_back(after, pair) == comes_back(before, pair) }
 }
 

@@ -83,6 +83,7 @@ fn is_stuck(set: IconSet, pair: Pair) -> Bool {
 
 fn is_kept(set: IconSet, icon: IconId) -> Bool { set.is_locked(icon) or set.is_spared(icon) }
 
+// The designer wants to keep both icons, but only two locks excuse a pair from the list.
 fn is_clash(set: IconSet, pair: Pair) -> Bool {
   is_kept(set, pair.first) and is_kept(set, pair.second)
 }
@@ -129,8 +130,7 @@ spec fn settles_a_clash(icon: IconId, chosen: Set<IconId>, set: IconSet, pairs: 
   }
 }
 
-// The spared icons that are listed all the same. Only two locks excuse a pair, so one whose icons
-// are each locked or spared still needs one of them redrawn.
+// The spared icons that are listed all the same, to settle the clashes.
 fn given_up(proposal: [IconId], set: IconSet, pairs: [Pair]) -> Set<IconId> {
   claim every pair in pairs {
     if is_clash(set, pair) { covers(result, pair) or is_stuck(set, pair) }
