@@ -60,6 +60,8 @@ An icon's editor downloads the saved drawing, and not the draft. The file is its
 These are proved for every set, in site/src/rules and site/src/art/frames.stet.
 
 - **The redraw list has at least one icon from every confusable pair, unless both are locked.** Exactly those pairs are reported, once each. The list never has a repeat, a locked icon, or one that it could do without.
+- **A spared icon is on the list only in place of one that it's confused with, and that's locked or spared too.** Otherwise it's off the list, and all the icons that it's confused with are on.
+- **Sparing an icon, or stopping, changes no drawing, lock, screen or verdict,** and leaves the same pairs in the queue. It doesn't keep the icon from being revised. No other change to an icon, a screen or a verdict starts or ends it, short of removing the icon, and a new icon is never spared.
 - **A verdict applies only to the drawings and size that it was given on.** It's refused if either drawing has changed by then, and no later change moves it to another drawing or size. A new drawing has no verdicts, and a revision leaves alone the verdict of every pair that the icon isn't in.
 - **Going back to an earlier drawing or size brings its verdicts back.** A verdict stays until the same drawings are judged again at that size, or one of its icons is removed.
 - **A flash's pictures are rendered from the two drawings that it's given, at the pair's size,** once under each condition.
@@ -89,14 +91,15 @@ These are only tested:
 
 - that the stage shows a flash's pictures at their true size, that the verdict is saved for those drawings and that size, that a flash which is cut short doesn't count, and that the queue's pictures are hidden during one
 - that the page draws those lists and says why a pair is asked about, and that each control asks for the right change, including which screens a pasted icon goes on
-- that the redraw list is the shortest possible, against brute force on sets of eight icons. On a very tangled set the search stops early, and the list may be longer than the shortest
+- that the redraw list has the fewest spared icons, and is then the shortest possible, against brute force on sets of eight icons. On a very tangled set the search stops early, and the list may be longer, or have more spared icons, than it has to
+- that sparing keeps the queue's order, and that a set from before sparing opens with nothing spared and the list that it had
 - reading SVG, rendering it, and measuring likeness at each pair's size
 - that a drawing which would look different at any size isn't taken for unchanged. Looks are the page's own silhouettes, so two that differ only in a gradient are the same
 - that applying a batch or rows does what the preview showed, and that doing it again changes nothing. That includes the count of pairs that go back, the numbering of unnamed icons, and putting new icons on their screens
 - that a downloaded drawing comes back the same. That a browser opens it was only checked by hand
 - saving, undo, files, and two tabs at once, including that a dialog notices when another tab has replaced the set
 - that the page asks before a draft or an unsaved set is lost, and at no other time. A phone's browser may not ask at a reload
-- that the keyboard can go all the way round each dialog
+- that the keyboard can go all the way round each dialog, and that the focus isn't lost after *Spare* or *Stop sparing*
 
 Likeness is the share of two icons' ink that doesn't noticeably differ, under whichever condition makes them most alike. It's a heuristic that hasn't been checked against people's eyes, which is why you give the verdict.
 
@@ -106,7 +109,7 @@ Likeness is the share of two icons' ink that doesn't noticeably differ, under wh
 - One verdict covers all three conditions, and holds in both light and dark mode.
 - A judged pair comes back after a revision however unlike it now measures. It's off the redraw list until it's judged again.
 - A verdict is tied to an SVG's text, even when the renderer changes. Any change to that text makes a new drawing, and going back to an earlier drawing or size brings its verdicts back.
-- Undo, Redo, *New set* and opening a file replace the whole set, locks and verdicts included.
+- Undo, Redo, *New set* and opening a file replace the whole set, locks, sparing and verdicts included.
 - An icon can be unlocked, revised and locked again in one visit to its editor. If another tab locks it meanwhile, a new drawing isn't saved until you unlock it.
 - Two tabs that edit one icon or screen keep each other's changes. A field that you haven't changed follows the other tab, and if both change one field, the later Save wins.
 - When a dialog's draft differs from what's saved, Escape and leaving the page both ask before it's discarded. Its own buttons never ask. Escape in a field of SVG or rows only frees Tab.
@@ -124,4 +127,4 @@ Likeness is the share of two icons' ink that doesn't noticeably differ, under wh
 
 In site/src, rules/ has the proved rules, and art/ reads, renders and compares drawings. Neither has vars or views. state/ holds the set and what's derived from it, and views/ draws them.
 
-The page uses Stet's look, icons, tabs, dialogs, toasts, tooltips, shortcuts, MultiSelect, uploads, data_table, code_view and undo. It leaves out menus, since its few commands fit as buttons; sortable, since the order of a screen's icons changes no result; zoomable, since *Look closer* already shows every pixel; and diff_view, since revisions are compared as pictures. The previews of a batch and of rows are short lists with no columns, so they aren't data_tables. Nothing in it is nested or resizable, so it has no tree_view or panes.
+The page uses Stet's look, icons, tabs, dialogs, toasts, tooltips, shortcuts, MultiSelect, uploads, data_table, code_view and undo. It leaves out menus, since its few commands fit as buttons; sortable, since the order of a screen's icons changes no result; zoomable, since *Look closer* already shows every pixel; and diff_view, since revisions are compared as pictures. The spared icons, and the previews of a batch and of rows, are short lists with no columns, so they aren't data_tables. Nothing in it is nested or resizable, so it has no tree_view or panes.
