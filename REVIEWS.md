@@ -1,0 +1,68 @@
+# Reviews
+
+## 2027-01-08, of 0ff5d39
+
+I drove the built page in Chromium, and saw everything below there. I tried two tabs, full storage, sets that are damaged or cut short, replacing a set and getting it back, double clicks, keys behind dialogs, phone sizes, odd names and rows, and 32 SVGs against Chromium's own rendering.
+
+These held up:
+
+- On 120 random sets of 11 icons, with locks and sparing, the redraw list kept its rules and was as good as brute force's.
+- Damaged sets were refused, a double click on *Spare* or *Lock* made one change, and no key changed the set from behind a dialog.
+- With 1,500 icons on one screen, loading took 4 seconds and a verdict took 1.
+
+### Bugs, worst first
+
+**1. A tab whose save has failed erases what another tab saves afterward.**
+
+- Input: open TICKET.md's set in tabs A and B. In A, add more than the browser can keep (I dropped 300 SVGs of 18 KB), so that it says "Your changes couldn't be saved". In B, spare "info" and lock "search", which are both saved. In A, press Undo.
+- Right: "info" is still spared and "search" is still locked, or the page warns first. The ticket says that other tabs follow sparing, and README.md that Undo ends when another tab changes the set. With 3 files in place of 300, both hold.
+- Seen: A never shows B's changes, and its Undo stays on. After it, the sparing and the lock are gone from both tabs and from storage. Nothing says so, and B's Undo and Redo are off. Removing icons in A until the set fits loses them too.
+
+**2. A screen's dialog saves onto a different screen.**
+
+- Input: in tab B, paste the row `Menu,16,key,pin`. In A, edit Menu and type the name "Main menu". In B, press Undo, and then paste `Dock,32,info,clock`. In A, press Save.
+- Right: Dock is untouched. README.md says that if another tab removes what you're editing, or replaces the set, the dialog can't save.
+- Seen: A says that the screen was removed, but once Dock is added the warning goes and the heading becomes "Edit Dock". Save renames Dock to "Main menu".
+- Likewise, if B opens a file that has the same icons and another screen, A's Save renames that screen, with no warning at any point. An icon's editor also saves into such a file's set.
+
+**3. Some SVGs are accepted and then drawn as another shape, so twins aren't queued and revisions are skipped.** Each is in `viewBox="0 0 24 24"` unless it says otherwise. The right answer is what a browser draws, or a refusal. README.md lists none of them as a difference, and the page gives no warning.
+
+| Input | A browser draws | The page |
+|-|-|-|
+| `<circle cx="12" cy="12" r="9" fill="var(--fill, none)" stroke="black"/>` | a ring | draws a solid disc. Beside the same ring with `fill="none"` it's "47%, Not close", and isn't queued. A new export with `fill="black"` is Unchanged |
+| a black disc under `<path d="M7 10h10v4H7z" fill="var(--bg, white)"/>` | a disc with a slot | draws no slot, and finds it 100% like the plain disc |
+| `<circle cx="12" cy="12" r="9"/>` in `width="12" height="24" viewBox="0 0 12 24"` | half a disc | also draws ink that's outside the viewBox. An export that crops the whole disc to `width="12" height="24" viewBox="6 0 12 24"` is Unchanged |
+| a circle with `style="&st0;"`, and `<!ENTITY st0 "fill:none;stroke:#000;stroke-width:2;">` in the DOCTYPE | a ring | draws a solid disc |
+| `<circle cx="6" cy="12" r="5"/>` in `width="24" height="24" viewBox="0 0 12 24" preserveAspectRatio="none"` | a wide ellipse | draws half as much ink |
+| a stroked circle with `fill="url(#missing)"` or `fill="context-fill"` | a ring | draws a solid disc |
+
+Rarer ones also differ: `stroke:initial`, `mix-blend-mode`, `<set>`, a shape with a namespace prefix, and `systemLanguage` in a `<switch>`.
+
+**4. Part of a paste is dropped without a word.**
+
+- Input: in *Add or update icons*, paste the four lines `save`, a whole `<svg>`, `open` and `<path d="M4 4h16v16z"/>`.
+- Right: "open" is under New or Refused. The dialog says "Paste as many SVGs as you like, each under its name. Bare shapes or path data work too."
+- Seen: "1 new", and no mention of "open". Path data between two SVGs goes the same way, and path data that was previewed as New vanishes when a file is then chosen.
+- Likewise, of three named SVGs whose first lacks its `</svg>`, the preview has only "1 refused". The other two are in no group.
+
+**5. An SVG with nothing to see is accepted.**
+
+- Input: `<circle cx="12" cy="12" r="9"/><rect width="24" height="24" fill="white"/>`, in an `<svg>`.
+- Right: it's refused, as README.md says.
+- Seen: it's added as New, and its tile is blank and unmarked.
+
+**6. A title that has an attribute doesn't name its icon.**
+
+- Input: paste an `<svg aria-labelledby="t">` that has `<title id="t">Search</title>`, with no line above it.
+- Right: it's called "Search", since README.md says that it takes its title.
+- Seen: it's called "icon".
+
+### For the owner to decide
+
+README.md allows each of these, but they could hurt a user.
+
+- **Cutting names to 60 bytes lets one file replace another's icon.** Add `Size=24, Style=Outlined, Weight=Regular, State=Default, Name=zoom-in.svg`, and later drop `…Name=trash.svg`. It's listed as a ticked revision of the first. In one drop, both are refused as having "the same name", as are two Russian names that share their first 31 characters. A pasted row can't use the file's whole name, and if the cut ends in a space it can't name that icon at all.
+- **The list isn't always the shortest, even on a set that's hardly tangled.** Take nine icons in a 3 × 3 grid, each confusable with those beside, above and below it, and then 13 separate trios that are confusable among themselves. That's 51 pairs. The list has 31 icons, and sparing the middle one *shortens* it to 30. Of 40 random sets with 30 small families, 4 had one icon too many. The page doesn't say when it has stopped early, and the ticket asks for a list "as short as my choices allow".
+- **Only pure white cuts a hole, and any other ink makes all white a hole.** A disc with a `#fefefe` slot is 100% like a plain disc. A white disc and a white bar, each over the same 10% shadow, are 100% alike, since only the shadow is drawn.
+- **A change to a gradient is never saved from a file.** A solid disc that's exported again fading to nothing is Unchanged.
+- **A name has to match byte for byte.** `search.SVG` adds an icon called "search.SVG", and doesn't update "search". If a file's "é" is an "e" and a separate accent, a row with a typed "café" gets "No icon is called “café”".
