@@ -26,7 +26,7 @@ Your work is saved in the browser, and can be downloaded as one file. A browser 
 - Sparing is a preference, and not a lock. A spared icon can be revised, and stays spared until you stop sparing it or remove it. A new icon is never spared, and nor is one in a set from before there was sparing.
 - Sparing or stopping is one change for Undo, and is saved with the set. It changes no drawing, lock, screen or verdict, and leaves the queue as it was.
 - **A spared icon is still listed if a confusable pair would otherwise have no icon on the list,** which happens when its partner is locked, or is spared too. The ticket doesn't cover this, and the brief excuses a pair only if both are locked. The icon stays spared, its card says why it's there in place of offering *Spare*, and its tile says both "spared" and "to redraw".
-- The list has as few spared icons as it can, and is then as short as it can be. So of two spared icons that are confused, the one that makes the shorter list goes on, whichever was spared first.
+- The list has as few spared icons as it can, and is then as short as it can be. So of two spared icons that are confused, the one that makes the shorter list goes on, whichever was spared first. With many confusable pairs, the search for that list can stop early, as *The rules* explains.
 
 ## Bringing in the next round
 
@@ -59,8 +59,8 @@ An icon's editor downloads the saved drawing, and not the draft. The file is its
 
 These are proved for every set, in site/src/rules and site/src/art/frames.stet.
 
-- **The redraw list has at least one icon from every confusable pair, unless both are locked.** Exactly those pairs are reported, once each. The list never has a repeat, a locked icon, or one that it could do without.
-- **A spared icon is on the list only in place of one that it's confused with, and that's locked or spared too.** Otherwise it's off the list, and all the icons that it's confused with are on.
+- **The redraw list has at least one icon from every confusable pair, unless both are locked.** Just the pairs with two locks are reported, once each. The list never has a repeat, a locked icon, or one that it could do without.
+- **A spared icon is on the list only in place of one that it's confused with, and that's locked or spared too.** Otherwise it's off the list, and every unlocked icon that it's confused with is on.
 - **Sparing an icon, or stopping, changes no drawing, lock, screen or verdict,** and leaves the same pairs in the queue. It doesn't keep the icon from being revised. No other change to an icon, a screen or a verdict starts or ends it, short of removing the icon, and a new icon is never spared.
 - **A verdict applies only to the drawings and size that it was given on.** It's refused if either drawing has changed by then, and no later change moves it to another drawing or size. A new drawing has no verdicts, and a revision leaves alone the verdict of every pair that the icon isn't in.
 - **Going back to an earlier drawing or size brings its verdicts back.** A verdict stays until the same drawings are judged again at that size, or one of its icons is removed.
@@ -69,33 +69,33 @@ These are proved for every set, in site/src/rules and site/src/art/frames.stet.
 - **A screen changes only as asked.** Adding, editing or removing one leaves the others alone. Removing an icon only takes that icon off its screens, and no other change to an icon or a verdict touches them.
 - **A locked icon keeps its lock and its drawing** until that icon is unlocked or removed.
 - **Saving an icon or a screen applies what was changed,** and leaves the rest as it finds it. If a lock refuses the drawing, nothing is saved.
-- **Icons that you found confusable are never passed over.** While they hold that verdict at one size, on their present drawings or earlier ones, they're queued at every size where they share a screen and have no verdict.
-- **The queue has exactly the pairs that lack a verdict** and reach the likeness threshold, were judged before a revision, or hold a confusable verdict at another size. Each is there once. The last two kinds go first, together, and otherwise the closest do.
-- **Each SVG in a batch goes in the first group that fits,** given whether it can be read and which drawings have the same shapes. A new icon keeps the name that its file or line gives it.
-- **An update adds just the new icons, and changes only the drawings that are ticked.** It leaves alone every lock, every locked icon, and the verdicts between icons that it doesn't revise. It changes no existing screen that wasn't chosen, and with no new icons it changes or makes none.
-- **Pasted rows change nothing while one is bad.** A row is bad for just the reasons above, and any other stands for a screen with its name, its size and its icons in order. Applying adds or replaces those screens, and leaves alone every other screen, icon and verdict.
+- **Icons that you found confusable are never passed over.** Until you change that verdict, they're queued at every size where they share a screen and have no verdict, even after a redraw.
+- **The queue has just the pairs that need a verdict, once each.** None has a verdict on its present drawings. First come those that were judged before a revision or found confusable at another size, and then any others that reach the likeness threshold. In each part the closest go first.
+- **Each SVG that's found in a batch goes in the first group that fits.** A name from a file or the line above never has a number added, though it may have been cut to 60 bytes.
+- **An update adds just the new icons, and changes only the drawings that are ticked.** It leaves alone every lock, every locked icon, and the verdicts between icons that it doesn't revise. It changes no existing screen that wasn't chosen, and with no new icons it changes or makes none. What it does to a chosen screen is only tested.
+- **Pasted rows change nothing while one is bad.** A row is bad for just the reasons above. A good row gives a screen its name, its size and its icons, in order. Applying adds or replaces those screens, and leaves alone every other screen, icon and verdict.
 
 The proofs stop in these places:
 
-- They're about single changes to a set, and not about replacing it.
-- They don't cover what the page passes to a rule, or what it draws of the answer. That includes the likeness that the queue is given for each pair.
+- They're about one change to the set in one tab. They don't cover Undo, Redo, *New set*, opening a file or one tab saving over another, any of which can take away a lock, a verdict or sparing.
+- They don't cover what the page passes to a rule, or what it draws of the answer. That includes which icon or screen a dialog saves to, and how alike each pair is.
 - A drawing is its SVG text. Turning that into the right pixels, in a flash or anywhere else, is only tested.
-- Whether two SVGs draw the same shapes is only tested, and so is finding the names in a batch, and splitting a row into its name, its size and its icons' names.
+- Reading what you paste or drop is only tested: finding the SVGs and their names, whether each can be drawn, whether two draw the same shapes, and reading a row's quotes, names and size.
 - They say nothing of a call that panics or never ends.
 
 The compiler checks that no control gives a verdict except through the review, and that the page opens no AlertDialog except through the one that asks before a draft is discarded.
 
 Each set that's read from the browser's storage or a file is checked at run time. It's refused if a screen or a verdict names an icon or a drawing that the set lacks, or if an icon lists one drawing twice. If that's the saved set, the page says so, shows the sample, and offers the saved text to download during that visit. The page also checks, at each answer, that the pair on the stage is the one that it last flashed to the end.
 
-These are only tested:
+These are only tested. [REVIEWS.md](REVIEWS.md) has cases where two tabs lose or misplace work, an SVG is drawn wrongly, or part of a paste is dropped.
 
 - that the stage shows a flash's pictures at their true size, that the verdict is saved for those drawings and that size, that a flash which is cut short doesn't count, and that the queue's pictures are hidden during one
 - that the page draws those lists and says why a pair is asked about, and that each control asks for the right change, including which screens a pasted icon goes on
-- that the redraw list has the fewest spared icons, and is then the shortest possible, against brute force on sets of eight icons. On a very tangled set the search stops early, and the list may be longer, or have more spared icons, than it has to
+- that the redraw list has the fewest spared icons, and is then the shortest possible, against brute force on sets of eight icons. Even with only about fifty confusable pairs, the search can stop early, without saying so. The list still covers the pairs, but may be longer, or have more spared icons, than it has to
 - that sparing keeps the queue's order, and that a set from before sparing opens with nothing spared and the list that it had
 - reading SVG, rendering it, and measuring likeness at each pair's size
 - that a drawing which would look different at any size isn't taken for unchanged. Looks are the page's own silhouettes, so two that differ only in a gradient are the same
-- that applying a batch or rows does what the preview showed, and that doing it again changes nothing. That includes the count of pairs that go back, the numbering of unnamed icons, and putting new icons on their screens
+- that applying a batch or rows does what the preview showed, and that doing it again changes nothing. That includes the count of pairs that go back, the numbering of unnamed icons, and that a chosen screen gains the new icons and keeps the rest
 - that a downloaded drawing comes back the same. That a browser opens it was only checked by hand
 - saving, undo, files, and two tabs at once, including that a dialog notices when another tab has replaced the set
 - that the page asks before a draft or an unsaved set is lost, and at no other time. A phone's browser may not ask at a reload
