@@ -66,3 +66,70 @@ README.md allows each of these, but they could hurt a user.
 - **Only pure white cuts a hole, and any other ink makes all white a hole.** A disc with a `#fefefe` slot is 100% like a plain disc. A white disc and a white bar, each over the same 10% shadow, are 100% alike, since only the shadow is drawn.
 - **A change to a gradient is never saved from a file.** A solid disc that's exported again fading to nothing is Unchanged.
 - **A name has to match byte for byte.** `search.SVG` adds an icon called "search.SVG", and doesn't update "search". If a file's "é" is an "e" and a separate accent, a row with a typed "café" gets "No icon is called “café”".
+
+## 2027-01-08, second review, of 120af4f
+
+The code is the same as in the review above, so its bugs are still open. I looked elsewhere, and saw everything below in the built page in Chromium. I tried the icon editor, its sketches and downloads, files' encodings and line ends, held keys, scrolling during a flash, the Pairs table, going Back to the page, blocked storage, and large sets.
+
+These held up:
+
+- Through 340 random steps of judging, dropping files, editing, pasting rows, locking, sparing, removing, Undo, Redo and reloading, every pair's status and the queue's count matched a separate model. The redraw list always covered the confusable pairs.
+- 400 random drawings of paths, arcs, strokes, transforms and clip paths matched Chromium's rendering at 48 px. At most 12 of 2,304 pixels differed by much.
+- 14 odd drawings, some with Inkscape's or Illustrator's markup, downloaded as files that Chromium opens. They came back Unchanged, except two whose names the browser altered.
+- Nothing panicked on NaN, huge numbers, groups 6,000 deep or 1,500 confusable pairs.
+
+### Bugs, worst first
+
+**1. If an icon's file has Windows line ends, a keystroke that's taken back still counts as a redraw.**
+
+- Input: take TICKET.md's set, with info's SVG on several lines that end in CRLF, as dropping such a file saves it. Open info's editor, type a letter in the SVG, press Backspace, and Save.
+- Right: nothing changes, since the text is as it was. That's what happens if the lines end in LF.
+- Seen: the editor says "Saving requeues 7 judged pairs", and Save adds a drawing. Those pairs lose their verdicts and info leaves the redraw list, though it looks just the same. Ctrl+Z in place of Backspace does this too, and Escape then asks "Discard your changes?", which README.md says it does only when the draft differs.
+
+**2. Locking an icon can rename it, so its next export is added as a second, unlocked icon.**
+
+- Input: add `Size=24, Style=Outlined, Weight=Regular, State=Hover Actif, Name=a.svg`, whose 60th byte is a space. Dropped again, it's Unchanged. Open its editor, switch on *Locked*, and Save. Drop the same file once more.
+- Right: it's still Unchanged. README.md says that saving an icon "applies what was changed, and leaves the rest as it finds it".
+- Seen: Save takes the space off the name without a word, and the file is now New. Applying gives two icons whose names differ only by that space.
+
+**3. A dialog refuses to save, and says that the icon or screen is gone, when another tab has only changed a different icon.**
+
+- Input: open TICKET.md's set in tabs A and B. In B, add an icon. In A, open info's editor and change its drawing. In B, press Undo, and add an icon with another drawing.
+- Right: A can save. README.md stops it only if another tab removes what you're editing or replaces the set, and neither happened.
+- Seen: A says "Another tab has removed this icon, or replaced the set", and can't save. A screen's dialog does the same, so its draft has to be entered again.
+
+**4. A downloaded drawing can still run a script.**
+
+- Input: drop a file with `<a href="javascript:alert(1)"><rect width="24" height="24"/></a>` in its `<svg>`. Choose *Download saved SVG*, open that file in Chromium, and click the picture.
+- Right: nothing runs. README.md says that the file has "scripts and an editor's own markup made inert", and `<script>` and `onload` are.
+- Seen: the alert opens.
+
+**5. A valid SVG file that isn't UTF-8 is refused, for a reason that's false.**
+
+- Input: drop a 154-byte SVG of one circle that declares `encoding="iso-8859-1"` and has a © in a comment, or the circle in UTF-16 with a byte order mark. Chromium opens both.
+- Right: it's read, or the page names its encoding as the trouble. README.md refuses a file that's "too large, cut short or not an SVG", and it's none of those.
+- Seen: "latin.svg isn't an SVG of 20 KB or less."
+
+**6. A detailed icon's sketches are blank, and are scored as if they'd help.**
+
+- Input: put two copies of a 10.6 KB icon on a screen, and open one's editor. Mine was one path of 300 dots, each like `M1.5 3a.4.4 0 110 .8.4.4 0 110-.8z`.
+- Right: *Tilted* and *Badge* show their sketches and those sketches' likeness, or aren't offered.
+- Seen: both have no picture, and say 37% beside the icon's own 100%. Choosing *Tilted* gives "This is over 20 KB".
+
+**7. A pasted name is read as HTML.**
+
+- Input: paste an SVG under the line `cut&copy`. Or, in TICKET.md's set, paste a new drawing under `search <old>`.
+- Right: each is New under that name, since no icon has "exactly that name". A file called `cut&copy.svg` keeps its name.
+- Seen: the first is called "cut©". The second is a ticked revision of "search".
+
+A few more rare SVGs belong with bug 3 of the review above. `fill="light-dark(white,black)"` cuts no hole, `style="fill:none !important;fill:#000"` is filled, a rectangle with `rx="-1" ry="8"` has square corners, and a `<switch>` draws a child whose `requiredExtensions` a browser lacks.
+
+### For the owner to decide
+
+README.md doesn't rule these out, but they could hurt a user.
+
+- **A pair can be judged without its flash being seen.** In a 1280 × 640 window, open *Look closer*, scroll down to it, and press D. The next pair flashes above the top of the window, and D then saves a verdict on it. *Look closer* also stays open, so each later pair is shown enlarged during its flash. And holding D down marks each pair distinct as its flash ends. The brief ties a verdict to "the drawings and size that were shown".
+- **A caption after an SVG names the next one.** In TICKET.md's set, paste a toolbar's HTML with the icons' own drawings: `<button><svg>…</svg> search</button>`, and lines like it for key and pin. Search and key are ticked as Revised, and applying gives search key's drawing and key pin's. Only the preview's pictures show it.
+- **Bare path data is cropped to 24 × 24, and nothing says so.** The square `M4 4h40v40H4z` and the L shape `M4 4h40v20H24v20H4z` are both accepted, and are 100% alike. An `<svg>` with no viewBox or size is cropped too.
+- **Revising one icon takes about as long as loading the whole set,** and so does its Undo. The page is frozen meanwhile. That was 3 seconds for 500 line icons on 60 screens, 11 for 1,500 on one screen, and 17 for 200 pixel-art icons of about 140 `<rect>`s each, at 24 and 48 px.
+- ***A new screen* can take a name that's in use.** Make "Screen 1" and "Screen 2" with it, remove the first, and make another. Both are "Screen 2", and a pasted row with that name is then bad.
