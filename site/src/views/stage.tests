@@ -1,9 +1,9 @@
 import json
-import test_tabs { BrowserTab, css, wait }
+import test_tabs { BrowserTab, css, open_tab, wait }
 import ../rules/helpers { give, pair }
 import ../steps {
-  block, block_area, blocks, blocks_at_four_sizes, even_sizes, go_to, open_with, pixels_in,
-  saved_set,
+  block, block_area, blocks, blocks_at_four_sizes, even_sizes, flash_time, go_to, open_with,
+  pixels_in, saved_set,
 }
 
 with test_tabs
@@ -119,4 +119,67 @@ fn look_away(tab: BrowserTab) {
   tab.hide()
   wait(10s)
   tab.show()
+}
+
+fn judged(tab: BrowserTab) -> Text { tab.texts(css(".tally span"))[0].cut(' ').0 }
+
+fn scroll_down(tab: BrowserTab, distance: F64) { tab.scroll_by(css("summary"), 0.0, distance) }
+
+fn are_pictures_within(tab: BrowserTab, height: Int) -> Bool {
+  tab.bounding_boxes(css(".slot")).all(box => box.y >= 0.0 and box.y + box.height <= F64(height))
+}
+
+test "a flash comes into the window, isn't enlarged meanwhile, and counts only if it stays" {
+  set_time_limit(120s)
+  tab = open_tab("/")
+  tab.resize(1280, 640)
+  tab.click(css(".spotlight button"))
+  wait(flash_time)
+  tab.click("Look closer")
+  scroll_down(tab, 2000.0)
+  expect not are_pictures_within(tab, 640)
+  tab.press("d")
+  for _ in 0..11 {
+    wait(200ms)
+    expect are_pictures_within(tab, 640) and not tab.is_visible(css(".comparisons .pixels"))
+  }
+
+  wait(200ms)
+  expect tab.is_visible(css(".comparisons .pixels"))
+  tab.press("f")
+  wait(1s)
+  scroll_down(tab, 2000.0)
+  wait(10s)
+  for key in ["d", "c"] { tab.press(key) }
+  expect judged(tab) == "1"
+  tab.press("f")
+  wait(flash_time)
+  tab.press("c")
+  expect judged(tab) == "2"
+}
+
+fn hold(tab: BrowserTab, key: Str) {
+  tab.key_down(key)
+  for _ in 0..20 {
+    wait(500ms)
+    tab.key_repeat(key)
+  }
+
+  tab.key_up(key)
+}
+
+test "a key that's held for ten seconds gives one verdict" {
+  set_time_limit(120s)
+  key = each("d", "c", "enter", "space")
+  tab = open_with(blocks_at_four_sizes())
+  go_to(tab, "Review")
+  tab.type(css("input[type=range]"), "50")
+  tab.click("Flash")
+  wait(flash_time)
+  tab.focus("Distinct")
+  hold(tab, key)
+  expect judged(tab) == "1"
+  wait(flash_time)
+  tab.press(key)
+  expect judged(tab) == "2"
 }
