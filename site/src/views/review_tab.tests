@@ -143,7 +143,7 @@ test "the queue's pictures are hidden while a flash plays, and nothing moves" {
   expect tab.is_visible(pictures) and tab.bounding_boxes(layout) == before
 }
 
-test "however a flash begins, no sharp picture shows anywhere until it ends" {
+test "however a flash begins, no sharp or enlarged picture shows anywhere until it ends" {
   set_time_limit(120s)
   tab = open_with(blocks())
   go_to(tab, "Review")
@@ -167,10 +167,10 @@ test "however a flash begins, no sharp picture shows anywhere until it ends" {
 
   // The blanks between glances count too.
   for _ in 0..11 {
-    expect not tab.is_visible(css(".vector")) and tab.is_visible(css(".comparisons .pixels"))
+    expect not tab.is_visible(css(".vector, .pixels:not(.slot > *)"))
     wait(200ms)
   }
 
   wait(200ms)
-  expect tab.is_visible(css(".vector"))
+  expect tab.is_visible(css(".vector")) and tab.is_visible(css(".comparisons .pixels"))
 }

@@ -183,3 +183,61 @@ test "a key that's held for ten seconds gives one verdict" {
   tab.press(key)
   expect judged(tab) == "2"
 }
+
+test "a flash counts just if the whole of its pictures stayed in the window" {
+  set_time_limit(300s)
+  tab = open_with(blocks())
+  tab.resize(480, 500)
+  tab.click("Review 2 close pairs")
+
+  // These are in the first blank, the second glance and the last moments.
+  wait(each(100ms, 1200ms, 2100ms))
+
+  // For a moment, an edge of the window comes this near to the pictures, or cuts into them.
+  margin = each(3.0, -3.0)
+  box = tab.bounding_box(css(".slot:first-child"))
+  if each(true, false) {
+    tab.scroll_by(css(".toolbar"), 0.0, box.y - margin)
+    wait(50ms)
+    tab.scroll_by(css(".prompt"), 0.0, margin - box.y)
+  } else {
+    tab.resize(480, (box.y + box.height + margin).to_int_clamped(1, 500))
+    wait(50ms)
+    tab.resize(480, 500)
+  }
+
+  wait(flash_time)
+  tab.press("d")
+  expect judged(tab) == if margin > 0.0 { "1" } else { "0" }
+}
+
+test "however a flash begins, it brings its pictures into a window of any height" {
+  set_time_limit(300s)
+  var set = blocks()
+  tab = open_with(set)
+  height = each(120, 400)
+  tab.resize(480, height)
+  tab.click("Review 2 close pairs")
+  wait(flash_time)
+  tab.click("Look closer")
+  scroll_down(tab, 2000.0)
+  expect not are_pictures_within(tab, height)
+  match each("key", "verdict", "queue", "pairs", "other tab") {
+    "key" => tab.press("f")
+    "verdict" => tab.press("d")
+    "queue" => tab.click(css(".queue .names", text: "medium and narrow"))
+    "pairs" => {
+      go_to(tab, "Pairs")
+      tab.click("Flash wide and sliver at 16 px")
+    }
+    else => {
+      set.revise(0, block(16.5))
+      tab.store(:local, "icon-set", json.encode(set))
+    }
+  }
+
+  wait(200ms)
+  expect are_pictures_within(tab, height)
+  wait(flash_time)
+  expect tab.attribute("Distinct", "aria-disabled") == "false"
+}
