@@ -13,7 +13,7 @@ It runs in the browser with no server, and is written in Stet, whose pages are e
 
 1. **Icons.** Try the generated set, or choose *New set* and paste or drop your own SVGs. Drop the next export too, and *Add or update icons* shows what has changed.
 2. **Screens.** Say which icons appear together, and at what size, one at a time or by pasting rows from a spreadsheet. Arcs join the ones that look alike.
-3. **Review.** Each close pair flashes at its true size: small, then blurred, then dimmed, while the queue's pictures are hidden. Press D for distinct, C for confusable, or F to see it again.
+3. **Review.** Each close pair flashes at its true size: small, then blurred, then dimmed, while the pictures in the queue and in *Look closer* are hidden. Press D for distinct, C for confusable, or F to see it again.
 4. **Redraw.** Revise the icons on the list, spare one that you'd rather keep, or lock one that mustn't change. The editor scores a draft against its neighbors as you type, and offers sketches to start from. Saving requeues that icon's pairs.
 5. **Pairs** lists every pair, so you can change a verdict or judge one that the queue left out.
 
@@ -89,7 +89,7 @@ Each set that's read from the browser's storage or a file is checked at run time
 
 These are only tested. [REVIEWS.md](REVIEWS.md) has cases where two tabs lose or misplace work, an SVG is drawn wrongly, or part of a paste is dropped.
 
-- that the stage shows a flash's pictures at their true size, that the verdict is saved for those drawings and that size, that a flash which is cut short doesn't count, and that the queue's pictures are hidden during one
+- that the stage shows a flash's pictures at their true size, that the verdict is saved for those drawings and that size, that a flash which is cut short or leaves the window doesn't count, that other pictures are hidden during one, and that a held key gives one verdict
 - that the page draws those lists and says why a pair is asked about, and that each control asks for the right change, including which screens a pasted icon goes on
 - that the redraw list has the fewest spared icons, and is then the shortest possible, against brute force on sets of eight icons. Even with only about fifty confusable pairs, the search can stop early, without saying so. The list still covers the pairs, but may be longer, or have more spared icons, than it has to
 - that sparing keeps the queue's order, and that a set from before sparing opens with nothing spared and the list that it had
@@ -114,7 +114,8 @@ Likeness is the share of two icons' ink that doesn't noticeably differ, under wh
 - Two tabs that edit one icon or screen keep each other's changes. A field that you haven't changed follows the other tab, and if both change one field, the later Save wins.
 - When a dialog's draft differs from what's saved, Escape and leaving the page both ask before it's discarded. Its own buttons never ask. Escape in a field of SVG or rows only frees Tab.
 - If another tab removes what you're editing, or replaces the set, the dialog keeps your draft but can't save it.
-- A flash starts over if its tab is hidden before it ends.
+- A flash scrolls its pictures into the window. If any part of them leaves before it ends, it stops and doesn't count, and F starts another. It starts over if its tab is hidden before it ends. Once it has ended, you can scroll away and still answer.
+- A key that's held down gives a verdict only as it's first pressed. That goes for Enter on a verdict's button too.
 - A confusable pair is on the redraw list only while its icons share a screen at that size. At any other size it's marked *To recheck* until it's judged there, and the stage gives the sizes where it was confused. A redraw doesn't end that, but changing the verdict on the drawings that were confused does.
 - Only silhouettes are compared. Every color is ink except white, which cuts a hole unless all that can be seen of the icon is white. A color's alpha counts, and any gradient is solid ink.
 - An SVG may have paths, basic shapes, groups and transforms, in up to 20 KB. Text, images, `<use>` outside a clip path, nested SVGs, style sheets, masks, filters, markers, patterns, dashes, strokes that are stretched or don't scale, and transforms about a moved origin are refused. So is an SVG that's cut short, or has nothing to see.

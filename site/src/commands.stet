@@ -25,7 +25,7 @@ live available = if navigation.section == :review { in_review + everywhere } els
 pub fn press(key: KeyEvent) {
   chosen = @listener.press(key, @available) else return
   match chosen {
-    :answer(verdict) => review.answer(verdict)
+    :answer(verdict) => if not key.repeat { review.answer(verdict) }
     :flash => review.flash_again()
     :undo => workspace.step_back()
     :redo => workspace.step_forward()

@@ -1,4 +1,6 @@
 // The pair that's under review, and its flash.
+import browser
+import page
 import tab
 import ../art/frames { Frame, frames_of }
 import ../rules/icon_set { Showing, Verdict }
@@ -19,6 +21,7 @@ var seen: Showing? = none
 
 pub var is_running = false
 pub var lit: Frame? = none
+pub var has_left_window = false
 
 pub live pair: Pair? = if @picked is some(it) and findings.is_paired(it) {
   it
@@ -49,6 +52,36 @@ task flash {
   @seen = shown
 }
 
+// A flash brings its pictures into the window, and ends without counting if they leave it.
+task keep_flash_in_window {
+  run while @is_flashing
+  restart on @showing, @starts
+
+  await next_draw()
+  if not are_pictures_in_window() {
+    // The whole stage may not fit, and then the bar comes first.
+    for id in ["stage", "flash-bar"] { Window.scroll_into_view(id) }
+    await next_draw()
+  }
+
+  loop {
+    _ = await Window.next_frame()
+    if not are_pictures_in_window() { break }
+  }
+
+  (@is_running, @lit, @has_left_window) = (false, none, true)
+}
+
+// This leaves out what's under a scroll bar, or beyond the edge after a pinch.
+fn are_pictures_in_window() -> Bool {
+  shown = window.visual_viewport else return false
+  ["#flash-bar > :first-child", "#flash-bar > :last-child"].all(selector => {
+    box = page.rect(selector) else return false
+    0.0 <= box.x - shown.offset_left <= shown.width - box.width
+      and 0.0 <= box.y - shown.offset_top <= shown.height - box.height
+  })
+}
+
 // Hiding the tab cuts a glance short, so a flash that hadn't ended starts over.
 task restart_unseen_flash {
   restart on tab.visible
@@ -62,12 +95,12 @@ pub fn start(chosen: Pair?) {
 }
 
 pub fn flash_again() {
-  @is_running = true
+  (@is_running, @has_left_window) = (true, false)
   @starts += 1
 }
 
 pub fn stop() {
-  @is_running = false
+  (@is_running, @has_left_window) = (false, false)
   (@picked, @seen, @lit) = (none, none, none)
 }
 

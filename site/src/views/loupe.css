@@ -16,3 +16,6 @@ figcaption b { color: var(--foreground); }
 .overlay { display: grid; }
 .overlay > span { grid-area: 1 / 1; }
 .shared { opacity: 0.3; }
+
+/* Enlarged pictures would spoil the glance. These keep their room, so that nothing moves. */
+.flashing :global(svg) { visibility: hidden; }

@@ -3,6 +3,7 @@ import ../art/likeness { Condition }
 import ../art/raster { Bitmap }
 import ../rules/pairs { Pair }
 import ../state/findings
+import ../state/review
 import ../state/workspace { name_of }
 import ./pictures { Pixels }
 
@@ -12,7 +13,7 @@ pub view Loupe(pair: Pair) {
 
   <details class="block">
     <summary>"Look closer"</summary>
-    <div class="comparisons">
+    <div class="comparisons" class.flashing={review.is_flashing}>
       for condition in Condition.all {
         <Comparison
           label={condition.label}

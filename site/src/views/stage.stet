@@ -30,7 +30,7 @@ pub view Stage(pair: Pair) {
           </li>
         }
       </ol>
-      <div class="toolbar" style.gap="{pair.size}px">
+      <div id="flash-bar" class="toolbar" style.gap="{pair.size}px">
         <Slot bitmap={review.lit?.first} size={pair.size}/>
         <Slot bitmap={review.lit?.second} size={pair.size}/>
       </div>
@@ -65,6 +65,10 @@ fn confused_at(pair: Pair) -> Text? {
 fn prompt() -> Text {
   if review.can_answer { return "Could you tell them apart every time?" }
   if review.is_running { return "Watch the bar…" }
+  if review.has_left_window {
+    return "The pair left the window, so that flash didn’t count."
+  }
+
   "The pair will flash three times in the bar, at its true size."
 }
 
@@ -74,13 +78,15 @@ view Slot(bitmap: Bitmap?, size: PixelSize) {
   </span>
 }
 
-// A button that's really disabled would lose the focus at each flash.
+// A button that's really disabled would lose the focus at each flash. While Enter is held, the
+// browser would click it over and over.
 view Answer(verdict: Verdict, label: Str, keys: shortcuts.Keys) {
   <button
     class={verdict.name}
     aria-label={label}
     aria-disabled={not review.can_answer}
     on.click={review.answer(verdict)}
+    on.keydown={if event.repeat and event.key == "Enter" { event.prevent_default() }}
   >
     {label}
     <KeyCaps keys={keys}/>

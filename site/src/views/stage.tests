@@ -151,7 +151,8 @@ test "a flash comes into the window, isn't enlarged meanwhile, and counts only i
   scroll_down(tab, 2000.0)
   wait(10s)
   for key in ["d", "c"] { tab.press(key) }
-  expect judged(tab) == "1"
+  expect judged(tab) == "1" and tab.count(css(".slot svg")) == 0
+  expect tab.is_visible("The pair left the window, so that flash didn’t count.")
   tab.press("f")
   wait(flash_time)
   tab.press("c")
