@@ -1,6 +1,6 @@
 import json
-import test_tabs { BrowserTab }
-import ../steps { asks_at_reload, block, blocks, open_with }
+import test_tabs { BrowserTab, css, open_tab }
+import ../steps { asks_at_reload, block, blocks, finder, go_to, open_with, saved_set }
 
 with test_tabs
 
@@ -67,3 +67,43 @@ test "the browser asks just when the set is neither saved nor downloaded" {
 }
 
 fn any_step() -> Step { Step.all[each(0..Step.all.size)] }
+
+fn shown_names(tab: BrowserTab) -> List<Text> { tab.texts(css(".tile svg + .name")) }
+
+fn saved_names(tab: BrowserTab) -> List<Text> {
+  saved_set(tab).icons.map((_, icon) => copy icon.name)
+}
+
+// The first tab has added "inA", which couldn't be saved, and the second has since saved "inB".
+fn parted_tabs() -> (BrowserTab, BrowserTab) {
+  (first, second) = (open_with(IconSet()), open_tab("/"))
+  first.set_storage_full(true)
+  add_icon(first, "inA")
+  first.set_storage_full(false)
+  add_icon(second, "inB")
+  (first, second)
+}
+
+test "a tab whose save failed keeps its own icons, and doesn't save them over another tab's" {
+  set_time_limit(120s)
+  (first, second) = parted_tabs()
+  add_icon(first, "inA2")
+  expect saved_names(first) == ["inB"] and shown_names(second) == ["inB"]
+  expect shown_names(first) == ["inA", "inA2"]
+}
+
+test "undoing a change that wasn't saved doesn't erase another tab's sparing and lock" {
+  set_time_limit(120s)
+  (first, second) = (open_with(finder()), open_tab("/"))
+  first.set_storage_full(true)
+  add_icon(first, "door")
+  first.set_storage_full(false)
+  go_to(second, "Redraw")
+  second.click("Spare info")
+  second.click("Lock search")
+  first.click("Undo")
+  theirs = saved_set(first)
+  expect theirs.is_spared(5) and theirs.is_locked(0)
+  first.click("Redo")
+  expect saved_set(first) == theirs and shown_names(first).has("door")
+}
