@@ -107,3 +107,48 @@ test "undoing a change that wasn't saved doesn't erase another tab's sparing and
   first.click("Redo")
   expect saved_set(first) == theirs and shown_names(first).has("door")
 }
+
+type Move = change | undo | redo
+data Turn { is_first_tab: Bool, move: Move, is_full: Bool }
+
+const most_turns = 8
+
+// Every icon starts out spared, and each change stops sparing another.
+fn shown_changes(tab: BrowserTab) -> List<Int> {
+  names = tab.texts(css(".spared-icons li p"))
+  List.filled_by(most_turns, id => id).filter(id => not names.has("{id}"))
+}
+
+fn saved_changes(tab: BrowserTab) -> List<Int> {
+  stored = saved_set(tab)
+  stored.icons.keys().filter(id => not stored.is_spared(id))
+}
+
+test "however two tabs take turns, neither loses a change that the other made" (
+  turns: [Turn; most_turns],
+) {
+  set_time_limit(300s)
+  var start = IconSet()
+  for id in 0..most_turns { start.set_spared(start.add_icon("{id}", block(9.0)), true) }
+  tabs = [open_with(start), open_tab("/")]
+  for tab in tabs { go_to(tab, "Redraw") }
+  for id, turn in turns {
+    (tab, other) = if turn.is_first_tab { (tabs[0], tabs[1]) } else { (tabs[1], tabs[0]) }
+    (mine, theirs, stored) = (shown_changes(tab), shown_changes(other), saved_changes(tab))
+    button = match turn.move {
+      :change => Text("Stop sparing {id}")
+      :undo => Text("Undo")
+      :redo => Text("Redo")
+    }
+
+    if tab.is_disabled(button) { continue }
+    tab.set_storage_full(turn.is_full)
+    tab.click(button)
+
+    // Only Undo takes a change away, and only one that was there to see.
+    taken_back = mine.filter(change => not shown_changes(tab).has(change))
+    expect taken_back.size == if turn.move == :undo { 1 } else { 0 }
+    expect stored.all(change => saved_changes(tab).has(change) or mine.has(change))
+    expect theirs.all(change => shown_changes(other).has(change) or mine.has(change))
+  }
+}
