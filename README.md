@@ -19,6 +19,8 @@ It runs in the browser with no server, and is written in Stet, whose pages are e
 
 Your work is saved in the browser, and can be downloaded as one file. A browser that crashes may lose the last minute of it. While a change couldn't be saved, the browser asks before you leave, until a save works or you download the set as it stands. Undo takes back the last 100 changes, until you reload or another tab changes the set.
 
+**If one tab has changes that couldn't be saved, and another tab then saves, the first stops saving and asks which set to keep.** The two aren't merged. Until you choose, the other tab's set stays saved, and this tab's stays on its screen, where you can go on working or download it. Undo can't take the choice back. If you keep this tab's and there's still no room for it, the question stays.
+
 ## Sparing an icon
 
 *Spare* takes an icon off the redraw list, and the icons that it's confused with go on instead. The Redraw tab names every spared icon, each with *Stop sparing*, and its tile says "spared".
@@ -97,7 +99,7 @@ These are only tested. [REVIEWS.md](REVIEWS.md) has cases where two tabs lose or
 - that a drawing which would look different at any size isn't taken for unchanged. Looks are the page's own silhouettes, so two that differ only in a gradient are the same
 - that applying a batch or rows does what the preview showed, and that doing it again changes nothing. That includes the count of pairs that go back, the numbering of unnamed icons, and that a chosen screen gains the new icons and keeps the rest
 - that a downloaded drawing comes back the same. That a browser opens it was only checked by hand
-- saving, undo, files, and two tabs at once, including that a dialog notices when another tab has replaced the set
+- saving, undo, files, and two tabs at once, including that a dialog notices when another tab has replaced the set, and that a tab whose save failed asks before either tab's work is lost
 - that the page asks before a draft or an unsaved set is lost, and at no other time. A phone's browser may not ask at a reload
 - that the keyboard can go all the way round each dialog, and that the focus isn't lost after *Spare* or *Stop sparing*
 

@@ -18,7 +18,18 @@ var history = undo.History<IconSet>.new(undo_steps)
 live saved =
   storage.slot(storage_key, generated_set(first_visit_seed), on.outside_change: @history.clear())
 
-pub live set = @saved.value
+// Once a save has failed, the slot stops following other tabs. If one of them then saves,
+// `rival_text` is what it stored, and this tab's changes wait in `held` until the designer chooses.
+var followed_text: Text? = none
+var rival_text: Text? = none
+var held: IconSet? = none
+live other_tabs = storage.watch(storage_key, on.outside_change: catch_up())
+live is_unsaved = @saved.has_failed or @held is not none
+live rival_set = if @rival_text is some(text) { json.try_decode<IconSet>(text) } else { none }
+
+pub live set = @held else @saved.value
+pub live has_rival = @rival_text is not none
+pub live can_take_rival = @rival_set is not none
 pub live can_undo = @history.can_undo()
 pub live can_redo = @history.can_redo()
 
@@ -35,7 +46,7 @@ task hold_unreadable_text {
 var downloaded: List<IconSet> = []
 
 task ask_before_losing_changes {
-  run while @saved.has_failed and not @downloaded.has(@set)
+  run while @is_unsaved and not @downloaded.has(@set)
 
   await router.ask_before_leaving("Your changes couldn’t be saved. Leave without downloading them?")
 }
@@ -46,7 +57,36 @@ pub fn download() {
 }
 
 // Takes in whatever another tab has saved, which this one may not have heard of yet.
-pub fn catch_up() { @saved.read_again() }
+pub fn catch_up() {
+  @saved.read_again()
+  stored = Storage.get(:local, storage_key)
+  if not @is_unsaved { @followed_text = stored }
+  @rival_text = if stored == @followed_text { none } else { stored }
+}
+
+// Call `catch_up` first, with no wait between.
+fn save(next: IconSet) {
+  if @has_rival { @held = next } else { overwrite(next) }
+}
+
+fn overwrite(next: IconSet) {
+  @held = none
+  @saved.set(next)
+}
+
+// If this can't be saved either, the choice stays open.
+pub fn keep_own_set() {
+  overwrite(copy @set)
+  catch_up()
+}
+
+pub fn take_rival_set() {
+  catch_up()
+  rival = copy (@rival_set else return)
+  @history.clear()
+  @followed_text = @rival_text.take()
+  overwrite(rival)
+}
 
 pub fn change(make_change: fn(edit IconSet)) {
   catch_up()
@@ -54,7 +94,7 @@ pub fn change(make_change: fn(edit IconSet)) {
   make_change(edit changed)
   if changed == @set { return }
   @history.record(@set)
-  @saved.set(changed)
+  save(changed)
 }
 
 // For a change that has been previewed. It returns false, and changes nothing, if the preview was
@@ -73,13 +113,13 @@ pub fn change_as_previewed(make_change: fn(edit IconSet)) -> Bool {
 pub fn step_back() {
   catch_up()
   var restored = copy @set
-  if @history.undo(edit restored) { @saved.set(restored) }
+  if @history.undo(edit restored) { save(restored) }
 }
 
 pub fn step_forward() {
   catch_up()
   var restored = copy @set
-  if @history.redo(edit restored) { @saved.set(restored) }
+  if @history.redo(edit restored) { save(restored) }
 }
 
 pub fn name_of(id: IconId) -> Text { @set.icons.get(id)?.name else "" }

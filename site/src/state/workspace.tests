@@ -6,7 +6,7 @@ with test_tabs
 
 fn add_icon(tab: BrowserTab, name: Str) {
   tab.click("Add or update icons")
-  tab.type("SVG", "{name} {block(9.0)}")
+  tab.paste("SVG", "{name} {block(9.0)}")
   tab.click("Apply")
 }
 
@@ -108,6 +108,66 @@ test "undoing a change that wasn't saved doesn't erase another tab's sparing and
   expect saved_set(first) == theirs and shown_names(first).has("door")
 }
 
+const keep_own = "Keep this tab’s"
+const keep_other = "Keep the other tab’s"
+
+test "the set that's chosen is saved, and the tabs follow each other again" {
+  set_time_limit(120s)
+  (first, second) = parted_tabs()
+  expect first.is_visible(keep_own) and not second.is_visible(keep_own)
+  (change, own): (Str, List<Text>) = each(("add", ["inA", "inA2"]), ("undo", []))
+  if change == "add" { add_icon(first, "inA2") } else { first.click("Undo") }
+  choice = each(keep_own, keep_other)
+  first.click(choice)
+  kept: List<Text> = if choice == keep_own { own } else { ["inB"] }
+  expect saved_names(first) == kept and not first.is_visible(keep_own)
+  expect shown_names(first) == kept and shown_names(second) == kept
+  expect first.is_disabled("Redo") or choice == keep_own
+  expect first.is_disabled("Undo") or choice == keep_own
+  add_icon(second, "later")
+  expect shown_names(first) == kept + ["later"] and not asks_at_reload(first)
+}
+
+test "until a choice is saved, it stays open, and the browser asks before this tab's set is lost" {
+  set_time_limit(120s)
+  (first, _) = parted_tabs()
+  first.set_storage_full(true)
+  first.click(keep_own)
+  first.set_storage_full(false)
+  add_icon(first, "inA2")
+  expect saved_names(first) == ["inB"] and first.is_visible(keep_own)
+  is_downloaded = each(false, true)
+  if is_downloaded {
+    first.click("Download this tab’s first")
+    expect json.decode<IconSet>(first.downloads()[0].text()).icons.size == 2
+  }
+
+  expect asks_at_reload(first) != is_downloaded
+}
+
+test "a tab whose save failed doesn't save over what it hasn't heard of, or can't read" {
+  set_time_limit(120s)
+  tab = open_with(IconSet())
+  tab.set_storage_full(true)
+  add_icon(tab, "inA")
+  tab.set_storage_full(false)
+  is_readable = each(true, false)
+  theirs = if is_readable { json.encode(blocks()) } else { "\{}" }
+  tab.store(:local, "icon-set", theirs, is_heard: false)
+  add_icon(tab, "inA2")
+  expect tab.stored(:local, "icon-set") == theirs and tab.is_enabled(keep_other) == is_readable
+}
+
+test "there's nothing to choose once the other tab has taken its change back" {
+  set_time_limit(120s)
+  (first, second) = parted_tabs()
+  add_icon(first, "inA2")
+  second.click("Undo")
+  expect not first.is_visible(keep_own)
+  add_icon(first, "inA3")
+  expect saved_names(first) == ["inA", "inA2", "inA3"]
+}
+
 type Move = change | undo | redo
 data Turn { is_first_tab: Bool, move: Move, is_full: Bool }
 
@@ -132,8 +192,10 @@ test "however two tabs take turns, neither loses a change that the other made" (
   for id in 0..most_turns { start.set_spared(start.add_icon("{id}", block(9.0)), true) }
   tabs = [open_with(start), open_tab("/")]
   for tab in tabs { go_to(tab, "Redraw") }
+  var undone = [Set<Int>(), Set<Int>()]
   for id, turn in turns {
-    (tab, other) = if turn.is_first_tab { (tabs[0], tabs[1]) } else { (tabs[1], tabs[0]) }
+    at = if turn.is_first_tab { 0 } else { 1 }
+    (tab, other) = (tabs[at], tabs[1 - at])
     (mine, theirs, stored) = (shown_changes(tab), shown_changes(other), saved_changes(tab))
     button = match turn.move {
       :change => Text("Stop sparing {id}")
@@ -145,10 +207,11 @@ test "however two tabs take turns, neither loses a change that the other made" (
     tab.set_storage_full(turn.is_full)
     tab.click(button)
 
-    // Only Undo takes a change away, and only one that was there to see.
+    // Only Undo takes a change away. If that can't be saved at once, a later save does it.
     taken_back = mine.filter(change => not shown_changes(tab).has(change))
     expect taken_back.size == if turn.move == :undo { 1 } else { 0 }
-    expect stored.all(change => saved_changes(tab).has(change) or mine.has(change))
-    expect theirs.all(change => shown_changes(other).has(change) or mine.has(change))
+    for change in taken_back { undone[at].add(change) }
+    expect stored.all(change => saved_changes(tab).has(change) or undone[at].has(change))
+    expect theirs.all(change => shown_changes(other).has(change) or undone[at].has(change))
   }
 }

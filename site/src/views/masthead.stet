@@ -45,6 +45,7 @@ pub view Masthead() {
     <button on.click={open_dialog()}>"New set"</button>
   </header>
   if workspace.unreadable_text is some(text) { <UnreadableSet text={text}/> }
+  if workspace.has_rival { <RivalSet/> }
   if @is_replacing { <SetDialog on.close={@is_replacing = false}/> }
 }
 
@@ -57,6 +58,28 @@ view UnreadableSet(text: Str) {
     <button class="small end" on.click={Files.download(File([text], "unreadable-icon-set.json"))}>
       "Download its text"
     </button>
+  </div>
+}
+
+view RivalSet() {
+  task come_into_view { Window.scroll_into_view("rival") }
+
+  <div id="rival" class="alert warning stack" role="alert">
+    <p>
+      <b>"Another tab has saved changes, and this tab has some that couldn’t be saved."</b>
+      " Which set do you want to keep? The other one’s changes are lost, and nothing here is saved until you choose."
+    </p>
+    <div class="row">
+      <button
+        class="small"
+        disabled={not workspace.can_take_rival}
+        on.click={workspace.take_rival_set()}
+      >
+        "Keep the other tab’s"
+      </button>
+      <button class="small" on.click={workspace.keep_own_set()}>"Keep this tab’s"</button>
+      <button class="small ghost" on.click={workspace.download()}>"Download this tab’s first"</button>
+    </div>
   </div>
 }
 
