@@ -115,6 +115,8 @@ test "an icon that's flipped by a transform on its <svg> is mirrored in place" {
 
 const dot = "<circle cx='12' cy='12' r='6'/>"
 const bar = "<rect x='2' y='2' width='4' height='20'/>"
+const ring = "<g stroke='black' fill='none'>{dot}</g>"
+const slot = "<path d='M8 10h8v4H8z'/>"
 
 // Chromium draws each of these just as it draws the plain shapes beside it.
 const twins: List<(Text, Text)> = [
@@ -137,6 +139,12 @@ const twins: List<(Text, Text)> = [
   ("<circle cx='12' cy='12' r='6' vector-effect='non-scaling-stroke'/>", dot),
   ("<g transform-origin='center'>{bar}</g>", bar),
   ("<g transform='scale(2)' transform-origin='0 0'><circle cx='6' cy='6' r='3'/></g>", dot),
+  ("<g stroke='black' fill='url(#missing)'>{dot}</g>", ring),
+  ("<g stroke='black' fill='context-fill'>{dot}</g>", ring),
+  ("<g stroke='black' style='fill:none !important;fill:#000'>{dot}</g>", ring),
+  ("{dot}<g fill='var(--bg, white)'>{slot}</g>", "{dot}<g fill='white'>{slot}</g>"),
+  ("<g stroke='black'><g style='stroke:initial'>{dot}</g></g>", dot),
+  ("<rect x='6' y='6' width='12' height='12' rx='-1' ry='6'/>", dot),
 ]
 
 test "each way of writing a shape gives the pixels of its plain twin" {
@@ -154,6 +162,13 @@ const unfollowed: List<Text> = [
   "<svg transform='translate(4)'>{bar}</svg>",
   "<svg><path d='M2 2h9' stroke='red' vector-effect='non-scaling-stroke'/></svg>",
   "<svg><pattern id='p'/><g style='stroke: url(&quot;#p&quot;)'>{bar}</g></svg>",
+  "<svg><g style='&st0;'>{dot}</g></svg>",
+  "<svg>{dot}<g fill='light-dark(white,black)'>{slot}</g></svg>",
+  "<svg>{dot}<g fill='white' style='mix-blend-mode: multiply'>{slot}</g></svg>",
+  "<svg stroke='black'><set attributeName='fill' to='none'/>{dot}</svg>",
+  "<svg xmlns:s='http://www.w3.org/2000/svg'>{bar}<s:circle r='9'/></svg>",
+  "<svg><switch><g systemLanguage='xx'>{bar}</g>{dot}</switch></svg>",
+  "<svg><switch><g requiredExtensions='xx'>{bar}</g>{dot}</switch></svg>",
 ]
 
 test "what can't be drawn as a browser draws it is refused" {

@@ -1,6 +1,7 @@
 import json
 import test_tabs { BrowserTab, css, open_tab }
 import ../rules/helpers { pair }
+import ../rules/icon_set { IconSet }
 import ../rules/pairs { Screen }
 import ../steps {
   back_path, drop_svgs, groups, next_path, one_path, open_with, player, queued, saved_set,
@@ -178,4 +179,42 @@ test "the preview of three hundred icons follows each change to the text" {
   expect groups(tab) == ["1 refused", "149 revised", "150 unchanged"]
   tab.click("Apply")
   expect saved_set(tab).icons.count((_, icon) => icon.source().contains("h8")) == 149
+}
+
+fn disc(attributes: Str, frame: Str = `viewBox="0 0 24 24"`) -> Text {
+  "<svg {frame}><circle cx='12' cy='12' r='9' {attributes}/></svg>"
+}
+
+fn bar(attributes: Str) -> Text {
+  "<svg viewBox='0 0 48 24' width='24' height='24' {attributes}><rect width='48' height='24'/></svg>"
+}
+
+fn ring_dot_and_bar() -> IconSet {
+  var set = IconSet()
+  set.add_icon("ring", disc("fill='none' stroke='black'"))
+  set.add_icon("dot", disc(""))
+  set.add_icon("bar", bar(""))
+  set
+}
+
+test "a paint that falls back on the saved one is unchanged" {
+  set_time_limit(120s)
+  tab = open_with(ring_dot_and_bar())
+  drop_svgs(tab, [
+    ("ring.svg", disc("fill='var(--fill, none)' stroke='black'")),
+    ("dot.svg", disc("fill='var(--fill, currentColor)'")),
+  ])
+  expect groups(tab) == ["2 unchanged"]
+}
+
+test "an export that crops an icon or stretches it is a revision, and is shown so" {
+  set_time_limit(120s)
+  tab = open_with(ring_dot_and_bar())
+  drop_svgs(tab, [
+    ("dot.svg", disc("", frame: `width="12" height="24" viewBox="6 0 12 24"`)),
+    ("bar.svg", bar("preserveAspectRatio='none'")),
+  ])
+  expect groups(tab) == ["2 revised"]
+  expect tab.attribute(css(".incoming clipPath path"), "d") == "M6 0L18 0L18 24L6 24Z"
+  expect tab.attribute(css("li:last-child .incoming path"), "d") == "M0 0L24 0L24 24L0 24Z"
 }
