@@ -6,6 +6,7 @@ import ./path { Unreadable }
 import ./raster
 import ./svg_clips { ClipReader }
 import ./svg_elements { Element, check_properties, elements_in, shape_names, unsupported }
+import ./svg_paint { PaintReader }
 import ./svg_shapes { outlines_of }
 import ./svg_style { Style, properties }
 
@@ -30,6 +31,7 @@ data OpenElement { at: Size, style: Style?, parts: List<Part> = [], takes_childr
 type Reader {
   elements: [Element],
   clips: ClipReader,
+  paints: PaintReader,
   open: List<OpenElement> = [],
   parts: List<Part> = [],
 }
@@ -44,27 +46,26 @@ pub fn parse(source: Str) -> Drawing {
     fail Unreadable { reason: "This is cut short, and needs a </svg>." }
   }
 
-  patterns = tokens.filter_map(pattern_id)
   elements = elements_in(tokens)
-  var reader = Reader { elements, clips: ClipReader(elements) }
+  var reader = Reader { elements, clips: ClipReader(elements), paints: PaintReader(elements) }
   for at, element in elements {
     reader.end_all_inside(element.parent)
-    reader.begin(at, patterns)
+    reader.begin(at)
   }
 
   reader.end_all_inside(none)
   finished(Drawing { parts: reader.parts })
 }
 
-fn Reader.begin(edit self, at: Size, patterns: [Text]) {
+fn Reader.begin(edit self, at: Size) {
   if @open.is_empty() and not @parts.is_empty() {
     fail Unreadable { reason: "There's more here than one <svg>." }
   }
 
   tag = @elements[at].tag
-  var begun = OpenElement { at, style: style_of(tag, @open) }
+  var begun = OpenElement { at, style: style_of(tag, @open, @paints) }
   if begun.style is some(drawn) {
-    check_properties(tag, patterns)
+    check_properties(tag)
     styled = Tag { ..tag, attributes: properties(tag).into_list() }
     begun.parts = drawn.layers(outlines_of(styled)).map(Part.layer)
 
@@ -103,13 +104,13 @@ pub fn is_cut_short(tokens: [Token]) -> Bool {
   begun > tokens.count(token => token is :end(name) and name == "svg")
 }
 
-fn style_of(tag: Tag, open: [OpenElement]) -> Style? {
+fn style_of(tag: Tag, open: [OpenElement], paints: PaintReader) -> Style? {
   parent = open.last() else {
     if tag.name != "svg" {
       fail Unreadable { reason: "A drawing has to begin with <svg>." }
     }
 
-    return Style.of_root(tag)
+    return Style.of_root(tag, paints)
   }
 
   inherited = if parent.takes_children { parent.style } else { none }
@@ -120,11 +121,7 @@ fn style_of(tag: Tag, open: [OpenElement]) -> Style? {
   }
 
   if not drawn_elements.has(tag.name) { return none }
-  (try inherited).inside(tag)
-}
-
-fn pattern_id(token: Token) -> Text? {
-  if token is :start(tag) and tag.name == "pattern" { Text(try tag.get("id")) } else { none }
+  (try inherited).inside(tag, paints)
 }
 
 fn finished(take drawn: Drawing) -> Drawing {

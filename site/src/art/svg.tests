@@ -93,7 +93,9 @@ test "a frame that's painted in a clear color isn't drawn" {
 
 // Whether a shape with these attributes cuts a hole, and its opacity out of 255.
 fn paint_of(attributes: Str) -> (Bool, F64)? {
-  drawn = parse("<svg fill='none'><circle r='9' fill='black'/><circle r='2' {attributes}/></svg>")
+  shine = "<linearGradient id='shine'><stop/></linearGradient>"
+  drawn =
+    parse("<svg fill='none'>{shine}<circle r='9' fill='black'/><circle r='2' {attributes}/></svg>")
   layer = try drawn.layers().get(1)
   (layer.is_cutout, (layer.opacity * 255.0).round())
 }

@@ -3,7 +3,10 @@ import html { Tag }
 import ./drawing { Region }
 import ./geometry { Transform, translation }
 import ./path { Unreadable }
-import ./svg_elements { Element, check_properties, shape_names, unsupported, url_target }
+import ./svg_elements {
+  Element, check_properties, is_hidden, is_undisplayed, lineage, shape_names, unsupported,
+  url_target,
+}
 import ./svg_shapes { outlines_of, parse_length, parse_transform, view_box }
 import ./svg_style { properties }
 
@@ -13,9 +16,6 @@ const max_segments = 10_000
 
 // In grid units. It's generous, since a clip path that's meant to cut nothing may be huge.
 const farthest_point = 1e12
-
-// Browsers differ on a clip path that's inside anything else.
-const holders: List<Text> = ["svg", "defs", "g", "a", "symbol", "mask", "clippath"]
 
 pub type ClipReader { elements: [Element], segments: Int }
 
@@ -41,16 +41,14 @@ pub fn ClipReader.clip_of(edit self, clipped: Element, transform: Transform) -> 
     fail unsupported("a clip path that’s sized to a bounding box")
   }
 
-  lineage = @lineage(at)
-  if lineage.any(tag => not holders.has(tag.name) or is_undisplayed(tag)) {
-    fail unsupported("a clip path that’s hidden")
-  }
+  around = lineage(@elements, at)
+  if is_hidden(around) { fail unsupported("a clip path that’s hidden") }
 
   placed = own_transform(clip).then(transform)
   var regions = List<Region>()
   for child in @elements {
     if child.parent != at { continue }
-    region = @region_of(child.tag, lineage) else continue
+    region = @region_of(child.tag, around) else continue
     @segments += region.outlines.sum(outline => outline.segments.size)
     if @segments > max_segments {
       fail Unreadable { reason: "The clip paths in this are too intricate. Simplify them first." }
@@ -83,10 +81,10 @@ fn ClipReader.region_of(self, child: Tag, around: [Tag]) -> Region? {
     own.insert(0, used)
   }
 
-  lineage = own + around
-  visibility = inherited(lineage, "visibility", ["visible", "hidden", "collapse"]) else "visible"
+  tags = own + around
+  visibility = inherited(tags, "visibility", ["visible", "hidden", "collapse"]) else "visible"
   if own.any(is_undisplayed) or visibility != "visible" { return none }
-  is_evenodd = inherited(lineage, "clip-rule", ["nonzero", "evenodd"]) == "evenodd"
+  is_evenodd = inherited(tags, "clip-rule", ["nonzero", "evenodd"]) == "evenodd"
   outlines = outlines_of(@without_percentages(own[0]))
   Region { outlines, rule: if is_evenodd { :evenodd } else { :nonzero } }.transformed(transform)
 }
@@ -118,17 +116,6 @@ fn ClipReader.without_percentages(self, shape: Tag) -> Tag {
 
 fn ClipReader.find(self, id: Str) -> Size? { @elements.find_where(it => it.tag.get("id") == id) }
 
-// An element, and then each one that it's inside.
-fn ClipReader.lineage(self, of: Size) -> List<Tag> {
-  var found = List<Tag>(), next: Size? = of
-  while next is some(at) {
-    found.push(@elements[at].tag)
-    next = @elements[at].parent
-  }
-
-  found
-}
-
 // The transform of a clip path or one of its parts. This fails if anything else would reshape it.
 fn own_transform(tag: Tag) -> Transform {
   // A clip path's shapes aren't painted, so their dashes and markers do no harm.
@@ -136,7 +123,7 @@ fn own_transform(tag: Tag) -> Transform {
     name != "style" and name != "stroke-dasharray" and not name.starts_with("marker")
   })
 
-  check_properties(Tag { ..tag, attributes: shaping.into_list() }, [])
+  check_properties(Tag { ..tag, attributes: shaping.into_list() })
   if (property(tag, "clip-path") else "none") != "none" {
     fail unsupported("a clip path that’s itself clipped")
   }
@@ -144,12 +131,10 @@ fn own_transform(tag: Tag) -> Transform {
   parse_transform(property(tag, "transform") else "")
 }
 
-fn inherited(lineage: [Tag], name: Str, keywords: [Str]) -> Text? {
-  given = lineage.filter_map(tag => property(tag, name)?.lower_ascii())
+fn inherited(tags: [Tag], name: Str, keywords: [Str]) -> Text? {
+  given = tags.filter_map(tag => property(tag, name)?.lower_ascii())
   given.first_where(keyword => keywords.has(keyword))
 }
-
-fn is_undisplayed(tag: Tag) -> Bool { property(tag, "display")?.lower_ascii() == "none" }
 
 fn property(tag: Tag, name: Str) -> Text? { properties(tag).get(name) }
 

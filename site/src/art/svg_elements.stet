@@ -12,6 +12,9 @@ const refused_properties: List<Text> = [
   "rotate", "scale", "translate",
 ]
 
+// Browsers differ on a clip path or a gradient that's inside anything else.
+const holders: List<Text> = ["svg", "defs", "g", "a", "symbol", "mask", "clippath"]
+
 // `parent` is a position in the list of all the elements, which is in the order that they begin.
 pub data Element { tag: Tag, parent: Size? }
 
@@ -32,11 +35,28 @@ pub fn elements_in(tokens: [Token]) -> List<Element> {
   found
 }
 
-pub fn check_properties(tag: Tag, patterns: [Text]) {
+// An element, and then each one that it's inside.
+pub fn lineage(elements: [Element], of: Size) -> List<Tag> {
+  var found = List<Tag>(), next: Size? = of
+  while next is some(at) {
+    found.push(elements[at].tag)
+    next = elements[at].parent
+  }
+
+  found
+}
+
+// Whether a browser may leave out a definition that's inside these.
+pub fn is_hidden(around: [Tag]) -> Bool {
+  around.any(tag => not holders.has(tag.name) or is_undisplayed(tag))
+}
+
+pub fn is_undisplayed(tag: Tag) -> Bool { properties(tag).get("display")?.lower_ascii() == "none" }
+
+pub fn check_properties(tag: Tag) {
   all = properties(tag)
   for name, value in all {
     if refused_properties.has(name) and value != "none" { fail unsupported("“{name}”") }
-    if url_target(value) is some(id) and patterns.has(id) { fail unsupported("a pattern") }
     if all.has("transform") and moves_origin(name, value) { fail unsupported("“{name}”") }
   }
 }

@@ -2,16 +2,13 @@
 import colors { Color }
 import html { Tag }
 import html/css_syntax
-import ./drawing { Brush, Cap, FillRule, Join, Layer, Pen, default_miter_limit, grid_center }
+import ./drawing { Brush, Cap, FillRule, Join, Layer, Pen, grid_center }
 import ./geometry { Outline, Transform }
 import ./path { Unreadable }
+import ./svg_paint { Paint, PaintReader, black, clear }
 import ./svg_shapes { fit_to_grid, parse_length, parse_transform }
 
-const black = colors.rgb(0, 0, 0)
 const white = colors.rgb(255, 255, 255)
-const clear = black.with_alpha(0)
-
-type Paint = color(Color) | current_color
 
 // The defaults are SVG's own.
 pub type Style {
@@ -32,8 +29,8 @@ pub type Style {
 }
 
 // A transform on the <svg> itself turns the whole picture about its center.
-pub fn Style.of_root(svg: Tag) -> Style {
-  style = Style { transform: Transform {} }.inside(svg)
+pub fn Style.of_root(svg: Tag, paints: PaintReader) -> Style {
+  style = Style { transform: Transform {} }.inside(svg, paints)
 
   // Such a move is in the screen's pixels, so it would differ at each size.
   if style.transform.e != 0.0 or style.transform.f != 0.0 {
@@ -43,23 +40,25 @@ pub fn Style.of_root(svg: Tag) -> Style {
   Style { ..style, transform: fit_to_grid(svg).then(style.transform.about(grid_center)) }
 }
 
-pub fn Style.inside(self, tag: Tag) -> Style {
+pub fn Style.inside(self, tag: Tag, paints: PaintReader) -> Style {
   var style = Style { ..self, is_stroke_unscaled: false, opacity: 1.0 }
   for name, value in properties(tag) {
     keyword = value.lower_ascii()
     match name[..] {
-      "color" => style.color = @color_of(paint(value, :current_color))
-      "fill" => style.fill = paint(value, @fill)
+      "color" => style.color = @color_of(paints.paint(value, :color(@color)))
+      "fill" => style.fill = paints.paint(value, @fill)
       "fill-rule" => style.fill_rule = FillRule.from_name(keyword) else @fill_rule
       "fill-opacity" => style.fill_opacity = fraction(value)
-      "stroke" => style.stroke = paint(value, @stroke)
+      "stroke" => style.stroke = paints.paint(value, @stroke)
       "stroke-opacity" => style.stroke_opacity = fraction(value)
       "stroke-width" => style.pen.width = parse_length(value)
       "stroke-linecap" => style.pen.cap = Cap.from_name(keyword) else @pen.cap
       "stroke-linejoin" => style.pen.join = Join.from_name(keyword) else @pen.join
       "stroke-miterlimit" => style.pen.miter_limit = miter_limit(keyword) else @pen.miter_limit
       "paint-order" => style.is_stroke_under_fill = keyword.cut_text("fill").0.contains("stroke")
+      "vector-effect" if keyword == "inherit" => style.is_stroke_unscaled = @is_stroke_unscaled
       "vector-effect" => style.is_stroke_unscaled = keyword == "non-scaling-stroke"
+      "opacity" if keyword == "inherit" => style.opacity = @opacity
       "opacity" => style.opacity = fraction(value)
       "display" if keyword == "none" => style.is_displayed = false
       "visibility" if keyword == "hidden" or keyword == "collapse" => style.is_visible = false
@@ -106,35 +105,55 @@ fn Style.color_of(self, painted: Paint) -> Color {
   if painted is :color(color) { color } else { @color }
 }
 
-// An element's attributes, overridden by what its `style` says.
+// An element's attributes, overridden by what its `style` says. What it inherits is left out.
 pub fn properties(tag: Tag) -> Map<Text, Text> {
-  var found = Map.of_pairs(tag.attributes.map(((name, value)) => (name, Text(value.trim()))))
+  var found = Map<Text, Text>(), important = Set<Text>()
+  for (name, value) in tag.attributes { declare(edit found, name, value.trim()) }
   declarations = css_syntax.strip_comments(tag.get("style") else "")
-  for declaration in declarations.split(';') {
-    if declaration.cut(':') is (name, some(value)) {
-      property = name.trim().lower_ascii().replace("-webkit-clip-path", "clip-path")
-      found[property] = value.replace("!important", "").trim()
-    }
+  for declaration in css_syntax.split_outside(declarations, ";") {
+    (spelled, some(rest)) = declaration.cut(':') else continue
+    name = spelled.trim().lower_ascii().replace("-webkit-", "")
+    (value, priority) = css_syntax.cut_outside(rest, "!")
+    is_important = priority?.trim().lower_ascii() == "important"
+    if not is_important and (priority is not none or important.has(name)) { continue }
+    if declare(edit found, name, value.trim()) and is_important { important.add(name) }
   }
 
-  // A clip path that's inherited clips again, so that isn't the same as leaving it out.
-  found.filter((name, value) => value != "inherit" or name == "clip-path")
+  found
 }
 
-fn paint(text: Str, inherited: Paint) -> Paint {
-  match text.lower_ascii()[..] {
-    "none" => :color(clear)
-    "currentcolor" => :current_color
-    // Editors write these for a paint that was never set, and browsers ignore them.
-    "" | "null" | "undefined" | "unset" => inherited
-    // What isn't a color, such as a gradient, is ink.
-    else => :color(colors.parse(text) else black)
+// Returns false if browsers ignore the value.
+fn declare(edit found: Map<Text, Text>, name: Str, value: Str) -> ignorable Bool {
+  initial = initial_value(name)
+  match value.lower_ascii()[..] {
+    // Editors write these for a property that was never set.
+    "" | "null" | "undefined" | "current" if initial is not none => return false
+    "initial" => found[name] = initial else value
+    // Inheriting one of these applies it again, so that isn't the same as leaving it out.
+    "inherit" if name is "clip-path" | "opacity" | "transform" | "vector-effect" =>
+      found[name] = "inherit"
+    "inherit" | "unset" | "revert" => _ = found.swap_remove(name)
+    else => found[name] = value
   }
+
+  true
+}
+
+table initial_value(property: Str) -> Str? {
+  "fill" or "color"           => "black"
+  "stroke" or "vector-effect" => "none"
+  "fill-rule" or "clip-rule"  => "nonzero"
+  "stroke-linecap"            => "butt"
+  "stroke-linejoin"           => "miter"
+  "stroke-miterlimit"         => "4"
+  "paint-order"               => "normal"
+  "visibility"                => "visible"
+  "display"                   => "inline"
+  else                        => none
 }
 
 // It's none for a value that browsers ignore.
 fn miter_limit(text: Str) -> F64? {
-  if text == "initial" { return default_miter_limit }
   limit = try text.to_float()
   if limit.is_finite() and limit >= 0.0 { limit } else { none }
 }

@@ -118,3 +118,21 @@ test "any property is drawn as a browser works it out, or else is refused" {
     expect drawn("style='{entity}'", around) fails Unreadable { .. }
   }
 }
+
+test "a gradient with no stops paints nothing, and one that can't be followed is refused" {
+  painted = "<circle r='9' stroke='black' fill='url(#a) black'/></svg>"
+  expect svg.parse("<svg><linearGradient id='a'/>{painted}").layers().size == 1
+  gradient = each(
+    "<linearGradient id='a' href='#a'/>",
+    "<linearGradient id='a' href='other.svg#a'/>",
+    "<g display='none'><linearGradient id='a'><stop/></linearGradient></g>",
+  )
+  expect (svg.problem_with("<svg>{gradient}{painted}") else "").starts_with("This has a gradient")
+}
+
+test "a variable is refused just if the SVG itself sets it" {
+  expect drawn("fill='var(--a, none)'", "style='--b: red'") == drawn("fill='none'", "")
+  expect drawn("fill='var(--a, none)'", "style='--a: red'") fails Unreadable {
+    reason: "The paint “var(--a, none)” can’t be worked out. Use a plain color.",
+  }
+}
