@@ -145,6 +145,12 @@ const twins: List<(Text, Text)> = [
   ("{dot}<g fill='var(--bg, white)'>{slot}</g>", "{dot}<g fill='white'>{slot}</g>"),
   ("<g stroke='black'><g style='stroke:initial'>{dot}</g></g>", dot),
   ("<rect x='6' y='6' width='12' height='12' rx='-1' ry='6'/>", dot),
+  ("<circle cx='12' cy='12' r='6'>{bar}</circle>", dot),
+  ("<g stroke='black' fill='none'><g stroke-width='-1'>{dot}</g></g>", ring),
+  ("<g transform='scale(2)' style='transform: ;'><circle cx='6' cy='6' r='3'/></g>", dot),
+  ("<g opacity='.5'><g opacity='inherit'>{dot}</g></g>", "<g opacity='.25'>{dot}</g>"),
+  ("<g style='mix-blend-mode: normal; font-family: \"a;fill:none;\"'>{dot}</g>", dot),
+  ("<title>&name;</title><g xmlns:x='&ns;' id='&copy;'>&nbsp;{dot}</g>", dot),
 ]
 
 test "each way of writing a shape gives the pixels of its plain twin" {
@@ -169,6 +175,13 @@ const unfollowed: List<Text> = [
   "<svg xmlns:s='http://www.w3.org/2000/svg'>{bar}<s:circle r='9'/></svg>",
   "<svg><switch><g systemLanguage='xx'>{bar}</g>{dot}</switch></svg>",
   "<svg><switch><g requiredExtensions='xx'>{bar}</g>{dot}</switch></svg>",
+  "<svg>{bar}<switch><defs/>{dot}</switch></svg>",
+  "<svg>{bar}&ring;</svg>",
+  "<svg>{bar}<circle r='9' xmlns='urn:other'/></svg>",
+  "<svg>{bar}<circle r='9' display='contents'/></svg>",
+  "<svg stroke='black'><g style='all: initial'>{dot}</g></svg>",
+  "<svg><g style='-webkit-filter: opacity(.3)'>{dot}</g></svg>",
+  "<svg><g style='transform: translate(4, 0)'>{dot}</g></svg>",
 ]
 
 test "what can't be drawn as a browser draws it is refused" {

@@ -5,7 +5,9 @@ import ./drawing { Drawing, Group, Layer, Part }
 import ./path { Unreadable }
 import ./raster
 import ./svg_clips { ClipReader }
-import ./svg_elements { Element, check_properties, elements_in, shape_names, unsupported }
+import ./svg_elements {
+  Element, check_properties, elements_in, shape_names, tokens_in, unsupported,
+}
 import ./svg_paint { PaintReader }
 import ./svg_shapes { outlines_of }
 import ./svg_style { Style, properties }
@@ -41,7 +43,7 @@ pub fn parse(source: Str) -> Drawing {
     fail Unreadable { reason: "This is over {max_source_bytes / 1000} KB. Simplify it first." }
   }
 
-  tokens = html.tokens(source)
+  tokens = tokens_in(source)
   if is_cut_short(tokens) {
     fail Unreadable { reason: "This is cut short, and needs a </svg>." }
   }
@@ -63,16 +65,25 @@ fn Reader.begin(edit self, at: Size) {
   }
 
   tag = @elements[at].tag
-  var begun = OpenElement { at, style: style_of(tag, @open, @paints) }
+  var begun = OpenElement {
+    at,
+    style: style_of(tag, @open, @paints),
+    takes_children: not shape_names.has(tag.name),
+  }
+
   if begun.style is some(drawn) {
     check_properties(tag)
     styled = Tag { ..tag, attributes: properties(tag).into_list() }
     begun.parts = drawn.layers(outlines_of(styled)).map(Part.layer)
+  }
 
-    // A <switch> draws only its first child.
-    if edit @open.last() is some(parent) and @elements[parent.at].tag.name == "switch" {
-      parent.takes_children = false
+  // A <switch> draws only its first child. Browsers differ on one that's not a shape or a group.
+  if edit @open.last() is some(parent) and @elements[parent.at].tag.name == "switch" {
+    if parent.takes_children and parent.style is not none and begun.style is none {
+      fail unsupported("a <switch> that begins with <{tag.name}>")
     }
+
+    parent.takes_children = false
   }
 
   @open.push(begun)

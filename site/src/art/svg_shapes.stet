@@ -40,9 +40,10 @@ fn rectangle(tag: Tag) -> Text {
 
 fn length(tag: Tag, name: Str) -> F64 { parse_length(tag.get(name) else "0") }
 
-// Either radius stands in for the other.
+// Either radius stands in for the other, if that's missing or negative.
 fn radius(tag: Tag, name: Str, other: Str) -> F64 {
-  parse_length(tag.get(name) else tag.get(other) else "0")
+  own = parse_length(tag.get(name) else "-1")
+  if own < 0.0 { length(tag, other) } else { own }
 }
 
 pub fn parse_length(text: Str) -> F64 {
