@@ -119,8 +119,18 @@ Likeness is the share of two icons' ink that doesn't noticeably differ, under wh
 - A flash scrolls its pictures into the window. If any part of them leaves before it ends, it stops and doesn't count, and F starts another. It starts over if its tab is hidden before it ends. Once it has ended, you can scroll away and still answer.
 - A key that's held down gives a verdict only as it's first pressed. That goes for Enter on a verdict's button too.
 - A confusable pair is on the redraw list only while its icons share a screen at that size. At any other size it's marked *To recheck* until it's judged there, and the stage gives the sizes where it was confused. A redraw doesn't end that, but changing the verdict on the drawings that were confused does.
-- Only silhouettes are compared. Every color is ink except white, which cuts a hole unless all that can be seen of the icon is white. A color's alpha counts, and any gradient is solid ink.
+- Only silhouettes are compared. Every color is ink except white, which cuts a hole unless all that can be seen of the icon is white. A color's alpha counts, and any gradient that has a stop is solid ink.
+- An SVG is drawn as a browser draws it as an image, with no page around it. So a paint such as `var(--fill, none)` takes its fallback, or is inherited if it has none. `context-fill` paints nothing, and nor does a `url()` that names no gradient and has no fallback.
+- The box that an SVG's width and height give it is fitted into the icon's square, `preserveAspectRatio` is followed, and nothing shows outside that box. It has the viewBox's proportions if they're within 1%, or if a side is missing or a percentage. A viewBox that isn't square and has `preserveAspectRatio="none"` is refused unless it has both sides.
 - An SVG may have paths, basic shapes, groups and transforms, in up to 20 KB. Text, images, `<use>` outside a clip path, nested SVGs, style sheets, masks, filters, markers, patterns, dashes, strokes that are stretched or don't scale, and transforms about a moved origin are refused. So is an SVG that's cut short, or has nothing to see.
+- A value that the page can't work out is refused too, with the reason:
+  - a paint that isn't a plain color, such as `light-dark()`, a system color or a misspelled one
+  - a `var()` that isn't a paint, or whose variable the SVG itself sets
+  - a gradient that's in another file, is inside something hidden, or takes its stops through over 16 others
+  - a DOCTYPE's entity in a style, in a value that's drawn, or among the shapes
+  - an animation, even `<set>`, a blend mode, `systemLanguage` or `requiredExtensions`
+  - an SVG element with a namespace prefix, or a `<switch>` that doesn't begin with a shape or a group
+- Some differences from a browser remain. CSS backgrounds and outlines aren't drawn, and what comes before the `<svg>` is ignored, such as a linked style sheet. A mistake that a browser would skip may be read another way, such as a link inside a link, or a misspelled keyword in a `style` that overrides an attribute.
 - A clip path is drawn as a browser draws it, and one that refers to nothing clips nothing. It's refused if it's on the `<svg>` itself, is sized to a bounding box, is a CSS shape or in another file, has text in it, is itself clipped, or is inside something hidden. So are clip paths with over 10,000 segments in all, counting each use, which those of one rectangle never reach.
 - As in a browser, a translucent group or element fades as one, and a corner is cut off at the SVG's own miter limit. Curves are followed by short lines, so a thick stroke on a very tight bend can be slightly off.
 - If an icon's translucent or clipped groups are over 16 deep, its sharp picture is drawn from its pixels at 48 px.

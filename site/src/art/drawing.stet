@@ -51,14 +51,18 @@ pub fn Layer.transformed(self, by: Transform) -> Layer {
 
 pub fn Layer.points(self) -> List<Point> { @outlines.flat_map(outline => outline.flattened()) }
 
-// False if it's too faint to see, fills no area, or lies wholly to one side of the grid.
-pub fn Layer.is_visible(self) -> Bool {
-  points = match @brush {
-    :fill(_) if @outlines.sum(outline => outline.swept_area()) < least_area => return false
+// The corners of the polygons that it's rendered as.
+pub fn Layer.painted_points(self) -> List<Point> {
+  match @brush {
     :fill(_) => @points()
     :stroke(pen) => @outlines.flat_map(outline => stroke.polygons(outline, pen).flat_map(it => it))
   }
+}
 
+// False if it's too faint to see, fills no area, or lies wholly to one side of the grid.
+pub fn Layer.is_visible(self) -> Bool {
+  if @brush is :fill(_) and @outlines.sum(outline => outline.swept_area()) < least_area { return false }
+  points = @painted_points()
   @opacity >= least_opacity
     and reaches_grid(points.map(point => point.x))
     and reaches_grid(points.map(point => point.y))

@@ -11,6 +11,7 @@ import ./svg_elements {
 import ./svg_paint { PaintReader }
 import ./svg_shapes { outlines_of }
 import ./svg_style { Style, properties }
+import ./svg_viewport { cropped }
 
 // Every version of every icon is saved, and a browser keeps only about 5 MB.
 pub const max_source_bytes = 20_000
@@ -56,7 +57,12 @@ pub fn parse(source: Str) -> Drawing {
   }
 
   reader.end_all_inside(none)
-  finished(Drawing { parts: reader.parts })
+  whole = Drawing { parts: reader.parts }
+  check_shapes(whole)
+
+  // The shapes are all in the last <svg>, since nothing may follow one that has any.
+  root = elements.last_where(element => element.parent is none) else panic("shapes need an <svg>")
+  finished(cropped(whole, root.tag))
 }
 
 fn Reader.begin(edit self, at: Size) {
@@ -135,7 +141,7 @@ fn style_of(tag: Tag, open: [OpenElement], paints: PaintReader) -> Style? {
   (try inherited).inside(tag, paints)
 }
 
-fn finished(take drawn: Drawing) -> Drawing {
+fn check_shapes(drawn: Drawing) {
   if drawn.parts.is_empty() {
     fail Unreadable { reason: "There are no painted shapes in this." }
   }
@@ -143,7 +149,9 @@ fn finished(take drawn: Drawing) -> Drawing {
   if not drawn.layers().all(is_in_reach) {
     fail Unreadable { reason: "A shape is far outside the viewBox." }
   }
+}
 
+fn finished(take drawn: Drawing) -> Drawing {
   if raster.shows_any(drawn, layer => not layer.is_cutout) { return drawn }
   if not raster.shows_any(drawn, _ => true) {
     fail Unreadable { reason: "Nothing in this can be seen inside its viewBox." }

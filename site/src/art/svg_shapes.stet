@@ -1,6 +1,5 @@
 // The geometry of SVG's elements: their outlines, and the transforms that place them.
 import html { Tag }
-import ./drawing { grid_center, grid_size }
 import ./geometry { Outline, Point, Transform, rotation, scaling, translation }
 import ./path { Unreadable }
 
@@ -63,15 +62,6 @@ pub fn view_box(svg: Tag) -> ViewBox {
     }
     else => fail Unreadable { reason: "The viewBox needs a width and a height above zero." }
   }
-}
-
-// Centers an <svg>'s viewBox on the grid, as large as it will fit.
-pub fn fit_to_grid(svg: Tag) -> Transform {
-  ViewBox { corner, size } = view_box(svg)
-  scale = grid_size / max(size.x, size.y)
-  translation(-corner.x - size.x / 2.0, -corner.y - size.y / 2.0)
-    .then(scaling(scale, scale))
-    .then(translation(grid_center.x, grid_center.y))
 }
 
 // Reads a list such as "translate(2 2) scale(.5)", whose last step applies first.

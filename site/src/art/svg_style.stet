@@ -2,12 +2,13 @@
 import colors { Color }
 import html { Tag }
 import html/css_syntax
-import ./drawing { Brush, Cap, FillRule, Join, Layer, Pen, grid_center }
+import ./drawing { Brush, Cap, FillRule, Join, Layer, Pen }
 import ./geometry { Outline, Transform }
 import ./path { Unreadable }
 import ./svg_elements { unsupported }
 import ./svg_paint { Paint, PaintReader, black, clear }
-import ./svg_shapes { fit_to_grid, parse_length, parse_transform }
+import ./svg_shapes { parse_length, parse_transform }
+import ./svg_viewport { fit_to_grid }
 
 const white = colors.rgb(255, 255, 255)
 
@@ -36,16 +37,8 @@ pub type Style {
   pub readonly transform: Transform,
 }
 
-// A transform on the <svg> itself turns the whole picture about its center.
 pub fn Style.of_root(svg: Tag, paints: PaintReader) -> Style {
-  style = Style { transform: Transform {} }.inside(svg, paints)
-
-  // Such a move is in the screen's pixels, so it would differ at each size.
-  if style.transform.e != 0.0 or style.transform.f != 0.0 {
-    fail Unreadable { reason: "The <svg> itself is moved. Put its transform on a <g> first." }
-  }
-
-  Style { ..style, transform: fit_to_grid(svg).then(style.transform.about(grid_center)) }
+  Style { ..Style { transform: Transform {} }.inside(svg, paints), transform: fit_to_grid(svg) }
 }
 
 pub fn Style.inside(self, tag: Tag, paints: PaintReader) -> Style {
