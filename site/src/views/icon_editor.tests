@@ -213,3 +213,13 @@ test "the saved drawing is downloaded under the saved name, and is unchanged whe
   drop_svgs(tab, [(file.name[..], file.text())])
   expect groups(tab) == ["1 unchanged"]
 }
+
+test "locking an icon keeps its name, even one that was cut off after a space" {
+  var set = blocks()
+  set.rename(0, "State=Hover ")
+  tab = open_with(set)
+  open_editor(tab, "State=Hover")
+  tab.click("Locked")
+  tab.click("Save")
+  expect first_icon(tab) == ("State=Hover ", block(18.0), true)
+}

@@ -1,7 +1,9 @@
 import test_tabs { becomes_true, css, wait }
 import ../rules/icon_set { IconSet }
 import ../rules/pairs { Screen }
-import ../steps { block, blocks, drop_svgs, groups, open_with, queued, saved_set }
+import ../steps {
+  block, blocks, drop_svgs, go_to, groups, open_editor, open_with, queued, saved_set,
+}
 
 with test_tabs
 
@@ -145,4 +147,47 @@ test "two files of one name in one drop are both refused, whichever can't be rea
   (first, second) = each((block(9.0), Text("<svg>")), (Text("<svg>"), block(9.0)))
   drop_svgs(tab, [("wide", first), ("wide.svg", second)])
   expect groups(tab) == ["2 refused"]
+}
+
+const variant = "Size=24, Style=Outlined, Weight=Regular, State=Default, Name="
+
+test "files whose names differ only near the end are different icons, under their whole names" {
+  set_time_limit(120s)
+  (zoom, trash) = ("{variant}zoom-in", "{variant}trash")
+  names: List<Text> = ["{zoom}.svg", "{trash}.svg"]
+  files: List<(Str, Text)> = [(names[0], block(9.0)), (names[1], block(12.0))]
+  tab = open_with(IconSet())
+  drop_svgs(tab, files)
+  expect tab.texts(css("[data-group=new] li")) == [zoom, trash]
+  tab.click("Apply")
+  open_editor(tab, zoom)
+  tab.click("Locked")
+  tab.click("Save")
+  drop_svgs(tab, files)
+  expect groups(tab) == ["2 unchanged"]
+  tab.click("Cancel")
+  go_to(tab, "Screens")
+  tab.click("Paste screens")
+  tab.paste("Rows", "Menu\t24\t{trash}\t{zoom}")
+  tab.click("Apply")
+  expect saved_set(tab).screens.values().last() == Screen { name: "Menu", size: 24, icons: [1, 0] }
+}
+
+test "a file's ending goes in any letter case" {
+  set_time_limit(120s)
+  tab = open_with(blocks())
+  drop_svgs(tab, [("wide.SVG", block(9.0)), ("twin.Svg", block(9.0)), ("a.svg.sVg", block(9.0))])
+  expect tab.texts(css("[data-group=revised] label")) == ["wide", "twin"]
+  expect tab.texts(css("[data-group=new] li")) == ["a.svg"]
+}
+
+test "a name of 255 bytes is kept, and a longer one is refused" {
+  set_time_limit(120s)
+  (longest, over) = each(("a".repeat(255), "a".repeat(256)), ("é".repeat(127), "é".repeat(128)))
+  tab = open_with(IconSet())
+  tab.click("Add or update icons")
+  tab.paste("SVG", "{longest}\n{block(9.0)}\n{over}\n{block(9.0)}")
+  expect tab.texts(css("[data-group=new] li")) == [longest]
+  expect tab.texts(css(".problem"))
+    == ["Can’t use “{over}”. Its name is too long. The most is 255 bytes."]
 }
