@@ -63,3 +63,17 @@ test "each file gives its own icon, under its own name" (names: List<List<u8>>, 
       source: whole_icon,
     })
 }
+
+test "a name that's given is kept whole, however long it is" (length: u8, last: u8) {
+  name = "é, ".repeat(length) + "{Char("ab/."[last % 4])}"
+  for text in ["{name}\n{whole_icon}", labeled(name, whole_icon)] {
+    expect icons_in(text).map(icon => icon.name) == [name]
+  }
+
+  // A file's name may have a line break in it.
+  expect icons_in(labeled("{name}\r\nx", whole_icon)).map(icon => icon.name) == ["{name}  x"]
+}
+
+test "a name from inside the SVG is cut to 60 bytes" {
+  expect icons_in("<svg id='{"a".repeat(300)}'></svg>")[0].name == "a".repeat(60)
+}

@@ -30,6 +30,13 @@ pub fn sort_batch(
       and (result[at].name == arrival.name or not arrival.is_named)
   }
 
+  // An SVG never changes an icon that has another name.
+  claim every at, arrival in batch {
+    if result[at].fate is :earlier(id, _) | :revised(id) {
+      set.icons.get(id)?.name == arrival.name
+    }
+  }
+
   var entries = batch.map(arrival => Entry {
     name: arrival.name,
     source: arrival.source,
@@ -59,6 +66,7 @@ fn fate_of(
   is_same: pure fn(Str, Str) -> Bool,
 ) -> Fate {
   spec is_refused = arrival.problem is not none
+    or (arrival.is_named and arrival.name.size > 255)
     or (arrival.is_named and batch.count(it => it.is_named and it.name == arrival.name) > 1)
   spec is_known = arrival.is_named and any _, icon in set.icons { icon.name == arrival.name }
   claim (result is :refused(_)) == is_refused
