@@ -36,7 +36,7 @@ Your work is saved in the browser, and can be downloaded as one file. A browser 
 
 | Group | When | Applying |
 |-|-|-|
-| Refused | It can't be read, or its file or the line above it gives the same name as another's | skips it |
+| Refused | It can't be read, or its file or the line above it gives a name that's over 255 bytes or the same as another's | skips it |
 | New | No icon has exactly that name, or neither a file nor a line above names it | adds it, on the screens under *Put them on* |
 | Unchanged | It draws the same shapes as the icon does now | keeps the saved text |
 | Locked | It differs, but the icon is locked | keeps the drawing |
@@ -45,7 +45,8 @@ Your work is saved in the browser, and can be downloaded as one file. A browser 
 
 - "The same shapes" means that the page reads exactly the same outlines, pens, opacities, holes and clip paths from both, in the same order. So spacing, comments, titles, ids, the order of attributes and the ink's color don't count, but a square that's redrawn from another corner is a revision.
 - An SVG that nothing names takes its title, with a number if an icon or a new SVG in the batch has that name. It's new each time that it's pasted.
-- A name is cut to 60 bytes, unless an icon has the whole of it.
+- A name from a file or the line above is kept whole. A file's loses its ending ".svg", in any letter case, and a line break in it becomes a space. A name from inside the SVG is cut to 60 bytes.
+- An icon that was saved with a cut name keeps it, so its file is New. Give the icon its whole name in the editor, and the file will update it.
 - A file that's too large, cut short or not an SVG is refused without going into the field. It's listed until you remove it, or drop a file of that name again.
 
 *Paste screens* takes a row for each screen: its name, its size, and its icons' names. A row with exactly a screen's name gives it that size and just those icons, in that order. Any other adds a screen, and unlisted screens are left alone.
@@ -73,7 +74,7 @@ These are proved for every set, in site/src/rules and site/src/art/frames.stet.
 - **Saving an icon or a screen applies what was changed,** and leaves the rest as it finds it. If a lock refuses the drawing, nothing is saved.
 - **Icons that you found confusable are never passed over.** Until you change that verdict, they're queued at every size where they share a screen and have no verdict, even after a redraw.
 - **The queue has just the pairs that need a verdict, once each.** None has a verdict on its present drawings. First come those that were judged before a revision or found confusable at another size, and then any others that reach the likeness threshold. In each part the closest go first.
-- **Each SVG that's found in a batch goes in the first group that fits.** A name from a file or the line above never has a number added, though it may have been cut to 60 bytes.
+- **Each SVG that's found in a batch goes in the first group that fits.** A name that's found in a file or on the line above is never changed, and is refused if it's over 255 bytes. An SVG can revise only an icon that has exactly its name.
 - **An update adds just the new icons, and changes only the drawings that are ticked.** It leaves alone every lock, every locked icon, and the verdicts between icons that it doesn't revise. It changes no existing screen that wasn't chosen, and with no new icons it changes or makes none. What it does to a chosen screen is only tested.
 - **Pasted rows change nothing while one is bad.** A row is bad for just the reasons above. A good row gives a screen its name, its size and its icons, in order. Applying adds or replaces those screens, and leaves alone every other screen, icon and verdict.
 

@@ -4,10 +4,10 @@ import html
 import ./generate { line_icon }
 import ./path
 
-const max_name_bytes = 60
+const max_own_name_bytes = 60
 
-// `label` is the whole of the line above, if there is one. The name may be cut shorter.
-pub data Pasted { name: Text, label: Text?, source: Text }
+// `is_named` is true if the name is the line above. One from inside the SVG may be cut short.
+pub data Pasted { name: Text, is_named: Bool, source: Text }
 
 // Each <svg> is one icon. With no <svg>, the whole text is one icon's shapes or path data.
 pub fn icons_in(text: Str) -> List<Pasted> {
@@ -18,7 +18,7 @@ pub fn icons_in(text: Str) -> List<Pasted> {
 
 // A file's icons under its name, just as if they had been pasted. It's empty if it has none.
 pub fn labeled(name: Str, contents: Str) -> Text {
-  label = codec.escape_markup(name, ascii_set("&<>"))
+  label = codec.escape_markup(name.replace("\r", " ").replace("\n", " "), ascii_set("&<>"))
   svgs_in(contents).map(icon => "\n{label}\n{icon.source}\n").join("")
 }
 
@@ -57,11 +57,14 @@ pub fn as_svg(text: Str) -> Text {
 
 // A name on the line before an <svg> wins over the one inside it.
 fn named(above: Str, source: Str) -> Pasted {
-  label = above.trim().lines().last().map(line => Text(line.trim()))
-  name = label else own_name(source)
+  if above.trim().lines().last() is some(line) {
+    return Pasted { name: line.trim(), is_named: true, source }
+  }
+
+  name = own_name(source)
   Pasted {
-    name: if name.is_blank() { "icon" } else { name.trim().first_bytes(max_name_bytes) },
-    label,
+    name: if name.is_blank() { "icon" } else { name.trim().first_bytes(max_own_name_bytes) },
+    is_named: false,
     source,
   }
 }

@@ -4,7 +4,7 @@ test "each svg is one icon, named by its label, its title or its id" {
   text = "<?xml version='1.0'?>\nnotes\ncafé\n<svg id='a'>é</svg>\r\n"
     + "<!-- license --><svg id='b'><title>R&amp;D</title></svg><svg id='c'></svg><svg><svg></svg></svg>"
   expect icons_in(text).map(icon => icon.name) == ["café", "R&D", "c", "icon"]
-  expect icons_in(text).map(icon => icon.label is not none) == [true, false, false, false]
+  expect icons_in(text).map(icon => icon.is_named) == [true, false, false, false]
   expect icons_in(text)[0].source == "<svg id='a'>é</svg>"
   expect icons_in(text)[3].source == "<svg><svg></svg></svg>"
   expect icons_in(" \n").is_empty()
@@ -55,13 +55,9 @@ test "each file gives its own icon, under its own name" (names: List<List<u8>>, 
   spelled = names.map(name => "x" + name.map(it => "{Char("<>&;/!-]copy"[it % 12])}").join(""))
   contents = "{preambles[choice % 3]}{whole_icon}\n"
   expect icons_in("door\n{contents}")
-    == [Pasted { name: "door", label: "door", source: whole_icon }]
+    == [Pasted { name: "door", is_named: true, source: whole_icon }]
   expect icons_in(spelled.map(name => labeled(name, contents)).join(""))
-    == spelled.map(name => Pasted {
-      name: name.first_bytes(max_name_bytes),
-      label: name,
-      source: whole_icon,
-    })
+    == spelled.map(name => Pasted { name, is_named: true, source: whole_icon })
 }
 
 test "a name that's given is kept whole, however long it is" (length: u8, last: u8) {

@@ -2,6 +2,8 @@
 import ./icon_set { IconSet }
 import ./pairs { IconId }
 
+const max_name_bytes = 255
+
 // `is_named` is true if the name came from a file or the line above, and not from inside the SVG.
 pub data Arrival { name: Text, is_named: Bool, source: Text, problem: Text? = none }
 
@@ -32,9 +34,7 @@ pub fn sort_batch(
 
   // An SVG never changes an icon that has another name.
   claim every at, arrival in batch {
-    if result[at].fate is :earlier(id, _) | :revised(id) {
-      set.icons.get(id)?.name == arrival.name
-    }
+    if result[at].fate is :earlier(id, _) | :revised(id) { set.icons.get(id)?.name == arrival.name }
   }
 
   var entries = batch.map(arrival => Entry {
@@ -88,6 +88,10 @@ fn fate_of(
 
   if arrival.problem is some(reason) { return :refused(reason) }
   if not arrival.is_named { return :new }
+  if arrival.name.size > max_name_bytes {
+    return :refused("Its name is too long. The most is {max_name_bytes} bytes.")
+  }
+
   if batch.count(other => other.is_named and other.name == arrival.name) > 1 {
     return :refused("Another SVG here has the same name.")
   }

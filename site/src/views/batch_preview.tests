@@ -142,18 +142,20 @@ test "only a name that's given once, outside the SVG and exactly, updates an ico
   expect saved_set(tab) == expected
 }
 
-test "a long name finds its icon, whether or not that was cut when it was added" {
+test "a long name finds only the icon that has all of it, and one that was saved cut stays so" {
   set_time_limit(120s)
   (whole, cut) = ("a".repeat(70), "b".repeat(70))
   var set = player()
   set.rename(0, whole)
+  set.rename(1, cut[..60])
   tab = open_with(set)
   files: List<(Str, Text)> = [(whole, new_next), (cut, new_back)]
   drop_svgs(tab, files)
   expect groups(tab) == ["1 revised", "1 new"]
   tab.click("Apply")
   drop_svgs(tab, files)
-  expect groups(tab) == ["2 unchanged"] and saved_set(tab).icons[4].name == cut[..60]
+  expect groups(tab) == ["2 unchanged"] and saved_set(tab).icons[4].name == cut
+  expect saved_set(tab).icons[1] == set.icons[1]
 }
 
 fn paste_over(tab: BrowserTab, text: Str) {

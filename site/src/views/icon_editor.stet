@@ -25,7 +25,7 @@ pub view IconEditor(id: IconId, on.close) {
   live source = if @icon.versions.has(@text) { @text } else { pasted.as_svg(@text) }
   live drawing = svg.drawing_or_blank(@source)
   live change = IconEdit {
-    name: if_changed(@opened.name, @name.trim()),
+    name: if @name == @opened.name { none } else { if_changed(@opened.name, @name.trim()) },
     unlocks: @unlocks,
     source: if_changed(@opened.source(), @source),
     locks: @locks,
@@ -43,7 +43,7 @@ pub view IconEditor(id: IconId, on.close) {
   } else if @tried is none {
     "Another tab has locked {@icon.name}. Unlock it to save this drawing."
   } else {
-    problem_with_name(id, @name.trim())
+    problem_with_name(id, @change.name else @icon.name)
   }
 
   // A field that hasn't been changed follows another tab's changes, so Save gives what's shown.

@@ -142,7 +142,11 @@ view ScreenChoices(edit chosen: Set<ScreenId>, edit makes_screen: Bool) {
 
 fn label_of(file: File) -> Text {
   name = Files.name(file)
-  name.strip_suffix(".svg") else name
+  if name.cut_last('.') is (stem, some(ending)) and ending.equals_no_case_ascii("svg") {
+    stem
+  } else {
+    name
+  }
 }
 
 // It fails if the file can't go into the text. One that's cut short would swallow those after it.
@@ -159,7 +163,7 @@ fn labeled_contents(file: File) -> Text {
 
 // What was pasted, and every drawing that it may be compared with.
 fn sources_to_read(set: IconSet, found: [Pasted]) -> List<Text> {
-  names = Set.of(found.map(icon => name_in(set, icon)))
+  names = Set.of(found.map(icon => copy icon.name))
   var sources = found.map(icon => copy icon.source)
   for _, icon in set.icons {
     if names.has(icon.name) { sources.extend(icon.versions) }
@@ -177,17 +181,11 @@ fn sorted(
   unread =
     refused_files.map((name, problem) => Arrival { name, is_named: true, source: "", problem })
   read_in = found.map(icon => Arrival {
-    name: name_in(set, icon),
-    is_named: icon.label is not none,
+    name: icon.name,
+    is_named: icon.is_named,
     source: icon.source,
     problem: readings.problem_with(icon.source),
   })
 
   sort_batch(set, unread + read_in, (saved, incoming) => readings.is_same(saved, incoming))
-}
-
-// The editor allows a longer name than a pasted icon is given.
-fn name_in(set: IconSet, icon: Pasted) -> Text {
-  label = icon.label else return icon.name
-  if label == icon.name or set.icon_named(label) is none { icon.name } else { label }
 }
