@@ -4,7 +4,8 @@ import ./art/generate { generated_set }
 import ./rules/icon_set { IconSet }
 import ./rules/pairs { Screen }
 import ./steps {
-  blocks, flash_time, go_to, judge, open_with, pixels_in, queued, saved_set, to_redraw,
+  block, blocks, finder, flash_time, go_to, judge, open_with, pixels_in, queued, saved_set,
+  to_redraw,
 }
 
 with test_tabs
@@ -215,4 +216,31 @@ test "a dialog whose subject has gone changes nothing, and keeps its draft until
   tab.click("Cancel")
   tab.store(:local, "icon-set", json.encode(blocks()))
   expect tab.count(css("dialog")) == 0
+}
+
+test "long names fit a phone, and can be read whole on their tiles and cards" {
+  set_time_limit(120s)
+  stem = each(
+    Text("Size=24, Style=Outlined, Weight=Regular, State=Default, Name=zoom-"),
+    "W".repeat(254),
+  )
+  var set = finder()
+  for id in 0..8 { set.rename(id, "{stem}{id}") }
+  for id in [1, 5, 6] { set.set_locked(id, true) }
+  set.set_spared(2, true)
+  set.revise(3, block(10.5))
+  tab = open_with(set)
+  tab.resize(390, 740)
+  for section in ["Icons", "Screens", "Review", "Redraw", "Pairs"] {
+    go_to(tab, section)
+    expect not tab.overflows_horizontally(css("html"))
+  }
+
+  judge(tab, ["distinct"])
+  expect tab.is_visible("22 of 28 judged")
+  go_to(tab, "Icons")
+  expect tab.texts(css(".tile svg + .name")) == set.icons.map((_, icon) => copy icon.name)
+  expect not tab.overflows_horizontally(css(".tile, .tile .name, .spotlight"))
+  expect to_redraw(tab).has("{stem}7")
+  expect not tab.overflows_horizontally(css(".block, .block :is(h3, p, button)"))
 }

@@ -28,6 +28,14 @@
 .stuck h3 { color: var(--status-color); }
 .stuck p { flex: 1 1 12rem; }
 
+.stuck button {
+  max-width: 100%;
+  height: auto;
+  padding-block: 0.25rem;
+  white-space: normal;
+  overflow-wrap: anywhere;
+}
+
 .spared-icons ul {
   display: grid;
   grid-template-columns: repeat(auto-fill, minmax(min(100%, 17rem), 1fr));

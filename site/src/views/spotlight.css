@@ -22,7 +22,8 @@ h2 {
 
 em { display: block; font-style: normal; color: var(--first-ink); }
 p { margin: 0; max-width: 28rem; font-size: 1.05rem; color: var(--muted-foreground); }
-b { color: var(--foreground); white-space: nowrap; }
+/* Each moves to the next line whole, and wraps only if it's longer than a line. */
+b { display: inline-block; color: var(--foreground); overflow-wrap: anywhere; }
 
 .melt { display: grid; grid-template-columns: repeat(4, 1fr); gap: 0.75rem 5%; text-align: center; }
 .melt > div { display: contents; }
