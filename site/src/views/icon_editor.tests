@@ -223,3 +223,19 @@ test "locking an icon keeps its name, even one that was cut off after a space" {
   tab.click("Save")
   expect first_icon(tab) == ("State=Hover ", block(18.0), true)
 }
+
+test "a downloaded drawing loses a link that would run a script, and is unchanged when it's dropped" {
+  set_time_limit(120s)
+  shape = `<rect width="24" height="24"/>`
+  link = each("href", "xlink:href")
+  var set = blocks()
+  set.revise(0, "<svg viewBox='0 0 24 24'><a {link}='javascript:alert(1)'>{shape}</a></svg>")
+  tab = open_with(set)
+  open_editor(tab, "wide")
+  tab.click("Download saved SVG")
+  file = tab.downloads()[0].text()
+  expect file.ends_with(` viewBox="0 0 24 24"><a>` + shape + "</a></svg>")
+  tab.click("Cancel")
+  drop_svgs(tab, [("wide.svg", file)])
+  expect groups(tab) == ["1 unchanged"]
+}
