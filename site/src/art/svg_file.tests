@@ -81,3 +81,53 @@ test "any drawing that's accepted comes back the same from its file" (
   shapes = choices.map(choice => Text(pieces[choice % pieces.size])).join("")
   expect_round_trip("{start}<rect x=2 y=2 width=15 height=15 />{shapes}</svg>")
 }
+
+// Each of these has a hole for an address or some code.
+const carriers = [
+  "<a href='@'>",
+  "<a XLINK:HREF='@'>",
+  "<a xmlns:x='http://www.w3.org/1999/xlink' x:href='@'>",
+  "<a xml:base='@' href='#a'>",
+  "<use href='@'/>",
+  "<image href='@'/>",
+  "<set attributeName='href' to='@'/>",
+  "<animate attributeName='href' values='#a;@'/>",
+  "<g onclick='@'>",
+  "<script href='@'/>",
+  "<foreignObject><iframe xmlns='http://www.w3.org/1999/xhtml' src='@'></iframe></foreignObject>",
+  "<h:iframe xmlns:h='http://www.w3.org/1999/xhtml' src='@'/>",
+  "</a>",
+]
+
+const payloads = [
+  "javascript:alert(1)",
+  " JaVaScRiPt:alert(1)//https://",
+  "\u{1}java&#9;script&colon;alert(1)#",
+  "data:text/html,&lt;script>alert(1)&lt;/script>",
+  "alert(1)",
+]
+
+// Those that would run what they're given, or hand it to another element.
+const active_elements: List<Text> = ["script", "set", "animate", "foreignobject"]
+
+test "nothing in a file can run code, wherever the saved text had it" (choices: List<(u8, u8)>) {
+  inside = choices.map(((carrier, payload)) => {
+    carriers[carrier % carriers.size].replace("@", payloads[payload % payloads.size])
+  })
+
+  file = as_file("<svg>{inside.join("")}<rect width='9' height='9'/></svg>")
+  for token in html.tokens(file) {
+    :start(tag) = token else continue
+    expect not active_elements.has(tag.name) and not tag.name.has(':')
+    for (name, value) in tag.attributes {
+      is_followed = name.ends_with("href") or name.ends_with("base") or name.starts_with("on")
+      expect not (is_followed and value.contains("alert"))
+      expect name != "xmlns" or value == "http://www.w3.org/2000/svg"
+    }
+  }
+}
+
+test "a link to the web, or within the file, is kept" {
+  address = each("#a", "https://example.com/", "HTTP://example.com/")
+  expect as_file("<svg><a href='{address}'></a></svg>").contains("<a href=\"{address}\">")
+}
