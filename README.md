@@ -56,7 +56,7 @@ Your work is saved in the browser, and can be downloaded as one file. A browser 
 
 In both dialogs, applying is one change for Undo, and the preview follows other tabs. If another tab's change arrives just as you apply, nothing is applied until you've seen the new preview.
 
-An icon's editor downloads the saved drawing, and not the draft. The file is its text rewritten as XML that a browser opens, with scripts and an editor's own markup made inert. Dropped back in, it's Unchanged, unless the browser had to alter the file's name or the rewriting took it over 20 KB.
+An icon's editor downloads the saved drawing, and not the draft. The file is its text rewritten as XML that a browser opens, with scripts, animations and an editor's own markup made inert. A link keeps its address only if that begins with `#`, `http://` or `https://`. Dropped back in, it's Unchanged, unless the browser had to alter the file's name or the rewriting took it over 20 KB.
 
 ## The rules
 
@@ -99,7 +99,7 @@ These are only tested. [REVIEWS.md](REVIEWS.md) has cases where two tabs lose or
 - reading SVG, rendering it, and measuring likeness at each pair's size
 - that a drawing which would look different at any size isn't taken for unchanged. Looks are the page's own silhouettes, so two that differ only in a gradient are the same
 - that applying a batch or rows does what the preview showed, and that doing it again changes nothing. That includes the count of pairs that go back, the numbering of unnamed icons, and that a chosen screen gains the new icons and keeps the rest
-- that a downloaded drawing comes back the same. That a browser opens it was only checked by hand
+- that a downloaded drawing comes back the same, and has no script, handler or address that could run one. That a browser opens it and runs nothing was only checked by hand
 - saving, undo, files, and two tabs at once, including that a dialog notices when another tab has replaced the set, and that a tab whose save failed asks before either tab's work is lost
 - that the page asks before a draft or an unsaved set is lost, and at no other time. A phone's browser may not ask at a reload
 - that the keyboard can go all the way round each dialog, and that the focus isn't lost after *Spare* or *Stop sparing*

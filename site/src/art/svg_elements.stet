@@ -18,7 +18,7 @@ const conditions: List<Text> = ["systemLanguage", "requiredExtensions"]
 // These can change any element, from anywhere in the SVG.
 pub const animation_names: List<Text> = ["set", "animate", "animatetransform", "animatemotion"]
 
-pub const svg_namespace = "http://www.w3.org/2000/svg"
+const svg_namespace = "http://www.w3.org/2000/svg"
 const html_namespace = "http://www.w3.org/1999/xhtml"
 
 // Browsers differ on a clip path or a gradient that's inside anything else.

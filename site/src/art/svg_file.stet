@@ -2,7 +2,7 @@
 // file only if it's strict XML. Drawing.to_svg won't do, since it rounds and loses the colors.
 import codec
 import html { Tag }
-import ./svg_elements { shape_names }
+import ./svg_elements { animation_names, shape_names }
 import ./svg_shapes { view_box }
 
 // The tokenizer gives every name in lowercase.
@@ -10,6 +10,9 @@ const mixed_case_names: List<Text> = [
   "viewBox", "preserveAspectRatio", "clipPath", "clipPathUnits", "linearGradient", "radialGradient",
   "gradientUnits", "gradientTransform", "spreadMethod",
 ]
+
+// Any other address might run a script.
+const safe_address_starts: List<Text> = ["#", "https://", "http://"]
 
 data OpenElement { name: Text, written: Text }
 
@@ -42,12 +45,13 @@ pub fn as_file(source: Str) -> Text {
 
 fn end_tags(open: [OpenElement]) -> Text { open.reversed().map(it => "</{it.written}>").join("") }
 
-// A script, HTML or an editor's own element is made inert. It stays, since a clip path may use a
-// shape that's inside it.
+// A script, HTML, an editor's own element, or an animation that could change a link is made inert.
+// It stays, since a clip path may use a shape that's inside it.
 fn element_name(tag: Tag, around: [OpenElement]) -> Text {
   if shape_names.has(tag.name) { return tag.name }
   is_html = html.is_breakout_tag(tag) or around.any(it => html.is_integration_tag(it.name))
-  if is_html or tag.name == "script" or not is_plain_name(tag.name) { return "metadata" }
+  is_active = tag.name[..] is "script" | "foreignobject" or animation_names.has(tag.name)
+  if is_html or is_active or not is_plain_name(tag.name) { return "metadata" }
   spelled(tag.name)
 }
 
@@ -63,14 +67,18 @@ fn root_attributes(svg: Tag, source: Str) -> Text {
 }
 
 fn attributes_of(tag: Tag) -> Text {
-  kept = tag.attributes.filter(((name, _)) => is_kept_attribute(name))
+  kept = tag.attributes.filter(((name, value)) => is_kept_attribute(name, value))
   kept.map(((name, value)) => " {spelled(name)}=\"{escaped(value)}\"").join("")
 }
 
 // Any other prefix is an editor's own, and what declared it may not have been saved.
-fn is_kept_attribute(name: Str) -> Bool {
+fn is_kept_attribute(name: Str, value: Str) -> Bool {
   bare = name.strip_prefix("xlink:") else name.strip_prefix("xml:") else name
-  is_plain_name(bare) and name != "xmlns" and not name.starts_with("on")
+  if bare == "href" {
+    return safe_address_starts.any(start => value.lower_ascii().starts_with(start))
+  }
+
+  is_plain_name(bare) and name is not "xmlns" | "xml:base" and not name.starts_with("on")
 }
 
 fn is_plain_name(name: Str) -> Bool {
