@@ -1,6 +1,7 @@
 import json
 import test_tabs { css, open_tab }
 import ../rules/helpers { give, pair }
+import ../rules/helpers { give, pair }
 import ../steps {
   block, blocks, finder, judge, open_set_file, open_with, queued, saved_set, spared, to_redraw,
 }
@@ -76,4 +77,20 @@ test "a set from before sparing opens with its list, from a file or from the bro
 
   expect saved_set(tab) == finder() and to_redraw(tab) == ["search", "key", "info"]
   expect spared(tab).is_empty()
+}
+
+test "a set that has a cut name, or a drawing that's now refused, opens with all that it had" {
+  set_time_limit(120s)
+  var set = finder()
+  set.rename(0, "Size=24, Style=Outlined, Weight=Regular, State=Hover Actif, ")
+  set.revise(7, "<svg><circle r='9' style='&st0;'/></svg>")
+  give(edit set, pair(5, 7), :confusable)
+  set.set_locked(0, true)
+  set.set_spared(5, true)
+  tab = open_with(set)
+  expect tab.is_visible("8 icons") and tab.is_visible("can’t be drawn")
+  expect to_redraw(tab) == ["zoom-in", "zoom-out", "pin", "alert", "clock"]
+  expect spared(tab) == ["info"]
+  tab.click("Download this set")
+  expect json.decode<IconSet>(tab.downloads()[0].text()) == set
 }
