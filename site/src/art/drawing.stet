@@ -61,7 +61,10 @@ pub fn Layer.painted_points(self) -> List<Point> {
 
 // False if it's too faint to see, fills no area, or lies wholly to one side of the grid.
 pub fn Layer.is_visible(self) -> Bool {
-  if @brush is :fill(_) and @outlines.sum(outline => outline.swept_area()) < least_area { return false }
+  if @brush is :fill(_) and @outlines.sum(outline => outline.swept_area()) < least_area {
+    return false
+  }
+
   points = @painted_points()
   @opacity >= least_opacity
     and reaches_grid(points.map(point => point.x))

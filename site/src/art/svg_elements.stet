@@ -9,7 +9,8 @@ pub const shape_names: List<Text> = [
 
 const refused_properties: List<Text> = [
   "mask", "filter", "stroke-dasharray", "marker", "marker-start", "marker-mid", "marker-end",
-  "rotate", "scale", "translate", "mask-image", "offset-path", "mix-blend-mode", "content-visibility", "all",
+  "rotate", "scale", "translate", "mask-image", "offset-path", "mix-blend-mode",
+  "content-visibility", "all",
 ]
 
 // Whether an element that has one of these is drawn depends on the browser.
@@ -49,10 +50,11 @@ pub fn elements_in(tokens: [Token]) -> List<Element> {
       :end(name) =>
         open.truncate(open.find_last_where(at => found[at].tag.name == name) else continue)
       // Among shapes, an entity may stand for more of them.
-      :text(words) if words.has('&') and open.last() is some(at) =>
-        if holders.has(found[at].tag.name) or found[at].tag.name == "switch" {
-          fail unsupported("an entity")
-        }
+      :text(words) if words.has('&') and open.last() is some(at) => if holders.has(
+        found[at].tag.name
+      ) or found[at].tag.name == "switch" {
+        fail unsupported("an entity")
+      }
       else => {}
     }
   }
@@ -74,7 +76,8 @@ fn check_names(elements: [Element]) {
 
     is_prefixed = tag.name.cut(':') is (prefix, some(_)) and prefixes.has(prefix)
     if is_prefixed or animation_names.has(tag.name) { fail unsupported("<{tag.name}>") }
-    is_foreign = element.parent is not none and (tag.get("xmlns") else svg_namespace) != svg_namespace
+    is_foreign =
+      element.parent is not none and (tag.get("xmlns") else svg_namespace) != svg_namespace
     if is_foreign and (holders.has(tag.name) or shape_names.has(tag.name)) {
       fail unsupported("a <{tag.name}> from another namespace")
     }
@@ -106,7 +109,10 @@ pub fn check_properties(tag: Tag) {
   }
 
   for name, value in all {
-    if refused_properties.has(name) and value[..] is not "none" | "normal" | "visible" { fail unsupported("“{name}”") }
+    if refused_properties.has(name) and value[..] is not "none" | "normal" | "visible" {
+      fail unsupported("“{name}”")
+    }
+
     if all.has("transform") and moves_origin(name, value) { fail unsupported("“{name}”") }
   }
 }

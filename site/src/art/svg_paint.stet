@@ -50,7 +50,9 @@ fn PaintReader.reference(self, text: Str) -> Text {
   if id.has('%') or id.has('\\') { fail unknown(text) }
   if @find(id) is some(at) {
     if @elements[at].tag.name == "pattern" { fail unsupported("a pattern") }
-    if @is_gradient(at) { return if @has_stops(at) { "black" } else { "none" } }
+    if @is_gradient(at) {
+      return if @has_stops(at) { "black" } else { "none" }
+    }
   }
 
   fallback = (text.cut(')').1 else "").trim()
@@ -78,5 +80,7 @@ fn PaintReader.is_gradient(self, at: Size) -> Bool {
 }
 
 fn unknown(paint: Str) -> Unreadable {
-  Unreadable { reason: "The paint “{paint.first_bytes(30)}” can’t be worked out. Use a plain color." }
+  Unreadable {
+    reason: "The paint “{paint.first_bytes(30)}” can’t be worked out. Use a plain color.",
+  }
 }

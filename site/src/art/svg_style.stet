@@ -46,6 +46,8 @@ pub fn Style.inside(self, tag: Tag, paints: PaintReader) -> Style {
   for name, value in properties(tag) {
     keyword = value.lower_ascii()
     match name[..] {
+      // A hidden layer may hold its own gradients, which nothing that's drawn depends on.
+      "color" | "fill" | "stroke" if not @is_displayed => {}
       "color" => style.color = @color_of(paints.paint(value, :color(@color)))
       "fill" => style.fill = paints.paint(value, @fill)
       "fill-rule" => style.fill_rule = FillRule.from_name(keyword) else @fill_rule

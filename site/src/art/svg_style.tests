@@ -136,3 +136,8 @@ test "a variable is refused just if the SVG itself sets it" {
     reason: "The paint “var(--a, none)” can’t be worked out. Use a plain color.",
   }
 }
+
+test "a paint in a hidden layer is no reason to refuse the rest" {
+  layer = "<linearGradient id='a'><stop/></linearGradient><circle r='4' fill='url(#a)'/>"
+  expect svg.parse("<svg><g display='none'>{layer}</g><circle r='9'/></svg>").layers().size == 1
+}

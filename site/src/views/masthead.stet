@@ -78,7 +78,9 @@ view RivalSet() {
         "Keep the other tab’s"
       </button>
       <button class="small" on.click={workspace.keep_own_set()}>"Keep this tab’s"</button>
-      <button class="small ghost" on.click={workspace.download()}>"Download this tab’s first"</button>
+      <button class="small ghost" on.click={workspace.download()}>
+        "Download this tab’s first"
+      </button>
     </div>
   </div>
 }
