@@ -90,12 +90,13 @@ The compiler checks that no control gives a verdict except through the review, a
 
 Each set that's read from the browser's storage or a file is checked at run time. It's refused if a screen or a verdict names an icon or a drawing that the set lacks, or if an icon lists one drawing twice. If that's the saved set, the page says so, shows the sample, and offers the saved text to download during that visit. The page also checks, at each answer, that the pair on the stage is the one that it last flashed to the end.
 
-These are only tested. [REVIEWS.md](REVIEWS.md) has cases where two tabs lose or misplace work, an SVG is drawn wrongly, or part of a paste is dropped.
+These are only tested. [REVIEWS.md](REVIEWS.md) has open cases where a dialog saves to the wrong screen after another tab's change, or part of a paste is dropped or misnamed.
 
 - that the stage shows a flash's pictures at their true size, that the verdict is saved for those drawings and that size, that a flash which is cut short or leaves the window doesn't count, that other pictures are hidden during one, and that a held key gives one verdict
 - that the page draws those lists and says why a pair is asked about, and that each control asks for the right change, including which screens a pasted icon goes on
 - that the redraw list has the fewest spared icons, and is then the shortest possible, against brute force on sets of eight icons. Even with only about fifty confusable pairs, the search can stop early, without saying so. The list still covers the pairs, but may be longer, or have more spared icons, than it has to
 - that sparing keeps the queue's order, and that a set from before sparing opens with nothing spared and the list that it had
+- that a name is read whole from a file or the line above, and that long names fit a phone
 - reading SVG, rendering it, and measuring likeness at each pair's size
 - that a drawing which would look different at any size isn't taken for unchanged. Looks are the page's own silhouettes, so two that differ only in a gradient are the same
 - that applying a batch or rows does what the preview showed, and that doing it again changes nothing. That includes the count of pairs that go back, the numbering of unnamed icons, and that a chosen screen gains the new icons and keeps the rest

@@ -1,5 +1,10 @@
 # Reviews
 
+These have since been fixed, and the rest are open:
+
+- of the first review, bugs 1 and 3, the cutting of names to 60 bytes, and `search.SVG`
+- of the second, bugs 2 and 4, the rare SVGs after bug 7, and judging a pair without seeing its flash
+
 ## 2027-01-08, of 0ff5d39
 
 I drove the built page in Chromium, and saw everything below there. I tried two tabs, full storage, sets that are damaged or cut short, replacing a set and getting it back, double clicks, keys behind dialogs, phone sizes, odd names and rows, and 32 SVGs against Chromium's own rendering.
