@@ -1,6 +1,7 @@
 // A small set whose figures can be worked out by hand, and the steps that page tests share.
 import json
 import test_tabs { BrowserTab, css, open_blank_tab, wait }
+import ./art/fixtures { one_path }
 import ./rules/helpers { give, pair }
 import ./rules/icon_set { IconSet }
 import ./rules/pairs { PixelSize, Screen }
@@ -41,8 +42,6 @@ pub fn block_area(width: Int, size: PixelSize) -> Int { (width * size / 24) * (1
 pub const next_path = "M4 4v16l16-8z"
 pub const back_path = "M20 4v16L4 12z"
 pub const stop_path = "M5 5h14v14H5z"
-
-pub fn one_path(d: Str) -> Text { "<svg viewBox=\"0 0 24 24\"><path d=\"{d}\"/></svg>" }
 
 // "next", "back" and "stop" share a screen. The first two are confusable, and the rest distinct.
 pub fn player() -> IconSet {

@@ -1,10 +1,9 @@
+import ./fixtures { framed }
 import ./raster
 
 fn is_same(first: Str, second: Str) -> Bool {
   Readings().of([first, second]).is_same(first, second)
 }
-
-fn framed(shapes: Str) -> Text { "<svg viewBox='0 0 24 24'>{shapes}</svg>" }
 
 const sample = framed(
   "<clipPath id='a'><rect width='20' height='24'/></clipPath>"

@@ -1,5 +1,7 @@
+import ./fixtures { framed }
+
 fn layers_in(shapes: Str) -> List<Text> {
-  parse(`<svg viewBox="0 0 24 24">` + shapes + "</svg>").layers().map(layer => layer.to_svg())
+  parse(framed(shapes)).layers().map(layer => layer.to_svg())
 }
 
 fn problem(source: Str) -> Text { problem_with(source) else "none" }

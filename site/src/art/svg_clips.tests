@@ -1,10 +1,5 @@
-import ../rules/pairs { PixelSize }
-import ./raster { Bitmap, render }
+import ./fixtures { framed, rendered }
 import ./svg
-
-fn whole(shapes: Str) -> Text { "<svg viewBox='0 0 24 24'>{shapes}</svg>" }
-
-fn rendered(shapes: Str, size: PixelSize) -> Bitmap { render(svg.parse(whole(shapes)), size) }
 
 const disc = "<circle cx='12' cy='12' r='10'/>"
 const clipped_disc = "<circle cx='12' cy='12' r='10' clip-path='url(#c)'/>"
@@ -63,10 +58,10 @@ test "ink shows just where every clip path around it lets it" (levels: List<Leve
   shapes = "{groups}{"</g>".repeat(levels.size)}<defs>{definitions}</defs>"
   expected: List<u8> =
     List.filled_by(576, at => if is_inked(levels, at % 24, at / 24) { 255 } else { 0 })
-  if expected.has(255) and whole(shapes).size <= svg.max_source_bytes {
+  if expected.has(255) and framed(shapes).size <= svg.max_source_bytes {
     expect rendered(shapes, 24).ink == expected
   } else {
-    expect svg.problem_with(whole(shapes)) is not none
+    expect svg.problem_with(framed(shapes)) is not none
   }
 }
 
@@ -131,34 +126,34 @@ test "each way of writing a clip path gives the pixels of its plain twin" {
 
 test "what's clipped away doesn't count as seen" {
   hidden = clip("<rect width='4' height='4'/>") + clipped_disc
-  expect svg.problem_with(whole(hidden)) == "Nothing in this can be seen inside its viewBox."
+  expect svg.problem_with(framed(hidden)) == "Nothing in this can be seen inside its viewBox."
   expect rendered("{hidden}<g fill='white'>{half_square}</g>", 24) == rendered(half_square, 24)
 }
 
 test "a hairline that's inside its clip path is something to see" {
   hairline = "<rect x='4' width='.1' height='24' clip-path='url(#c)'/>"
-  expect svg.problem_with(whole(clip(left_half) + hairline)) is none
+  expect svg.problem_with(framed(clip(left_half) + hairline)) is none
 }
 
 // The page can't follow these, or browsers differ on them.
 const unfollowed: List<(Text, Text)> = [
   (
-    whole(clip(left_half, attributes: "clipPathUnits='objectBoundingBox'") + square),
+    framed(clip(left_half, attributes: "clipPathUnits='objectBoundingBox'") + square),
     "bounding box",
   ),
-  (whole(clip(left_half, attributes: "clip-path='url(#c)'") + square), "itself clipped"),
-  (whole(clip(clipped_disc) + square), "itself clipped"),
-  (whole(clip("<text>A</text>") + square), "<text>"),
-  (whole(clip("<use href='#c'/>") + square), "<use>"),
-  (whole(clip("<circle r='9' style='scale: 2'/>") + square), "“scale”"),
-  (whole(clip("<circle r='1e30'/>") + square), "far outside"),
-  (whole("<defs display='none'>{clip(left_half)}</defs>{square}"), "hidden"),
-  (whole("<note>{clip(left_half)}</note>{square}"), "hidden"),
-  (whole("<g style='clip-path: circle(30%)'>{disc}</g>"), "circle(30%)"),
-  (whole("<g clip-path='url(other.svg#c)'>{disc}</g>"), "other.svg"),
-  (whole("{clip(left_half)}<g clip-path='url(#%63)'>{disc}</g>"), "%63"),
+  (framed(clip(left_half, attributes: "clip-path='url(#c)'") + square), "itself clipped"),
+  (framed(clip(clipped_disc) + square), "itself clipped"),
+  (framed(clip("<text>A</text>") + square), "<text>"),
+  (framed(clip("<use href='#c'/>") + square), "<use>"),
+  (framed(clip("<circle r='9' style='scale: 2'/>") + square), "“scale”"),
+  (framed(clip("<circle r='1e30'/>") + square), "far outside"),
+  (framed("<defs display='none'>{clip(left_half)}</defs>{square}"), "hidden"),
+  (framed("<note>{clip(left_half)}</note>{square}"), "hidden"),
+  (framed("<g style='clip-path: circle(30%)'>{disc}</g>"), "circle(30%)"),
+  (framed("<g clip-path='url(other.svg#c)'>{disc}</g>"), "other.svg"),
+  (framed("{clip(left_half)}<g clip-path='url(#%63)'>{disc}</g>"), "%63"),
   (
-    whole("{clip(left_half)}<g clip-path='url(#c)'><g clip-path='inherit'>{disc}</g></g>"),
+    framed("{clip(left_half)}<g clip-path='url(#c)'><g clip-path='inherit'>{disc}</g></g>"),
     "inherit",
   ),
   ("<svg clip-path='url(#c)'>{clip(left_half)}{disc}</svg>", "<svg> itself"),
@@ -171,7 +166,7 @@ test "a clip path that can't be drawn as a browser draws it is refused, with the
 
 test "an intricate clip path can't be used over and over, but a rectangle can" {
   uses = "<g clip-path=url(#c)>".repeat(850) + disc
-  expect svg.problem_with(whole(clip("<rect width='12' height='24' rx='2'/>") + uses)) is none
-  expect svg.problem_with(whole(clip("<path d='M0 0{"h9v9".repeat(100)}'/>") + uses))
+  expect svg.problem_with(framed(clip("<rect width='12' height='24' rx='2'/>") + uses)) is none
+  expect svg.problem_with(framed(clip("<path d='M0 0{"h9v9".repeat(100)}'/>") + uses))
     == "The clip paths in this are too intricate. Simplify them first."
 }

@@ -1,11 +1,6 @@
-fn tag_in(source: Str) -> Tag {
-  [:start(tag), ..] = html.tokens(source) else panic("the source doesn't begin with a tag")
-  tag
-}
+import ./fixtures { moved, tag_in }
 
 fn traced(source: Str) -> Text { path.write(outlines_of(tag_in(source))) }
-
-fn moved(by: Transform) -> Text { path.write([path.parse("M0 0 4 2")[0].transformed(by)]) }
 
 test "each basic shape becomes an outline" {
   expect traced(`<line x1="1" y1="2" x2="3" y2="4px"/>`) == "M1 2L3 4"

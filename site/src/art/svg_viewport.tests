@@ -1,13 +1,6 @@
-import html
+import ./fixtures { moved, tag_in }
 import ./raster
 import ./svg
-
-fn tag_in(source: Str) -> Tag {
-  [:start(tag), ..] = html.tokens(source) else panic("the source doesn't begin with a tag")
-  tag
-}
-
-fn moved(by: Transform) -> Text { path.write([path.parse("M0 0 4 2")[0].transformed(by)]) }
 
 test "any viewBox is centered on the grid" {
   expect moved(fit_to_grid(tag_in(`<svg viewBox="0 0 4 2">`))) == "M0 6L24 18"
@@ -76,7 +69,7 @@ fn overlap(pixel: Int, from: F64, to: F64) -> F64 {
   max(0.0, min(to, F64(pixel + 1)) - max(from, F64(pixel)))
 }
 
-fn framed(attributes: Str, radius: Int) -> Drawing {
+fn disc_in(attributes: Str, radius: Int) -> Drawing {
   svg.parse("<svg {attributes}><circle cx='12' cy='12' r='{radius}'/></svg>")
 }
 
@@ -89,13 +82,13 @@ test "a narrow icon is cut off at its sides, however its size is given" {
     "width='.501em' height='1em'",
   )
   narrow = "viewBox='6 0 12 24' {size}"
-  expect framed(narrow, 9) == framed("viewBox='6 0 12 24' width='12' height='24'", 9)
-  expect framed(narrow, 9) != framed("", 9) and framed(narrow, 6) == framed("", 6)
+  expect disc_in(narrow, 9) == disc_in("viewBox='6 0 12 24' width='12' height='24'", 9)
+  expect disc_in(narrow, 9) != disc_in("", 9) and disc_in(narrow, 6) == disc_in("", 6)
 }
 
 test "a square viewport shows what's beside a narrow viewBox, unless a transform shrinks it" {
-  expect framed("viewBox='6 0 12 24' width='24' height='24'", 9) == framed("", 9)
-  expect raster.render(framed("transform='scale(.5)'", 40), 24).ink.count(ink => ink > 0) == 144
+  expect disc_in("viewBox='6 0 12 24' width='24' height='24'", 9) == disc_in("", 9)
+  expect raster.render(disc_in("transform='scale(.5)'", 40), 24).ink.count(ink => ink > 0) == 144
 }
 
 test "a viewport that can't be worked out is refused" {
@@ -105,11 +98,11 @@ test "a viewport that can't be worked out is refused" {
     "viewBox='0 0 24 24' width='calc(1em / 2)' height='1em'",
     "transform='scale(.5)' transform-origin='0 0'",
   )
-  expect framed(attributes, 9) fails Unreadable { .. }
+  expect disc_in(attributes, 9) fails Unreadable { .. }
 }
 
 test "no size or viewBox panics" (width: F64, height: F64, box_width: F64, scale: F64) {
   attributes =
     "width='{width}' height='{height}' viewBox='0 0 {box_width} 24' transform='scale({scale})'"
-  _ = raster.render(framed(attributes, 9), 8) catch _ { return }
+  _ = raster.render(disc_in(attributes, 9), 8) catch _ { return }
 }

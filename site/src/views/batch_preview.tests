@@ -1,11 +1,12 @@
 import json
 import test_tabs { BrowserTab, css, open_tab }
+import ../art/fixtures { one_path }
 import ../rules/helpers { pair }
 import ../rules/icon_set { IconSet }
 import ../rules/pairs { Screen }
 import ../steps {
-  back_path, drop_svgs, groups, next_path, one_path, open_with, player, queued, saved_set,
-  stop_path, to_redraw,
+  back_path, drop_svgs, groups, next_path, open_with, player, queued, saved_set, stop_path,
+  to_redraw,
 }
 
 with test_tabs

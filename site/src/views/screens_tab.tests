@@ -1,8 +1,10 @@
 import json
 import test_tabs { BrowserTab, css, open_tab, role, wait }
+import ../art/fixtures { one_path }
 import ../rules/icon_set { IconSet }
 import ../steps {
-  blocks, flash_time, go_to, judge, open_with, pixels_in, queued, saved_set, to_redraw,
+  back_path, blocks, flash_time, go_to, judge, next_path, open_with, pixels_in, queued, saved_set,
+  to_redraw,
 }
 
 with test_tabs
@@ -53,15 +55,10 @@ test "verdicts stay with the size that they were given at" {
   expect queued(tab).is_empty() and to_redraw(tab) == ["medium"]
 }
 
-fn arrow(d: Str) -> Text { "<svg viewBox='0 0 24 24'><path d='{d}'/></svg>" }
-
 // These two measure far below the threshold, at every size.
 fn open_with_arrows() -> BrowserTab {
   var set = IconSet()
-  icons = [
-    set.add_icon("next", arrow("M4 4v16l16-8z")),
-    set.add_icon("back", arrow("M20 4v16L4 12z")),
-  ]
+  icons = [set.add_icon("next", one_path(next_path)), set.add_icon("back", one_path(back_path))]
   set.add_screen(Screen { name: "Toolbar", size: 24, icons })
   open_with(set)
 }
@@ -93,7 +90,7 @@ test "a confusion follows its icons through a revision, for as long as they shar
   resize_toolbar(tab, "16")
   go_to(tab, "Icons")
   tab.click(css(".tile .name", text: "next"))
-  tab.type("SVG", arrow("M4 5v14l16-7z"))
+  tab.type("SVG", one_path("M4 5v14l16-7z"))
   tab.click("Save")
   expect queued(tab) == ["next and back"] and tab.is_visible("Together at 16 px on Toolbar")
   go_to(tab, "Screens")
