@@ -4,8 +4,8 @@ import ./art/generate { generated_set }
 import ./rules/icon_set { IconSet }
 import ./rules/pairs { Screen }
 import ./steps {
-  block, blocks, finder, flash_time, go_to, judge, open_with, pixels_in, queued, saved_set,
-  to_redraw,
+  block, blocks, finder, flash_time, go_to, judge, open_with, pixels_in, queued, save_elsewhere,
+  saved_set, store_text, to_redraw,
 }
 
 with test_tabs
@@ -39,7 +39,7 @@ test "undo and redo don't erase a lock that this tab hasn't heard of yet" {
   tab.click("Undo")
   var locked = saved_set(tab)
   locked.set_locked(0, true)
-  tab.store(:local, "icon-set", json.encode(locked), is_heard: false)
+  save_elsewhere(tab, locked, is_heard: false)
   tab.click(each("Undo", "Redo"))
   expect saved_set(tab) == locked
 }
@@ -160,7 +160,7 @@ const unreadable_notice = "The set that was saved in this browser can’t be rea
 test "a saved set that can't be read isn't swapped for the sample in silence" {
   tab = open_with(blocks())
   expect not tab.is_visible(unreadable_notice)
-  tab.store(:local, "icon-set", json.encode(blocks())[..200])
+  store_text(tab, json.encode(blocks())[..200])
   tab.reload()
   expect tab.is_visible(unreadable_notice)
 }
@@ -175,7 +175,7 @@ test "whatever is wrong with a saved set, its text can be downloaded, even after
     whole.replace(`"size":16`, `"size":64`),
   )
   tab = open_with(blocks())
-  tab.store(:local, "icon-set", damaged)
+  store_text(tab, damaged)
   if each(true, false) { tab.reload() }
   tab.click("New set")
   tab.click("Start empty")
@@ -209,12 +209,12 @@ test "a dialog whose subject has gone changes nothing, and keeps its draft until
   go_to(tab, section)
   tab.click(opener)
   tab.type("Name", "Draft")
-  tab.store(:local, "icon-set", json.encode(next), is_heard: is_heard)
+  save_elsewhere(tab, next, is_heard: is_heard)
   if not is_heard { tab.click(button) }
   expect saved_set(tab) == next and tab.has_text(css("dialog"), "or replaced the set")
   expect tab.value("Name") == "Draft" and tab.is_disabled("Save") and tab.is_disabled(remover)
   tab.click("Cancel")
-  tab.store(:local, "icon-set", json.encode(blocks()))
+  save_elsewhere(tab, blocks())
   expect tab.count(css("dialog")) == 0
 }
 

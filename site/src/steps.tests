@@ -82,9 +82,19 @@ pub fn drop_svgs(tab: BrowserTab, files: [(Str, Text)]) {
 // The heading of each group in that dialog's preview, such as "2 new".
 pub fn groups(tab: BrowserTab) -> List<Text> { tab.texts(css("[data-group] .total")) }
 
+// Saves a set as another tab would. If it isn't heard, this tab only finds out when it next looks.
+pub fn save_elsewhere(tab: BrowserTab, set: IconSet, is_heard: Bool = true) {
+  store_text(tab, json.encode(set), is_heard: is_heard)
+}
+
+// The same, for text that this version of the page wouldn't write.
+pub fn store_text(tab: BrowserTab, text: Str, is_heard: Bool = true) {
+  tab.store(:local, "icon-set", text, is_heard: is_heard)
+}
+
 pub fn open_with(set: IconSet) -> BrowserTab {
   tab = open_blank_tab()
-  tab.store(:local, "icon-set", json.encode(set))
+  save_elsewhere(tab, set)
   tab.visit("/")
   tab
 }

@@ -1,6 +1,6 @@
 import json
 import test_tabs { BrowserTab, css, open_tab }
-import ../steps { asks_at_reload, block, blocks, finder, go_to, open_with, saved_set }
+import ../steps { asks_at_reload, block, blocks, finder, go_to, open_with, saved_set, store_text }
 
 with test_tabs
 
@@ -153,7 +153,7 @@ test "a tab whose save failed doesn't save over what it hasn't heard of, or can'
   tab.set_storage_full(false)
   is_readable = each(true, false)
   theirs = if is_readable { json.encode(blocks()) } else { "\{}" }
-  tab.store(:local, "icon-set", theirs, is_heard: false)
+  store_text(tab, theirs, is_heard: false)
   add_icon(tab, "inA2")
   expect tab.stored(:local, "icon-set") == theirs and tab.is_enabled(keep_other) == is_readable
 }

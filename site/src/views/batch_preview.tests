@@ -1,12 +1,11 @@
-import json
 import test_tabs { BrowserTab, css, open_tab }
 import ../art/fixtures { one_path }
 import ../rules/helpers { pair }
 import ../rules/icon_set { IconSet }
 import ../rules/pairs { Screen }
 import ../steps {
-  back_path, drop_svgs, groups, next_path, open_with, player, queued, saved_set, stop_path,
-  to_redraw,
+  back_path, drop_svgs, groups, next_path, open_with, player, queued, save_elsewhere, saved_set,
+  stop_path, to_redraw,
 }
 
 with test_tabs
@@ -90,7 +89,7 @@ test "nothing is applied from a preview that another tab has just made stale" {
   drop_svgs(tab, [("next.svg", new_next), ("back.svg", new_back)])
   var theirs = player()
   theirs.remove_icon(1)
-  tab.store(:local, "icon-set", json.encode(theirs), is_heard: false)
+  save_elsewhere(tab, theirs, is_heard: false)
   tab.click("Apply")
   expect saved_set(tab) == theirs and tab.has_text(css("dialog"), "nothing was applied")
   expect groups(tab) == ["1 revised", "1 new"]

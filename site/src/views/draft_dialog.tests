@@ -1,7 +1,6 @@
-import json
 import test_tabs { BrowserTab, css }
 import ../rules/pairs { Screen }
-import ../steps { asks_at_reload, block, blocks, go_to, open_with, saved_set }
+import ../steps { asks_at_reload, block, blocks, go_to, open_with, save_elsewhere, saved_set }
 
 with test_tabs
 
@@ -118,6 +117,6 @@ test "nothing is asked once a draft is saved, or of changes that another tab mad
   var theirs = blocks()
   theirs.set_locked(0, true)
   theirs.replace_screen(theirs.screens.key_at(0), Screen { name: "Bar", size: 8, icons: [4, 2, 0] })
-  tab.store(:local, "icon-set", json.encode(theirs))
+  save_elsewhere(tab, theirs)
   expect not asks_at_reload(tab)
 }

@@ -1,8 +1,7 @@
-import json
 import test_tabs { BrowserTab, css, open_tab }
 import ../steps {
   block, blocks, drop_svgs, go_to, groups, judge, open_editor, open_with, pixels_in, player, queued,
-  saved_set, to_redraw,
+  save_elsewhere, saved_set, to_redraw,
 }
 
 with test_tabs
@@ -127,7 +126,7 @@ test "a draft isn't saved over another tab's lock, and isn't thrown away" {
   var locked = blocks()
   locked.set_locked(0, true)
   is_heard = each(true, false)
-  tab.store(:local, "icon-set", json.encode(locked), is_heard: is_heard)
+  save_elsewhere(tab, locked, is_heard: is_heard)
   if not is_heard { tab.click("Save") }
   expect tab.is_visible("Another tab has locked wide. Unlock it to save this drawing.")
   expect tab.is_disabled("Save") and saved_set(tab) == locked
@@ -152,7 +151,7 @@ test "the version that's chosen is the one that's locked, after another tab's re
   tab = open_with(set)
   open_editor(tab, "wide")
   set.revise(0, block(6.0))
-  tab.store(:local, "icon-set", json.encode(set))
+  save_elsewhere(tab, set)
   tab.click("Version 1")
   tab.click("Locked")
   tab.click("Save")
@@ -168,7 +167,7 @@ test "the icon that's saved is the one in the editor, whatever another tab did m
   if is_typed_first { retype(tab, "mine", block(9.0)) }
   set.rename(0, "theirs")
   set.revise(0, block(6.0))
-  tab.store(:local, "icon-set", json.encode(set))
+  save_elsewhere(tab, set)
   expect tab.value("SVG") == block(if is_typed_first { 9.0 } else { 6.0 })
   if each(false, true) { retype(tab, "wide", block(18.0)) }
   shown = (tab.value("Name"), tab.value("SVG"), false)

@@ -1,8 +1,7 @@
-import json
 import test_tabs { BrowserTab, css, open_tab }
 import ../steps {
   block, blocks, drop_svgs, finder, go_to, groups, judge, open_editor, open_set_file, open_with,
-  queued, saved_set, spared, to_redraw,
+  queued, save_elsewhere, saved_set, spared, to_redraw,
 }
 
 with test_tabs
@@ -151,7 +150,7 @@ test "sparing keeps what another tab has spared, though this one hasn't heard of
   go_to(tab, "Redraw")
   var theirs = finder()
   theirs.set_spared(5, true)
-  tab.store(:local, "icon-set", json.encode(theirs), is_heard: false)
+  save_elsewhere(tab, theirs, is_heard: false)
   tab.click("Spare search")
   expect spared(tab) == ["search", "info"]
 }

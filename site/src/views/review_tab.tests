@@ -1,7 +1,8 @@
-import json
 import test_tabs { css, wait }
 import ../rules/icon_set { IconSet }
-import ../steps { block, blocks, flash_time, go_to, judge, open_with, pixels_in, queued }
+import ../steps {
+  block, blocks, flash_time, go_to, judge, open_with, pixels_in, queued, save_elsewhere,
+}
 
 with test_tabs
 
@@ -66,7 +67,7 @@ test "a drawing that another tab revises is flashed afresh before it can be judg
   wait(flash_time)
   var revised = blocks()
   revised.revise(0, block(16.5))
-  tab.store(:local, "icon-set", json.encode(revised))
+  save_elsewhere(tab, revised)
   tab.press("d")
   expect tab.is_visible("0 of 2 judged")
   wait(flash_time)
@@ -157,11 +158,7 @@ test "however a flash begins, no sharp or enlarged picture shows anywhere until 
       wait(flash_time)
       var revised = blocks()
       revised.revise(0, block(16.5))
-      if after_one == "again" {
-        tab.press("f")
-      } else {
-        tab.store(:local, "icon-set", json.encode(revised))
-      }
+      if after_one == "again" { tab.press("f") } else { save_elsewhere(tab, revised) }
     }
   }
 

@@ -1,8 +1,7 @@
-import json
 import test_tabs { BrowserTab, css }
 import ../rules/helpers { pair }
 import ../rules/icon_set { IconSet }
-import ../steps { go_to, open_with, player, queued, saved_set }
+import ../steps { go_to, open_with, player, queued, save_elsewhere, saved_set }
 
 with test_tabs
 
@@ -66,11 +65,11 @@ test "the preview follows another tab, and a stale one isn't applied" {
   var theirs = player()
   theirs.replace_screen(3, Screen { name: "Player", size: 32, icons: [0] })
   is_heard = each(true, false)
-  tab.store(:local, "icon-set", json.encode(theirs), is_heard: is_heard)
+  save_elsewhere(tab, theirs, is_heard: is_heard)
   if not is_heard { tab.click("Apply") }
   expect saved_set(tab) == theirs and tab.has_text(css("dialog"), "nothing was applied") != is_heard
   expect changes(tab) == ["Player", "Goes from 32 to 24 px.", "Gains back."]
-  tab.store(:local, "icon-set", json.encode(IconSet()))
+  save_elsewhere(tab, IconSet())
   expect tab.texts(css(".bad-rows li"))
     == ["Row 1: No icon is called “next”. No icon is called “back”."]
 }

@@ -1,10 +1,9 @@
-import json
 import test_tabs { BrowserTab, css, open_tab, role, wait }
 import ../art/fixtures { one_path }
 import ../rules/icon_set { IconSet }
 import ../steps {
-  back_path, blocks, flash_time, go_to, judge, next_path, open_with, pixels_in, queued, saved_set,
-  to_redraw,
+  back_path, blocks, flash_time, go_to, judge, next_path, open_with, pixels_in, queued,
+  save_elsewhere, saved_set, to_redraw,
 }
 
 with test_tabs
@@ -181,7 +180,7 @@ test "the screen that's saved is the one in its dialog, whatever another tab did
   go_to(tab, "Screens")
   tab.click("Edit Toolbar")
   set.replace_screen(toolbar, Screen { name: "Ribbon", size: 24, icons: [0, 1, 4] })
-  tab.store(:local, "icon-set", json.encode(set))
+  save_elsewhere(tab, set)
   size = css("dialog [type=range]")
   if each(false, true) {
     tab.type("Name", "Toolbar")

@@ -1,9 +1,9 @@
 import json
 import test_tabs { css, open_tab }
 import ../rules/helpers { give, pair }
-import ../rules/helpers { give, pair }
 import ../steps {
-  block, blocks, finder, judge, open_set_file, open_with, queued, saved_set, spared, to_redraw,
+  block, blocks, finder, judge, open_set_file, open_with, queued, saved_set, spared, store_text,
+  to_redraw,
 }
 
 with test_tabs
@@ -71,7 +71,7 @@ test "a set from before sparing opens with its list, from a file or from the bro
   if each(true, false) {
     open_set_file(tab, set_before_sparing)
   } else {
-    tab.store(:local, "icon-set", set_before_sparing.utf8_lossy())
+    store_text(tab, set_before_sparing.utf8_lossy())
     tab.reload()
   }
 

@@ -1,9 +1,8 @@
-import json
 import test_tabs { BrowserTab, css, open_tab, wait }
 import ../rules/helpers { give, pair }
 import ../steps {
   block, block_area, blocks, blocks_at_four_sizes, even_sizes, flash_time, go_to, open_with,
-  pixels_in, saved_set,
+  pixels_in, save_elsewhere, saved_set,
 }
 
 with test_tabs
@@ -71,7 +70,7 @@ test "each verdict is saved for the drawings that were last flashed" {
 
   // Another tab's revision puts the first pair back at the front, before the second is answered.
   set.revise(1, block(6.0))
-  tab.store(:local, "icon-set", json.encode(set))
+  save_elsewhere(tab, set)
   watch_flash(tab, 18, 6, 16)
   tab.press("d")
   give(edit set, pair(0, 1), :distinct)
@@ -84,7 +83,7 @@ test "a verdict isn't saved for a revision that this tab hasn't heard of yet" {
   tab.click("Review 2 close pairs")
   watch_flash(tab, 18, 15, 16)
   set.revise(0, block(15.0))
-  tab.store(:local, "icon-set", json.encode(set), is_heard: false)
+  save_elsewhere(tab, set, is_heard: false)
   tab.press("d")
   expect saved_set(tab) == set
   watch_flash(tab, 15, 15, 16)
@@ -97,7 +96,7 @@ test "a chosen pair leaves the stage once its icons no longer share a screen" {
   tab.click(css(".queue .names", text: "medium and narrow"))
   watch_flash(tab, 15, 12, 16)
   set.remove_screen(set.screens.key_at(0))
-  tab.store(:local, "icon-set", json.encode(set))
+  save_elsewhere(tab, set)
   tab.press("c")
   expect tab.is_visible("No pair is 90% alike") and saved_set(tab) == set
 }
@@ -233,7 +232,7 @@ test "however a flash begins, it brings its pictures into a window of any height
     }
     else => {
       set.revise(0, block(16.5))
-      tab.store(:local, "icon-set", json.encode(set))
+      save_elsewhere(tab, set)
     }
   }
 
