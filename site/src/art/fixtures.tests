@@ -5,6 +5,10 @@ import ./path
 import ./raster { Bitmap }
 import ./svg
 
+pub const dot = "<circle cx='12' cy='12' r='6'/>"
+pub const bar = "<rect x='2' y='2' width='4' height='20'/>"
+pub const slot = "<path d='M8 10h8v4H8z'/>"
+
 // An SVG whose units are the grid's.
 pub fn framed(shapes: Str) -> Text { "<svg viewBox=\"0 0 24 24\">{shapes}</svg>" }
 

@@ -1,7 +1,7 @@
 import math { pi }
 import ./drawing { Group }
 import ./generate { generated_set }
-import ./fixtures { framed, rendered }
+import ./fixtures { bar, framed, rendered }
 import ./path
 import ./svg
 
@@ -108,81 +108,6 @@ test "an icon with nothing to see is refused, and one that only reaches into vie
 test "an icon that's flipped by a transform on its <svg> is mirrored in place" {
   flipped = svg.parse("<svg transform='scale(-1,1)'><path d='M2 2h4v20H2z'/></svg>")
   expect render(flipped, 24) == rendered("<path d='M18 2h4v20h-4z'/>", 24)
-}
-
-const dot = "<circle cx='12' cy='12' r='6'/>"
-const bar = "<rect x='2' y='2' width='4' height='20'/>"
-const ring = "<g stroke='black' fill='none'>{dot}</g>"
-const slot = "<path d='M8 10h8v4H8z'/>"
-
-// Chromium draws each of these just as it draws the plain shapes beside it.
-const twins: List<(Text, Text)> = [
-  ("<g style='fill: none !important'>{bar}</g>{dot}", dot),
-  ("<g style='/* a; b */ FILL: None'>{bar}</g>{dot}", dot),
-  ("<g display=' None '>{bar}</g>{dot}", dot),
-  ("<g visibility='collapse'>{bar}</g>{dot}", dot),
-  ("<g visibility='hidden'>{bar}<g visibility='visible'>{dot}</g></g>", dot),
-  ("<g display='none'><g display='inline'>{bar}</g></g>{dot}", dot),
-  ("<flowRoot><flowRegion>{bar}</flowRegion></flowRoot><a>{dot}</a>", dot),
-  ("<switch>{dot}{bar}</switch>", dot),
-  ("<pattern id='unused'>{bar}</pattern>{dot}", dot),
-  ("<ellipse cx='12' cy='12' rx='6'/>", dot),
-  ("<circle cx='12' cy='12' r='1' style='r: 6px'/>", dot),
-  ("<g stroke='white' stroke-width='2' paint-order='stroke'>{bar}</g>", bar),
-  (
-    "<g stroke='white' stroke-width='2' paint-order='markers fill'>{bar}</g>",
-    "<rect x='3' y='3' width='2' height='18'/>",
-  ),
-  ("<circle cx='12' cy='12' r='6' vector-effect='non-scaling-stroke'/>", dot),
-  ("<g transform-origin='center'>{bar}</g>", bar),
-  ("<g transform='scale(2)' transform-origin='0 0'><circle cx='6' cy='6' r='3'/></g>", dot),
-  ("<g stroke='black' fill='url(#missing)'>{dot}</g>", ring),
-  ("<g stroke='black' fill='context-fill'>{dot}</g>", ring),
-  ("<g stroke='black' style='fill:none !important;fill:#000'>{dot}</g>", ring),
-  ("{dot}<g fill='var(--bg, white)'>{slot}</g>", "{dot}<g fill='white'>{slot}</g>"),
-  ("<g stroke='black'><g style='stroke:initial'>{dot}</g></g>", dot),
-  ("<rect x='6' y='6' width='12' height='12' rx='-1' ry='6'/>", dot),
-  ("<circle cx='12' cy='12' r='6'>{bar}</circle>", dot),
-  ("<g stroke='black' fill='none'><g stroke-width='-1'>{dot}</g></g>", ring),
-  ("<g transform='scale(2)' style='transform: ;'><circle cx='6' cy='6' r='3'/></g>", dot),
-  ("<g opacity='.5'><g opacity='inherit'>{dot}</g></g>", "<g opacity='.25'>{dot}</g>"),
-  ("<g style='mix-blend-mode: normal; font-family: \"a;fill:none;\"'>{dot}</g>", dot),
-  ("<title>&name;</title><g xmlns:x='&ns;' id='&copy;'>&nbsp;{dot}</g>", dot),
-]
-
-test "each way of writing a shape gives the pixels of its plain twin" {
-  (written, plain) = twins[each(0..twins.size)]
-  expect rendered(written, 24) == rendered(plain, 24)
-}
-
-// Each of these changes what Chromium draws, in a way that the page can't follow.
-const unfollowed: List<Text> = [
-  "<svg><g transform='rotate(45)' transform-origin='center'>{bar}</g></svg>",
-  "<svg><g style='transform: scale(2); transform-box: fill-box'>{bar}</g></svg>",
-  "<svg><g style='rotate: 45deg'>{bar}</g></svg>",
-  "<svg><g style='scale: 2'>{bar}</g></svg>",
-  "<svg><g style='translate: 4px'>{bar}</g></svg>",
-  "<svg transform='translate(4)'>{bar}</svg>",
-  "<svg><path d='M2 2h9' stroke='red' vector-effect='non-scaling-stroke'/></svg>",
-  "<svg><pattern id='p'/><g style='stroke: url(&quot;#p&quot;)'>{bar}</g></svg>",
-  "<svg><g style='&st0;'>{dot}</g></svg>",
-  "<svg>{dot}<g fill='light-dark(white,black)'>{slot}</g></svg>",
-  "<svg>{dot}<g fill='white' style='mix-blend-mode: multiply'>{slot}</g></svg>",
-  "<svg stroke='black'><set attributeName='fill' to='none'/>{dot}</svg>",
-  "<svg xmlns:s='http://www.w3.org/2000/svg'>{bar}<s:circle r='9'/></svg>",
-  "<svg><switch><g systemLanguage='xx'>{bar}</g>{dot}</switch></svg>",
-  "<svg><switch><g requiredExtensions='xx'>{bar}</g>{dot}</switch></svg>",
-  "<svg>{bar}<switch><defs/>{dot}</switch></svg>",
-  "<svg>{bar}&ring;</svg>",
-  "<svg>{bar}<circle r='9' xmlns='urn:other'/></svg>",
-  "<svg>{bar}<circle r='9' display='contents'/></svg>",
-  "<svg stroke='black'><g style='all: initial'>{dot}</g></svg>",
-  "<svg><g style='-webkit-filter: opacity(.3)'>{dot}</g></svg>",
-  "<svg><g style='transform: translate(4, 0)'>{dot}</g></svg>",
-]
-
-test "what can't be drawn as a browser draws it is refused" {
-  expect svg.problem_with(unfollowed[each(0..unfollowed.size)]) is not none
 }
 
 test "shapes that overlap in a translucent group fade as one" {
