@@ -96,21 +96,6 @@ test "sparing is followed in a tangle that's too large to search in full" {
 }
 
 type OneOfEight = Int where 0 <= it < 8
-
-test "no list of eight icons is shorter" (ends: List<(OneOfEight, OneOfEight)>, lock: OneOfEight?) {
-  pairs = ends.filter(((a, b)) => a != b).map(((a, b)) => pair(min(a, b), max(a, b)))
-  var set = confusing(pairs), shortest = 8
-  if lock is some(icon) { set.set_locked(icon, true) }
-  for bits in 0..256 {
-    icons = set.icons.keys().filter(icon => (bits >> icon) & 1 == 1 and lock != icon)
-    if pairs.all(it => icons.has(it.first) or icons.has(it.second)) {
-      shortest = min(shortest, icons.size)
-    }
-  }
-
-  expect redraw_list(set).icons.size == shortest
-}
-
 type Wish = free | spared | locked | both
 
 test "no list of eight icons has fewer spared ones, or as few and is shorter" (

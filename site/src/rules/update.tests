@@ -1,4 +1,4 @@
-// Brings generated batches into a set with a history, and holds the result to the ticket's words.
+// Brings generated batches into a set with a history, and holds the result to README.md's rules.
 import ./batch { sort_batch }
 import ./helpers { give, is_same, named, toolbar_of }
 import ./icon_set { Verdict }
