@@ -43,12 +43,27 @@ pub const next_path = "M4 4v16l16-8z"
 pub const back_path = "M20 4v16L4 12z"
 pub const stop_path = "M5 5h14v14H5z"
 
-// "next", "back" and "stop" share a screen. The first two are confusable, and the rest distinct.
-pub fn player() -> IconSet {
+// "next", "back" and "stop", whose ids are 0, 1 and 2, on no screen.
+pub fn player_icons() -> IconSet {
   var set = IconSet()
-  next = set.add_icon("next", one_path(next_path))
-  back = set.add_icon("back", one_path(back_path))
-  stop = set.add_icon("stop", one_path(stop_path))
+  set.add_icon("next", one_path(next_path))
+  set.add_icon("back", one_path(back_path))
+  set.add_icon("stop", one_path(stop_path))
+  set
+}
+
+// Those three share a screen, and the first two share a smaller one as well. Nothing is judged.
+pub fn unjudged_player() -> IconSet {
+  var set = player_icons()
+  set.add_screen(Screen { name: "Player", size: 24, icons: [0, 1, 2] })
+  set.add_screen(Screen { name: "Mini", size: 16, icons: [0, 1] })
+  set
+}
+
+// Those three share one screen. The first two are confusable, and the rest distinct.
+pub fn player() -> IconSet {
+  var set = player_icons()
+  (next, back, stop) = (0, 1, 2)
   set.add_screen(Screen { name: "Player", size: 24, icons: [next, back, stop] })
   give(edit set, pair(next, back, size: 24), :confusable)
   for other in [next, back] { give(edit set, pair(other, stop, size: 24), :distinct) }
@@ -77,6 +92,13 @@ pub fn drop_svgs(tab: BrowserTab, files: [(Str, Text)]) {
   for (name, contents) in files { tab.add_file(name, "image/svg+xml", contents.bytes) }
   tab.drop_files(css(".drop-zone"), files.map(file => file.0))
   wait(100ms)
+}
+
+// Opens that dialog, and pastes this text.
+pub fn paste_svgs(tab: BrowserTab, text: Str) {
+  go_to(tab, "Icons")
+  tab.click("Add or update icons")
+  tab.paste("SVG", text)
 }
 
 // The heading of each group in that dialog's preview, such as "2 new".
@@ -116,6 +138,12 @@ pub fn asks_at_reload(tab: BrowserTab) -> Bool {
   tab.browser_messages() == ["Leave site?"]
 }
 
+pub fn paste_rows(tab: BrowserTab, rows: Str) {
+  go_to(tab, "Screens")
+  tab.click("Paste screens")
+  tab.paste("Rows", rows)
+}
+
 pub fn go_to(tab: BrowserTab, section: Str) { tab.click(css("[role=tab] span", text: section)) }
 
 // Gives these verdicts to the pairs at the front of the queue.
@@ -126,6 +154,14 @@ pub fn judge(tab: BrowserTab, verdicts: [Str]) {
     wait(flash_time)
     tab.click(css(".answers .{verdict}"))
   }
+}
+
+// Flashes a pair such as "next and back at 24 px" from the Pairs tab, and gives it this verdict.
+pub fn judge_pair(tab: BrowserTab, described: Str, verdict: Str) {
+  go_to(tab, "Pairs")
+  tab.click("Flash {described}")
+  wait(flash_time)
+  tab.click(verdict)
 }
 
 pub fn queued(tab: BrowserTab) -> List<Text> {

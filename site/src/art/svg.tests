@@ -200,3 +200,14 @@ const unfollowed: List<Text> = [
 test "what can't be drawn as a browser draws it is refused" {
   expect problem_with(unfollowed[each(0..unfollowed.size)]) is not none
 }
+
+test "of several reasons to refuse, those of the whole file come first, and then each element's" {
+  (shapes, reason) = each(
+    (`<text>A</text><set/>`, "This has <set> in it."),
+    (`<text>A</text><g mask="url(#m)"/>`, "This has <text> in it."),
+    (`<g mask="url(#m)"/><text>A</text>`, "This has “mask” in it."),
+    (`<g mask="url(#m)" fill="blak"/>`, "The paint “blak” can’t be worked out."),
+    (`<defs><text>A</text></defs>`, "none"),
+  )
+  expect problem(framed(dot + shapes)).starts_with(reason)
+}

@@ -168,6 +168,18 @@ test "there's nothing to choose once the other tab has taken its change back" {
   expect saved_names(first) == ["inA", "inA2", "inA3"]
 }
 
+test "the question outlasts an Undo and the other tab's later saves, and its set comes whole" {
+  set_time_limit(120s)
+  (first, second) = parted_tabs()
+  add_icon(second, "inB2")
+  first.click("Undo")
+  expect shown_names(first).is_empty() and first.is_visible(keep_other)
+  expect saved_names(first) == ["inB", "inB2"]
+  first.click(keep_other)
+  expect shown_names(first) == ["inB", "inB2"]
+  expect first.is_disabled("Undo") and first.is_disabled("Redo") and not asks_at_reload(first)
+}
+
 type Move = change | undo | redo
 data Turn { is_first_tab: Bool, move: Move, is_full: Bool }
 

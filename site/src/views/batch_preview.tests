@@ -4,8 +4,8 @@ import ../rules/helpers { pair }
 import ../rules/icon_set { IconSet }
 import ../rules/pairs { Screen }
 import ../steps {
-  back_path, drop_svgs, groups, next_path, open_with, player, queued, save_elsewhere, saved_set,
-  stop_path, to_redraw,
+  back_path, drop_svgs, groups, next_path, open_with, paste_svgs, player, queued, save_elsewhere,
+  saved_set, stop_path, to_redraw, unjudged_player,
 }
 
 with test_tabs
@@ -219,4 +219,23 @@ test "an export that crops an icon or stretches it is a revision, and is shown s
   expect groups(tab) == ["2 revised"]
   expect tab.attribute(css(".incoming clipPath path"), "d") == "M6 0L18 0L18 24L6 24Z"
   expect tab.attribute(css("li:last-child .incoming path"), "d") == "M0 0L24 0L24 24L0 24Z"
+}
+
+test "a size on the <svg> is a revision only if it changes the box" {
+  set_time_limit(120s)
+  (size, group) = each(
+    (`width="1in" height="72pt"`, "1 unchanged"),
+    (`width="24" height="24.2"`, "1 unchanged"),
+    (`width="48" height="100%"`, "1 unchanged"),
+    (`width="48" height="24"`, "1 revised"),
+    (`width="24vw" height="24"`, "1 refused"),
+  )
+  tab = open_with(unjudged_player())
+  paste_svgs(tab, "stop\n{one_path(stop_path).replace("<svg", "<svg {size}")}")
+  expect groups(tab) == [group]
+  if group == "1 revised" {
+    expect tab.attribute(css(".incoming path"), "d") == "M8.5 8.5L15.5 8.5L15.5 15.5L8.5 15.5Z"
+  } else if group == "1 refused" {
+    expect tab.is_visible("Can’t use “stop”. The <svg>’s size “24vw” can’t be worked out.")
+  }
 }

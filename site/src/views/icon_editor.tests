@@ -1,7 +1,8 @@
 import test_tabs { BrowserTab, css, open_tab }
+import ../art/fixtures { one_path }
 import ../steps {
-  block, blocks, drop_svgs, go_to, groups, judge, open_editor, open_with, pixels_in, player, queued,
-  save_elsewhere, saved_set, to_redraw,
+  block, blocks, drop_svgs, go_to, groups, judge, judge_pair, next_path, open_editor, open_with,
+  paste_svgs, pixels_in, player, queued, save_elsewhere, saved_set, to_redraw, unjudged_player,
 }
 
 with test_tabs
@@ -237,4 +238,32 @@ test "a downloaded drawing loses a link that would run a script, and is unchange
   tab.click("Cancel")
   drop_svgs(tab, [("wide.svg", file)])
   expect groups(tab) == ["1 unchanged"]
+}
+
+test "the editor and a batch's preview count the same pairs, going forward or back" {
+  set_time_limit(120s)
+  redrawn = one_path("M4 5v14l16-7z")
+  tab = open_with(unjudged_player())
+  for judged in ["next and back at 24 px", "next and back at 16 px", "back and stop at 24 px"] {
+    judge_pair(tab, judged, "Distinct")
+  }
+
+  paste_svgs(tab, "next\n{redrawn}")
+  expect tab.is_visible("2 judged pairs will go back to the queue.")
+  tab.click("Cancel")
+  open_editor(tab, "next")
+  tab.type("SVG", redrawn)
+  expect tab.is_visible("Saving requeues 2 judged pairs. Every other verdict stands.")
+  tab.click("Save")
+  expect tab.is_visible("2 pairs are back in the queue.")
+
+  judge_pair(tab, "next and stop at 24 px", "Distinct")
+  open_editor(tab, "next")
+  tab.click("Version 1")
+  expect tab.is_visible("Saving requeues 1 judged pair. Every other verdict stands.")
+  tab.click("Cancel")
+  paste_svgs(tab, "next\n{one_path(next_path)}")
+  expect tab.is_visible("0 judged pairs will go back to the queue.")
+  tab.click(css(".comparison input"))
+  expect tab.is_visible("1 judged pair will go back to the queue.")
 }

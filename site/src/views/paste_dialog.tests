@@ -1,8 +1,10 @@
 import test_tabs { becomes_true, css, wait }
+import ../art/fixtures { one_path }
 import ../rules/icon_set { IconSet }
 import ../rules/pairs { Screen }
 import ../steps {
-  block, blocks, drop_svgs, go_to, groups, open_editor, open_with, queued, saved_set,
+  back_path, block, blocks, drop_svgs, go_to, groups, next_path, open_editor, open_with, paste_svgs,
+  queued, saved_set, stop_path, unjudged_player,
 }
 
 with test_tabs
@@ -190,4 +192,18 @@ test "a name of 255 bytes is kept, and a longer one is refused" {
   expect tab.texts(css("[data-group=new] li")) == [longest]
   expect tab.texts(css(".problem"))
     == ["Can’t use “{over}”. Its name is too long. The most is 255 bytes."]
+}
+
+test "only a file's name loses its ending, and it names every SVG in the file" {
+  set_time_limit(120s)
+  tab = open_with(unjudged_player())
+  drop_svgs(tab, [("stop.svg", one_path(stop_path))])
+  expect groups(tab) == ["1 unchanged"]
+  tab.click("Cancel")
+  paste_svgs(tab, "stop.svg\n{one_path(stop_path)}")
+  expect groups(tab) == ["1 new"] and tab.texts(css("[data-group=new] li")) == ["stop.svg"]
+  tab.click("Cancel")
+  drop_svgs(tab, [("icons.svg", one_path(next_path) + one_path(back_path))])
+  refusal: Text = "Can’t use “icons”. Another SVG here has the same name."
+  expect groups(tab) == ["2 refused"] and tab.texts(css(".problem")) == [refusal, refusal]
 }

@@ -1,7 +1,7 @@
 import test_tabs { BrowserTab, css, open_tab }
 import ../steps {
-  block, blocks, drop_svgs, finder, go_to, groups, judge, open_editor, open_set_file, open_with,
-  queued, save_elsewhere, saved_set, spared, to_redraw,
+  block, blocks, drop_svgs, finder, go_to, groups, judge, judge_pair, open_editor, open_set_file,
+  open_with, queued, save_elsewhere, saved_set, spared, to_redraw, unjudged_player,
 }
 
 with test_tabs
@@ -203,4 +203,19 @@ test "both buttons work from the keyboard, and the focus stays near when they go
   expect tab.is_focused("Stop sparing info")
   tab.press(key)
   expect tab.is_focused(css(".panel")) and spared(tab).is_empty()
+}
+
+test "one Undo brings back a removed icon with its sparing, its screens and its verdicts" {
+  set_time_limit(120s)
+  tab = open_with(unjudged_player())
+  judge_pair(tab, "next and back at 24 px", "Confusable")
+  expect to_redraw(tab) == ["back"]
+  spare(tab, "back")
+  before = saved_set(tab)
+  open_editor(tab, "back")
+  tab.click("Remove icon")
+  go_to(tab, "Pairs")
+  expect tab.texts(css("tbody td:first-child")) == ["next and stop"]
+  tab.click("Undo")
+  expect saved_set(tab) == before and spared(tab) == ["back"] and to_redraw(tab) == ["next"]
 }

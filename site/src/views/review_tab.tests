@@ -1,7 +1,8 @@
 import test_tabs { css, wait }
 import ../rules/icon_set { IconSet }
 import ../steps {
-  block, blocks, flash_time, go_to, judge, open_with, pixels_in, queued, save_elsewhere,
+  block, blocks, flash_time, go_to, judge, open_with, paste_rows, pixels_in, player_icons, queued,
+  save_elsewhere, saved_set,
 }
 
 with test_tabs
@@ -170,4 +171,26 @@ test "however a flash begins, no sharp or enlarged picture shows anywhere until 
 
   wait(200ms)
   expect tab.is_visible(css(".vector")) and tab.is_visible(css(".comparisons .pixels"))
+}
+
+test "the threshold is no part of the set, and outlasts Undo, a reload and a new set" {
+  set_time_limit(120s)
+  threshold = "Ask about pairs at least 60% alike"
+  tab = open_with(player_icons())
+  paste_rows(tab, "Player,24,next,back,stop\nMini,16,next,back")
+  tab.click("Apply")
+  go_to(tab, "Review")
+  tab.type(css("input[type=range]"), "60")
+  expect queued(tab) == ["next and stop", "back and stop", "next and back", "next and back"]
+  expect tab.texts(css(".queue small"))
+    == ["75% alike at 24 px", "75% alike at 24 px", "63% alike at 16 px", "61% alike at 24 px"]
+  tab.click("Undo")
+  expect saved_set(tab) == player_icons() and tab.is_visible(threshold)
+  tab.reload()
+  go_to(tab, "Review")
+  expect tab.is_visible(threshold)
+  tab.click("New set")
+  tab.click("Start empty")
+  go_to(tab, "Review")
+  expect tab.is_visible(threshold)
 }

@@ -1,15 +1,9 @@
 import test_tabs { BrowserTab, css }
 import ../rules/helpers { pair }
 import ../rules/icon_set { IconSet }
-import ../steps { go_to, open_with, player, queued, save_elsewhere, saved_set }
+import ../steps { open_with, paste_rows, player, queued, save_elsewhere, saved_set }
 
 with test_tabs
-
-fn paste_rows(tab: BrowserTab, rows: Str) {
-  go_to(tab, "Screens")
-  tab.click("Paste screens")
-  tab.paste("Rows", rows)
-}
 
 fn changes(tab: BrowserTab) -> List<Text> { tab.texts(css(".changes li > *")) }
 

@@ -1,8 +1,8 @@
-import test_tabs { BrowserTab, css, open_tab, role, wait }
+import test_tabs { BrowserTab, css, open_tab, role }
 import ../art/fixtures { one_path }
 import ../rules/icon_set { IconSet }
 import ../steps {
-  back_path, blocks, flash_time, go_to, judge, next_path, open_with, pixels_in, queued,
+  back_path, blocks, go_to, judge, judge_pair, next_path, open_with, pixels_in, queued,
   save_elsewhere, saved_set, to_redraw,
 }
 
@@ -63,10 +63,7 @@ fn open_with_arrows() -> BrowserTab {
 }
 
 fn judge_arrows(tab: BrowserTab, size: Int, verdict: Str) {
-  go_to(tab, "Pairs")
-  tab.click("Flash next and back at {size} px")
-  wait(flash_time)
-  tab.click(verdict)
+  judge_pair(tab, "next and back at {size} px", verdict)
 }
 
 test "a confusable pair is asked about again when its screen is resized" {

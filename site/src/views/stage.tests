@@ -2,7 +2,7 @@ import test_tabs { BrowserTab, css, open_tab, wait }
 import ../rules/helpers { give, pair }
 import ../steps {
   block, block_area, blocks, blocks_at_four_sizes, even_sizes, flash_time, go_to, open_with,
-  pixels_in, save_elsewhere, saved_set,
+  pixels_in, save_elsewhere, saved_set, unjudged_player,
 }
 
 with test_tabs
@@ -240,4 +240,42 @@ test "however a flash begins, it brings its pictures into a window of any height
   expect are_pictures_within(tab, height)
   wait(flash_time)
   expect tab.attribute("Distinct", "aria-disabled") == "false"
+}
+
+fn leave_and_return(tab: BrowserTab) {
+  for section in ["Icons", "Review"] { go_to(tab, section) }
+}
+
+test "leaving the review forgets a flash, whether it was cut off or seen, but scrolling doesn't" {
+  set_time_limit(120s)
+  var set = unjudged_player()
+  tab = open_with(set)
+  tab.resize(1280, 640)
+  go_to(tab, "Review")
+  tab.type(css("input[type=range]"), "60")
+  tab.click("Look closer")
+  tab.press("f")
+  wait(1s)
+  scroll_down(tab, 2000.0)
+  wait(flash_time)
+  expect tab.is_visible("The pair left the window, so that flash didn’t count.")
+  leave_and_return(tab)
+  expect tab.is_visible("The pair will flash three times in the bar, at its true size.")
+
+  tab.press("f")
+  wait(flash_time)
+  expect tab.is_visible("Could you tell them apart every time?")
+  leave_and_return(tab)
+  tab.press("d")
+  expect saved_set(tab) == set
+
+  tab.click("Look closer")
+  tab.press("f")
+  wait(flash_time)
+  scroll_down(tab, 2000.0)
+  wait(1s)
+  expect not are_pictures_within(tab, 640)
+  tab.press("d")
+  give(edit set, pair(0, 2, size: 24), :distinct)
+  expect saved_set(tab) == set
 }
