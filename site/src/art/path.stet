@@ -2,9 +2,7 @@
 import scan
 import ./arc { Arc }
 import ./geometry { Outline, Point, Segment }
-
-// `reason` is a sentence for the person who pasted the drawing.
-pub data Unreadable { reason: Text }
+import ./unreadable { Unreadable }
 
 const separators = ascii_set(", \t\r\n")
 const digits = ascii_set("0123456789")

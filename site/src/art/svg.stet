@@ -2,16 +2,14 @@
 // here, and never the pasted markup.
 import html { Tag, Token }
 import ./drawing { Drawing, Group, Layer, Part }
-import ./path { Unreadable }
 import ./raster
 import ./svg_clips { ClipReader }
-import ./svg_elements {
-  Element, check_properties, elements_in, shape_names, tokens_in, unsupported,
-}
+import ./svg_elements { Element, check_properties, elements_in, shape_names, tokens_in }
 import ./svg_paint { PaintReader }
 import ./svg_shapes { outlines_of }
 import ./svg_style { Style, properties }
 import ./svg_viewport { cropped }
+import ./unreadable { Unreadable, unsupported }
 
 // Every version of every icon is saved, and a browser keeps only about 5 MB.
 pub const max_source_bytes = 20_000

@@ -2,13 +2,13 @@
 import html { Tag }
 import ./drawing { Region }
 import ./geometry { Transform, translation }
-import ./path { Unreadable }
 import ./svg_elements {
-  Element, check_properties, is_hidden, is_undisplayed, lineage, shape_names, unsupported,
-  url_target,
+  Element, check_properties, is_hidden, is_undisplayed, lineage, shape_names, url_target,
 }
-import ./svg_shapes { outlines_of, parse_length, parse_transform, view_box }
+import ./svg_shapes { outlines_of, parse_length, parse_transform }
 import ./svg_style { properties }
+import ./svg_viewport { view_box }
+import ./unreadable { Unreadable, unsupported }
 
 // A clip path is rendered at each use, so a small SVG could keep the page busy for minutes. This is
 // more than it has room to ask for with clip paths of one rectangle.

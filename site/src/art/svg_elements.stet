@@ -1,7 +1,7 @@
 // An SVG's elements, and the properties for which one is refused.
 import html { Tag, Token }
-import ./path { Unreadable }
 import ./svg_style { properties }
+import ./unreadable { unsupported }
 
 pub const shape_names: List<Text> = [
   "path", "polyline", "polygon", "line", "circle", "ellipse", "rect",
@@ -131,8 +131,4 @@ pub fn url_target(value: Str) -> Text? {
   if not function.equals_no_case_ascii("url") { return none }
   unquoted = rest.cut(')').0.replace("\"", "").replace("'", "")
   Text(try unquoted.trim().strip_prefix("#"))
-}
-
-pub fn unsupported(feature: Str) -> Unreadable {
-  Unreadable { reason: "This has {feature} in it. Flatten it to plain shapes first." }
 }

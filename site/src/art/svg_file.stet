@@ -3,7 +3,7 @@
 import codec
 import html { Tag }
 import ./svg_elements { animation_names, shape_names }
-import ./svg_shapes { view_box }
+import ./svg_viewport { view_box }
 
 // The tokenizer gives every name in lowercase.
 const mixed_case_names: List<Text> = [

@@ -1,8 +1,8 @@
 // Works out a fill, a stroke or a color, as a browser does for a file that stands by itself.
 import colors { Color }
-import ./path { Unreadable }
-import ./svg_elements { Element, is_hidden, lineage, unsupported, url_target }
+import ./svg_elements { Element, is_hidden, lineage, url_target }
 import ./svg_style { properties }
+import ./unreadable { Unreadable, unsupported }
 
 pub const black = colors.rgb(0, 0, 0)
 pub const clear = black.with_alpha(0)

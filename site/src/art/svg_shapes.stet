@@ -1,7 +1,8 @@
 // The geometry of SVG's elements: their outlines, and the transforms that place them.
 import html { Tag }
 import ./geometry { Outline, Point, Transform, rotation, scaling, translation }
-import ./path { Unreadable }
+import ./path
+import ./unreadable { Unreadable }
 
 // An element that isn't a shape has no outlines.
 pub fn outlines_of(tag: Tag) -> List<Outline> {
@@ -49,19 +50,6 @@ pub fn parse_length(text: Str) -> F64 {
   trimmed = text.trim()
   number = (trimmed.strip_suffix("px") else trimmed).to_float()
   number else fail Unreadable { reason: "“{text.first_bytes(20)}” should be a plain number." }
-}
-
-pub data ViewBox { corner: Point, size: Point }
-
-pub fn view_box(svg: Tag) -> ViewBox {
-  box = svg.get("viewbox") else "0 0 {svg.get("width") else "24"} {svg.get("height") else "24"}"
-  match path.numbers(box.replace("px", "")) {
-    [x, y, width, height] if width > 0.0 and height > 0.0 => ViewBox {
-      corner: Point(x, y),
-      size: Point(width, height),
-    }
-    else => fail Unreadable { reason: "The viewBox needs a width and a height above zero." }
-  }
 }
 
 // Reads a list such as "translate(2 2) scale(.5)", whose last step applies first.

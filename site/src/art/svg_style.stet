@@ -4,11 +4,10 @@ import html { Tag }
 import html/css_syntax
 import ./drawing { Brush, Cap, FillRule, Join, Layer, Pen }
 import ./geometry { Outline, Transform }
-import ./path { Unreadable }
-import ./svg_elements { unsupported }
 import ./svg_paint { Paint, PaintReader, black, clear }
 import ./svg_shapes { parse_length, parse_transform }
 import ./svg_viewport { fit_to_grid }
+import ./unreadable { Unreadable, unsupported }
 
 const white = colors.rgb(255, 255, 255)
 

@@ -3,15 +3,29 @@
 import html { Tag }
 import ./drawing { Drawing, Group, Region, grid_center, grid_size }
 import ./geometry { Outline, Point, Segment, Transform, scaling, translation }
-import ./path { Unreadable }
-import ./svg_shapes { parse_transform, view_box }
+import ./path
+import ./svg_shapes { parse_transform }
 import ./svg_style { properties }
+import ./unreadable { Unreadable }
 
 // Exporters round a width and a height, so proportions that are this close are the viewBox's.
 const rounding_share = 0.01
 
 // In grid units. They round a path's numbers too, and ink that's only this far out isn't cut off.
 const least_overhang = 0.001
+
+pub data ViewBox { corner: Point, size: Point }
+
+pub fn view_box(svg: Tag) -> ViewBox {
+  box = svg.get("viewbox") else "0 0 {svg.get("width") else "24"} {svg.get("height") else "24"}"
+  match path.numbers(box.replace("px", "")) {
+    [x, y, width, height] if width > 0.0 and height > 0.0 => ViewBox {
+      corner: Point(x, y),
+      size: Point(width, height),
+    }
+    else => fail Unreadable { reason: "The viewBox needs a width and a height above zero." }
+  }
+}
 
 // From the <svg>'s own units to the grid.
 pub fn fit_to_grid(svg: Tag) -> Transform {

@@ -3,9 +3,9 @@ import html
 import uploads
 import widgets/toasts
 import ../art/pasted { Pasted }
-import ../art/path { Unreadable }
 import ../art/readings { Readings }
 import ../art/svg
+import ../art/unreadable { Unreadable }
 import ../rules/batch { Arrival, Entry, sort_batch }
 import ../rules/icon_set { IconSet, ScreenId }
 import ../rules/update {
@@ -14,8 +14,8 @@ import ../rules/update {
 import ../state/findings
 import ../state/workspace
 import ./batch_preview { BatchPreview }
-import ./draft_dialog { DraftDialog, StaleNotice }
 import ./code_fields { SvgField }
+import ./draft_dialog { DraftDialog, StaleNotice }
 
 const example =
   "save\n<svg viewBox=\"0 0 24 24\">…</svg>\n\nopen\n<svg viewBox=\"0 0 24 24\">…</svg>"
