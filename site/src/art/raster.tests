@@ -4,6 +4,7 @@ import ./generate { generated_set }
 import ./fixtures { bar, framed, rendered }
 import ./path
 import ./svg
+import ./svg_refusals { max_source_bytes }
 
 // Whether the ink covers this many square grid units, to within 2%.
 fn has_area(shapes: Str, expected: F64) -> Bool {
@@ -169,7 +170,7 @@ fn Painting.over(self, under: F64) -> F64 {
 
 test "every element fades as one, however they're nested" (painting: Painting) {
   shapes = "<path d='M0 0h24v24H0z' opacity='.5'/>{painting.to_svg()}"
-  if framed(shapes).size > svg.max_source_bytes { return }
+  if framed(shapes).size > max_source_bytes { return }
   expect F64(rendered(shapes, 8).ink[0]).is_near(painting.over(0.5) * 255.0, 0.501)
 }
 

@@ -2,9 +2,8 @@
 import html { Tag }
 import ./drawing { Region }
 import ./geometry { Transform, translation }
-import ./svg_elements {
-  Element, check_properties, is_hidden, is_undisplayed, lineage, shape_names, url_target,
-}
+import ./svg_elements { Element, is_hidden, is_undisplayed, lineage, shape_names, url_target }
+import ./svg_refusals
 import ./svg_shapes { outlines_of, parse_length, parse_transform }
 import ./svg_style { properties }
 import ./svg_viewport { view_box }
@@ -120,10 +119,10 @@ fn ClipReader.find(self, id: Str) -> Size? { @elements.find_where(it => it.tag.g
 fn own_transform(tag: Tag) -> Transform {
   // A clip path's shapes aren't painted, so their dashes and markers do no harm.
   shaping = properties(tag).filter((name, _) => {
-    name != "style" and name != "stroke-dasharray" and not name.starts_with("marker")
+    name != "stroke-dasharray" and not name.starts_with("marker")
   })
 
-  check_properties(Tag { ..tag, attributes: shaping.into_list() })
+  svg_refusals.check_properties(shaping)
   if (property(tag, "clip-path") else "none") != "none" {
     fail unsupported("a clip path that’s itself clipped")
   }

@@ -1,5 +1,6 @@
 import ./fixtures { framed, rendered }
 import ./svg
+import ./svg_refusals { max_source_bytes }
 
 const disc = "<circle cx='12' cy='12' r='10'/>"
 const clipped_disc = "<circle cx='12' cy='12' r='10' clip-path='url(#c)'/>"
@@ -58,7 +59,7 @@ test "ink shows just where every clip path around it lets it" (levels: List<Leve
   shapes = "{groups}{"</g>".repeat(levels.size)}<defs>{definitions}</defs>"
   expected: List<u8> =
     List.filled_by(576, at => if is_inked(levels, at % 24, at / 24) { 255 } else { 0 })
-  if expected.has(255) and framed(shapes).size <= svg.max_source_bytes {
+  if expected.has(255) and framed(shapes).size <= max_source_bytes {
     expect rendered(shapes, 24).ink == expected
   } else {
     expect svg.problem_with(framed(shapes)) is not none

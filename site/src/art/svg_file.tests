@@ -1,6 +1,7 @@
 import ./generate { generated_set }
 import ./pasted
 import ./svg
+import ./svg_refusals { max_source_bytes }
 
 const xmlns = `xmlns="http://www.w3.org/2000/svg"`
 
@@ -37,7 +38,7 @@ test "a viewBox and a prefix that the page took for granted are spelled out" {
 fn expect_round_trip(source: Str) {
   drawing = svg.parse(source) catch _ { return }
   [dropped] = pasted.icons_in(pasted.labeled("name", as_file(source))) else panic("not one icon")
-  if dropped.source.size > svg.max_source_bytes {
+  if dropped.source.size > max_source_bytes {
     expect svg.problem_with(dropped.source) == "This is over 20 KB. Simplify it first."
   } else {
     expect svg.parse(dropped.source) == drawing
@@ -46,7 +47,7 @@ fn expect_round_trip(source: Str) {
 
 test "a drawing at the size limit is written whole, though its namespace takes it over" {
   (start, end) = (`<svg viewBox="0 0 24 24">`, `<circle r="9"/></svg>`)
-  padding = " ".repeat(svg.max_source_bytes - start.size - end.size)
+  padding = " ".repeat(max_source_bytes - start.size - end.size)
   expect as_file(start + padding + end) == "<svg {xmlns} viewBox=\"0 0 24 24\">{padding}{end}"
   expect_round_trip(start + padding + end)
 }

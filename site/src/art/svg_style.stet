@@ -5,18 +5,12 @@ import html/css_syntax
 import ./drawing { Brush, Cap, FillRule, Join, Layer, Pen }
 import ./geometry { Outline, Transform }
 import ./svg_paint { Paint, PaintReader, black, clear }
+import ./svg_refusals
 import ./svg_shapes { parse_length, parse_transform }
 import ./svg_viewport { fit_to_grid }
-import ./unreadable { Unreadable, unsupported }
+import ./unreadable { Unreadable }
 
 const white = colors.rgb(255, 255, 255)
-
-// A word that one of these doesn't know is ignored, so a function, an entity or an escape has to
-// be refused. Numbers and paints are refused as they're read.
-const keyword_properties: List<Text> = [
-  "fill-rule", "clip-rule", "stroke-linecap", "stroke-linejoin", "stroke-miterlimit", "paint-order",
-  "vector-effect", "visibility", "display", "preserveaspectratio", "clippathunits",
-]
 
 // The defaults are SVG's own.
 pub type Style {
@@ -113,7 +107,7 @@ pub fn properties(tag: Tag) -> Map<Text, Text> {
   var found = Map<Text, Text>(), important = Set<Text>()
   for (name, value) in tag.attributes { declare(edit found, name, value.trim()) }
   declarations = css_syntax.strip_comments(tag.get("style") else "")
-  if declarations.has('&') { fail unsupported("an entity") }
+  svg_refusals.check_style(declarations)
   for declaration in css_syntax.split_outside(declarations, ";") {
     (spelled, some(rest)) = declaration.cut(':') else continue
     name = spelled.trim().lower_ascii().replace("-webkit-", "")
@@ -121,29 +115,12 @@ pub fn properties(tag: Tag) -> Map<Text, Text> {
     is_important = priority?.trim().lower_ascii() == "important"
     if not is_important and (priority is not none or important.has(name)) { continue }
     if value.is_blank() and not name.starts_with("--") { continue }
-    if name == "transform" and needs_units(value) { fail unworkable(name, value.trim()) }
+    svg_refusals.check_declaration(name, value.trim())
     if declare(edit found, name, value.trim()) and is_important { important.add(name) }
   }
 
-  for name in keyword_properties {
-    value = found.get(name) else continue
-    if value.bytes.any(byte => byte is '(' | '&' | '\\')
-        or value[..] is "revert-layer" | "contents" {
-      fail unworkable(name, value)
-    }
-  }
-
+  svg_refusals.check_keywords(found)
   found
-}
-
-// CSS ignores such a transform if it has no units, and the page can't read one that has them.
-fn needs_units(transform: Str) -> Bool {
-  ["translate", "rotate", "skew"].any(step => transform.contains(step))
-    and transform.bytes.any(byte => byte is '1'..='9')
-}
-
-fn unworkable(property: Str, value: Str) -> Unreadable {
-  Unreadable { reason: "The {property} “{value.first_bytes(30)}” can’t be worked out." }
 }
 
 // Returns false if browsers ignore the value.

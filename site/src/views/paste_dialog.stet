@@ -4,7 +4,7 @@ import uploads
 import widgets/toasts
 import ../art/pasted { Pasted }
 import ../art/readings { Readings }
-import ../art/svg
+import ../art/svg_refusals { is_cut_short, max_source_bytes }
 import ../art/unreadable { Unreadable }
 import ../rules/batch { Arrival, Entry, sort_batch }
 import ../rules/icon_set { IconSet, ScreenId }
@@ -152,13 +152,13 @@ fn label_of(file: File) -> Text {
 // It fails if the file can't go into the text. One that's cut short would swallow those after it.
 fn labeled_contents(file: File) -> Text {
   name = Files.name(file)
-  if Files.size(file) <= svg.max_source_bytes and await Files.read_text(file) is some(text) {
-    if svg.is_cut_short(html.tokens(text)) { fail Unreadable { reason: "{name} is cut short." } }
+  if Files.size(file) <= max_source_bytes and await Files.read_text(file) is some(text) {
+    if is_cut_short(html.tokens(text)) { fail Unreadable { reason: "{name} is cut short." } }
     labeled = pasted.labeled(label_of(file), text)
     if not labeled.is_empty() { return labeled }
   }
 
-  fail Unreadable { reason: "{name} isn’t an SVG of {svg.max_source_bytes / 1000} KB or less." }
+  fail Unreadable { reason: "{name} isn’t an SVG of {max_source_bytes / 1000} KB or less." }
 }
 
 // What was pasted, and every drawing that it may be compared with.
