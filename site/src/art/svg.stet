@@ -1,14 +1,23 @@
 // Reads the simple SVG that icons are made of. The page draws only the numbers that come out of
 // here, and never the pasted markup.
+//
+// The reader's files are in layers, and each imports only those that come before it here.
+// 1. svg_elements finds the elements, and svg_shapes reads their outlines and transforms.
+// 2. svg_refusals says what isn't supported.
+// 3. svg_cascade works out each element's properties.
+// 4. svg_viewport and svg_paint work out the <svg>'s box and a paint.
+// 5. svg_clips and svg_style work out an element's clip path and how it's painted.
+// 6. This file walks the elements, and puts the drawing together.
 import html { Tag }
 import ./drawing { Drawing, Group, Layer, Part }
 import ./raster
+import ./svg_cascade { properties }
 import ./svg_clips { ClipReader }
 import ./svg_elements { Element, elements_in, shape_names, tokens_in }
 import ./svg_paint { PaintReader }
 import ./svg_refusals
 import ./svg_shapes { outlines_of }
-import ./svg_style { Style, properties }
+import ./svg_style { Style }
 import ./svg_viewport { cropped }
 
 // A shape inside anything else is a definition, or an editor's own note, and isn't drawn.

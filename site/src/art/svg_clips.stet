@@ -2,10 +2,10 @@
 import html { Tag }
 import ./drawing { Region }
 import ./geometry { Transform, translation }
-import ./svg_elements { Element, is_hidden, is_undisplayed, lineage, shape_names, url_target }
+import ./svg_cascade { is_hidden, is_undisplayed, properties }
+import ./svg_elements { Element, lineage, shape_names, url_target }
 import ./svg_refusals
 import ./svg_shapes { outlines_of, parse_length, parse_transform }
-import ./svg_style { properties }
 import ./svg_viewport { view_box }
 import ./unreadable { Unreadable, unsupported }
 

@@ -1,6 +1,5 @@
 // An SVG's elements, and how one finds another.
 import html { Tag, Token }
-import ./svg_style { properties }
 
 pub const shape_names: List<Text> = [
   "path", "polyline", "polygon", "line", "circle", "ellipse", "rect",
@@ -55,13 +54,6 @@ pub fn lineage(elements: [Element], of: Size) -> List<Tag> {
 
   found
 }
-
-// Whether a browser may leave out a definition that's inside these.
-pub fn is_hidden(around: [Tag]) -> Bool {
-  around.any(tag => not holder_names.has(tag.name) or is_undisplayed(tag))
-}
-
-pub fn is_undisplayed(tag: Tag) -> Bool { properties(tag).get("display")?.lower_ascii() == "none" }
 
 // The id in a value such as url("#id").
 pub fn url_target(value: Str) -> Text? {

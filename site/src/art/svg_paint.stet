@@ -1,7 +1,7 @@
 // Works out a fill, a stroke or a color, as a browser does for a file that stands by itself.
 import colors { Color }
-import ./svg_elements { Element, is_hidden, lineage, url_target }
-import ./svg_style { properties }
+import ./svg_cascade { is_hidden, properties }
+import ./svg_elements { Element, lineage, url_target }
 import ./unreadable { Unreadable, unsupported }
 
 pub const black = colors.rgb(0, 0, 0)

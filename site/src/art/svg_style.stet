@@ -1,11 +1,10 @@
 // How an SVG element is painted, which it inherits from the elements around it.
 import colors { Color }
 import html { Tag }
-import html/css_syntax
 import ./drawing { Brush, Cap, FillRule, Join, Layer, Pen }
 import ./geometry { Outline, Transform }
+import ./svg_cascade { properties }
 import ./svg_paint { Paint, PaintReader, black, clear }
-import ./svg_refusals
 import ./svg_shapes { parse_length, parse_transform }
 import ./svg_viewport { fit_to_grid }
 import ./unreadable { Unreadable }
@@ -100,57 +99,6 @@ fn Style.layer(self, outlines: [Outline], brush: Brush, painted: Paint, strength
 
 fn Style.color_of(self, painted: Paint) -> Color {
   if painted is :color(color) { color } else { @color }
-}
-
-// An element's attributes, overridden by what its `style` says. What it inherits is left out.
-pub fn properties(tag: Tag) -> Map<Text, Text> {
-  var found = Map<Text, Text>(), important = Set<Text>()
-  for (name, value) in tag.attributes { declare(edit found, name, value.trim()) }
-  declarations = css_syntax.strip_comments(tag.get("style") else "")
-  svg_refusals.check_style(declarations)
-  for declaration in css_syntax.split_outside(declarations, ";") {
-    (spelled, some(rest)) = declaration.cut(':') else continue
-    name = spelled.trim().lower_ascii().replace("-webkit-", "")
-    (value, priority) = css_syntax.cut_outside(rest, "!")
-    is_important = priority?.trim().lower_ascii() == "important"
-    if not is_important and (priority is not none or important.has(name)) { continue }
-    if value.is_blank() and not name.starts_with("--") { continue }
-    svg_refusals.check_declaration(name, value.trim())
-    if declare(edit found, name, value.trim()) and is_important { important.add(name) }
-  }
-
-  svg_refusals.check_keywords(found)
-  found
-}
-
-// Returns false if browsers ignore the value.
-fn declare(edit found: Map<Text, Text>, name: Str, value: Str) -> ignorable Bool {
-  initial = initial_value(name)
-  match value.lower_ascii()[..] {
-    // Editors write these for a property that was never set.
-    "" | "null" | "undefined" | "current" if initial is not none => return false
-    "initial" => found[name] = initial else value
-    // Inheriting one of these applies it again, so that isn't the same as leaving it out.
-    "inherit" if name is "clip-path" | "opacity" | "transform" | "vector-effect" =>
-      found[name] = "inherit"
-    "inherit" | "unset" | "revert" => _ = found.swap_remove(name)
-    else => found[name] = value
-  }
-
-  true
-}
-
-table initial_value(property: Str) -> Str? {
-  "fill" or "color"           => "black"
-  "stroke" or "vector-effect" => "none"
-  "fill-rule" or "clip-rule"  => "nonzero"
-  "stroke-linecap"            => "butt"
-  "stroke-linejoin"           => "miter"
-  "stroke-miterlimit"         => "4"
-  "paint-order"               => "normal"
-  "visibility"                => "visible"
-  "display"                   => "inline"
-  else                        => none
 }
 
 // It's none for a value that browsers ignore.

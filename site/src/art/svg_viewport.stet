@@ -4,8 +4,8 @@ import html { Tag }
 import ./drawing { Drawing, Group, Region, grid_center, grid_size }
 import ./geometry { Outline, Point, Segment, Transform, scaling, translation }
 import ./path
+import ./svg_cascade { properties }
 import ./svg_shapes { parse_transform }
-import ./svg_style { properties }
 import ./unreadable { Unreadable }
 
 // Exporters round a width and a height, so proportions that are this close are the viewBox's.
