@@ -3,7 +3,7 @@ import html { Tag }
 import ./drawing { Region }
 import ./geometry { Transform, translation }
 import ./svg_cascade { is_hidden, is_undisplayed, properties }
-import ./svg_elements { Element, lineage, shape_names, url_target }
+import ./svg_elements { Element, find, follow_href, lineage, shape_names, url_target }
 import ./svg_refusals
 import ./svg_shapes { outlines_of, parse_length, parse_transform }
 import ./svg_viewport { view_box }
@@ -26,8 +26,8 @@ pub fn ClipReader.clip_of(edit self, clipped: Element, transform: Transform) -> 
   value = try property(clipped.tag, "clip-path")
   if value.is_empty() or value.equals_no_case_ascii("none") { return none }
   id = url_target(value) else fail unreadable(value)
-  if id.has('%') or id.has('\\') or not value.ends_with(")") { fail unreadable(value) }
-  at = try @find(id)
+  if not value.ends_with(")") { fail unreadable(value) }
+  at = try find(@elements, id)
   clip = @elements[at].tag
   if clip.name != "clippath" { return none }
 
@@ -90,8 +90,8 @@ fn ClipReader.region_of(self, child: Tag, around: [Tag]) -> Region? {
 
 // Illustrator keeps a clip path's shape among the definitions.
 fn ClipReader.used_by(self, use: Tag) -> Tag? {
-  address = try (use.get("href") else use.get("xlink:href"))
-  used = @elements[try @find(try address.strip_prefix("#"))].tag
+  :to(at) = follow_href(@elements, use) else return none
+  used = @elements[at].tag
   if shape_names.has(used.name) { used } else { none }
 }
 
@@ -112,8 +112,6 @@ fn ClipReader.without_percentages(self, shape: Tag) -> Tag {
 
   Tag { ..shape, attributes: attributes.into_list() }
 }
-
-fn ClipReader.find(self, id: Str) -> Size? { @elements.find_where(it => it.tag.get("id") == id) }
 
 // The transform of a clip path or one of its parts. This fails if anything else would reshape it.
 fn own_transform(tag: Tag) -> Transform {

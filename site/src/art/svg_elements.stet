@@ -55,10 +55,25 @@ pub fn lineage(elements: [Element], of: Size) -> List<Tag> {
   found
 }
 
-// The id in a value such as url("#id").
+// The first element that has this id.
+pub fn find(elements: [Element], id: Str) -> Size? {
+  elements.find_where(element => element.tag.get("id") == id)
+}
+
+// Where an element's href leads. It's nowhere if there's no href, or no element has its id.
+pub type Link = to(Size) | nowhere | another_file
+
+pub fn follow_href(elements: [Element], from: Tag) -> Link {
+  address = from.get("href") else from.get("xlink:href") else return :nowhere
+  id = address.strip_prefix("#") else return :another_file
+  :to(find(elements, id) else return :nowhere)
+}
+
+// The id in a value such as url("#id"). It's none for one with an escape, which isn't decoded.
 pub fn url_target(value: Str) -> Text? {
   (function, some(rest)) = value.cut('(') else return none
   if not function.equals_no_case_ascii("url") { return none }
   unquoted = rest.cut(')').0.replace("\"", "").replace("'", "")
-  Text(try unquoted.trim().strip_prefix("#"))
+  id = try unquoted.trim().strip_prefix("#")
+  if id.has('%') or id.has('\\') { none } else { Text(id) }
 }

@@ -1,7 +1,7 @@
 // Works out a fill, a stroke or a color, as a browser does for a file that stands by itself.
 import colors { Color }
 import ./svg_cascade { is_hidden, properties }
-import ./svg_elements { Element, lineage, url_target }
+import ./svg_elements { Element, find, follow_href, lineage, url_target }
 import ./unreadable { Unreadable, unsupported }
 
 pub const black = colors.rgb(0, 0, 0)
@@ -47,8 +47,7 @@ fn PaintReader.variable(self, text: Str) -> Text {
 // What url(#id) stands for. Any gradient is ink, and what follows is for one that's missing.
 fn PaintReader.reference(self, text: Str) -> Text {
   id = url_target(text) else fail unknown(text)
-  if id.has('%') or id.has('\\') { fail unknown(text) }
-  if @find(id) is some(at) {
+  if find(@elements, id) is some(at) {
     if @elements[at].tag.name == "pattern" { fail unsupported("a pattern") }
     if @is_gradient(at) {
       return if @has_stops(at) { "black" } else { "none" }
@@ -64,16 +63,15 @@ fn PaintReader.has_stops(self, gradient: Size) -> Bool {
   for _ in 0..=most_gradient_links {
     if is_hidden(lineage(@elements, at)[1..]) { fail unsupported("a gradient that’s hidden") }
     if @elements.any(it => it.parent == at and it.tag.name == "stop") { return true }
-    tag = @elements[at].tag
-    address = tag.get("href") else tag.get("xlink:href") else return false
-    at = @find(address.strip_prefix("#") else break) else return false
-    if not @is_gradient(at) { return false }
+    match follow_href(@elements, @elements[at].tag) {
+      :to(next) if @is_gradient(next) => at = next
+      :to(_) | :nowhere => return false
+      :another_file => break
+    }
   }
 
   fail unsupported("a gradient whose stops can’t be found")
 }
-
-fn PaintReader.find(self, id: Str) -> Size? { @elements.find_where(it => it.tag.get("id") == id) }
 
 fn PaintReader.is_gradient(self, at: Size) -> Bool {
   @elements[at].tag.name[..] is "lineargradient" | "radialgradient"
