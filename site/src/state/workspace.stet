@@ -6,7 +6,6 @@ import storage
 import extra/undo
 import ../art/generate { generated_set }
 import ../rules/icon_set { IconSet }
-import ../rules/pairs { IconId, Pair }
 
 const storage_key = "icon-set"
 const first_visit_seed = 2
@@ -120,12 +119,4 @@ pub fn step_forward() {
   catch_up()
   var restored = copy @set
   if @history.redo(edit restored) { save(restored) }
-}
-
-pub fn name_of(id: IconId) -> Text { @set.icons.get(id)?.name else "" }
-
-pub fn names_of(pair: Pair) -> Text { "{name_of(pair.first)} and {name_of(pair.second)}" }
-
-pub fn screens_showing(pair: Pair) -> Text {
-  @set.screens.values().filter(screen => screen.shows(pair)).map(screen => screen.name).join(", ")
 }

@@ -4,6 +4,7 @@ import ../rules/pairs { IconId, Pair }
 import ../state/findings
 import ../state/navigation
 import ../state/workspace
+import ./names { name_of }
 import ./paste_dialog { PasteDialog }
 import ./pictures { IconPicture }
 import ./spotlight { Spotlight }
@@ -44,7 +45,7 @@ view Tile(id: IconId) {
       <i class="lock" role="img" aria-label="locked"><Icon name={icons.lock}/></i>
     }
     <IconPicture id={id}/>
-    <span class="name">{workspace.name_of(id)}</span>
+    <span class="name">{name_of(id)}</span>
     if not workspace.set.screens.any((_, screen) => screen.icons.has(id)) {
       <span class="name warning">"on no screen"</span>
     }

@@ -4,7 +4,7 @@ import ../art/raster { Bitmap }
 import ../rules/pairs { Pair }
 import ../state/findings
 import ../state/review
-import ../state/workspace { name_of }
+import ./names { name_of }
 import ./pictures { Pixels }
 
 pub view Loupe(pair: Pair) {

@@ -3,7 +3,7 @@ import fields
 import extra/data_table { DataTable }
 import ../state/findings
 import ../state/navigation
-import ../state/workspace
+import ./names { names_of, screens_showing }
 import ./status { PairPicture, StatusBadge, status_of }
 
 // `rank` is the pair's position in `findings.closest_first`.
@@ -39,8 +39,8 @@ fn row_at(rank: Int) -> PairRow {
   pair = findings.closest_first[rank]
   PairRow {
     rank,
-    names: workspace.names_of(pair),
-    screens: workspace.screens_showing(pair),
+    names: names_of(pair),
+    screens: screens_showing(pair),
     size: pair.size,
     likeness: findings.likeness_of(pair),
     status: status_of(pair).label,

@@ -4,7 +4,8 @@ import widgets/toasts
 import ../rules/pairs { IconId, Pair }
 import ../state/findings
 import ../state/navigation
-import ../state/workspace { name_of, names_of, screens_showing }
+import ../state/workspace
+import ./names { name_of, names_of, screens_showing }
 import ./pictures { IconPicture }
 import ./status { PairPicture }
 

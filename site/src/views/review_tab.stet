@@ -4,8 +4,8 @@ import ../rules/pairs { Pair }
 import ../state/findings
 import ../state/navigation
 import ../state/review
-import ../state/workspace
 import ./loupe { Loupe }
+import ./names { names_of }
 import ./stage { Stage }
 import ./status { PairPicture, status_of }
 
@@ -78,7 +78,7 @@ view QueuedPair(pair: Pair) {
   <button class="plain" aria-current={if review.pair == pair { "true" }} on.click={pick()}>
     <PairPicture pair={pair}/>
     <span class="about">
-      <span class="names">{workspace.names_of(pair)}</span>
+      <span class="names">{names_of(pair)}</span>
       <small>
         "{findings.likeness_of(pair)}% alike at {pair.size} px"
         status = status_of(pair)

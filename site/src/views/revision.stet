@@ -6,7 +6,7 @@ import ../art/svg
 import ../rules/icon { Icon }
 import ../rules/pairs { IconId, PixelSize }
 import ../state/findings
-import ../state/workspace { name_of }
+import ./names { name_of }
 import ./pictures { IconPicture, Pixels, Vector }
 
 const neighbors_shown = 4

@@ -3,9 +3,10 @@ import widgets/toasts
 import ../rules/pairs { IconId, Screen }
 import ../rules/rows { rows_in }
 import ../rules/screen_rows { Outcome, Problem, apply_rows, can_apply, outcome_of }
-import ../state/workspace { name_of }
+import ../state/workspace
 import ./code_fields { RowsField }
 import ./draft_dialog { DraftDialog, StaleNotice }
+import ./names { name_of }
 
 const example = "Toolbar, 16, save, open, print\nTab bar, 24, home, search"
 

@@ -4,8 +4,9 @@ import widgets/combobox { MultiSelect, Option }
 import ../rules/edits { is_same_set, save_screen, with_changes }
 import ../rules/icon_set { ScreenId }
 import ../rules/pairs { IconId, PixelSize, Screen }
-import ../state/workspace { name_of }
+import ../state/workspace
 import ./draft_dialog { DraftDialog }
+import ./names { name_of }
 import ./pictures { IconPicture }
 
 // `id` is none for a screen that's being added.

@@ -3,7 +3,8 @@ import icons { Icon }
 import ../rules/icon_set { ScreenId }
 import ../rules/pairs { Pair, Screen, pairs_on }
 import ../state/findings
-import ../state/workspace { name_of, names_of }
+import ../state/workspace
+import ./names { name_of, names_of }
 import ./pictures { IconPicture, Pixels }
 import ./rows_dialog { RowsDialog }
 import ./screen_editor { ScreenEditor }

@@ -3,7 +3,7 @@ import ../art/likeness { Condition }
 import ../rules/pairs { IconId, Pair }
 import ../state/findings
 import ../state/navigation
-import ../state/workspace { name_of }
+import ./names { name_of }
 import ./pictures { IconPicture, Pixels }
 
 pub view Spotlight(pair: Pair) {

@@ -7,6 +7,7 @@ import ../rules/icon_set { Verdict }
 import ../rules/pairs { Pair, PixelSize }
 import ../state/review
 import ../state/workspace
+import ./names { names_of, screens_showing }
 import ./pictures { Pixels }
 import ./status { StatusBadge }
 
@@ -14,8 +15,8 @@ pub view Stage(pair: Pair) {
   <section id="stage" class="block stage" aria-label="Flash test">
     <header class="heading">
       <hgroup>
-        <h2>{workspace.names_of(pair)}</h2>
-        <p>"Together at {pair.size} px on {workspace.screens_showing(pair)}"</p>
+        <h2>{names_of(pair)}</h2>
+        <p>"Together at {pair.size} px on {screens_showing(pair)}"</p>
         if confused_at(pair) is some(sizes) {
           <p>"Asked because you’ve found these icons confusable at {sizes}."</p>
         }
