@@ -14,20 +14,28 @@ const undo_steps = 100
 var history = undo.History<IconSet>.new(undo_steps)
 
 // An Undo after another tab's change would erase that tab's work, so the history ends there.
-live saved =
+live slot =
   storage.slot(storage_key, generated_set(first_visit_seed), on.outside_change: @history.clear())
 
-// Once a save has failed, the slot stops following other tabs. If one of them then saves,
-// `rival_text` is what it stored, and this tab's changes wait in `held` until the designer chooses.
-var followed_text: Text? = none
-var rival_text: Text? = none
-var held: IconSet? = none
+// Once a save has failed, the slot stops following other tabs, and this tab goes on with its `own`
+// set. `base` is what was stored at that time. While anything else is stored, that's a `rival`, and
+// nothing is saved until the designer chooses between the two.
+type Standing =
+  | saved
+  | unsaved(own: IconSet, base: Text?)
+  | choosing(own: IconSet, base: Text?, rival: Text)
+
+var standing = Standing.saved
 live other_tabs = storage.watch(storage_key, on.outside_change: catch_up())
-live is_unsaved = @saved.has_failed or @held is not none
+live rival_text: Text? = if @standing is :choosing(_, _, rival) { rival } else { none }
 live rival_set = if @rival_text is some(text) { json.try_decode<IconSet>(text) } else { none }
 
-pub live set = @held else @saved.value
-pub live has_rival = @rival_text is not none
+pub live set = match @standing {
+  :saved => @slot.value
+  :unsaved(own, _) | :choosing(own, _, _) => own
+}
+
+pub live has_rival = @standing is :choosing(_, _, _)
 pub live can_take_rival = @rival_set is not none
 pub live can_undo = @history.can_undo()
 pub live can_redo = @history.can_redo()
@@ -36,16 +44,16 @@ pub live can_redo = @history.can_redo()
 pub var unreadable_text: Text? = none
 
 task hold_unreadable_text {
-  run while @saved.is_unreadable
+  run while @slot.is_unreadable
 
-  @unreadable_text = Storage.get(:local, storage_key)
+  @unreadable_text = stored_text()
 }
 
 // The sets that have been downloaded during this visit. Undo may come back to any of them.
 var downloaded: List<IconSet> = []
 
 task ask_before_losing_changes {
-  run while @is_unsaved and not @downloaded.has(@set)
+  run while @standing is not :saved and not @downloaded.has(@set)
 
   await router.ask_before_leaving("Your changes couldn’t be saved. Leave without downloading them?")
 }
@@ -55,27 +63,43 @@ pub fn download() {
   @downloaded.push(@set)
 }
 
+fn stored_text() -> Text? { Storage.get(:local, storage_key) }
+
 // Takes in whatever another tab has saved, which this one may not have heard of yet.
 pub fn catch_up() {
-  @saved.read_again()
-  stored = Storage.get(:local, storage_key)
-  if not @is_unsaved { @followed_text = stored }
-  @rival_text = if stored == @followed_text { none } else { stored }
+  @slot.read_again()
+  if @standing is :unsaved(own, base) | :choosing(own, base, _) {
+    @standing = if stored_text() is some(stored) and stored != base {
+      :choosing(own, base, stored)
+    } else {
+      :unsaved(own, base)
+    }
+  }
 }
 
-// Call `catch_up` first, with no wait between.
-fn save(next: IconSet) {
-  if @has_rival { @held = next } else { overwrite(next) }
+// Catches up, lets `step` change the set, and saves it if that returns true. This is the only way
+// to save, short of the designer's choice, so nothing is saved over what this tab hasn't seen.
+fn advance(step: fn(edit IconSet) -> Bool) {
+  catch_up()
+  base = if @standing is :unsaved(_, text) | :choosing(_, text, _) { text } else { stored_text() }
+  var next = copy @set
+  if not step(edit next) { return }
+  if @rival_text is some(rival) {
+    @standing = :choosing(next, base, rival)
+  } else {
+    overwrite(next, base)
+  }
 }
 
-fn overwrite(next: IconSet) {
-  @held = none
-  @saved.set(next)
+fn overwrite(next: IconSet, base: Text?) {
+  @slot.set(next)
+  @standing = if @slot.has_failed { :unsaved(next, base) } else { :saved }
 }
 
 // If this can't be saved either, the choice stays open.
 pub fn keep_own_set() {
-  overwrite(copy @set)
+  :choosing(own, base, _) = copy @standing else return
+  overwrite(own, base)
   catch_up()
 }
 
@@ -83,17 +107,16 @@ pub fn take_rival_set() {
   catch_up()
   rival = copy (@rival_set else return)
   @history.clear()
-  @followed_text = @rival_text.take()
-  overwrite(rival)
+  overwrite(rival, copy @rival_text)
 }
 
 pub fn change(make_change: fn(edit IconSet)) {
-  catch_up()
-  var changed = copy @set
-  make_change(edit changed)
-  if changed == @set { return }
-  @history.record(@set)
-  save(changed)
+  advance(next => {
+    make_change(edit next)
+    if next == @set { return false }
+    @history.record(@set)
+    true
+  })
 }
 
 // For a change that has been previewed. It returns false, and changes nothing, if the preview was
@@ -109,14 +132,5 @@ pub fn change_as_previewed(make_change: fn(edit IconSet)) -> Bool {
   is_current
 }
 
-pub fn step_back() {
-  catch_up()
-  var restored = copy @set
-  if @history.undo(edit restored) { save(restored) }
-}
-
-pub fn step_forward() {
-  catch_up()
-  var restored = copy @set
-  if @history.redo(edit restored) { save(restored) }
-}
+pub fn step_back() { advance(next => @history.undo(edit next)) }
+pub fn step_forward() { advance(next => @history.redo(edit next)) }
