@@ -14,14 +14,20 @@ const glance_time = 500ms
 
 // A pair that the designer chose, in place of the first in the queue.
 var picked: Pair? = none
+
+type Flash =
+  | idle
+  // No frame is lit during a blank, or while there's no pair to show.
+  | playing(lit: Frame?)
+  // It has played from start to finish. A verdict is given on this, and on nothing else.
+  | seen(Showing)
+  // Its pictures left the window before it ended.
+  | cut_off
+
+var flash = Flash.idle
+
+// Flashing the same pair again changes nothing else that the tasks watch, so they restart on this.
 var starts = 0
-
-// What was last flashed from start to finish. A verdict is given on this, and on nothing else.
-var seen: Showing? = none
-
-pub var is_running = false
-pub var lit: Frame? = none
-pub var has_left_window = false
 
 pub live pair: Pair? = if @picked is some(it) and findings.is_paired(it) {
   it
@@ -30,26 +36,36 @@ pub live pair: Pair? = if @picked is some(it) and findings.is_paired(it) {
 }
 
 live showing = if @pair is some(it) { workspace.set.showing(it) } else { none }
-pub live can_answer = @is_running and @seen is not none and @seen == @showing
+pub live is_running = @flash is :playing(_) | :seen(_)
+pub live lit: Frame? = if @flash is :playing(frame) { frame } else { none }
+pub live has_left_window = @flash is :cut_off
+pub live can_answer = @flash is :seen(shown) and @showing == shown
 pub live is_flashing = @is_running and @showing is not none and not @can_answer
 
-task flash {
+// While the review is running, each new pair or drawing is flashed as it comes up.
+// allow(stops-itself): It only moves from one running state to another.
+task play {
   run while @is_running
   restart on @showing, @starts
 
-  (@seen, @lit) = (none, none)
+  move_on(:playing(none))
   shown = copy (@showing else return)
   for frame in frames_of(shown) {
     await sleep(blank_time)
-    @lit = frame
+    move_on(:playing(frame))
 
     // A hidden tab gets no frames, so a flash can't finish where nobody sees it.
     _ = await Window.next_frame()
     await sleep(glance_time)
-    @lit = none
+    move_on(:playing(none))
   }
 
-  @seen = shown
+  move_on(:seen(shown))
+}
+
+// A wait may end in the very event that cuts the flash off, before `play` has been stopped.
+fn move_on(next: Flash) {
+  if @is_running { @flash = next }
 }
 
 // A flash brings its pictures into the window, and ends without counting if they leave it.
@@ -69,7 +85,7 @@ task keep_flash_in_window {
     if not are_pictures_in_window() { break }
   }
 
-  (@is_running, @lit, @has_left_window) = (false, none, true)
+  @flash = :cut_off
 }
 
 // This leaves out what's under a scroll bar, or beyond the edge after a pinch.
@@ -95,18 +111,18 @@ pub fn start(chosen: Pair?) {
 }
 
 pub fn flash_again() {
-  (@is_running, @has_left_window) = (true, false)
+  @flash = :playing(none)
   @starts += 1
 }
 
 pub fn stop() {
-  (@is_running, @has_left_window) = (false, false)
-  (@picked, @seen, @lit) = (none, none, none)
+  @picked = none
+  @flash = :idle
 }
 
 pub fn answer(verdict: Verdict) {
   if not @can_answer { return }
-  shown = @seen.take() else return
+  :seen(shown) = copy @flash else return
   workspace.change(set => _ = set.judge(shown, verdict))
   start(none)
 }
