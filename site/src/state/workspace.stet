@@ -66,7 +66,7 @@ pub fn download() {
 fn stored_text() -> Text? { Storage.get(:local, storage_key) }
 
 // Takes in whatever another tab has saved, which this one may not have heard of yet.
-pub fn catch_up() {
+fn catch_up() {
   @slot.read_again()
   if @standing is :unsaved(own, base) | :choosing(own, base, _) {
     @standing = if stored_text() is some(stored) and stored != base {
@@ -110,11 +110,23 @@ pub fn take_rival_set() {
   overwrite(rival, copy @rival_text)
 }
 
-pub fn change(make_change: fn(edit IconSet)) {
+// Returns false, and changes nothing, if `make_change` does. That's called once this tab has caught
+// up, so any live value that it reads is up to date with other tabs.
+pub fn try_change(make_change: fn(edit IconSet) -> Bool) -> Bool {
+  var is_made = false
   advance(next => {
-    make_change(edit next)
-    if next == @set { return false }
+    is_made = make_change(edit next)
+    if not is_made or next == @set { return false }
     @history.record(@set)
+    true
+  })
+
+  is_made
+}
+
+pub fn change(make_change: fn(edit IconSet)) {
+  _ = try_change(set => {
+    make_change(edit set)
     true
   })
 }
@@ -123,13 +135,11 @@ pub fn change(make_change: fn(edit IconSet)) {
 // of a set that another tab has since changed.
 pub fn change_as_previewed(make_change: fn(edit IconSet)) -> Bool {
   previewed = copy @set
-  var is_current = false
-  change(set => {
-    is_current = set == previewed
-    if is_current { make_change(edit set) }
+  try_change(set => {
+    if set != previewed { return false }
+    make_change(edit set)
+    true
   })
-
-  is_current
 }
 
 pub fn step_back() { advance(next => @history.undo(edit next)) }

@@ -4,23 +4,23 @@ import widgets/toasts
 import ../art/pasted
 import ../art/svg
 import ../art/svg_file
-import ../rules/edits { IconEdit, is_same_set, save_icon }
+import ../rules/edits { IconEdit, save_icon }
 import ../rules/pairs { IconId }
+import ../state/editing { editing }
 import ../state/findings
 import ../state/workspace
+import ./code_fields { SvgField }
 import ./draft_dialog { DraftDialog }
 import ./revision { Neighbors, Preview, StartingPoints }
-import ./code_fields { SvgField }
 
 pub view IconEditor(id: IconId, on.close) {
-  var opened_set = workspace.set
+  live subject = editing(:icon(id))
   var opened = workspace.set.icons[id]
   var name = @opened.name
   var text = Text(@opened.source())
   var unlocks = false
   var locks = false
-  live is_gone = not workspace.set.icons.has(id) or not is_same_set(workspace.set, @opened_set)
-  live icon = if @is_gone { @opened } else { workspace.set.icons[id] }
+  live icon = if @subject.is_gone { @opened } else { workspace.set.icons[id] }
   live is_locked = @locks or (@icon.is_locked and not @unlocks)
   live source = if @icon.versions.has(@text) { @text } else { pasted.as_svg(@text) }
   live drawing = svg.drawing_or_blank(@source)
@@ -36,7 +36,7 @@ pub view IconEditor(id: IconId, on.close) {
     or @is_locked != @icon.is_locked
   live tried = count_requeued(id, @change)
   live requeued = @tried else 0
-  live problem: Text? = if @is_gone {
+  live problem: Text? = if @subject.is_gone {
     "Another tab has removed this icon, or replaced the set. Copy your drawing to keep it."
   } else if svg.problem_with(@source) is some(found) {
     found
@@ -61,24 +61,19 @@ pub view IconEditor(id: IconId, on.close) {
   }
 
   fn save() {
-    workspace.catch_up()
-    if @problem is not none { return }
-    count = @requeued
-    var is_saved = false
-    workspace.change(set => is_saved = save_icon(edit set, id, @change))
+    var count = 0
+    is_saved = @subject.try_change(set => {
+      if @problem is not none { return false }
+      count = @requeued
+      save_icon(edit set, id, @change)
+    })
+
     if not is_saved { return }
     if count > 0 {
       toasts.show("{count.with_noun("pair is", "pairs are")} back in the queue.")
     }
 
     on.close()
-  }
-
-  fn remove() {
-    workspace.catch_up()
-    if @is_gone { return }
-    on.close()
-    workspace.change(set => set.remove_icon(id))
   }
 
   fn download() {
@@ -117,7 +112,7 @@ pub view IconEditor(id: IconId, on.close) {
         </div>
         <div class="stack">
           <Preview id={id} drawing={@drawing}/>
-          if not @is_gone and not @drawing.parts.is_empty() {
+          if not @subject.is_gone and not @drawing.parts.is_empty() {
             <Neighbors id={id} drawing={@drawing} is_revised={@source != @icon.source()}/>
           }
         </div>
@@ -130,7 +125,12 @@ pub view IconEditor(id: IconId, on.close) {
         }
       </p>
       <footer>
-        <button type="button" class="ghost danger apart" disabled={@is_gone} on.click={remove()}>
+        <button
+          type="button"
+          class="ghost danger apart"
+          disabled={@subject.is_gone}
+          on.click={if @subject.remove() { on.close() }}
+        >
           "Remove icon"
         </button>
         <button type="button" class="ghost" on.click={download()}>"Download saved SVG"</button>

@@ -1,9 +1,10 @@
 // The dialog that adds a screen, or changes one.
 import text_search
 import widgets/combobox { MultiSelect, Option }
-import ../rules/edits { is_same_set, save_screen, with_changes }
+import ../rules/edits { save_screen, with_changes }
 import ../rules/icon_set { ScreenId }
 import ../rules/pairs { IconId, PixelSize, Screen }
+import ../state/editing { editing }
 import ../state/workspace
 import ./draft_dialog { DraftDialog }
 import ./names { name_of }
@@ -11,17 +12,15 @@ import ./pictures { IconPicture }
 
 // `id` is none for a screen that's being added.
 pub view ScreenEditor(id: ScreenId?, on.close) {
-  var opened_set = workspace.set
+  live subject = editing(if id is some(existing) { :screen(existing) } else { :new_screen })
   var opened = saved_screen(id) else Screen { name: "", size: 16 }
   var draft = @opened
-  live is_gone =
-    (id is not none and saved_screen(id) is none) or not is_same_set(workspace.set, @opened_set)
   live has_changes = @draft != @opened
-  live can_save = not @is_gone and not @draft.name.is_blank()
+  live can_save = not @subject.is_gone and not @draft.name.is_blank()
 
   // What hasn't been changed follows another tab's changes, so Save gives what's shown.
   task follow_other_tabs {
-    run while not @is_gone
+    run while not @subject.is_gone
     restart on saved_screen(id)
 
     current = saved_screen(id) else return
@@ -30,25 +29,19 @@ pub view ScreenEditor(id: ScreenId?, on.close) {
   }
 
   fn save() {
-    workspace.catch_up()
-    if not @can_save { return }
     saved = Screen { ..@draft, name: @draft.name.trim() }
-    workspace.change(set => {
+    is_saved = @subject.try_change(set => {
+      if not @can_save { return false }
       if id is some(existing) {
         save_screen(edit set, existing, @opened, saved)
       } else {
         set.add_screen(saved)
       }
+
+      true
     })
 
-    on.close()
-  }
-
-  fn remove(existing: ScreenId) {
-    workspace.catch_up()
-    if @is_gone { return }
-    on.close()
-    workspace.change(set => set.remove_screen(existing))
+    if is_saved { on.close() }
   }
 
   <DraftDialog class="roomy" aria-label="Screen" has_changes={@has_changes} on.close={on.close()}>
@@ -64,18 +57,18 @@ pub view ScreenEditor(id: ScreenId?, on.close) {
         </label>
       </div>
       <IconPicker chosen={edit @draft.icons}/>
-      if @is_gone {
+      if @subject.is_gone {
         <p class="danger" role="alert">
           "Another tab has removed this screen, or replaced the set."
         </p>
       }
       <footer>
-        if id is some(existing) {
+        if id is not none {
           <button
             type="button"
             class="ghost danger apart"
-            disabled={@is_gone}
-            on.click={remove(existing)}
+            disabled={@subject.is_gone}
+            on.click={if @subject.remove() { on.close() }}
           >
             "Remove screen"
           </button>
