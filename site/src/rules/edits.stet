@@ -1,5 +1,6 @@
 // What each dialog saves. Another tab may change the set while a dialog is open, so each saves
 // only what the designer changed, and leaves the rest as it finds it.
+import ./icon { Icon }
 import ./icon_set { IconSet, ScreenId }
 import ./pairs { IconId, Pair, Screen }
 
@@ -18,6 +19,12 @@ pub fn is_same_set(now: IconSet, earlier: IconSet) -> Bool {
     was = earlier.icons.get(id) else return true
     was.versions[0] == icon.versions[0]
   })
+}
+
+// The change has a new drawing for a locked icon, and doesn't unlock it.
+pub fn is_blocked_by_lock(icon: Icon, change: IconEdit) -> Bool {
+  source = change.source else return false
+  icon.is_locked and not change.unlocks and source != icon.source()
 }
 
 // Returns false if the icon has gone, or if a lock keeps it from taking the drawing.
@@ -47,11 +54,9 @@ pub fn save_icon(edit set: IconSet, id: IconId, change: IconEdit) -> Bool {
     }
   }
 
-  if not set.icons.has(id) { return false }
+  if not set.icons.has(id) or is_blocked_by_lock(set.icons[id], change) { return false }
   if change.unlocks { set.set_locked(id, false) }
-  if change.source is some(source) and source != set.icons[id].source() {
-    if not set.revise(id, source) { return false }
-  }
+  if change.source is some(source) and source != set.icons[id].source() { set.revise(id, source) }
 
   if change.name is some(name) { set.rename(id, name) }
   if change.locks { set.set_locked(id, true) }

@@ -78,6 +78,13 @@ fn is_back(set: IconSet, confused: Set<(IconId, IconId)>, pair: Pair) -> Bool {
   set.was_ever_judged(pair) or confused.has(pair.icons())
 }
 
+// How many of these judged pairs a change would leave without a verdict. It's tried on a copy.
+pub fn count_requeued(set: IconSet, judged: [Pair], make_change: fn(edit IconSet)) -> Int {
+  var changed = copy set
+  make_change(edit changed)
+  judged.count(pair => changed.verdict(pair) is none)
+}
+
 // Sparing an icon, or stopping, leaves the same pairs in the queue. model.tests checks their order.
 pub proof fn sparing_keeps_the_queue(
   before: IconSet,

@@ -60,13 +60,6 @@ pub fn additions_in(entries: [Entry]) -> List<Entry> {
   entries.filter(entry => entry.fate == :new)
 }
 
-// How many of these judged pairs the revisions would leave without a verdict.
-pub fn count_requeued(set: IconSet, revisions: Map<IconId, Text>, judged: [Pair]) -> Int {
-  var revised = copy set
-  revise_all(edit revised, revisions)
-  judged.count(pair => revised.verdict(pair) is none)
-}
-
 // Each icon that was there keeps its name, its lock and its sparing. It has its revision's drawing
 // unless it's locked, and otherwise is just as it was.
 spec fn is_revised(set: IconSet, before: IconSet, revisions: Map<IconId, Text>) -> Bool {
@@ -122,7 +115,7 @@ spec fn is_made_from(icon: Icon, entry: Entry) -> Bool {
   icon.name == entry.name and icon.source() == entry.source and not icon.is_spared
 }
 
-fn revise_all(edit set: IconSet, revisions: Map<IconId, Text>) {
+pub fn revise_all(edit set: IconSet, revisions: Map<IconId, Text>) {
   claim is_revised(set, old set, revisions) and identical(set.screens, old set.screens)
   claim every id, _ in set.icons { (old set).icons.has(id) }
   claim every pair: Pair { set.keeps_verdicts_on(pair, old set) }

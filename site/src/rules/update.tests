@@ -2,6 +2,7 @@
 import ./batch { sort_batch }
 import ./helpers { give, is_same, named, toolbar_of }
 import ./icon_set { Verdict }
+import ./queue { count_requeued }
 
 type Pick = Int where 0 <= it <= 5
 
@@ -49,7 +50,7 @@ fn bring_in(edit set: IconSet, files: [Dropped]) -> Int {
 
   revisions = revisions_in(entries, switched)
   judged = set.pairs().keys().filter(pair => set.verdict(pair) is not none)
-  count = count_requeued(set, revisions, judged)
+  count = count_requeued(set, judged, tried => revise_all(edit tried, revisions))
   placement = Placement { screens: set.screens.keys(), makes_screen: true }
   apply_update(edit set, revisions, additions_in(entries), placement)
   count

@@ -4,8 +4,9 @@ import widgets/toasts
 import ../art/pasted
 import ../art/svg
 import ../art/svg_file
-import ../rules/edits { IconEdit, save_icon }
+import ../rules/edits { IconEdit, is_blocked_by_lock, save_icon }
 import ../rules/pairs { IconId }
+import ../rules/queue { count_requeued }
 import ../state/editing { editing }
 import ../state/findings
 import ../state/workspace
@@ -34,13 +35,14 @@ pub view IconEditor(id: IconId, on.close) {
   live has_changes = @name.trim() != @opened.name.trim()
     or @change.source is not none
     or @is_locked != @icon.is_locked
-  live tried = count_requeued(id, @change)
-  live requeued = @tried else 0
+  live judged = findings.pairs_with(id).filter(pair => workspace.set.verdict(pair) is not none)
+  live requeued =
+    count_requeued(workspace.set, @judged, set => _ = save_icon(edit set, id, @change))
   live problem: Text? = if @subject.is_gone {
     "Another tab has removed this icon, or replaced the set. Copy your drawing to keep it."
   } else if svg.problem_with(@source) is some(found) {
     found
-  } else if @tried is none {
+  } else if is_blocked_by_lock(@icon, @change) {
     "Another tab has locked {@icon.name}. Unlock it to save this drawing."
   } else {
     problem_with_name(id, @change.name else @icon.name)
@@ -149,13 +151,4 @@ fn problem_with_name(id: IconId, name: Str) -> Text? {
 
 fn if_changed(before: Str, now: Str) -> Text? {
   if now == before { none } else { now }
-}
-
-// Tries the change on a copy of the set, and counts the pairs that lose their verdict. It's none if
-// the change is refused.
-fn count_requeued(id: IconId, change: IconEdit) -> Int? {
-  var revised = copy workspace.set
-  if not save_icon(edit revised, id, change) { return none }
-  judged = findings.pairs_with(id).filter(pair => workspace.set.verdict(pair) is not none)
-  judged.count(pair => revised.verdict(pair) is none)
 }

@@ -8,9 +8,8 @@ import ../art/svg_refusals { is_cut_short, max_source_bytes }
 import ../art/unreadable { Unreadable }
 import ../rules/batch { Arrival, Entry, sort_batch }
 import ../rules/icon_set { IconSet, ScreenId }
-import ../rules/update {
-  Placement, Switched, additions_in, apply_update, count_requeued, revisions_in,
-}
+import ../rules/queue { count_requeued }
+import ../rules/update { Placement, Switched, additions_in, apply_update, revise_all, revisions_in }
 import ../state/findings
 import ../state/workspace
 import ./batch_preview { BatchPreview }
@@ -37,7 +36,8 @@ pub view PasteDialog(on.close) {
   live entries = sorted(workspace.set, @found, @refused_files, @readings)
   live additions = additions_in(@entries)
   live revisions = revisions_in(@entries, @switched)
-  live requeued = count_requeued(workspace.set, @revisions, findings.judged)
+  live requeued =
+    count_requeued(workspace.set, findings.judged, set => revise_all(edit set, @revisions))
   live can_apply = not read_files.running and @additions.size + @revisions.size > 0
   live has_changes = not @text.is_blank()
     or read_files.running
