@@ -77,7 +77,10 @@ pub fn generated_set(seed: Int) -> IconSet {
 
 fn add_framed(edit set: IconSet, frame: Frame, mark: Mark) -> IconId {
   placed = "<path d=\"{mark.outline}\" transform=\"translate(12 {frame.middle})\"/>"
-  set.add_icon("{frame.name}-{mark.name}", as_svg("<path d=\"{frame.outline}\"/>\n  {placed}"))
+  set.add_icon(
+    "{frame.name}-{mark.name}",
+    in_line_style("<path d=\"{frame.outline}\"/>\n  {placed}"),
+  )
 }
 
 // A symbol may be on several screens, but it's in the set only once.
@@ -85,6 +88,7 @@ fn add_symbol(edit set: IconSet, symbol: Symbol) -> IconId {
   set.icon_named(symbol.name) else set.add_icon(symbol.name, line_icon(symbol.outline))
 }
 
-pub fn line_icon(path_data: Str) -> Text { as_svg("<path d=\"{path_data}\"/>") }
+pub fn line_icon(path_data: Str) -> Text { in_line_style("<path d=\"{path_data}\"/>") }
 
-fn as_svg(shapes: Str) -> Text { "{svg_start}\n  {shapes}\n</svg>" }
+// An SVG that strokes these shapes with the set's round pen.
+fn in_line_style(shapes: Str) -> Text { "{svg_start}\n  {shapes}\n</svg>" }

@@ -96,12 +96,12 @@ view Redraw(id: IconId) {
       <span class="first-ink"><IconPicture id={id}/></span>
       <hgroup>
         <h3>{name_of(id)}</h3>
-        <p>"In {pairs_with(id).size.with_noun("confusable pair", "confusable pairs")}"</p>
+        <p>"In {confusable_with(id).size.with_noun("confusable pair", "confusable pairs")}"</p>
         if workspace.set.is_spared(id) { <p class="warning">{why_listed(id)}</p> }
       </hgroup>
     </header>
     <ul class="partners">
-      for pair in pairs_with(id) key pair { <Partner id={pair.partner_of(id)} pair={pair}/> }
+      for pair in confusable_with(id) key pair { <Partner id={pair.partner_of(id)} pair={pair}/> }
     </ul>
     <footer class="row">
       <button aria-label="Revise {name_of(id)}" on.click={navigation.open_editor(id)}>
@@ -146,7 +146,7 @@ fn set_spared(id: IconId, is_spared: Bool) {
 
 fn why_listed(spared: IconId) -> Text {
   var reasons = Set<Text>()
-  for partner in pairs_with(spared).map(pair => pair.partner_of(spared)) {
+  for partner in confusable_with(spared).map(pair => pair.partner_of(spared)) {
     if workspace.set.is_locked(partner) {
       reasons.add("{name_of(partner)} is locked")
     } else if workspace.set.is_spared(partner) and not findings.to_redraw.icons.has(partner) {
@@ -157,7 +157,7 @@ fn why_listed(spared: IconId) -> Text {
   "Spared, but listed because {reasons.keys().join(" and ")}."
 }
 
-fn pairs_with(id: IconId) -> List<Pair> { findings.confusable.filter(pair => pair.has(id)) }
+fn confusable_with(id: IconId) -> List<Pair> { findings.confusable.filter(pair => pair.has(id)) }
 
 fn place_of(pair: Pair) -> Text { "at {pair.size} px on {screens_showing(pair)}" }
 
@@ -173,7 +173,7 @@ fn headline() -> Text {
 fn list_as_text() -> Text {
   var lines: List<Text> = [headline()]
   for id in findings.to_redraw.icons {
-    partners = pairs_with(id).map(pair => "{name_of(pair.partner_of(id))} {place_of(pair)}")
+    partners = confusable_with(id).map(pair => "{name_of(pair.partner_of(id))} {place_of(pair)}")
     lines.push("- {name_of(id)}: looks like {partners.join("; ")}")
   }
 
