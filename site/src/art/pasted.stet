@@ -1,29 +1,24 @@
 // Finds the icons in whatever a designer pastes.
-import codec
 import html
+import ../rules/naming { Arrival, arrival_under, as_line }
 import ./generate { line_icon }
 import ./path
 
-const max_own_name_bytes = 60
-
-// `is_named` is true if the name is the line above. One from inside the SVG may be cut short.
-pub data Pasted { name: Text, is_named: Bool, source: Text }
-
 // Each <svg> is one icon. With no <svg>, the whole text is one icon's shapes or path data.
-pub fn icons_in(text: Str) -> List<Pasted> {
+pub fn icons_in(text: Str) -> List<Arrival> {
   if text.is_blank() { return [] }
   found = svgs_in(text)
-  if found.is_empty() { [named("", as_svg(text))] } else { found }
+  if found.is_empty() { [arrival_under("", as_svg(text))] } else { found }
 }
 
 // A file's icons under its name, just as if they had been pasted. It's empty if it has none.
 pub fn labeled(name: Str, contents: Str) -> Text {
-  label = codec.escape_markup(name.replace("\r", " ").replace("\n", " "), ascii_set("&<>"))
+  label = as_line(name)
   svgs_in(contents).map(icon => "\n{label}\n{icon.source}\n").join("")
 }
 
-fn svgs_in(text: Str) -> List<Pasted> {
-  var found = List<Pasted>(), tokens = html.tokenizer(text)
+fn svgs_in(text: Str) -> List<Arrival> {
+  var found = List<Arrival>(), tokens = html.tokenizer(text)
   var label = "", start = 0, depth = 0
   loop {
     if depth == 0 { start = tokens.position }
@@ -33,7 +28,7 @@ fn svgs_in(text: Str) -> List<Pasted> {
       :end(name) if name == "svg" and depth > 0 => {
         depth -= 1
         if depth == 0 {
-          found.push(named(replace(edit label, ""), text[start..tokens.position]))
+          found.push(arrival_under(replace(edit label, ""), text[start..tokens.position]))
         }
       }
       // The tokenizer takes the end of a DOCTYPE that declares entities for text.
@@ -42,7 +37,7 @@ fn svgs_in(text: Str) -> List<Pasted> {
     }
   }
 
-  if depth > 0 { found.push(named(label, text[start..])) }
+  if depth > 0 { found.push(arrival_under(label, text[start..])) }
   found
 }
 
@@ -53,24 +48,4 @@ pub fn as_svg(text: Str) -> Text {
   if trimmed.starts_with("<") { return "<svg viewBox=\"0 0 24 24\">{trimmed}</svg>" }
   is_closed = path.parse(trimmed).all(outline => outline.is_closed) catch _ { false }
   if is_closed { as_svg("<path d=\"{trimmed}\"/>") } else { line_icon(trimmed) }
-}
-
-// A name on the line before an <svg> wins over the one inside it.
-fn named(above: Str, source: Str) -> Pasted {
-  if above.trim().lines().last() is some(line) {
-    return Pasted { name: line.trim(), is_named: true, source }
-  }
-
-  name = own_name(source)
-  Pasted {
-    name: if name.is_blank() { "icon" } else { name.trim().first_bytes(max_own_name_bytes) },
-    is_named: false,
-    source,
-  }
-}
-
-fn own_name(source: Str) -> Text {
-  if source.cut_text("<title>").1 is some(rest) { return html.unescape(rest.cut('<').0) }
-  [:start(svg), ..] = html.tokens(source) else return ""
-  svg.get("aria-label") else svg.get("data-icon") else svg.get("id") else ""
 }

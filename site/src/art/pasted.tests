@@ -55,9 +55,9 @@ test "each file gives its own icon, under its own name" (names: List<List<u8>>, 
   spelled = names.map(name => "x" + name.map(it => "{Char("<>&;/!-]copy"[it % 12])}").join(""))
   contents = "{preambles[choice % 3]}{whole_icon}\n"
   expect icons_in("door\n{contents}")
-    == [Pasted { name: "door", is_named: true, source: whole_icon }]
+    == [Arrival { name: "door", is_named: true, source: whole_icon }]
   expect icons_in(spelled.map(name => labeled(name, contents)).join(""))
-    == spelled.map(name => Pasted { name, is_named: true, source: whole_icon })
+    == spelled.map(name => Arrival { name, is_named: true, source: whole_icon })
 }
 
 test "a name that's given is kept whole, however long it is" (length: u8, last: u8) {

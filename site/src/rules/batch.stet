@@ -1,11 +1,7 @@
 // Sorts a batch of SVGs by what each would do to the set.
 import ./icon_set { IconSet }
+import ./naming { Arrival, final_names, problem_with_given_name }
 import ./pairs { IconId }
-
-const max_name_bytes = 255
-
-// `is_named` is true if the name came from a file or the line above, and not from inside the SVG.
-pub data Arrival { name: Text, is_named: Bool, source: Text, problem: Text? = none }
 
 // An earlier drawing comes back by its saved text, which is what its verdicts are tied to.
 pub type Fate =
@@ -37,26 +33,13 @@ pub fn sort_batch(
     if result[at].fate is :earlier(id, _) | :revised(id) { set.icons.get(id)?.name == arrival.name }
   }
 
-  var entries = batch.map(arrival => Entry {
-    name: arrival.name,
-    source: arrival.source,
-    fate: fate_of(set, batch, arrival, is_same),
+  fates = batch.map(arrival => fate_of(set, batch, arrival, is_same))
+  names = final_names(set, batch, fates.map(fate => fate == :new))
+  List.filled_by(batch.size, at => Entry {
+    name: names[at],
+    source: batch[at].source,
+    fate: fates[at],
   })
-
-  // A given name is never numbered, or the same file wouldn't find its icon next time.
-  var taken = Set.of(set.icons.map((_, icon) => icon.name))
-  for at, arrival in batch {
-    if arrival.is_named and entries[at].fate == :new { taken.add(arrival.name) }
-  }
-
-  for at, arrival in batch {
-    if not arrival.is_named and entries[at].fate == :new {
-      entries[at].name = unused_name(taken, arrival.name)
-      taken.add(entries[at].name)
-    }
-  }
-
-  entries
 }
 
 fn fate_of(
@@ -88,29 +71,11 @@ fn fate_of(
 
   if arrival.problem is some(reason) { return :refused(reason) }
   if not arrival.is_named { return :new }
-  if arrival.name.size > max_name_bytes {
-    return :refused("Its name is too long. The most is {max_name_bytes} bytes.")
-  }
-
-  if batch.count(other => other.is_named and other.name == arrival.name) > 1 {
-    return :refused("Another SVG here has the same name.")
-  }
-
+  if problem_with_given_name(arrival.name, batch) is some(reason) { return :refused(reason) }
   id = set.icon_named(arrival.name) else return :new
   icon = set.icons[id]
   if is_same(icon.source(), arrival.source) { return :unchanged(id) }
   if icon.is_locked { return :locked(id) }
   saved = icon.versions.last_where(version => is_same(version, arrival.source))
   if saved is some(source) { :earlier(id, source) } else { :revised(id) }
-}
-
-// Adds a number to the name if it's taken.
-fn unused_name(taken: Set<Text>, wanted: Str) -> Text {
-  var name = Text(wanted), number = 1
-  while taken.has(name) {
-    number += 1
-    name = "{wanted}-{number}"
-  }
-
-  name
 }

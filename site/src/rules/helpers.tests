@@ -1,5 +1,5 @@
-import ./batch { Arrival }
 import ./icon_set { IconSet, Verdict }
+import ./naming { Arrival }
 import ./pairs { IconId, Pair, PixelSize, Screen }
 
 pub fn pair(first: IconId, second: IconId, size: PixelSize = 16) -> Pair {

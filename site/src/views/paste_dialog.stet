@@ -2,12 +2,13 @@
 import html
 import uploads
 import widgets/toasts
-import ../art/pasted { Pasted }
+import ../art/pasted
 import ../art/readings { Readings }
 import ../art/svg_refusals { is_cut_short, max_source_bytes }
 import ../art/unreadable { Unreadable }
-import ../rules/batch { Arrival, Entry, sort_batch }
+import ../rules/batch { Entry, sort_batch }
 import ../rules/icon_set { IconSet, ScreenId }
+import ../rules/naming { Arrival, name_from_file }
 import ../rules/queue { count_requeued }
 import ../rules/update { Placement, Switched, additions_in, apply_update, revise_all, revisions_in }
 import ../state/findings
@@ -55,11 +56,14 @@ pub view PasteDialog(on.close) {
   action read_files(files: List<File>) {
     queue if running
 
-    for file in files { _ = @refused_files.swap_remove(label_of(file)) }
+    for file in files {
+      _ = @refused_files.swap_remove(name_from_file(Files.name(file)))
+    }
+
     var contents = ""
     for file in files {
       contents += await labeled_contents(file) catch e {
-        @refused_files[label_of(file)] = e.reason
+        @refused_files[name_from_file(Files.name(file))] = e.reason
         continue
       }
     }
@@ -140,21 +144,12 @@ view ScreenChoices(edit chosen: Set<ScreenId>, edit makes_screen: Bool) {
   </fieldset>
 }
 
-fn label_of(file: File) -> Text {
-  name = Files.name(file)
-  if name.cut_last('.') is (stem, some(ending)) and ending.equals_no_case_ascii("svg") {
-    stem
-  } else {
-    name
-  }
-}
-
 // It fails if the file can't go into the text. One that's cut short would swallow those after it.
 fn labeled_contents(file: File) -> Text {
   name = Files.name(file)
   if Files.size(file) <= max_source_bytes and await Files.read_text(file) is some(text) {
     if is_cut_short(html.tokens(text)) { fail Unreadable { reason: "{name} is cut short." } }
-    labeled = pasted.labeled(label_of(file), text)
+    labeled = pasted.labeled(name_from_file(name), text)
     if not labeled.is_empty() { return labeled }
   }
 
@@ -162,7 +157,7 @@ fn labeled_contents(file: File) -> Text {
 }
 
 // What was pasted, and every drawing that it may be compared with.
-fn sources_to_read(set: IconSet, found: [Pasted]) -> List<Text> {
+fn sources_to_read(set: IconSet, found: [Arrival]) -> List<Text> {
   names = Set.of(found.map(icon => copy icon.name))
   var sources = found.map(icon => copy icon.source)
   for _, icon in set.icons {
@@ -174,18 +169,12 @@ fn sources_to_read(set: IconSet, found: [Pasted]) -> List<Text> {
 
 fn sorted(
   set: IconSet,
-  found: [Pasted],
+  found: [Arrival],
   refused_files: Map<Text, Text>,
   readings: Readings,
 ) -> List<Entry> {
   unread =
     refused_files.map((name, problem) => Arrival { name, is_named: true, source: "", problem })
-  read_in = found.map(icon => Arrival {
-    name: icon.name,
-    is_named: icon.is_named,
-    source: icon.source,
-    problem: readings.problem_with(icon.source),
-  })
-
+  read_in = found.map(it => Arrival { ..it, problem: readings.problem_with(it.source) })
   sort_batch(set, unread + read_in, (saved, incoming) => readings.is_same(saved, incoming))
 }
