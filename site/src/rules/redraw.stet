@@ -23,6 +23,16 @@ pub fn spared_icons(set: IconSet) -> List<IconId> {
   set.icons.keys().filter(icon => set.is_spared(icon))
 }
 
+// The list is made in four stages. Only the first looks for a short list, and the rest keep the
+// rules whatever it proposes.
+// 1. `propose` searches for the best list.
+// 2. `spared_to_list` settles the clashes, and so fixes which spared icons have to go on.
+// 3. `cover_around` covers the other pairs too, with icons that aren't spared.
+// 4. `without_needless` takes off any icon that the list can now do without.
+//
+// So a list is completed and pruned twice: first for the clashes alone, and then for every pair.
+// With one pass, a spared icon could stay on just to cover a pair whose other icon is free to go
+// on.
 pub fn redraw_list(set: IconSet) -> RedrawList {
   spec confusable = confusable_pairs(set)
   claim every pair in confusable {
@@ -56,7 +66,9 @@ pub fn redraw_list(set: IconSet) -> RedrawList {
   claim result.icons.all_distinct(icon => icon) and result.stuck.all_distinct(pair => pair)
 
   pairs = confusable_pairs(set)
-  chosen = without_needless(cover_from(propose(set, pairs), set, pairs), pairs)
+  proposal = propose(set, pairs)
+  listed = spared_to_list(proposal, set, pairs)
+  chosen = without_needless(cover_around(listed, proposal, set, pairs), pairs)
   prove every icon in chosen {
     not set.is_spared(icon) or settles_a_clash(icon, chosen, set, pairs)
   }
@@ -83,7 +95,7 @@ fn is_stuck(set: IconSet, pair: Pair) -> Bool {
 
 fn is_kept(set: IconSet, icon: IconId) -> Bool { set.is_locked(icon) or set.is_spared(icon) }
 
-// The designer wants to keep both icons, but only two locks excuse a pair from the list.
+// In a clash, the designer wants to keep both icons. Only two locks excuse a pair from the list.
 fn is_clash(set: IconSet, pair: Pair) -> Bool {
   is_kept(set, pair.first) and is_kept(set, pair.second)
 }
@@ -108,22 +120,7 @@ fn propose(set: IconSet, pairs: [Pair]) -> List<IconId> {
   forced + cover.smallest_cover(cover.uncovered(fixable, forced), Set.of(spared_icons(set)))
 }
 
-// Turns any proposal into a cover that has no locked icon, and no spared one that could give way.
-fn cover_from(proposal: [IconId], set: IconSet, pairs: [Pair]) -> Set<IconId> {
-  claim every pair in pairs { covers(result, pair) or is_stuck(set, pair) }
-  claim every icon in result { not set.is_locked(icon) }
-  claim every icon in result {
-    not set.is_spared(icon) or settles_a_clash(icon, result, set, pairs)
-  }
-
-  listed = given_up(proposal, set, pairs)
-  start = listed.keys() + proposal.filter(icon => not set.is_spared(icon))
-  chosen = completed(start, set, pairs)
-  prove every icon in listed { start.has(icon) }
-  prove every icon in chosen { listed.has(icon) or not is_kept(set, icon) }
-  chosen
-}
-
+// The icon is all that covers some clash.
 spec fn settles_a_clash(icon: IconId, chosen: Set<IconId>, set: IconSet, pairs: [Pair]) -> Bool {
   any pair in pairs {
     is_clash(set, pair) and pair.has(icon) and not chosen.has(pair.partner_of(icon))
@@ -131,7 +128,7 @@ spec fn settles_a_clash(icon: IconId, chosen: Set<IconId>, set: IconSet, pairs: 
 }
 
 // The spared icons that are listed all the same, to settle the clashes.
-fn given_up(proposal: [IconId], set: IconSet, pairs: [Pair]) -> Set<IconId> {
+fn spared_to_list(proposal: [IconId], set: IconSet, pairs: [Pair]) -> Set<IconId> {
   claim every pair in pairs {
     if is_clash(set, pair) { covers(result, pair) or is_stuck(set, pair) }
   }
@@ -144,7 +141,37 @@ fn given_up(proposal: [IconId], set: IconSet, pairs: [Pair]) -> Set<IconId> {
   without_needless(completed(proposal.filter(icon => set.is_spared(icon)), set, clashes), clashes)
 }
 
-// Turns any proposal into a cover that has no locked icon. It adds a spared one only if it must.
+// Adds to the spared icons that are `listed` until every pair is covered, beginning with the
+// proposal's other icons. The clashes are already settled, so no more spared icons go on.
+fn cover_around(
+  listed: Set<IconId>,
+  proposal: [IconId],
+  set: IconSet,
+  pairs: [Pair],
+) -> Set<IconId> {
+  proved require every pair in pairs {
+    if is_clash(set, pair) { covers(listed, pair) or is_stuck(set, pair) }
+  }
+
+  proved require every icon in listed {
+    not set.is_locked(icon) and settles_a_clash(icon, listed, set, pairs)
+  }
+
+  claim every pair in pairs { covers(result, pair) or is_stuck(set, pair) }
+  claim every icon in result { not set.is_locked(icon) }
+  claim every icon in result {
+    not set.is_spared(icon) or settles_a_clash(icon, result, set, pairs)
+  }
+
+  start = listed.keys() + proposal.filter(icon => not set.is_spared(icon))
+  chosen = completed(start, set, pairs)
+  prove every icon in listed { start.has(icon) }
+  prove every icon in chosen { listed.has(icon) or not is_kept(set, icon) }
+  chosen
+}
+
+// Drops the locked icons, and adds an icon for each of these pairs that lacks one and isn't stuck.
+// It picks a spared one only for a clash.
 fn completed(proposal: [IconId], set: IconSet, pairs: [Pair]) -> Set<IconId> {
   claim every pair in pairs { covers(result, pair) or is_stuck(set, pair) }
   claim every icon in result { not set.is_locked(icon) }
