@@ -106,6 +106,7 @@ pub spec fn IconSet.records(self, shown: Showing, verdict: Verdict) -> Bool {
 
 // The pair has neither gained nor lost a verdict, on the drawings in use or on any others. Every
 // change to the icons claims this, so a verdict can't move, and is there when its drawings return.
+// The pair also stays one that was judged, which is how the queue brings it back after a revision.
 pub spec fn IconSet.keeps_verdicts_on(self, pair: Pair, before: IconSet) -> Bool {
   @was_ever_judged(pair) == before.was_ever_judged(pair) and every shown: Showing {
     every verdict: Verdict {
@@ -229,9 +230,6 @@ pub fn IconSet.revise(edit self, id: IconId, source: Str) -> ignorable Bool {
   // Only the pairs that the icon is in are touched.
   claim every pair: Pair { pair.has(id) or @verdict(pair) == (old self).verdict(pair) }
   claim every pair: Pair { pair.has(id) or @showing(pair) == (old self).showing(pair) }
-
-  // The queue relies on this to bring back the pairs that lose their verdict.
-  claim every pair: Pair { @was_ever_judged(pair) == (old self).was_ever_judged(pair) }
 
   // A drawing that nobody has seen has no verdicts.
   claim if result and (old @icons).get(id)?.versions.has(source) == false {

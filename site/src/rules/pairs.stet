@@ -41,7 +41,8 @@ pub fn pairs_on(screens: [Screen]) -> Set<Pair> {
     result.has(pair) == screens.any(screen => screen.shows(pair))
   }
 
-  // Icons that never share a screen are never paired.
+  // Icons that never share a screen are never paired. The claim above implies this only as long as
+  // `shows` is right, so this gives the brief's rule without it.
   claim every pair in result {
     any screen in screens {
       screen.icons.has(pair.first) and screen.icons.has(pair.second)

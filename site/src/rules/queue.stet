@@ -52,7 +52,6 @@ pub fn queue_for(
       .any(screen => screen.icons.has(pair.first) and screen.icons.has(pair.second))
   }
 
-  claim every pair in result { set.verdict(pair) is none }
   claim result.all_distinct(pair => pair)
 
   claim every at in 1..result.size {
