@@ -4,8 +4,8 @@ import ./art/generate { generated_set }
 import ./rules/icon_set { IconSet }
 import ./rules/pairs { Screen }
 import ./steps {
-  block, blocks, finder, flash_time, go_to, judge, open_with, pixels_in, queued, save_elsewhere,
-  saved_set, store_text, to_redraw,
+  block, blocks, finder, flash_time, go_to, judge, open_with, paste_rows, paste_svgs, pixels_in,
+  queued, save_elsewhere, saved_set, store_text, to_redraw,
 }
 
 with test_tabs
@@ -14,6 +14,44 @@ test "the first visit has a generated set, with its closest pair in the spotligh
   tab = open_tab("/")
   expect tab.is_visible("28 icons") and tab.count(css(".tile")) == 28
   expect tab.texts(css(".spotlight b")) == ["hexagon-check", "hexagon-lines", "12 px"]
+}
+
+const readme_icons = """
+  play
+  <svg viewBox="0 0 24 24"><path d="M6 4v16l14-8z"/></svg>
+  stop
+  <svg viewBox="0 0 24 24"><rect x="5" y="5" width="14" height="14" rx="2"/></svg>
+  record
+  <svg viewBox="0 0 24 24"><circle cx="12" cy="12" r="8"/></svg>
+  timer
+  <svg viewBox="0 0 24 24"><circle cx="12" cy="13" r="8"/><path d="M9 2h6v2H9z"/></svg>
+  """
+
+test "README.md's first review gives just the pairs and the redraw list that it shows" {
+  set_time_limit(120s)
+  tab = open_tab("/")
+  tab.click("New set")
+  tab.click("Start empty")
+  paste_svgs(tab, readme_icons)
+  tab.click("A new screen")
+  tab.click("Apply")
+  paste_rows(tab, "Player, 16, play, stop, record, timer")
+  tab.click("Apply")
+  expect queued(tab) == ["stop and record", "record and timer", "stop and timer"]
+  expect tab.texts(css(".queue small"))
+    == ["97% alike at 16 px", "96% alike at 16 px", "94% alike at 16 px"]
+  tab.press("f")
+  for key in ["c", "c", "d"] {
+    wait(flash_time)
+    tab.press(key)
+  }
+
+  expect to_redraw(tab) == ["record"]
+  expect tab.is_visible("Redraw 1 icon to cover 2 confusable pairs")
+  tab.click("Revise record")
+  tab.type("SVG", "M12 3v18")
+  tab.click("Save")
+  expect queued(tab).sorted() == ["record and timer", "stop and record"]
 }
 
 test "the spotlight draws both icons of its pair, and gives their likeness" {
