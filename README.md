@@ -59,7 +59,7 @@ These are proved for every set, in site/src/rules and site/src/art/frames.stet.
 - **Saving an icon or a screen applies the changes that it's given, and leaves the rest alone.** If a lock refuses the drawing, nothing is saved. Adding or removing a screen leaves the others alone too. Removing an icon only takes it off its screens, and no other change to an icon or a verdict touches them.
 - **Each SVG that's found in a batch goes in the first group that fits.** Once a name has been read from a file or the line above, it's never changed, and it's refused if it's over 255 bytes. An SVG can revise only an icon that has exactly its name.
 - **An update adds just the new icons, and changes only the drawings that are ticked.** It leaves alone every lock and locked icon, the verdicts between icons that it doesn't revise, and the screens that weren't chosen. With no new icons, it changes and makes no screen.
-- **Pasted rows change nothing while one is bad,** and a row is bad for just the reasons given under [Setting up screens](#setting-up-screens). Good rows add or replace their own screens, and leave alone every other screen, icon and verdict.
+- **Pasted rows change nothing while one is bad,** and a row is bad for just the reasons given under [Setting up screens](#setting-up-screens). A good row gives a screen its name, its size and its icons, in order. Applying leaves alone every other screen, icon and verdict.
 
 Each proof is about one change to the set in one tab, and says nothing of a call that panics or never ends. None covers Undo, Redo, *New set*, opening a file or one tab saving over another, any of which can take away a lock, a verdict or sparing.
 
